@@ -1,0 +1,98 @@
+// A trip from Earth to an asteroid. The Lambert solver only proposes one. It becomes a Transfer
+// once it has been flown forward and seen to arrive, and its burns are priced from that flight.
+import ../space/coast { coast }
+import ../space/lambert
+import ../space/orbit { Orbit, State, Vector, earth, seconds_a_day }
+import ./speed { Speed, escape_burn, rounded_up }
+
+// How near to the asteroid's center a transfer has to end.
+pub const tolerance_km = 100.0
+
+pub type Goal = flyby | stop
+
+// Both count from January 1, 1970.
+pub data Dates { launch: Int, arrival: Int }
+
+pub fn Dates.flight_days(self) -> Int { @arrival - @launch }
+
+// Where a body is on one day. A search works each one out once, and uses it for many transfers.
+pub type Waypoint { pub readonly body: Orbit, pub readonly day: Int, state: State }
+  claim identical(@state, @body.state_on(F64(@day)))
+
+pub fn Waypoint.new(body: Orbit, day: Int) -> Waypoint {
+  Waypoint { body, day, state: body.state_on(F64(day)) }
+}
+
+pub type Transfer {
+  pub readonly target: Orbit,
+  pub readonly dates: Dates,
+  // The craft's state once it's clear of Earth.
+  pub readonly start: State,
+  pub readonly miss_km: F64,
+  pub readonly launch_burn: Speed,
+  // The speed at which the craft passes the asteroid, which it has to shed in order to stop.
+  pub readonly passing_speed: Speed,
+}
+  claim @dates.launch < @dates.arrival
+  claim @launch_burn.units >= 0 and @passing_speed.units >= 0
+  claim @miss_km <= tolerance_km
+  claim leaves_earth(self) and meets_target(self)
+
+// The craft starts where Earth is on the launch day, and pays for the difference in velocity.
+spec fn leaves_earth(transfer: Transfer) -> Bool {
+  home = earth.state_on(F64(transfer.dates.launch))
+  burn = escape_burn((transfer.start.velocity - home.velocity).length())
+  identical(transfer.start.position, home.position) and rounded_up(burn) == transfer.launch_burn
+}
+
+// Coasting from there, it ends `miss_km` from where the target is on the day of arrival.
+spec fn meets_target(transfer: Transfer) -> Bool {
+  end = coast(transfer.start, flight_seconds(transfer.dates)) else return false
+  target = transfer.target.state_on(F64(transfer.dates.arrival))
+  (end.position - target.position).length() == transfer.miss_km
+    and rounded_up((end.velocity - target.velocity).length()) == transfer.passing_speed
+}
+
+fn flight_seconds(dates: Dates) -> F64 { F64(dates.flight_days()) * seconds_a_day }
+
+pub fn Transfer.cost(self, goal: Goal) -> Speed {
+  claim goal is :stop or result == @launch_burn
+  claim goal is :flyby or result.units == @launch_burn.units + @passing_speed.units
+
+  match goal {
+    :flyby => @launch_burn
+    :stop => @launch_burn + @passing_speed
+  }
+}
+
+// The transfer from a waypoint of Earth's to a later one of the target's, if there is one.
+pub fn between(from: Waypoint, to: Waypoint) -> Transfer? {
+  proved require identical(from.body, earth)
+  claim if result is some(found) {
+    identical(found.target, to.body) and found.dates == Dates { launch: from.day, arrival: to.day }
+  }
+
+  if to.day <= from.day { return none }
+  seconds = flight_seconds(Dates { launch: from.day, arrival: to.day })
+  arc = try lambert.solve(from.state.position, to.state.position, seconds)
+  checked(from, to, arc.leaving)
+}
+
+// Flies the craft at the proposed velocity, and refuses the trip if it misses.
+fn checked(from: Waypoint, to: Waypoint, velocity: Vector) -> Transfer? {
+  proved require identical(from.body, earth) and from.day < to.day
+
+  dates = Dates { launch: from.day, arrival: to.day }
+  start = State { position: from.state.position, velocity }
+  end = try coast(start, flight_seconds(dates))
+  miss_km = (end.position - to.state.position).length()
+  if not (miss_km <= tolerance_km) { return none }
+
+  launch_burn = try rounded_up(escape_burn((velocity - from.state.velocity).length()))
+  passing_speed = try rounded_up((end.velocity - to.state.velocity).length())
+  Transfer { target: to.body, dates, start, miss_km, launch_burn, passing_speed }
+}
+
+pub fn on_dates(target: Orbit, dates: Dates) -> Transfer? {
+  between(Waypoint(earth, dates.launch), Waypoint(target, dates.arrival))
+}
