@@ -25,11 +25,16 @@ pub fn coast(start: State, seconds: F64) -> State? {
   State { position, velocity: start.position * f_rate + start.velocity * g_rate }
 }
 
-// Solves the universal form of Kepler's equation. Laguerre's method converges from a poor first
-// guess, where Newton's may not.
+// Solves the universal form of Kepler's equation by Laguerre's method. That can leap about on a
+// path that grazes the sun, so the answer is kept between two bounds, and a leap past one halves
+// them.
 fn universal_anomaly(distance: F64, inverse_axis: F64, climb: F64, time: F64) -> F64? {
   shape = 1.0 - inverse_axis * distance
-  var anomaly = first_guess(distance, inverse_axis, time)
+
+  // On a hyperbola, time grows exponentially with the anomaly, so a long stride would overflow.
+  stride = 3.0 / inverse_axis.abs().sqrt()
+  var anomaly = if inverse_axis > 0.0 { inverse_axis * time } else { min(time / distance, stride) }
+  var low = 0.0, high = F64.infinity()
   for _ in 0..60 {
     squared = anomaly * anomaly
     z = inverse_axis * squared
@@ -38,18 +43,14 @@ fn universal_anomaly(distance: F64, inverse_axis: F64, climb: F64, time: F64) ->
     slope = climb * anomaly * (1.0 - z * s) + shape * squared * c + distance
     bend = climb * (1.0 - z * c) + shape * anomaly * (1.0 - z * s)
     step = 5.0 * error / (slope + (16.0 * slope * slope - 20.0 * error * bend).abs().sqrt())
-    anomaly -= step
-    if step.abs() <= 1e-9 * anomaly.abs() { return anomaly }
+    if step.abs() <= 1e-9 * anomaly { return anomaly - step }
+
+    if error < 0.0 { low = anomaly } else { high = anomaly }
+    anomaly -= max(step, -stride)
+    if not (low < anomaly < high) { anomaly = (low + high) / 2.0 }
   }
 
   none
-}
-
-fn first_guess(distance: F64, inverse_axis: F64, time: F64) -> F64 {
-  if inverse_axis > 0.0 { return inverse_axis * time }
-
-  // On a hyperbola, time grows exponentially with the anomaly, so a large guess would overflow.
-  min(time / distance, 3.0 / inverse_axis.abs().sqrt())
 }
 
 // Stumpff's functions C and S. Near zero their formulas lose digits, so a series takes over.
