@@ -1,0 +1,44 @@
+// What came of examining one asteroid. It doesn't depend on the budget or the goal, so neither of
+// those can change it.
+import ./catalog { Asteroid }
+import ./grid { Grid }
+import ./transfer { Dates, Goal, Transfer }
+
+pub type Finding {
+  pub readonly asteroid: Asteroid,
+  pub readonly grid: Grid,
+  flyby: Transfer?,
+  stop: Transfer?,
+}
+  claim is_cheapest(@flyby, :flyby, @asteroid, @grid)
+  claim is_cheapest(@stop, :stop, @asteroid, @grid)
+
+// The best transfer goes to this asteroid on dates of the grid, and no other dates of the grid give
+// a cheaper one. It's none only if they give none at all.
+pub spec fn is_cheapest(best: Transfer?, goal: Goal, asteroid: Asteroid, grid: Grid) -> Bool {
+  is_on_grid = if best is some(it) { identical(it.target, asteroid.orbit) and grid.has(it.dates) }
+  is_on_grid and every dates: Dates {
+    if grid.has(dates) and transfer.on_dates(asteroid.orbit, dates) is some(other) {
+      best is some(it) and it.cost(goal) <= other.cost(goal)
+    }
+  }
+}
+
+pub fn examine(asteroid: Asteroid, grid: Grid) -> Finding {
+  claim identical(result.asteroid, asteroid) and result.grid == grid
+
+  transfers = grid.transfers_to(asteroid.orbit)
+  Finding { asteroid, grid, flyby: cheapest(transfers, :flyby), stop: cheapest(transfers, :stop) }
+}
+
+// Of two that cost the same, this takes the shorter flight, and then the one that comes first.
+fn cheapest(transfers: [Transfer], goal: Goal) -> Transfer? {
+  transfers.min_by(it => (it.cost(goal).units, it.dates.flight_days()))
+}
+
+pub fn Finding.best(self, goal: Goal) -> Transfer? {
+  match goal {
+    :flyby => @flyby
+    :stop => @stop
+  }
+}

@@ -1,0 +1,32 @@
+import ../space/newton
+
+const year_2029 = Grid { first_day: 21_550, last_day: 21_914, longest_flight: 450 }
+
+fn summary(id: Int, goal: Goal) -> Text {
+  best = examine(catalog.asteroids[id], year_2029).best(goal) else return "none"
+  "{best.cost(goal)} on day {best.dates.launch}, for {best.dates.flight_days()} days"
+}
+
+// These come from a separate program, which has its own ephemeris and its own Lambert solver.
+expect summary(23, :stop) == "4.28 on day 21740, for 180 days"
+expect summary(37, :stop) == "4.56 on day 21750, for 250 days"
+expect summary(37, :flyby) == "3.23 on day 21580, for 220 days"
+expect summary(386, :flyby) == "3.21 on day 21880, for 220 days"
+
+test "a grid with no dates finds nothing" {
+  finding = examine(catalog.asteroids[0], Grid { ..year_2029, longest_flight: 29 })
+  expect finding.best(each(Goal.all)) is none
+}
+
+test "gravity alone takes each asteroid's best transfers to within 100 km of it" {
+  set_time_limit(120s)
+  for asteroid in catalog.asteroids {
+    finding = examine(asteroid, year_2029)
+    for goal in Goal.all {
+      best = finding.best(goal) else panic("{asteroid.name} has no transfer")
+      end = newton.fly(best.start, best.dates.flight_days())
+      there = asteroid.orbit.state_on(F64(best.dates.arrival))
+      expect (end.position - there.position).length() < 100.0
+    }
+  }
+}

@@ -1,0 +1,118 @@
+// The dates that a search tries. They're every tenth day of the calendar, wherever the launch
+// period begins, so a longer period or a longer flight keeps every pair of dates that a shorter one
+// had.
+import ../space/orbit { Orbit, earth }
+import ./transfer { Dates, Transfer, Waypoint }
+
+pub const step_days = 10
+pub const shortest_flight = 30
+
+// The launch period includes both of its ends.
+pub data Grid { first_day: Int, last_day: Int, longest_flight: Int }
+
+pub fn Grid.has(self, dates: Dates) -> Bool {
+  dates.launch % step_days == 0
+    and dates.arrival % step_days == 0
+    and @first_day <= dates.launch <= @last_day
+    and shortest_flight <= dates.flight_days() <= @longest_flight
+}
+
+pub fn Grid.first_launch(self) -> Int { @first_day.ceil_div(step_days) * step_days }
+
+pub fn Grid.launch_count(self) -> Size {
+  max((@last_day - @first_launch()).floor_div(step_days) + 1, 0)
+}
+
+pub fn Grid.flight_count(self) -> Size {
+  max((@longest_flight - shortest_flight).floor_div(step_days) + 1, 0)
+}
+
+pub fn Grid.size(self) -> Int { @launch_count() * @flight_count() }
+
+// Every pair of dates on the grid, in order of launch and then of arrival.
+pub fn Grid.all_dates(self) -> List<Dates> {
+  claim every dates in result { @has(dates) }
+  claim every dates: Dates {
+    if @has(dates) { result.has(dates) }
+  }
+
+  var all = List<Dates>()
+  for column in 0..@launch_count() {
+    invariant every dates in all { @has(dates) }
+    invariant every dates: Dates {
+      if @has(dates) and dates.launch < @first_launch() + column * step_days { all.has(dates) }
+    }
+
+    all.append(@flights_from(@first_launch() + column * step_days))
+  }
+
+  all
+}
+
+fn Grid.flights_from(self, launch: Int) -> List<Dates> {
+  proved require launch % step_days == 0 and @first_day <= launch <= @last_day
+  claim every dates in result { @has(dates) }
+  claim every dates: Dates {
+    if @has(dates) and dates.launch == launch { result.has(dates) }
+  }
+
+  flights = List.filled_by(@flight_count(), row => {
+    Dates { launch, arrival: launch + shortest_flight + row * step_days }
+  })
+
+  prove every dates: Dates {
+    if @has(dates) and dates.launch == launch {
+      flights[(dates.flight_days() - shortest_flight) / step_days] == dates
+    }
+  }
+
+  flights
+}
+
+// Every transfer to the target on the grid's dates, in their order.
+pub fn Grid.transfers_to(self, target: Orbit) -> List<Transfer> {
+  claim every found in result { identical(found.target, target) and @has(found.dates) }
+  claim every dates: Dates {
+    if @has(dates) { covers(result, target, dates) }
+  }
+
+  (home, away) = (@ephemeris(earth), @ephemeris(target))
+  all_dates = @all_dates()
+  var transfers = List<Transfer>()
+  for done, dates in all_dates {
+    invariant every found in transfers { identical(found.target, target) and @has(found.dates) }
+    invariant every earlier in all_dates[..done] { covers(transfers, target, earlier) }
+
+    found = transfer.between(home.on(dates.launch), away.on(dates.arrival)) else continue
+    transfers.push(found)
+  }
+
+  transfers
+}
+
+// If there's a transfer to the target on these dates, the list has it.
+spec fn covers(transfers: [Transfer], target: Orbit, dates: Dates) -> Bool {
+  if transfer.on_dates(target, dates) is some(expected) {
+    any found in transfers { identical(found, expected) }
+  }
+}
+
+// A body's waypoints on every day that the grid has, so that each is worked out only once.
+type Ephemeris { body: Orbit, first_day: Int, waypoints: List<Waypoint> }
+  claim every step, waypoint in @waypoints {
+    identical(waypoint.body, @body) and waypoint.day == @first_day + step * step_days
+  }
+
+fn Grid.ephemeris(self, body: Orbit) -> Ephemeris {
+  first_day = @first_launch()
+  count = @launch_count() + shortest_flight / step_days + @flight_count()
+  waypoints = List.filled_by(count, step => Waypoint(body, first_day + step * step_days))
+  Ephemeris { body, first_day, waypoints }
+}
+
+fn Ephemeris.on(self, day: Int) -> read Waypoint {
+  require (day - @first_day) % step_days == 0
+  claim identical(result, Waypoint(@body, day))
+
+  @waypoints[(day - @first_day) / step_days]
+}
