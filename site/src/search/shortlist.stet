@@ -1,0 +1,89 @@
+// What a survey means for one goal and one budget. Everything that the page lists or counts comes
+// from here.
+import ./catalog { Asteroid }
+import ./finding { Finding }
+import ./speed { Speed }
+import ./survey { Survey }
+import ./transfer { Dates, Goal, Transfer }
+
+// An asteroid with its cheapest transfer for the goal.
+pub data Candidate { asteroid: Asteroid, transfer: Transfer, cost: Speed }
+
+fn candidate(finding: Finding, goal: Goal) -> Candidate? {
+  best = try finding.best(goal)
+  Candidate { asteroid: finding.asteroid, transfer: best, cost: best.cost(goal) }
+}
+
+// The examined asteroids that have any transfer, whatever it costs, from the cheapest up.
+pub fn ranked(survey: Survey, goal: Goal) -> List<Candidate> {
+  claim is_permutation(result, survey.findings.filter_map(it => candidate(it, goal)))
+  claim every i in 1..result.size { result[i - 1].cost <= result[i].cost }
+
+  var all = survey.findings.filter_map(it => candidate(it, goal))
+  all.sort_by(it => (it.cost.units, it.transfer.dates.flight_days(), it.asteroid.id))
+  all
+}
+
+pub fn shortlist(survey: Survey, goal: Goal, budget: Speed) -> List<Candidate> {
+  claim every listed in result { is_flyable(listed, survey, goal, budget) }
+  claim result.size == survey.findings.count(it => is_in_reach(it, goal, budget))
+  claim every finding in survey.findings {
+    if is_in_reach(finding, goal, budget) { lists(result, finding.asteroid.id) }
+  }
+
+  proof counts_agree(survey.findings, goal, budget)
+  ranked(survey, goal).filter(it => it.cost <= budget)
+}
+
+proof fn counts_agree(findings: [Finding], goal: Goal, budget: Speed) {
+  claim findings.filter_map(it => candidate(it, goal)).count(it => it.cost <= budget)
+    == findings.count(it => is_in_reach(it, goal, budget))
+
+  if findings.size > 0 { counts_agree(findings[..findings.size - 1], goal, budget) }
+}
+
+pub fn is_in_reach(finding: Finding, goal: Goal, budget: Speed) -> Bool {
+  finding.best(goal) is some(best) and best.cost(goal) <= budget
+}
+
+// The candidate's transfer goes to its asteroid, on dates that the student allowed, and costs what
+// it says, which is within the budget. That it arrives is a claim of every Transfer.
+spec fn is_flyable(listed: Candidate, survey: Survey, goal: Goal, budget: Speed) -> Bool {
+  (trip, grid) = (listed.transfer, survey.grid)
+  identical(trip.target, listed.asteroid.orbit)
+    and grid.first_day <= trip.dates.launch <= grid.last_day
+    and trip.dates.arrival - trip.dates.launch <= grid.longest_flight
+    and listed.cost == trip.cost(goal)
+    and listed.cost <= budget
+}
+
+pub fn lists(candidates: [Candidate], id: Int) -> Bool {
+  candidates.any(it => it.asteroid.id == id)
+}
+
+pub data Tally { in_reach: Int, nothing_found: Int, waiting: Int }
+
+pub fn tally(survey: Survey, goal: Goal, budget: Speed) -> Tally {
+  claim result.in_reach == shortlist(survey, goal, budget).size
+  claim result.nothing_found == survey.findings.count(it => not is_in_reach(it, goal, budget))
+  claim result.waiting == survey.asteroids.size - survey.findings.size
+  claim result.in_reach + result.nothing_found + result.waiting == survey.asteroids.size
+
+  in_reach = survey.findings.count(it => is_in_reach(it, goal, budget))
+  Tally { in_reach, nothing_found: survey.findings.size - in_reach, waiting: survey.waiting().size }
+}
+
+pub proof fn more_budget_removes_nothing(survey: Survey, goal: Goal, low: Speed, high: Speed) {
+  require low <= high
+  claim every listed in shortlist(survey, goal, low) {
+    lists(shortlist(survey, goal, high), listed.asteroid.id)
+  }
+}
+
+// A student is never told that nothing was found while the grid has a trip that they could afford.
+pub proof fn nothing_found_is_true(finding: Finding, goal: Goal, budget: Speed, dates: Dates) {
+  require not is_in_reach(finding, goal, budget) and finding.grid.has(dates)
+  claim if transfer.on_dates(finding.asteroid.orbit, dates) is some(trip) {
+    trip.cost(goal) > budget
+  }
+}

@@ -1,0 +1,31 @@
+// A search of the whole catalog on one grid, which may be only partly done.
+import ./catalog { Asteroid }
+import ./finding { Finding }
+import ./grid { Grid }
+
+// The findings are those of the first asteroids, in order. The rest are waiting.
+pub type Survey {
+  pub readonly grid: Grid,
+  pub readonly asteroids: List<Asteroid>,
+  pub readonly findings: List<Finding>,
+}
+  claim @findings.size <= @asteroids.size
+  claim every place, finding in @findings {
+    finding.grid == @grid and finding.asteroid == @asteroids[place]
+  }
+
+pub fn Survey.new(grid: Grid, take asteroids: List<Asteroid>) -> Survey {
+  Survey { grid, asteroids, findings: [] }
+}
+
+pub fn Survey.waiting(self) -> [Asteroid] { @asteroids[@findings.size..] }
+
+// Takes the finding for the next asteroid, and ignores any other. So work that was begun for other
+// dates, or that was done twice, can't be counted.
+pub fn Survey.record(edit self, finding: Finding) {
+  spec is_due = finding.grid == old @grid and old @waiting().first() == finding.asteroid
+  claim @grid == old @grid and identical(@asteroids, old @asteroids)
+  claim identical(@findings, if is_due { old @findings + [finding] } else { old @findings })
+
+  if finding.grid == @grid and @waiting().first() == finding.asteroid { @findings.push(finding) }
+}

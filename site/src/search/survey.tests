@@ -1,0 +1,17 @@
+import ./catalog
+
+const spring = Grid { first_day: 21_974, last_day: 22_034, longest_flight: 200 }
+
+test "only the next asteroid's finding, on the survey's own grid, is recorded" {
+  (first, second) = (catalog.asteroids[0], catalog.asteroids[1])
+  var survey = Survey(spring, [first, second])
+  survey.record(finding.examine(second, spring))
+  survey.record(finding.examine(first, Grid { ..spring, longest_flight: 210 }))
+  expect survey.waiting() == [first, second]
+
+  for _ in 0..2 { survey.record(finding.examine(first, spring)) }
+  expect survey.waiting() == [second]
+
+  for _ in 0..2 { survey.record(finding.examine(second, spring)) }
+  expect survey.waiting().is_empty() and survey.findings.size == 2
+}
