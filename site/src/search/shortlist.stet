@@ -73,6 +73,21 @@ pub fn tally(survey: Survey, goal: Goal, budget: Speed) -> Tally {
   Tally { in_reach, nothing_found: survey.findings.size - in_reach, waiting: survey.waiting().size }
 }
 
+pub type Standing = in_reach | nothing_found | waiting
+
+// The asteroids behind one of a tally's counts.
+pub fn with_standing(
+  survey: Survey,
+  goal: Goal,
+  budget: Speed,
+  standing: Standing,
+) -> List<Asteroid> {
+  if standing == :waiting { return survey.waiting() }
+  survey.findings
+    .filter(it => is_in_reach(it, goal, budget) == (standing == :in_reach))
+    .map(it => it.asteroid)
+}
+
 pub proof fn more_budget_removes_nothing(survey: Survey, goal: Goal, low: Speed, high: Speed) {
   require low <= high
   claim every listed in shortlist(survey, goal, low) {

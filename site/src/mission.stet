@@ -1,0 +1,44 @@
+// What a student asks for, and the limits on that.
+import time { Date }
+import ./search/grid { Grid }
+import ./search/speed { Speed }
+import ./search/transfer { Goal }
+
+pub const first_year = 2028
+pub const month_count = 120
+pub const least_flight = 60
+pub const most_flight = 720
+pub const least_budget: Speed = 3.0
+pub const most_budget: Speed = 12.0
+
+// It counts from January of the first year.
+pub type Month = Int where 0 <= it < month_count
+pub type FlightDays = Int where least_flight <= it <= most_flight
+pub type Budget = Speed where least_budget <= it <= most_budget
+
+pub data Mission {
+  goal: Goal = :stop,
+  first_month: Month = 12,
+  last_month: Month = 23,
+  longest_flight: FlightDays = 450,
+  budget: Budget = 5.5,
+} where first_month <= last_month
+
+// The launch period runs from the first day of the first month to the last day of the last.
+pub fn Mission.grid(self) -> Grid {
+  Grid {
+    first_day: month_start(@first_month).day_number(),
+    last_day: month_start(@last_month + 1).day_number() - 1,
+    longest_flight: @longest_flight,
+  }
+}
+
+pub fn month_start(month: Int) -> Date {
+  Date.of(first_year + month / 12, month % 12 + 1, 1) else panic("every month has a first day")
+}
+
+// The part of a craft's mass that has to be fuel, by the rocket equation, if its engine throws the
+// exhaust at 3.2 km/s, as one that burns storable fuel does.
+pub fn fuel_percent(change: Speed) -> Int {
+  (100.0 * (1.0 - (F64(change.units) / -320.0).exp())).round().to_int_clamped(0, 100)
+}

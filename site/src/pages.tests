@@ -1,0 +1,27 @@
+// Steps and questions that the page tests share. Their expected figures come from a separate
+// program, which has its own ephemeris and its own Lambert solver.
+import test_tabs { BrowserTab, becomes_true, css, open_tab }
+
+// How many are within reach, how many had nothing found, and how many are waiting.
+pub fn counts(tab: BrowserTab) -> List<Int> {
+  tab.texts(css(".progress dd")).map(it => it.to_int() else panic("a count is a number"))
+}
+
+pub fn finish_search(tab: BrowserTab) { expect becomes_true(30s, () => counts(tab)[2] == 0) }
+
+pub fn set_budget(tab: BrowserTab, speed: Str) { tab.type("Budget for changing speed", speed) }
+
+// A mission that's quick to search, with launches in March and April 2030.
+pub fn set_spring_mission(tab: BrowserTab) {
+  tab.type("Last launch month", "27")
+  tab.type("First launch month", "26")
+  tab.type("Longest flight", "200")
+  set_budget(tab, "8")
+}
+
+pub fn open_spring_mission() -> BrowserTab {
+  tab = open_tab("/")
+  set_spring_mission(tab)
+  finish_search(tab)
+  tab
+}

@@ -1,0 +1,49 @@
+// The page's state: the search for the present mission, and what it has found so far.
+import worker
+import ./search/catalog { Asteroid }
+import ./search/finding { Finding }
+import ./search/grid { Grid }
+import ./search/shortlist
+import ./search/survey { Survey }
+import ./views/settings
+
+// A worker gets about this many transfers at a time, which is some 30 ms of work.
+const transfers_a_batch = 25_000
+
+var latest = Survey(settings.grid, catalog.asteroids)
+
+// When the dates change, the old findings go at once, even before the search has started over.
+pub live survey = if @latest.grid == settings.grid {
+  @latest
+} else {
+  Survey(settings.grid, catalog.asteroids)
+}
+
+pub live tally = shortlist.tally(@survey, settings.goal, settings.budget)
+pub live listed = shortlist.shortlist(@survey, settings.goal, settings.budget)
+
+task search {
+  restart on settings.grid
+
+  grid = settings.grid
+  @latest = Survey(grid, catalog.asteroids)
+
+  // A slider passes many values on its way, and those aren't worth a search.
+  await sleep(120ms)
+
+  batch_size = transfers_a_batch.ceil_div(grid.size())
+  while not @latest.waiting().is_empty() {
+    batch: List<Asteroid> = @latest.waiting()[..min(batch_size, @latest.waiting().size)]
+    for found in await examine_all(batch, grid) { @latest.record(found) }
+  }
+}
+
+// If no worker can be loaded, the page does the work itself, and pauses to draw.
+fn examine_all(batch: List<Asteroid>, grid: Grid) -> List<Finding> {
+  if await worker.run(() => batch.map(it => finding.examine(it, grid))) is some(found) {
+    return found
+  }
+
+  await sleep(1ms)
+  batch.map(it => finding.examine(it, grid))
+}

@@ -1,0 +1,115 @@
+// The mission's settings, and the controls that are tied to them.
+import widgets/range_slider { Range }
+import ../mission { Budget, FlightDays, Mission, fuel_percent, month_start }
+import ../search/grid { step_days }
+import ../search/speed { parking_height_km }
+import ../search/transfer { Goal }
+import ../wording { month_text }
+
+const usual = Mission {}
+
+pub var goal = usual.goal
+pub var budget: Budget = usual.budget
+var months = Range { low: usual.first_month, high: usual.last_month }
+var longest_flight: FlightDays = usual.longest_flight
+
+pub live chosen = Mission {
+  goal: @goal,
+  first_month: @months.low,
+  last_month: @months.high,
+  longest_flight: @longest_flight,
+  budget: @budget,
+}
+
+pub live grid = @chosen.grid()
+
+pub view Settings() {
+  <section class="settings" aria-label="Your mission">
+    <GoalSetting/>
+    <PeriodSetting/>
+    <FlightSetting/>
+    <BudgetSetting/>
+  </section>
+}
+
+table goal_label(goal: Goal) -> Str {
+  :flyby => "Fly past"
+  :stop  => "Stop there"
+}
+
+table goal_hint(goal: Goal) -> Str {
+  :flyby => "One burn, to leave Earth. You get a brief look."
+  :stop  => "One burn to leave Earth, and one to match the asteroid's speed."
+}
+
+view GoalSetting() {
+  <div class="setting">
+    <div class="segmented" role="group" aria-label="At the asteroid">
+      for choice in Goal.all {
+        <button aria-pressed={choice == @goal} on.click={@goal = choice}>
+          {goal_label(choice)}
+        </button>
+      }
+    </div>
+    <small>{goal_hint(@goal)}</small>
+  </div>
+}
+
+view PeriodSetting() {
+  live first = month_text(month_start(@months.low))
+  live last = month_text(month_start(@months.high))
+
+  <div class="setting">
+    <header>
+      <span>"Launch"</span>
+      <output id="period">
+        if @first == @last { {@first} } else { "{@first} – {@last}" }
+      </output>
+    </header>
+    <range_slider.Slider
+      aria-label="Launch period"
+      low_label="First launch month"
+      high_label="Last launch month"
+      max={mission.month_count - 1}
+      value={edit @months}
+    />
+  </div>
+}
+
+view FlightSetting() {
+  <div class="setting">
+    <header>
+      <label for="flight">"Longest flight"</label>
+      <output id="flight-days">"{@longest_flight} days"</output>
+    </header>
+    <input
+      id="flight"
+      type="range"
+      min={mission.least_flight}
+      max={mission.most_flight}
+      step={step_days}
+      value={edit @longest_flight}
+    />
+  </div>
+}
+
+view BudgetSetting() {
+  <div class="setting">
+    <header>
+      <label for="budget">"Budget for changing speed"</label>
+      <output id="budget-speed">"{@budget} km/s"</output>
+    </header>
+    <input
+      id="budget"
+      type="range"
+      min="{mission.least_budget}"
+      max="{mission.most_budget}"
+      step="0.01"
+      value={edit @budget}
+    />
+    <small id="fuel">
+      "It counts from an orbit {parking_height_km} km above Earth. To spend it all, "
+      "{fuel_percent(@budget)}% of your craft has to be fuel."
+    </small>
+  </div>
+}
