@@ -51,6 +51,9 @@
 .finder h1 svg { flex: none; width: 2.3rem; height: 2.3rem; color: var(--in-reach); stroke-width: 1.5 }
 .finder h1 + p { margin-top: 0.6rem; color: var(--muted-foreground) }
 
+.finder > main { display: grid; gap: 1.5rem; align-content: start; min-width: 0; padding: 1.25rem }
+.finder h2 { font-size: 1.1rem }
+
 @media (width < 50rem) {
   .finder { grid-template-columns: minmax(0, 1fr) }
   .finder > aside { position: static; height: auto; border-right: 0 }

@@ -1,6 +1,7 @@
 import icons { Icon }
 import site
 import ./views/progress { Progress }
+import ./views/results { Results }
 import ./views/settings { Settings }
 
 const config = site.Config { base: "./" }
@@ -15,6 +16,6 @@ view Page() {
       <Settings/>
       <Progress/>
     </aside>
-    <main></main>
+    <main><Results/></main>
   </div>
 }

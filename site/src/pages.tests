@@ -25,3 +25,6 @@ pub fn open_spring_mission() -> BrowserTab {
   finish_search(tab)
   tab
 }
+
+// The asteroids in the shortlist's table, from the top.
+pub fn names(tab: BrowserTab) -> List<Text> { tab.texts(css(".results .row-link")) }

@@ -3,7 +3,7 @@ import worker
 import ./search/catalog { Asteroid }
 import ./search/finding { Finding }
 import ./search/grid { Grid }
-import ./search/shortlist
+import ./search/shortlist { Candidate }
 import ./search/survey { Survey }
 import ./views/settings
 
@@ -47,3 +47,11 @@ fn examine_all(batch: List<Asteroid>, grid: Grid) -> List<Finding> {
   await sleep(1ms)
   batch.map(it => finding.examine(it, grid))
 }
+
+var chosen_id: Int? = none
+
+// The asteroid that's shown in full. While the chosen one isn't listed, that's the cheapest.
+pub live shown: Candidate? =
+  @listed.first_where(it => it.asteroid.id == @chosen_id) else @listed.first()
+
+pub fn choose(id: Int) { @chosen_id = id }

@@ -1,4 +1,5 @@
-// How dates are written. They're the same for every reader, so that a class can compare its notes.
+// How dates and sizes are written. They're the same for every reader, so that a class can compare
+// its notes.
 import time { Date }
 
 const month_names = [
@@ -12,4 +13,9 @@ pub fn day_text(day: Int) -> Text {
   "{date.day} {month_text(date)}"
 }
 
+pub fn size_text(meters: Int) -> Text {
+  if meters < 1000 { "{meters} m" } else { "{(F64(meters) / 1000.0).to_fixed(1)} km" }
+}
+
+expect size_text(990) == "990 m" and size_text(1000) == "1.0 km" and size_text(12_370) == "12.4 km"
 expect day_text(21_914) == "31 Dec 2029"

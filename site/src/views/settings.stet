@@ -23,6 +23,8 @@ pub live chosen = Mission {
 
 pub live grid = @chosen.grid()
 
+pub fn set_budget(speed: Budget) { @budget = speed }
+
 pub view Settings() {
   <section class="settings" aria-label="Your mission">
     <GoalSetting/>

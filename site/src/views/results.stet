@@ -1,0 +1,99 @@
+// The shortlist, as a table to sort and search, or else what to do about its being empty.
+import fields
+import icons { Icon }
+import extra/data_table { FilterOption, column }
+import ../mission { Budget }
+import ../planner
+import ../search/catalog { Makeup }
+import ../search/shortlist { Candidate }
+import ../search/speed { Speed }
+import ../wording { day_text, size_text }
+import ./settings
+
+data Row { id: Int, name: Text, makeup: Makeup, size: Int, launch: Int, flight: Int, cost: Speed }
+Row is fields.Fields
+
+fn row_for(candidate: Candidate) -> Row {
+  (asteroid, dates) = (candidate.asteroid, candidate.transfer.dates)
+  Row {
+    id: asteroid.id,
+    name: asteroid.name,
+    makeup: asteroid.makeup,
+    size: asteroid.meters_across,
+    launch: dates.launch,
+    flight: dates.flight_days(),
+    cost: candidate.cost,
+  }
+}
+
+pub view Results() {
+  live makeups = Makeup.all.map(it => FilterOption { value: it.name, label: it.label })
+  live columns = [
+    column("name", "Asteroid"),
+    column("makeup", "Made of", options: @makeups),
+    column("size", "Size", searchable: false),
+    column("launch", "Launch", searchable: false),
+    column("flight", "Days", searchable: false),
+    column("cost", "km/s", searchable: false),
+  ]
+  live rows = planner.listed.map(row_for)
+  live table = data_table.table(@rows, row => "{row.id}", @columns, default_sort: "cost")
+
+  <section class="results" aria-label="Shortlist">
+    if @rows.is_empty() {
+      <NoResults/>
+    } else {
+      <header>
+        <h2>"Shortlist"</h2>
+        <data_table.Search table={@table} label="Find by name"/>
+        <data_table.Filter table={@table} field="makeup"/>
+      </header>
+      <data_table.Table table={@table} label="Asteroids within reach" cards={false}>
+        view cell(row, field) { <Cell row={row} field={field}/> }
+      </data_table.Table>
+      <data_table.Footer table={@table}/>
+    }
+  </section>
+}
+
+view Cell(row: Row, field: Str) {
+  match field {
+    "name" => <button
+      class="plain row-link"
+      aria-current={planner.shown?.asteroid.id == row.id}
+      on.click={planner.choose(row.id)}
+    >
+      {row.name}
+    </button>
+    "makeup" => "{row.makeup.label}"
+    "size" => "{size_text(row.size)}"
+    "launch" => "{day_text(row.launch)}"
+    "flight" => "{row.flight}"
+    else => <strong>"{row.cost}"</strong>
+  }
+}
+
+view NoResults() {
+  live cheapest = shortlist.ranked(planner.survey, settings.goal).first()
+
+  <div class="empty">
+    <Icon name={icons.telescope}/>
+    if planner.tally.waiting > 0 {
+      <h2>"Still looking"</h2>
+      <p>"Asteroids will appear here as trips to them are found."</p>
+    } else {
+      <h2>"Nothing is within reach"</h2>
+      if @cheapest is some(nearest) {
+        <p>
+          "The cheapest trip on these dates is to {nearest.asteroid.name}, for {nearest.cost} km/s."
+        </p>
+        if Budget.of(nearest.cost) is some(enough) {
+          <button class="primary" on.click={settings.set_budget(enough)}>
+            "Raise the budget to {enough} km/s"
+          </button>
+        }
+      }
+      <p>"A longer launch period or a longer flight may turn up a cheaper one."</p>
+    }
+  </div>
+}

@@ -1,0 +1,63 @@
+import test_tabs { becomes_true, css, open_tab, role }
+import ../pages { counts, finish_search, names, open_spring_mission, set_budget }
+
+with test_tabs
+
+test "each row has the asteroid's cheapest trip for the goal" {
+  tab = open_spring_mission()
+  set_budget(tab, "7.18")
+  expect tab.texts(css(".results tbody tr")) == [
+    "Sabano Stony 160 m 27 Mar 2030 130 6.69",
+    "Sabide Carbon 980 m 26 Apr 2030 170 6.70",
+    "Isketh Metal 880 m 26 Apr 2030 110 7.12",
+    "Calide Carbon 1.4 km 6 Apr 2030 190 7.18",
+  ]
+
+  tab.click("Fly past")
+  set_budget(tab, "3.24")
+  expect tab.texts(css(".results tbody tr")) == [
+    "Rosette Stony 50 m 7 Mar 2030 120 3.21",
+    "Hesette Stony 60 m 17 Mar 2030 100 3.22",
+    "Kesella Stony 60 m 6 Apr 2030 150 3.24",
+  ]
+}
+
+test "raising the budget only adds rows" {
+  tab = open_spring_mission()
+  var before = List<Text>()
+  for budget in ["6.68", "6.69", "7.12", "7.33", "8.17", "10"] {
+    set_budget(tab, budget)
+    after = names(tab)
+    expect after.size > before.size or budget == "6.68"
+    expect after[..before.size] == before and after.size == counts(tab)[0]
+    before = after
+  }
+}
+
+test "rows appear while others are still waiting" {
+  tab = open_tab("/")
+  expect tab.is_visible("Still looking") and not tab.is_visible("Nothing is within reach")
+  expect becomes_true(1s, () => not names(tab).is_empty())
+  expect names(tab) == ["Novide"] and counts(tab)[2] > 400
+}
+
+test "the table can be sorted, searched and filtered, which changes no count" {
+  tab = open_spring_mission()
+  tab.click(role(:button, "Days"))
+  expect names(tab)[..3] == ["Isketh", "Pella", "Sabano"]
+  tab.type("Find by name", "sab")
+  expect names(tab) == ["Sabano", "Sabide"]
+  tab.type("Find by name", "")
+  tab.click(css(".results > header button"))
+  tab.click(css("label", showing: "Metal"))
+  expect names(tab) == ["Isketh", "Pella", "Talora"] and counts(tab) == [8, 472, 0]
+}
+
+test "an empty shortlist offers the least budget that would reach something" {
+  tab = open_spring_mission()
+  set_budget(tab, "5")
+  expect tab.is_visible("Nothing is within reach")
+  expect tab.is_visible("The cheapest trip on these dates is to Sabano, for 6.69 km/s.")
+  tab.click("Raise the budget to 6.69 km/s")
+  expect names(tab) == ["Sabano"] and tab.value("Budget for changing speed") == "6.69"
+}
