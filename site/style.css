@@ -3,7 +3,7 @@
 @palette { color: #4fd8c0; gray: cool }
 
 /* Each view has its own sheet beside it. This one has the colors, and the page's columns. */
-:root {
+:root:has(.dark), .finder {
   --space: #080c18;
   --panel: #0f1526;
   --line: #222b45;
@@ -12,12 +12,16 @@
   --popover: #141b30;
   --border: var(--line);
   --muted: #182038;
+  --secondary: #1c2540;
+  --accent: #16203a;
+  --input: #5a6790;
   --muted-foreground: #98a4c2;
   --font-size: 14px;
 
   --in-reach: #5eead4;
   --nothing-found: #566184;
   --waiting: #a78bfa;
+  --craft: #ffb454;
 
   font-variant-numeric: tabular-nums;
 }
@@ -30,11 +34,11 @@
 
 .finder {
   display: grid;
-  grid-template-columns: 19rem minmax(0, 1fr);
+  grid-template-columns: 19rem minmax(0, 1fr) minmax(0, 0.92fr);
   min-height: 100dvh;
 }
 
-.finder > aside {
+.finder > aside, .finder > article {
   position: sticky;
   top: 0;
   display: flex;
@@ -44,17 +48,19 @@
   padding: 1.25rem;
   overflow-y: auto;
   background: var(--panel);
-  border-right: 1px solid var(--line);
 }
+
+.finder > aside { border-right: 1px solid var(--line) }
+.finder > article { gap: 0.8rem; border-left: 1px solid var(--line) }
 
 .finder h1 { display: flex; gap: 0.6rem; align-items: center; font-size: 1.25rem; line-height: 1.15 }
 .finder h1 svg { flex: none; width: 2.3rem; height: 2.3rem; color: var(--in-reach); stroke-width: 1.5 }
 .finder h1 + p { margin-top: 0.6rem; color: var(--muted-foreground) }
 
 .finder > main { display: grid; gap: 1.5rem; align-content: start; min-width: 0; padding: 1.25rem }
-.finder h2 { font-size: 1.1rem }
+.finder > main h2 { margin-block: 0; font-size: 1.1rem }
 
 @media (width < 50rem) {
   .finder { grid-template-columns: minmax(0, 1fr) }
-  .finder > aside { position: static; height: auto; border-right: 0 }
+  .finder > aside, .finder > article { position: static; height: auto; border-inline: 0 }
 }

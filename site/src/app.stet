@@ -1,5 +1,7 @@
 import icons { Icon }
 import site
+import ./planner
+import ./views/detail { Detail }
 import ./views/progress { Progress }
 import ./views/results { Results }
 import ./views/settings { Settings }
@@ -17,5 +19,10 @@ view Page() {
       <Progress/>
     </aside>
     <main><Results/></main>
+    <article id="detail" aria-label="Chosen asteroid">
+      if planner.shown is some(shown) {
+        <Detail key={(shown.asteroid.id, settings.grid, settings.goal)} candidate={shown}/>
+      }
+    </article>
   </div>
 }

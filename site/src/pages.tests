@@ -28,3 +28,24 @@ pub fn open_spring_mission() -> BrowserTab {
 
 // The asteroids in the shortlist's table, from the top.
 pub fn names(tab: BrowserTab) -> List<Text> { tab.texts(css(".results .row-link")) }
+
+pub fn choose(tab: BrowserTab, name: Str) { tab.click(css(".results .row-link", text: name)) }
+
+pub fn shown_name(tab: BrowserTab) -> Text { tab.texts(css("#detail h2")).join("") }
+
+// The trip's launch, its arrival and its total.
+pub fn figures(tab: BrowserTab) -> List<Text> { tab.texts(css(".trip dl > div")) }
+
+// The cells of a chart that are in the bright bands, each as its column and its row from the top.
+pub fn bright_cells(tab: BrowserTab, chart: Str) -> List<(Int, Int)> {
+  var cells = List<(Int, Int)>()
+  for band in 0..8 {
+    path = tab.attribute(css("{chart} path.band-{band}"), "d") else panic("a band has a path")
+    for run in path.replace("h-1z", "").replace("h1v", " ").split('M') {
+      [column, top, height] = run.words().list().filter_map(it => it.to_int()) else continue
+      for row in top..top + height { cells.push((column, row)) }
+    }
+  }
+
+  cells.sorted()
+}

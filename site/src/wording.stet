@@ -17,5 +17,10 @@ pub fn size_text(meters: Int) -> Text {
   if meters < 1000 { "{meters} m" } else { "{(F64(meters) / 1000.0).to_fixed(1)} km" }
 }
 
+pub fn miss_text(km: F64) -> Text {
+  if km < 0.001 { "under a meter" } else { size_text((km * 1000.0).ceil().to_int_clamped()) }
+}
+
+expect miss_text(0.0009) == "under a meter" and miss_text(0.0421) == "43 m"
 expect size_text(990) == "990 m" and size_text(1000) == "1.0 km" and size_text(12_370) == "12.4 km"
 expect day_text(21_914) == "31 Dec 2029"

@@ -1,0 +1,60 @@
+.band-0 { --shade: #fdf3a7 }
+.band-1 { --shade: #d3ee7c }
+.band-2 { --shade: #97e27f }
+.band-3 { --shade: #5ad394 }
+.band-4 { --shade: #2fbfa7 }
+.band-5 { --shade: #22a6b3 }
+.band-6 { --shade: #268bb8 }
+.band-7 { --shade: #3570b8 }
+.band-8 { --shade: #303a60 }
+.band-9 { --shade: #283153 }
+.band-10 { --shade: #212946 }
+.band-11 { --shade: #1a213a }
+
+.shades { position: relative; height: 100% }
+.shades svg { position: absolute; width: 100%; height: 100%; shape-rendering: crispEdges }
+.shades path { fill: var(--shade) }
+
+.cheapest, .marked { position: absolute; border-radius: 50%; translate: -50% 50%; pointer-events: none }
+.cheapest { width: 9px; height: 9px; border: 1.5px solid white; box-shadow: 0 0 0 1.5px var(--space) }
+.marked { width: 17px; height: 17px; border: 2px solid var(--craft); box-shadow: 0 0 0 1.5px var(--space) }
+
+.chart {
+  display: grid;
+  grid-template:
+    "choice choice" auto
+    "up plot" var(--plot-height, 13rem)
+    ". across" 1.3rem
+    ". axis" auto
+    "legend legend" auto / 4.1rem minmax(0, 1fr);
+  margin: 0;
+  font-size: 0.78rem;
+  color: var(--muted-foreground);
+}
+
+.segmented { grid-area: choice; justify-self: start; margin-bottom: 0.6rem }
+.axis { grid-area: axis; text-align: center }
+
+.plot {
+  position: relative;
+  grid-area: plot;
+  cursor: crosshair;
+  background: #0b1020;
+  box-shadow: 0 0 0 1px var(--line);
+}
+
+.ticks { position: relative; white-space: nowrap }
+.ticks span { position: absolute }
+.ticks span::after { position: absolute; content: ""; background: var(--muted-foreground) }
+.up { grid-area: up }
+.up span { right: 0; padding-right: 0.5rem; translate: 0 50% }
+.up span::after { top: 50%; right: 0; width: 4px; height: 1px }
+.across { grid-area: across }
+.across span { padding-top: 0.3rem; translate: -50% 0 }
+.across span::after { top: 0; left: 50%; width: 1px; height: 4px }
+
+figcaption { display: flex; grid-area: legend; align-items: center; margin-top: 0.4rem; font-size: inherit; white-space: nowrap }
+figcaption i { flex: 1; height: 0.55rem; background: var(--shade) }
+figcaption > :first-child { margin-right: 0.4rem }
+figcaption > :last-child { margin-left: 0.4rem }
+figcaption strong { margin-inline: 0.4rem; color: var(--foreground) }

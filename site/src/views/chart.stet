@@ -1,0 +1,116 @@
+// The chart of what a trip to one asteroid costs, by its departure and its arrival.
+import ../pictures/axes { Axes, Cell, Upward }
+import ../pictures/shading { Scale, band_count, bright_bands }
+import ../planner
+import ../search/catalog
+import ../search/transfer { Dates }
+import ../wording { day_text }
+import ./settings
+
+var upward = Upward.arrival
+
+live axes = Axes { grid: settings.grid, upward: @upward }
+
+live scale = Scale {
+  cheapest: planner.listed.first()?.cost else settings.budget,
+  budget: settings.budget,
+}
+
+// The colored cells, with a ring around the cheapest. This is all that a finalist's card shows.
+pub view Shades(id: Int, cheapest: Dates) {
+  live prices = shading.prices(catalog.asteroids[id].orbit, settings.grid, settings.goal)
+  live paths = shading.band_paths(@prices, @axes, @scale)
+
+  <div class="shades">
+    <svg
+      viewBox="0 0 {@axes.columns()} {@axes.rows()}"
+      preserveAspectRatio="none"
+      aria-hidden="true"
+    >
+      for band, path in @paths key band { <path class="band-{band}" d={path}/> }
+    </svg>
+    <Marker class="cheapest" dates={cheapest}/>
+  </div>
+}
+
+view Marker(dates: Dates, ...span) {
+  live place = @axes.place_of(dates)
+
+  <span style.left="{@place.0 * 100.0}%" style.bottom="{@place.1 * 100.0}%" ...></span>
+}
+
+// `on.point` tells of the dates under the pointer, or none when it leaves. `on.pick` tells of those
+// that were clicked, or reached with the arrow keys.
+pub view Chart(id: Int, cheapest: Dates, marked: Dates, on.point: Dates?, on.pick: Dates) {
+  fn step(event: KeyEvent) {
+    (across, up) = direction(event.key) else return
+    event.prevent_default()
+    cell = @axes.cell_of(marked)
+    on.pick(@axes.dates_near(Cell { column: cell.column + across, row: cell.row + up }))
+  }
+
+  <figure class="chart">
+    <UpwardChoice/>
+    <div class="ticks up" aria-hidden="true">
+      for tick in @axes.ticks_up() {
+        <span style.bottom="{tick.along * 100.0}%">{tick.label}</span>
+      }
+    </div>
+    <div
+      class="plot"
+      role="slider"
+      tabindex="0"
+      aria-label="Dates on the cost chart"
+      aria-valuemax={@axes.columns() - 1}
+      aria-valuenow={@axes.cell_of(marked).column}
+      aria-valuetext="Launch {day_text(marked.launch)}, arrive {day_text(marked.arrival)}"
+      on.pointermove={if not event.touch { on.point(dates_under(event)) }}
+      on.pointerleave={on.point(none)}
+      on.click={on.pick(dates_under(event))}
+      on.keydown={step(event)}
+    >
+      <Shades id={id} cheapest={cheapest}/>
+      <Marker class="marked" dates={marked}/>
+    </div>
+    <div class="ticks across" aria-hidden="true">
+      for tick in @axes.ticks_across() {
+        <span style.left="{tick.along * 100.0}%">{tick.label}</span>
+      }
+    </div>
+    <span class="axis">"Launch date"</span>
+    <Legend/>
+  </figure>
+}
+
+fn dates_under(event: PointerEvent) -> Dates {
+  @axes.dates_at(event.x / event.width, 1.0 - event.y / event.height)
+}
+
+table direction(key: Str) -> (Int, Int)? {
+  "ArrowLeft"  => (-1, 0)
+  "ArrowRight" => (1, 0)
+  "ArrowDown"  => (0, -1)
+  "ArrowUp"    => (0, 1)
+  else         => none
+}
+
+view UpwardChoice() {
+  <div class="segmented" role="group" aria-label="Up the side of the chart">
+    for choice in Upward.all {
+      <button class="small" aria-pressed={choice == @upward} on.click={@upward = choice}>
+        {choice.label}
+      </button>
+    }
+  </div>
+}
+
+view Legend() {
+  <figcaption>
+    <span>"{@scale.cheapest}"</span>
+    for band in 0..band_count {
+      if band == bright_bands { <strong>"{@scale.budget} km/s"</strong> }
+      <i class="band-{band}"></i>
+    }
+    <span>"over budget"</span>
+  </figcaption>
+}

@@ -1,0 +1,16 @@
+hgroup { display: grid; gap: 0.1rem }
+hgroup h2 { font-size: 1.5rem }
+hgroup p { margin: 0; font-size: 0.85rem; color: var(--muted-foreground) }
+
+.trip { display: grid; gap: 0.35rem }
+.trip header { display: flex; align-items: center; justify-content: space-between; height: 1.4rem }
+.trip h3 { font-size: 0.95rem; color: var(--craft) }
+.trip small, .trip .link { font-size: 0.78rem }
+.trip small { color: var(--muted-foreground) }
+
+dl { display: grid; grid-template-columns: repeat(3, 1fr); gap: 0.5rem; margin: 0; white-space: nowrap }
+dl div { display: block }
+dt, dd { margin: 0; font-size: 0.8rem; color: var(--muted-foreground) }
+dt + dd { font-size: 1.05rem; font-weight: 600; line-height: 1.3; color: var(--foreground) }
+.total dt + dd { color: var(--in-reach) }
+.total.over dd { color: #fb8f8f }

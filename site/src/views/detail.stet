@@ -1,0 +1,97 @@
+// One asteroid in full: its cheapest trip, or any other that the student points at on its chart.
+import ../search/catalog { Asteroid }
+import ../search/shortlist { Candidate }
+import ../search/transfer { Dates, Transfer, tolerance_km }
+import ../wording { day_text, miss_text, size_text }
+import ./chart { Chart }
+import ./settings
+
+// Give it a key that changes with the asteroid, the grid and the goal, so that the dates that were
+// picked for one of those aren't kept for the next.
+pub view Detail(candidate: Candidate) {
+  var picked: Dates? = none
+  var pointed: Dates? = none
+
+  live asteroid = candidate.asteroid
+  live cheapest = candidate.transfer.dates
+  live dates = @pointed else @picked else @cheapest
+  live trip = transfer.on_dates(@asteroid.orbit, @dates)
+
+  fn pick(dates: Dates?) { (@picked, @pointed) = (dates, none) }
+
+  <Heading asteroid={@asteroid}/>
+  <section class="trip" aria-label="Trip">
+    <header>
+      <h3>
+        if @dates == @cheapest { "Cheapest trip" } else { "Another trip" }
+      </h3>
+      if (@picked else @cheapest) != @cheapest {
+        <button class="link" on.click={pick(none)}>"Back to the cheapest"</button>
+      } else {
+        <small>"Pick other dates on the chart"</small>
+      }
+    </header>
+    if @trip is some(trip) {
+      <Figures trip={trip}/>
+    } else {
+      <p>"No transfer was found on these dates."</p>
+    }
+  </section>
+  <Chart
+    id={@asteroid.id}
+    cheapest={@cheapest}
+    marked={@dates}
+    on.point={@pointed = value}
+    on.pick={pick(value)}
+  />
+}
+
+view Heading(asteroid: Asteroid) {
+  live orbit = asteroid.orbit
+
+  <hgroup>
+    <h2>{asteroid.name}</h2>
+    <p>
+      "{asteroid.family.label} · {asteroid.makeup.label} · {size_text(asteroid.meters_across)} · "
+      "{@orbit.nearest().to_fixed(2)}–{@orbit.farthest().to_fixed(2)} au from the sun, "
+      "tilted {@orbit.inclination.to_fixed(1)}°"
+    </p>
+  </hgroup>
+}
+
+view Figures(trip: Transfer) {
+  live cost = trip.cost(settings.goal)
+  live is_over = @cost > settings.budget
+
+  <dl aria-live="polite">
+    <div>
+      <dt>"Launch"</dt>
+      <dd>{day_text(trip.dates.launch)}</dd>
+      <dd>"burn {trip.launch_burn} km/s"</dd>
+    </div>
+    <div>
+      <dt>"{trip.dates.flight_days()} days later"</dt>
+      <dd>{day_text(trip.dates.arrival)}</dd>
+      <dd>
+        match settings.goal {
+          :flyby => "pass at {trip.passing_speed} km/s"
+          :stop => "burn {trip.passing_speed} km/s"
+        }
+      </dd>
+    </div>
+    <div class="total" class.over={@is_over}>
+      <dt>"Total"</dt>
+      <dd>"{@cost} km/s"</dd>
+      <dd>
+        if @is_over {
+          "{@cost - settings.budget} over budget"
+        } else {
+          "{settings.budget - @cost} to spare"
+        }
+      </dd>
+    </div>
+  </dl>
+  <small class="check">
+    "Flown forward, it misses by {miss_text(trip.miss_km)}. The tolerance is {tolerance_km} km."
+  </small>
+}

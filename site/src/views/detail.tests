@@ -1,0 +1,112 @@
+import test_tabs { BrowserTab, css }
+import ../pages {
+  bright_cells, choose, figures, finish_search, open_spring_mission, set_budget, shown_name,
+}
+
+with test_tabs
+
+const plot = "Dates on the cost chart"
+
+// The spring mission's chart has 6 columns and 23 rows, and a row here counts from the top.
+fn point_at_cell(tab: BrowserTab, column: Int, row: Int) {
+  box = tab.bounding_box(plot)
+  tab.point_at(plot, (F64(column) + 0.5) * box.width / 6.0, (F64(row) + 0.5) * box.height / 23.0)
+}
+
+test "the cheapest asteroid is shown, with its cheapest trip" {
+  tab = open_spring_mission()
+  expect tab.texts(css("#detail hgroup"))
+    == ["Sabano Apollo · Stony · 160 m · 0.84–1.75 au from the sun, tilted 6.4°"]
+  expect figures(tab) == [
+    "Launch 27 Mar 2030 burn 4.69 km/s",
+    "130 days later 4 Aug 2030 burn 2.00 km/s",
+    "Total 6.69 km/s 1.31 to spare",
+  ]
+  expect tab.is_visible("Flown forward, it misses by under a meter. The tolerance is 100 km.")
+}
+
+test "the chosen asteroid stays when the goal changes, and flying past pays for one burn" {
+  tab = open_spring_mission()
+  choose(tab, "Sabide")
+  tab.click("Fly past")
+  expect shown_name(tab) == "Sabide"
+  expect figures(tab) == [
+    "Launch 16 Apr 2030 burn 3.42 km/s",
+    "160 days later 23 Sep 2030 pass at 4.07 km/s",
+    "Total 3.42 km/s 4.58 to spare",
+  ]
+}
+
+test "a chosen asteroid that the budget drops isn't shown until the budget allows it again" {
+  tab = open_spring_mission()
+  choose(tab, "Calane")
+  set_budget(tab, "7")
+  expect shown_name(tab) == "Sabano"
+  set_budget(tab, "5")
+  expect tab.count(css(".trip")) == 0
+  set_budget(tab, "8")
+  expect shown_name(tab) == "Calane"
+}
+
+test "the chart is bright on just the dates that are within the budget" {
+  tab = open_spring_mission()
+  set_budget(tab, "6.74")
+  expect bright_cells(tab, ".plot") == [(2, 8), (2, 9), (2, 10), (2, 11), (2, 12)]
+  expect tab.texts(css(".chart figcaption")) == ["6.69 6.74 km/s over budget"]
+
+  choose(tab, "Sabide")
+  set_budget(tab, "7.13")
+  expect bright_cells(tab, ".plot") == [(4, 4), (5, 2), (5, 3), (5, 4)]
+  tab.click("Days in flight")
+  expect bright_cells(tab, ".plot") == [(4, 3), (5, 2), (5, 3), (5, 4)]
+  expect tab.texts(css(".ticks.up span")) == ["50 days", "100 days", "150 days", "200 days"]
+}
+
+test "the arrow keys pick other dates, stop at the chart's edge, and say when a trip costs too much" {
+  tab = open_spring_mission()
+  tab.press_in(plot, "right")
+  expect figures(tab) == [
+    "Launch 6 Apr 2030 burn 5.16 km/s",
+    "120 days later 4 Aug 2030 burn 1.61 km/s",
+    "Total 6.77 km/s 1.23 to spare",
+  ]
+
+  for key in ["right", "down"] {
+    for _ in 0..20 { tab.press(key) }
+  }
+
+  expect tab.attribute(plot, "aria-valuetext") == "Launch 26 Apr 2030, arrive 26 May 2030"
+  expect figures(tab)[2] == "Total 9.98 km/s 1.98 over budget"
+  tab.click("Back to the cheapest")
+  expect figures(tab)[2] == "Total 6.69 km/s 1.31 to spare" and tab.is_visible("Cheapest trip")
+}
+
+test "pointing previews a trip, and a click keeps it" {
+  tab = open_spring_mission()
+  point_at_cell(tab, 0, 5)
+  expect figures(tab)[2] == "Total 7.91 km/s 0.09 to spare" and tab.is_visible("Another trip")
+  expect tab.bounding_box(css(".marked")).x < tab.bounding_box(css(".plot .cheapest")).x - 50.0
+  tab.hover(css("h1"))
+  expect figures(tab)[2] == "Total 6.69 km/s 1.31 to spare"
+
+  point_at_cell(tab, 4, 8)
+  tab.pointer_down()
+  tab.pointer_up()
+  tab.hover(css("h1"))
+  expect figures(tab)[2] == "Total 7.04 km/s 0.96 to spare"
+}
+
+test "picked dates outlast a new budget, but not a new asteroid, goal or grid" {
+  tab = open_spring_mission()
+  tab.press_in(plot, "up")
+  set_budget(tab, "9")
+  expect tab.is_visible("Another trip")
+  match each("asteroid", "goal", "grid") {
+    "asteroid" => choose(tab, "Sabide")
+    "goal" => tab.click("Fly past")
+    else => tab.type("Longest flight", "130")
+  }
+
+  finish_search(tab)
+  expect tab.is_visible("Cheapest trip")
+}
