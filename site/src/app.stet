@@ -2,6 +2,7 @@ import icons { Icon }
 import site
 import ./planner
 import ./views/detail { Detail }
+import ./views/finalists { Finalists }
 import ./views/progress { Progress }
 import ./views/results { Results }
 import ./views/settings { Settings }
@@ -18,7 +19,10 @@ view Page() {
       <Settings/>
       <Progress/>
     </aside>
-    <main><Results/></main>
+    <main>
+      if not planner.finalists.is_empty() { <Finalists/> }
+      <Results/>
+    </main>
     <article id="detail" aria-label="Chosen asteroid">
       if planner.shown is some(shown) {
         <Detail key={(shown.asteroid.id, settings.grid, settings.goal)} candidate={shown}/>

@@ -55,3 +55,16 @@ pub live shown: Candidate? =
   @listed.first_where(it => it.asteroid.id == @chosen_id) else @listed.first()
 
 pub fn choose(id: Int) { @chosen_id = id }
+
+pub var starred: List<Int> = []
+
+pub live finalists = shortlist.finalists(@survey, settings.goal, settings.budget, @starred)
+
+// The starred asteroids that have been examined, and aren't on the shortlist.
+pub live starred_out_of_reach = shortlist.with_standing(
+  @survey, settings.goal, settings.budget, :nothing_found,
+).filter(it => @starred.has(it.id))
+
+pub fn toggle_star(id: Int) {
+  if @starred.has(id) { @starred.retain(it => it != id) } else { @starred.push(id) }
+}

@@ -42,6 +42,20 @@ proof fn counts_agree(findings: [Finding], goal: Goal, budget: Speed) {
   if findings.size > 0 { counts_agree(findings[..findings.size - 1], goal, budget) }
 }
 
+pub const leader_count = 3
+
+// The cheapest few, and any that the student has starred. The budget is applied last, so that an
+// asteroid that comes within reach can't push another out.
+pub fn finalists(survey: Survey, goal: Goal, budget: Speed, starred: [Int]) -> List<Candidate> {
+  claim every finalist in result { is_flyable(finalist, survey, goal, budget) }
+
+  all = ranked(survey, goal)
+  leaders = all[..min(leader_count, all.size)]
+  all
+    .filter(it => lists(leaders, it.asteroid.id) or starred.has(it.asteroid.id))
+    .filter(it => it.cost <= budget)
+}
+
 pub fn is_in_reach(finding: Finding, goal: Goal, budget: Speed) -> Bool {
   finding.best(goal) is some(best) and best.cost(goal) <= budget
 }
@@ -92,6 +106,19 @@ pub proof fn more_budget_removes_nothing(survey: Survey, goal: Goal, low: Speed,
   require low <= high
   claim every listed in shortlist(survey, goal, low) {
     lists(shortlist(survey, goal, high), listed.asteroid.id)
+  }
+}
+
+pub proof fn more_budget_removes_no_finalist(
+  survey: Survey,
+  goal: Goal,
+  low: Speed,
+  high: Speed,
+  starred: [Int],
+) {
+  require low <= high
+  claim every finalist in finalists(survey, goal, low, starred) {
+    lists(finalists(survey, goal, high, starred), finalist.asteroid.id)
   }
 }
 

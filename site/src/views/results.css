@@ -1,4 +1,4 @@
-.results { display: grid; grid-template-columns: minmax(0, 1fr); gap: 0.7rem }
+.results { display: grid; grid-template-columns: minmax(0, 1fr); gap: 0.7rem; container-type: inline-size }
 
 header { display: flex; flex-wrap: wrap; gap: 0.5rem; align-items: center }
 header h2 { margin-right: auto }
@@ -8,3 +8,14 @@ header :global(input) { width: 10rem }
 strong { color: var(--in-reach) }
 
 .empty { padding-block: 4rem }
+
+.results :global(:is(th, td)) { padding-inline: 0.35rem }
+
+/* A narrow table does without what an asteroid is made of, and then without its size. */
+@container (width < 28.5rem) {
+  .results :global(:is(th, td):nth-child(2)) { display: none }
+}
+
+@container (width < 24rem) {
+  .results :global(:is(th, td):nth-child(3)) { display: none }
+}

@@ -9,6 +9,7 @@ import ../search/shortlist { Candidate }
 import ../search/speed { Speed }
 import ../wording { day_text, size_text }
 import ./settings
+import ./star { Star }
 
 data Row { id: Int, name: Text, makeup: Makeup, size: Int, launch: Int, flight: Int, cost: Speed }
 Row is fields.Fields
@@ -35,6 +36,7 @@ pub view Results() {
     column("launch", "Launch", searchable: false),
     column("flight", "Days", searchable: false),
     column("cost", "km/s", searchable: false),
+    data_table.actions_column("Star", width: 48),
   ]
   live rows = planner.listed.map(row_for)
   live table = data_table.table(@rows, row => "{row.id}", @columns, default_sort: "cost")
@@ -69,7 +71,8 @@ view Cell(row: Row, field: Str) {
     "size" => "{size_text(row.size)}"
     "launch" => "{day_text(row.launch)}"
     "flight" => "{row.flight}"
-    else => <strong>"{row.cost}"</strong>
+    "cost" => <strong>"{row.cost}"</strong>
+    else => <Star id={row.id}/>
   }
 }
 

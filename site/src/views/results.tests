@@ -61,3 +61,10 @@ test "an empty shortlist offers the least budget that would reach something" {
   tab.click("Raise the budget to 6.69 km/s")
   expect names(tab) == ["Sabano"] and tab.value("Budget for changing speed") == "6.69"
 }
+
+test "the table fits its column, on a laptop and on a phone" {
+  tab = open_spring_mission()
+  tab.resize(each(1280, 390), 800)
+  (star, column) = (tab.bounding_box("Star Pella"), tab.bounding_box(css(".results")))
+  expect star.x + star.width <= column.x + column.width
+}
