@@ -1,7 +1,7 @@
 import icons { Icon }
 import site
 import ./planner
-import ./views/detail { Detail }
+import ./views/detail { Detail, NoDetail }
 import ./views/finalists { Finalists }
 import ./views/progress { Progress }
 import ./views/results { Results }
@@ -26,6 +26,8 @@ view Page() {
     <article id="detail" aria-label="Chosen asteroid">
       if planner.shown is some(shown) {
         <Detail key={(shown.asteroid.id, settings.grid, settings.goal)} candidate={shown}/>
+      } else {
+        <NoDetail/>
       }
     </article>
   </div>

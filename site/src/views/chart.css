@@ -23,7 +23,7 @@
   display: grid;
   grid-template:
     "choice choice" auto
-    "up plot" var(--plot-height, 13rem)
+    "up plot" clamp(10rem, 24dvh, 20rem)
     ". across" 1.3rem
     ". axis" auto
     "legend legend" auto / 4.1rem minmax(0, 1fr);

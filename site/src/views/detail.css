@@ -1,4 +1,19 @@
-hgroup { display: grid; gap: 0.1rem }
+/* The map runs to the edges of its column, and takes whatever height the chart leaves. */
+.stage {
+  position: relative;
+  display: flex;
+  flex: 1 0 20rem;
+  flex-direction: column;
+  margin: -1.25rem -1.25rem 0;
+  padding: 1rem 1.25rem 0.5rem;
+  overflow: hidden;
+  background: #050812;
+  border-bottom: 1px solid var(--line);
+}
+
+.stage.whole { margin-bottom: -1.25rem }
+
+hgroup { z-index: 1; display: grid; gap: 0; text-shadow: 0 0 6px #050812, 0 0 3px #050812 }
 hgroup h2 { font-size: 1.5rem }
 hgroup p { margin: 0; font-size: 0.85rem; color: var(--muted-foreground) }
 

@@ -4,6 +4,7 @@ import ../search/shortlist { Candidate }
 import ../search/transfer { Dates, Transfer, tolerance_km }
 import ../wording { day_text, miss_text, size_text }
 import ./chart { Chart }
+import ./map { CatalogMap, TripMap }
 import ./settings
 
 // Give it a key that changes with the asteroid, the grid and the goal, so that the dates that were
@@ -19,7 +20,10 @@ pub view Detail(candidate: Candidate) {
 
   fn pick(dates: Dates?) { (@picked, @pointed) = (dates, none) }
 
-  <Heading asteroid={@asteroid}/>
+  <div class="stage">
+    <Heading asteroid={@asteroid}/>
+    if @trip is some(trip) { <TripMap candidate={candidate} trip={trip}/> }
+  </div>
   <section class="trip" aria-label="Trip">
     <header>
       <h3>
@@ -44,6 +48,16 @@ pub view Detail(candidate: Candidate) {
     on.point={@pointed = value}
     on.pick={pick(value)}
   />
+}
+
+pub view NoDetail() {
+  <div class="stage whole">
+    <hgroup>
+      <h2>"The catalog"</h2>
+      <p>"Where every asteroid is on {day_text(settings.grid.first_day)}"</p>
+    </hgroup>
+    <CatalogMap/>
+  </div>
 }
 
 view Heading(asteroid: Asteroid) {
