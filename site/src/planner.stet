@@ -1,5 +1,7 @@
 // The page's state: the search for the present mission, and what it has found so far.
+import router
 import worker
+import ./link { Work }
 import ./search/catalog { Asteroid }
 import ./search/finding { Finding }
 import ./search/grid { Grid }
@@ -48,7 +50,7 @@ fn examine_all(batch: List<Asteroid>, grid: Grid) -> List<Finding> {
   batch.map(it => finding.examine(it, grid))
 }
 
-var chosen_id: Int? = none
+var chosen_id = settings.opened.chosen
 
 // The asteroid that's shown in full. While the chosen one isn't listed, that's the cheapest.
 pub live shown: Candidate? =
@@ -56,7 +58,7 @@ pub live shown: Candidate? =
 
 pub fn choose(id: Int) { @chosen_id = id }
 
-pub var starred: List<Int> = []
+pub var starred = settings.opened.starred
 
 pub live finalists = shortlist.finalists(@survey, settings.goal, settings.budget, @starred)
 
@@ -67,4 +69,14 @@ pub live starred_out_of_reach = shortlist.with_standing(
 
 pub fn toggle_star(id: Int) {
   if @starred.has(id) { @starred.retain(it => it != id) } else { @starred.push(id) }
+}
+
+live work = Work { mission: settings.chosen, starred: @starred, chosen: @chosen_id }
+
+task keep_address {
+  restart on @work
+
+  // Some browsers refuse a page that changes its address as often as a slider moves.
+  await sleep(250ms)
+  router.replace(@work.address())
 }

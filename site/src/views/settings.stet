@@ -1,17 +1,20 @@
 // The mission's settings, and the controls that are tied to them.
+import router
 import widgets/range_slider { Range }
+import ../link
 import ../mission { Budget, FlightDays, Mission, fuel_percent, month_start }
 import ../search/grid { step_days }
 import ../search/speed { parking_height_km }
 import ../search/transfer { Goal }
 import ../wording { month_text }
 
-const usual = Mission {}
+// What the address held when the page was opened.
+pub var opened = link.read_work(name => router.query(name))
 
-pub var goal = usual.goal
-pub var budget: Budget = usual.budget
-var months = Range { low: usual.first_month, high: usual.last_month }
-var longest_flight: FlightDays = usual.longest_flight
+pub var goal = @opened.mission.goal
+pub var budget: Budget = @opened.mission.budget
+var months = Range { low: @opened.mission.first_month, high: @opened.mission.last_month }
+var longest_flight: FlightDays = @opened.mission.longest_flight
 
 pub live chosen = Mission {
   goal: @goal,

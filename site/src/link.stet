@@ -1,0 +1,59 @@
+// The student's work is kept in the page's address, so that it outlasts a reload and can be shared.
+import time
+import ./mission { Budget, FlightDays, Mission, Month, first_year, month_start }
+import ./search/catalog
+import ./search/grid { step_days }
+import ./search/speed { Speed }
+import ./search/transfer { Goal }
+
+pub data Work { mission: Mission = Mission {}, starred: List<Int> = [], chosen: Int? = none }
+
+pub fn Work.address(self) -> Href {
+  Mission { goal, first_month, last_month, longest_flight, budget } = @mission
+  (from, to) = (month_code(first_month), month_code(last_month))
+  stars = @starred.map(name_of).join("-")
+  show = @chosen.map(name_of) else ""
+  "?goal={goal.name}&from={from}&to={to}&days={longest_flight}&budget={budget}&stars={stars}&show={show}"
+}
+
+// Anyone can edit an address, so a part that's missing or makes no sense gets its usual value.
+pub fn read_work(query: fn(Str) -> Text?) -> Work {
+  usual = Mission {}
+  first_month = read_month(query("from") else "") else usual.first_month
+  mission = Mission {
+    goal: Goal.from_name(query("goal") else "") else usual.goal,
+    first_month,
+    last_month: max(first_month, read_month(query("to") else "") else usual.last_month),
+    longest_flight: read_flight(query("days") else "") else usual.longest_flight,
+    budget: read_budget(query("budget") else "") else usual.budget,
+  }
+
+  var starred = List<Int>()
+  for name in (query("stars") else "").split('-') {
+    if id_of(name) is some(id) and not starred.has(id) { starred.push(id) }
+  }
+
+  Work { mission, starred, chosen: id_of(query("show") else "") }
+}
+
+// As in 2029-01.
+fn month_code(month: Month) -> Text {
+  date = month_start(month)
+  "{date.year}-{Int(date.month).zero_pad(2)}"
+}
+
+fn read_month(code: Str) -> Month? {
+  date = try time.Date.parse("{code}-01")
+  Month.of((Int(date.year) - first_year) * 12 + date.month - 1)
+}
+
+// The slider has only the grid's own lengths, and rounding down to one of those loses no trip.
+fn read_flight(text: Str) -> FlightDays? {
+  FlightDays.of((try text.to_int()) / step_days * step_days)
+}
+
+fn read_budget(text: Str) -> Budget? { Budget.of(try Speed.read(text)) }
+
+fn name_of(id: Int) -> Text { catalog.asteroids[id].name }
+
+fn id_of(name: Str) -> Int? { catalog.asteroids.find_where(it => it.name == name) }

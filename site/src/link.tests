@@ -1,0 +1,50 @@
+import test_tabs { css, open_tab, wait }
+import ./pages { choose, counts, finish_search, open_spring_mission, shown_name }
+
+fn work_in(query: Str) -> Work {
+  parts =
+    Map.of(query.split('&').list(), part => (copy part.cut('=').0, copy (part.cut('=').1 else "")))
+  read_work(name => parts.get(name))
+}
+
+test "every mission is read back from its address" (asked: Mission, star: u8, chosen: u8?) {
+  mission = Mission { ..asked, longest_flight: asked.longest_flight / 10 * 10 }
+  work = Work { mission, starred: [479, Int(star)], chosen: chosen.map(it => Int(it)) }
+  expect work_in("{work.address()}"[1..]) == work
+}
+
+test "a part that makes no sense gets its usual value" {
+  expect work_in(
+    each(
+      "",
+      "goal=land&from=2027-12&to=2038-01&days=59&budget=12.01&stars=Ceres--&show=26",
+      "from=2029-13&to=soon&days=-9223372036854775808&budget=NaN",
+      "days=99999999999999999999&budget=5.555",
+    )
+  ) == Work {}
+}
+
+expect work_in("from=2033-05&to=2031-01").mission == Mission { first_month: 64, last_month: 64 }
+expect work_in("days=199").mission.longest_flight == 190
+expect work_in("stars=Pella-Sabano-Pella").starred == [148, 26]
+
+test "the settings, the stars and the chosen asteroid outlast a reload" with test_tabs {
+  tab = open_spring_mission()
+  tab.click("Star Pella")
+  choose(tab, "Talora")
+  wait(1s)
+  expect tab.address()
+    == "/?goal=stop&from=2030-03&to=2030-04&days=200&budget=8.00&stars=Pella&show=Talora"
+
+  tab.reload()
+  finish_search(tab)
+  expect counts(tab) == [8, 472, 0] and shown_name(tab) == "Talora"
+  expect tab.texts(css(".finalists .name")) == ["Sabano", "Sabide", "Isketh", "Pella"]
+}
+
+test "a link opens its own mission" with test_tabs {
+  tab = open_tab("/?goal=flyby&from=2030-03&to=2030-04&days=200&budget=3.5")
+  finish_search(tab)
+  expect counts(tab) == [17, 463, 0]
+  expect tab.texts(css("output")) == ["Mar 2030 – Apr 2030", "200 days", "3.50 km/s"]
+}
