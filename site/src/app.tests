@@ -1,5 +1,7 @@
 import test_tabs { becomes_true, css, open_tab, wait }
-import ./pages { counts, finish_search, open_spring_mission, set_budget, set_spring_mission }
+import ./pages {
+  choose, counts, finish_search, open_spring_mission, set_budget, set_spring_mission, shown_name,
+}
 
 with test_tabs
 
@@ -54,4 +56,13 @@ test "each asteroid has a dot in its own place, which shows its standing" {
 
   expect dots.map(it => it.bytes.count(byte => byte == 'M')) == counts(tab)
   expect dots[0] == "M23.5 0.5h0"
+}
+
+test "a new search begins with the chosen asteroid and the last one's leaders" {
+  tab = open_spring_mission()
+  choose(tab, "Calide")
+  tab.type("Longest flight", "720")
+  expect becomes_true(1s, () => counts(tab)[2] < 480)
+  expect counts(tab)[2] > 400 and shown_name(tab) == "Calide"
+  expect tab.count(css(".row-link", text: "Sabide")) == 1
 }

@@ -28,7 +28,7 @@ task search {
   restart on settings.grid
 
   grid = settings.grid
-  @latest = Survey(grid, catalog.asteroids)
+  @latest = @latest.started_over(grid, likely_ids())
 
   // A slider passes many values on its way, and those aren't worth a search.
   await sleep(120ms)
@@ -38,6 +38,13 @@ task search {
     batch: List<Asteroid> = @latest.waiting()[..min(batch_size, @latest.waiting().size)]
     for found in await examine_all(batch, grid) { @latest.record(found) }
   }
+}
+
+// The student's own asteroids are examined first, and then those that were cheapest on the last
+// dates, so that the top of the shortlist settles long before the search ends.
+fn likely_ids() -> List<Int> {
+  own = if @chosen_id is some(id) { [id] + @starred } else { @starred }
+  own + shortlist.ranked(@latest, settings.goal).map(it => it.asteroid.id)
 }
 
 // If no worker can be loaded, the page does the work itself, and pauses to draw.

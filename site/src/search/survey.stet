@@ -18,6 +18,14 @@ pub fn Survey.new(grid: Grid, take asteroids: List<Asteroid>) -> Survey {
   Survey { grid, asteroids, findings: [] }
 }
 
+// A survey of the same asteroids on another grid. It begins with the ids in `first`, in that order.
+pub fn Survey.started_over(self, grid: Grid, first: [Int]) -> Survey {
+  claim result.grid == grid and result.findings.is_empty()
+  claim is_permutation(result.asteroids, @asteroids)
+
+  Survey(grid, @asteroids.sorted_by(it => first.find(it.id) else first.size))
+}
+
 pub fn Survey.waiting(self) -> [Asteroid] { @asteroids[@findings.size..] }
 
 // Takes the finding for the next asteroid, and ignores any other. So work that was begun for other

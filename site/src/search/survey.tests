@@ -15,3 +15,9 @@ test "only the next asteroid's finding, on the survey's own grid, is recorded" {
   for _ in 0..2 { survey.record(finding.examine(second, spring)) }
   expect survey.waiting().is_empty() and survey.findings.size == 2
 }
+
+test "starting over forgets the findings, and brings the named asteroids to the front" {
+  var survey = Survey(spring, catalog.asteroids[..5])
+  survey.record(finding.examine(catalog.asteroids[0], spring))
+  expect survey.started_over(spring, [3, 9, 1, 3]).waiting().map(it => it.id) == [3, 1, 0, 2, 4]
+}
