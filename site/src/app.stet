@@ -3,6 +3,7 @@ import site
 import ./planner
 import ./views/detail { Detail, NoDetail }
 import ./views/finalists { Finalists }
+import ./views/histogram { Histogram }
 import ./views/progress { Progress }
 import ./views/results { Results }
 import ./views/settings { Settings }
@@ -16,7 +17,7 @@ view Page() {
         <h1><Icon name={icons.orbit}/>"Reachable Asteroid Finder"</h1>
         <p>"Say what your spacecraft can afford, and see where it can go."</p>
       </header>
-      <Settings/>
+      <Settings><Histogram/></Settings>
       <Progress/>
     </aside>
     <main>

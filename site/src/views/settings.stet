@@ -28,12 +28,13 @@ pub live grid = @chosen.grid()
 
 pub fn set_budget(speed: Budget) { @budget = speed }
 
-pub view Settings() {
+// The children go above the budget's slider.
+pub view Settings(children: view()) {
   <section class="settings" aria-label="Your mission">
     <GoalSetting/>
     <PeriodSetting/>
     <FlightSetting/>
-    <BudgetSetting/>
+    <BudgetSetting>children()</BudgetSetting>
   </section>
 }
 
@@ -98,12 +99,13 @@ view FlightSetting() {
   </div>
 }
 
-view BudgetSetting() {
+view BudgetSetting(children: view()) {
   <div class="setting">
     <header>
       <label for="budget">"Budget for changing speed"</label>
       <output id="budget-speed">"{@budget} km/s"</output>
     </header>
+    children()
     <input
       id="budget"
       type="range"

@@ -1,0 +1,13 @@
+import test_tabs { css }
+import ../pages { open_spring_mission }
+
+expect counts([3.01, 3.25, 3.26, 12.0, 12.01]) == [2, 1] + List.filled(33, 0) + [1]
+expect bars([0, 4, 1]) == "M1.1 100h0.8V0h-0.8zM2.1 100h0.8V75h-0.8z" and bars([0, 0]) == ""
+
+test "the bars begin at the goal's cheapest trip, and are lit up to the budget" with test_tabs {
+  tab = open_spring_mission()
+  expect (tab.attribute(css("path.lit"), "d") else "").starts_with("M14.1 ")
+  expect tab.attribute(css("#in-budget rect"), "width") == "20"
+  tab.click("Fly past")
+  expect (tab.attribute(css("path.lit"), "d") else "").starts_with("M0.1 ")
+}
