@@ -53,6 +53,8 @@
 .finder > aside { border-right: 1px solid var(--line) }
 .finder > article { gap: 0.8rem; border-left: 1px solid var(--line) }
 
+.finder > aside > footer { display: flex; justify-content: space-between; margin: auto -0.5rem -0.5rem }
+
 .finder h1 { display: flex; gap: 0.6rem; align-items: center; font-size: 1.25rem; line-height: 1.15 }
 .finder h1 svg { flex: none; width: 2.3rem; height: 2.3rem; color: var(--in-reach); stroke-width: 1.5 }
 .finder h1 + p { margin-top: 0.6rem; color: var(--muted-foreground) }

@@ -1,5 +1,7 @@
 import icons { Icon }
 import site
+import widgets/toasts
+import widgets/tooltips
 import ./planner
 import ./views/detail { Detail, NoDetail }
 import ./views/finalists { Finalists }
@@ -7,6 +9,7 @@ import ./views/histogram { Histogram }
 import ./views/progress { Progress }
 import ./views/results { Results }
 import ./views/settings { Settings }
+import ./views/sharing { CopyLink }
 
 const config = site.Config { base: "./" }
 
@@ -19,6 +22,7 @@ view Page() {
       </header>
       <Settings><Histogram/></Settings>
       <Progress/>
+      <footer><CopyLink/></footer>
     </aside>
     <main>
       if not planner.finalists.is_empty() { <Finalists/> }
@@ -31,5 +35,7 @@ view Page() {
         <NoDetail/>
       }
     </article>
+    <toasts.ToastList/>
+    <tooltips.Tooltips/>
   </div>
 }

@@ -85,5 +85,7 @@ task keep_address {
 
   // Some browsers refuse a page that changes its address as often as a slider moves.
   await sleep(250ms)
-  router.replace(@work.address())
+  save_address()
 }
+
+pub fn save_address() { router.replace(@work.address()) }

@@ -9,6 +9,7 @@ import ../search/shortlist { Candidate }
 import ../search/speed { Speed }
 import ../wording { day_text, size_text }
 import ./settings
+import ./sharing { Download }
 import ./star { Star }
 
 data Row { id: Int, name: Text, makeup: Makeup, size: Int, launch: Int, flight: Int, cost: Speed }
@@ -49,6 +50,7 @@ pub view Results() {
         <h2>"Shortlist"</h2>
         <data_table.Search table={@table} label="Find by name"/>
         <data_table.Filter table={@table} field="makeup"/>
+        <Download/>
       </header>
       <data_table.Table table={@table} label="Asteroids within reach" cards={false}>
         view cell(row, field) { <Cell row={row} field={field}/> }

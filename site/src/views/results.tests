@@ -48,7 +48,7 @@ test "the table can be sorted, searched and filtered, which changes no count" {
   tab.type("Find by name", "sab")
   expect names(tab) == ["Sabano", "Sabide"]
   tab.type("Find by name", "")
-  tab.click(css(".results > header button"))
+  tab.click("Filter by Made of")
   tab.click(css("label", showing: "Metal"))
   expect names(tab) == ["Isketh", "Pella", "Talora"] and counts(tab) == [8, 472, 0]
 }

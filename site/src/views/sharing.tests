@@ -1,0 +1,31 @@
+import test_tabs { becomes_true, open_tab }
+import ../pages { names, open_spring_mission, set_budget }
+
+with test_tabs
+
+test "the copied link has a change that was made only a moment before" {
+  tab = open_spring_mission()
+  set_budget(tab, "7.25")
+  tab.click("Copy link")
+  expect becomes_true(1s, () => tab.is_visible("The link to this mission is copied."))
+  link = tab.copied() else ""
+  expect link.starts_with("http")
+  expect link.ends_with("/?goal=stop&from=2030-03&to=2030-04&days=200&budget=7.25&stars=&show=")
+}
+
+test "the download has each listed asteroid's trip" {
+  tab = open_spring_mission()
+  set_budget(tab, "7")
+  tab.click("Download the shortlist")
+  expect tab.downloads()[0].text().lines() == [
+    "Asteroid,Family,Made of,Size (m),Goal,Launch,Arrival,Days,Launch burn (km/s),Arrival speed (km/s),Total (km/s)",
+    "Sabano,Apollo,Stony,160,stop,2030-03-27,2030-08-04,130,4.69,2.00,6.69",
+    "Sabide,Aten,Carbon,980,stop,2030-04-26,2030-10-13,170,3.48,3.22,6.70",
+  ]
+}
+
+test "half a shortlist can't be downloaded" {
+  tab = open_tab("/")
+  expect becomes_true(1s, () => not names(tab).is_empty())
+  expect tab.is_disabled("Download the shortlist")
+}
