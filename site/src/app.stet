@@ -5,6 +5,7 @@ import widgets/tooltips
 import ./planner
 import ./views/detail { Detail, NoDetail }
 import ./views/finalists { Finalists }
+import ./views/help { Help }
 import ./views/histogram { Histogram }
 import ./views/progress { Progress }
 import ./views/results { Results }
@@ -22,7 +23,7 @@ view Page() {
       </header>
       <Settings><Histogram/></Settings>
       <Progress/>
-      <footer><CopyLink/></footer>
+      <footer><Help/><CopyLink/></footer>
     </aside>
     <main>
       if not planner.finalists.is_empty() { <Finalists/> }

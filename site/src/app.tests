@@ -1,4 +1,4 @@
-import test_tabs { becomes_true, css, open_tab, wait }
+import test_tabs { becomes_true, css, open_tab, role, wait }
 import ./pages {
   choose, counts, finish_search, open_spring_mission, set_budget, set_spring_mission, shown_name,
 }
@@ -65,4 +65,12 @@ test "a new search begins with the chosen asteroid and the last one's leaders" {
   expect becomes_true(1s, () => counts(tab)[2] < 480)
   expect counts(tab)[2] > 400 and shown_name(tab) == "Calide"
   expect tab.count(css(".row-link", text: "Sabide")) == 1
+}
+
+test "the help opens and closes" {
+  tab = open_tab("/")
+  tab.click("How it works")
+  expect tab.has_text(role(:dialog), "a launch every 10 days, and flights from 30 days up")
+  if each(true, false) { tab.press("escape") } else { tab.click("Close") }
+  expect not tab.is_visible(role(:dialog))
 }

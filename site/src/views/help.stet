@@ -1,0 +1,50 @@
+// What the page calculates, and what it leaves out.
+import icons { Icon }
+import widgets/dialog
+import ../search/grid { shortest_flight, step_days }
+import ../search/speed { parking_height_km }
+import ../search/transfer { tolerance_km }
+
+pub view Help() {
+  var is_open = false
+
+  <button class="ghost small" on.click={@is_open = true}><Icon name={icons.info}/>"How it works"</button>
+  if @is_open {
+    <dialog.Dialog aria-label="How it works" on.close={@is_open = false}>
+      <header>
+        <h2>"How it works"</h2>
+        <button class="ghost icon" aria-label="Close" on.click={@is_open = false}><Icon name={icons.x}/></button>
+      </header>
+      <Explanation/>
+    </dialog.Dialog>
+  }
+}
+
+view Explanation() {
+  <h3>"The search"</h3>
+  <p>
+    "The page tries a launch every {step_days} days, and flights from {shortest_flight} days up in "
+    "steps of {step_days}. For each pair of dates, it finds the orbit around the sun that joins "
+    "Earth to the asteroid. It then flies that orbit forward by another method, and keeps it only "
+    "if it ends within {tolerance_km} km of the asteroid."
+  </p>
+  <h3>"The cost"</h3>
+  <p>
+    "Your craft starts in a circular orbit {parking_height_km} km above Earth, and needs 3.2 km/s "
+    "just to escape. Flying past takes that one burn. Stopping takes a second, as large as the "
+    "speed at which you would have passed. Each is rounded up to 0.01 km/s. The share of fuel is "
+    "for an engine whose exhaust leaves at 3.2 km/s."
+  </p>
+  <h3>"The chart"</h3>
+  <p>
+    "Each cell is one pair of dates, and the ring is the cheapest. A large bright patch forgives a "
+    "late launch. A dark seam is where a trip goes half way around the sun, and would have to tilt "
+    "steeply to reach an asteroid above or below Earth's path."
+  </p>
+  <h3>"“Nothing found” isn't “impossible”"</h3>
+  <p>
+    "There may be a cheaper trip between the grid's dates, or one that circles the sun more than "
+    "once, steers on the way or swings past a planet. Only the sun pulls on the craft in flight, and "
+    "the asteroids are all made up."
+  </p>
+}
