@@ -43,7 +43,7 @@
   top: 0;
   display: flex;
   flex-direction: column;
-  gap: 1.4rem;
+  gap: 1.1rem;
   height: 100dvh;
   padding: 1.25rem;
   overflow-y: auto;
@@ -62,7 +62,30 @@
 .finder > main { display: grid; gap: 1.5rem; align-content: start; min-width: 0; padding: 1.25rem }
 .finder > main h2 { margin-block: 0; font-size: 1.1rem }
 
-@media (width < 50rem) {
+/* On a tablet, the settings go across the top. */
+@media (width < 76rem) {
+  .finder { grid-template-columns: repeat(2, minmax(0, 1fr)) }
+
+  .finder > aside {
+    position: static;
+    display: grid;
+    grid-column: 1 / -1;
+    grid-template: "title links" auto "settings progress" auto / minmax(0, 2fr) minmax(0, 1fr);
+    gap: 1rem 2rem;
+    height: auto;
+    border-right: 0;
+    border-bottom: 1px solid var(--line);
+  }
+
+  .finder > aside > footer { grid-area: links; margin: 0 -0.5rem auto }
+}
+
+/* On a phone there's one column, with the chosen asteroid ahead of the long table. */
+@media (width < 54rem) {
   .finder { grid-template-columns: minmax(0, 1fr) }
-  .finder > aside, .finder > article { position: static; height: auto; border-inline: 0 }
+  .finder > aside { display: flex }
+  .finder > main { display: contents }
+  .finder > main > section { padding: 1.25rem 1rem }
+  .finder > main > .results:has(table) { order: 1 }
+  .finder > article { position: static; height: auto; border-block: 1px solid var(--line); border-left: 0 }
 }

@@ -74,3 +74,17 @@ test "the help opens and closes" {
   if each(true, false) { tab.press("escape") } else { tab.click("Close") }
   expect not tab.is_visible(role(:dialog))
 }
+
+test "the page fits a phone, a tablet and a laptop" {
+  tab = open_spring_mission()
+  tab.resize(each(320, 390, 870, 1220), 800)
+  expect not tab.overflows_horizontally(css("html, aside, #detail, .trip dl"))
+}
+
+test "on a phone, choosing an asteroid brings it into sight" {
+  tab = open_spring_mission()
+  tab.resize(390, 700)
+  choose(tab, "Calane")
+  wait(1s)
+  expect 0.0 <= tab.bounding_box(css("#detail h2")).y < 100.0
+}

@@ -63,7 +63,12 @@ var chosen_id = settings.opened.chosen
 pub live shown: Candidate? =
   @listed.first_where(it => it.asteroid.id == @chosen_id) else @listed.first()
 
-pub fn choose(id: Int) { @chosen_id = id }
+pub fn choose(id: Int) {
+  @chosen_id = id
+
+  // Where style.css has only one column, the asteroid would otherwise change out of sight.
+  if Window.matches_media("(width < 54rem)") { Window.scroll_to("detail") }
+}
 
 pub var starred = settings.opened.starred
 

@@ -8,12 +8,16 @@ import ../search/transfer { tolerance_km }
 pub view Help() {
   var is_open = false
 
-  <button class="ghost small" on.click={@is_open = true}><Icon name={icons.info}/>"How it works"</button>
+  <button class="ghost small" on.click={@is_open = true}>
+    <Icon name={icons.info}/>"How it works"
+  </button>
   if @is_open {
     <dialog.Dialog aria-label="How it works" on.close={@is_open = false}>
       <header>
         <h2>"How it works"</h2>
-        <button class="ghost icon" aria-label="Close" on.click={@is_open = false}><Icon name={icons.x}/></button>
+        <button class="ghost icon" aria-label="Close" on.click={@is_open = false}>
+          <Icon name={icons.x}/>
+        </button>
       </header>
       <Explanation/>
     </dialog.Dialog>

@@ -2,12 +2,13 @@
 
 header { display: flex; flex-wrap: wrap; gap: 0.5rem; align-items: center }
 header h2 { margin-right: auto }
-header :global(input) { width: 10rem }
+header :global(input) { width: clamp(6rem, 100cqw - 16.5rem, 10rem) }
 
 .row-link { font-weight: 600 }
 strong { color: var(--in-reach) }
 
 .empty { padding-block: 4rem }
+.empty button { margin-bottom: 0.8rem }
 
 .results :global(:is(th, td)) { padding-inline: 0.35rem }
 

@@ -1,4 +1,4 @@
-.settings { display: grid; gap: 1.15rem }
+.settings { display: grid; gap: 0.95rem }
 
 .setting { display: grid; gap: 0.4rem }
 .setting header { display: flex; gap: 0.5rem; align-items: baseline; justify-content: space-between }
@@ -12,3 +12,7 @@
 
 /* The hints differ in length, and the sliders shouldn't move when the goal does. */
 .segmented + small { min-height: 2lh }
+
+@media (34rem <= width < 76rem) {
+  .settings { grid-template-columns: 1fr 1fr; gap: 0.8rem 2rem; align-items: start }
+}

@@ -115,8 +115,8 @@ view BudgetSetting(children: view()) {
       value={edit @budget}
     />
     <small id="fuel">
-      "It counts from an orbit {parking_height_km} km above Earth. To spend it all, "
-      "{fuel_percent(@budget)}% of your craft has to be fuel."
+      "From an orbit {parking_height_km} km above Earth. To spend it all, "
+      "{fuel_percent(@budget)}% of your craft must be fuel."
     </small>
   </div>
 }
