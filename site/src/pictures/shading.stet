@@ -6,7 +6,7 @@ import ../space/orbit { Orbit }
 import ./axes { Axes, Cell }
 
 // The first bands are bright, and divide up the costs within the budget. The rest are dim, and each
-// is for one more km/s over it.
+// is for two more km/s over it.
 pub const bright_bands = 8
 pub const band_count = 12
 
@@ -24,7 +24,7 @@ pub fn Scale.band(self, cost: Speed) -> Int {
   claim (result < bright_bands) == (cost <= @budget)
 
   if cost > @budget {
-    return min(bright_bands + ((cost - @budget).units - 1) / 100, band_count - 1)
+    return min(bright_bands + ((cost - @budget).units - 1) / 200, band_count - 1)
   }
 
   if cost <= @cheapest { return 0 }

@@ -1,7 +1,7 @@
 const scale = Scale { cheapest: 4.0, budget: 5.6 }
 
 test "the bright bands divide the costs up to the budget, and the dim ones go on from there" {
-  costs: List<Speed> = [4.0, 4.2, 4.21, 5.6, 5.61, 6.6, 6.61, 8.61, 90.0]
+  costs: List<Speed> = [4.0, 4.2, 4.21, 5.6, 5.61, 7.6, 7.61, 11.61, 90.0]
   expect costs.map(it => scale.band(it)) == [0, 0, 1, 7, 8, 8, 9, 11, 11]
 }
 

@@ -23,7 +23,7 @@
   display: grid;
   grid-template:
     "choice choice" auto
-    "up plot" clamp(10rem, 24dvh, 20rem)
+    "up plot" clamp(9rem, 40dvh - 8.8rem, 20rem)
     ". across" 1.3rem
     ". axis" auto
     "legend legend" auto / 4.1rem minmax(0, 1fr);

@@ -2,10 +2,10 @@
 .stage {
   position: relative;
   display: flex;
-  flex: 1 0 20rem;
+  flex: 1 0 22rem;
   flex-direction: column;
   margin: -1.25rem -1.25rem 0;
-  padding: 1rem 1.25rem 0.5rem;
+  padding: 0.8rem 1.25rem 0.4rem;
   overflow: hidden;
   background: #050812;
   border-bottom: 1px solid var(--line);

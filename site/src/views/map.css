@@ -1,16 +1,17 @@
-svg[role="img"] { position: absolute; inset: 0; width: 100%; height: 100%; overflow: visible }
+/* The trip fits between the heading and the timeline, and the rest of the sky runs on behind them. */
+svg[role="img"] { flex: 1 1 0; width: 100%; min-height: 0; overflow: visible }
 
 .sun { fill: #fff1c4 }
 .sunlight { fill: url(#sunlight) }
 
 .dots { stroke-width: 1.7 }
-.dots.in_reach { stroke-width: 2.4; opacity: 0.75 }
+.dots.in_reach { stroke-width: 2.4; opacity: 0.6 }
 
 .earth { color: #6cb2ff }
 .mars { color: #b9806f }
 .target { color: var(--in-reach) }
 g { fill: currentcolor }
-text { font-size: 11px; font-weight: 600; text-anchor: middle; stroke: var(--space); stroke-width: 3; paint-order: stroke }
+text { font-size: 12px; font-weight: 600; text-anchor: middle; stroke: var(--space); stroke-width: 3; paint-order: stroke }
 .mars circle { r: 3px }
 .mars text { font-weight: 400 }
 
@@ -21,6 +22,6 @@ text { font-size: 11px; font-weight: 600; text-anchor: middle; stroke: var(--spa
 .flown { stroke-width: 2 }
 .craft { fill: white; stroke: var(--craft); stroke-width: 1.5 }
 
-.timeline { position: relative; display: flex; gap: 0.6rem; align-items: center; margin-top: auto; --primary: var(--craft) }
-.timeline input { flex: 1; min-width: 0; margin: 0; accent-color: var(--craft) }
+.timeline { position: relative; display: flex; gap: 0.6rem; align-items: center }
+.timeline input { flex: 1; min-width: 0; margin: 0 }
 .timeline time { width: 5.2rem; font-size: 0.85rem; text-align: right; white-space: nowrap }

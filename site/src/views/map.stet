@@ -84,7 +84,7 @@ view Flight(candidate: Candidate, trip: Transfer, part: F64) {
 // What there is to see while there's no trip to show.
 pub view CatalogMap() {
   live day = F64(settings.grid.first_day)
-  live frame = Sky { reach: 2.4 }
+  live frame = Sky { reach: 3.0 }
 
   <System frame={@frame} day={@day} label="The whole catalog, seen from above">
     <Body class="earth" name="Earth" at={@frame.point(earth.state_on(@day).position)}/>
@@ -92,7 +92,7 @@ pub view CatalogMap() {
 }
 
 view System(frame: Sky, day: F64, label: Str, children: view()) {
-  <svg viewBox="-234 -190 468 360" role="img" aria-label={label}>
+  <svg viewBox="-160 -140 320 280" role="img" aria-label={label}>
     <radialGradient id="sunlight">
       <stop offset="0" stop-color="#ffd98a" stop-opacity="0.55"/>
       <stop offset="0.2" stop-color="#ffb454" stop-opacity="0.12"/>

@@ -87,7 +87,7 @@ view NoResults() {
       <h2>"Still looking"</h2>
       <p>"Asteroids will appear here as trips to them are found."</p>
     } else {
-      <h2>"Nothing is within reach"</h2>
+      <h2>"Nothing was found in budget"</h2>
       if @cheapest is some(nearest) {
         <p>
           "The cheapest trip on these dates is to {nearest.asteroid.name}, for {nearest.cost} km/s."

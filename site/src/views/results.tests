@@ -36,7 +36,7 @@ test "raising the budget only adds rows" {
 
 test "rows appear while others are still waiting" {
   tab = open_tab("/")
-  expect tab.is_visible("Still looking") and not tab.is_visible("Nothing is within reach")
+  expect tab.is_visible("Still looking") and not tab.is_visible("Nothing was found in budget")
   expect becomes_true(1s, () => not names(tab).is_empty())
   expect names(tab) == ["Novide"] and counts(tab)[2] > 400
 }
@@ -56,7 +56,7 @@ test "the table can be sorted, searched and filtered, which changes no count" {
 test "an empty shortlist offers the least budget that would reach something" {
   tab = open_spring_mission()
   set_budget(tab, "5")
-  expect tab.is_visible("Nothing is within reach")
+  expect tab.is_visible("Nothing was found in budget")
   expect tab.is_visible("The cheapest trip on these dates is to Sabano, for 6.69 km/s.")
   tab.click("Raise the budget to 6.69 km/s")
   expect names(tab) == ["Sabano"] and tab.value("Budget for changing speed") == "6.69"
