@@ -11,7 +11,8 @@ test "the first mission is searched without being asked for, a few asteroids at 
   expect counts(tab) == [0, 0, 480]
   expect tab.is_visible("Trying 1,591 pairs of dates for each of 480 asteroids…")
   expect becomes_true(1s, () => counts(tab)[2] < 480)
-  expect counts(tab) == [0, 16, 464]
+  expect tab.texts(css(".progress dl > div"))
+    == ["Within reach 0", "Nothing found in budget 16", "Waiting to be examined 464"]
 
   finish_search(tab)
   expect counts(tab) == [10, 470, 0]
@@ -76,9 +77,12 @@ test "the help opens and closes" {
 }
 
 test "the page fits a phone, a tablet and a laptop" {
+  set_time_limit(2m)
   tab = open_spring_mission()
-  tab.resize(each(320, 390, 870, 1220), 800)
-  expect not tab.overflows_horizontally(css("html, aside, #detail, .trip dl"))
+  for width in [320, 390, 870, 1220] {
+    tab.resize(width, 800)
+    expect not tab.overflows_horizontally(css("html, aside, #detail, .trip dl"))
+  }
 }
 
 test "on a phone, choosing an asteroid brings it into sight" {
@@ -87,4 +91,14 @@ test "on a phone, choosing an asteroid brings it into sight" {
   choose(tab, "Calane")
   wait(1s)
   expect 0.0 <= tab.bounding_box(css("#detail h2")).y < 100.0
+}
+
+test "whatever someone does, the three counts add up to the catalog" {
+  set_time_limit(3m)
+  tab = open_spring_mission()
+  tab.set_frame_rate(4)
+  for _ in 0..4 {
+    tab.run_random_steps(10)
+    expect counts(tab).sum(it => it) == 480
+  }
 }

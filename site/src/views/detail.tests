@@ -62,6 +62,23 @@ test "the chart is bright on just the dates that are within the budget" {
   expect tab.texts(css(".ticks.up span")) == ["50 days", "100 days", "150 days", "200 days"]
 }
 
+// How far across the plot, and how far down it, the middle of an element is.
+fn place_in_plot(tab: BrowserTab, target: Str) -> (F64, F64) {
+  (frame, box) = (tab.bounding_box(plot), tab.bounding_box(target))
+  across = (box.x + box.width / 2.0 - frame.x) / frame.width
+  (across, (box.y + box.height / 2.0 - frame.y) / frame.height)
+}
+
+test "the ring is on the cheapest cell, in line with the labels of its dates" {
+  tab = open_spring_mission()
+  (across, down) = place_in_plot(tab, css(".plot .cheapest"))
+  expect across.is_near(2.5 / 6.0, 0.01) and down.is_near(10.5 / 23.0, 0.01)
+  expect place_in_plot(tab, css(".across span", text: "27 Mar 2030")).0.is_near(across, 0.01)
+
+  // The arrival is on August 4, which is 28 days short of September on an axis of 230.
+  expect place_in_plot(tab, css(".up span", text: "Sep 2030")).1.is_near(down - 28.0 / 230.0, 0.01)
+}
+
 test "the arrow keys pick other dates, stop at the chart's edge, and say when a trip costs too much" {
   tab = open_spring_mission()
   tab.press_in(plot, "right")
