@@ -127,3 +127,16 @@ test "picked dates outlast a new budget, but not a new asteroid, goal or grid" {
   finish_search(tab)
   expect tab.is_visible("Cheapest trip")
 }
+
+test "a trip that takes the whole budget isn't over it" {
+  tab = open_spring_mission()
+  set_budget(tab, "6.69")
+  expect figures(tab)[2] == "Total 6.69 km/s 0.00 to spare"
+}
+
+test "the chart for flying past has the costs of flying past" {
+  tab = open_spring_mission()
+  tab.click("Fly past")
+  set_budget(tab, "3.21")
+  expect shown_name(tab) == "Rosette" and bright_cells(tab, ".plot") == [(0, 13)]
+}

@@ -45,3 +45,10 @@ test "a star doesn't keep an asteroid that the budget can't reach, but is rememb
   expect finalists(tab) == ["Sabano", "Sabide", "Isketh", "Pella"]
     and tab.count(css(".dropped")) == 0
 }
+
+// Sabide's cheapest trip is in the last of six columns.
+test "a card's ring is on its own asteroid's cheapest trip" {
+  tab = open_spring_mission()
+  ring = tab.attribute(css(".finalists li:nth-child(2) .cheapest"), "style") else ""
+  expect ring.replace(" ", "").contains("left:91.66")
+}

@@ -77,3 +77,28 @@ test "the map has a dot for each asteroid, even when none is within reach" {
   expect dots == [in_reach, 480 - in_reach]
   expect tab.is_visible("The catalog") == (in_reach == 0)
 }
+
+// How near a path's nearest corner is to a point.
+fn gap(tab: BrowserTab, path: Str, point: Point) -> F64 {
+  steps = tab.attribute(css("#detail {path}"), "d") else panic("a path has steps")
+  numbers = steps.replace("h0", "").replace("M", " ").replace("L", " ").words().list()
+  var least = F64.infinity()
+  for corner in numbers.filter_map(it => it.to_float()).chunks(2) {
+    least = min(least, (corner[0] - point.x).hypot(corner[1] - point.y))
+  }
+
+  least
+}
+
+test "in mid-flight, each body is on its own line, and the solid course ends at the craft" {
+  tab = open_spring_mission()
+  tab.type("Day of the flight", "130")
+  arrival = center(tab, ".craft")
+  tab.type("Day of the flight", "65")
+  expect gap(tab, ".course", arrival) < 0.1 and gap(tab, ".flown", arrival) > 20.0
+  expect gap(tab, ".flown", center(tab, ".craft")) < 0.1
+  expect gap(tab, ".dots.in_reach", center(tab, "g.target circle")) < 0.1
+  for body in ["earth", "mars", "target"] {
+    expect gap(tab, ".orbit.{body}", center(tab, "g.{body} circle")) < 5.0
+  }
+}

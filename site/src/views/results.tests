@@ -1,5 +1,5 @@
 import test_tabs { becomes_true, css, open_tab, role }
-import ../pages { counts, finish_search, names, open_spring_mission, set_budget }
+import ../pages { choose, counts, finish_search, names, open_spring_mission, set_budget }
 
 with test_tabs
 
@@ -67,4 +67,10 @@ test "the table fits its column, on a laptop and on a phone" {
   tab.resize(each(1280, 390), 800)
   (star, column) = (tab.bounding_box("Star Pella"), tab.bounding_box(css(".results")))
   expect star.x + star.width <= column.x + column.width
+}
+
+test "the chosen asteroid is marked, in the table and among the finalists" {
+  tab = open_spring_mission()
+  choose(tab, "Isketh")
+  expect tab.texts(css("button[aria-current=true]:is(.row-link, .name)")) == ["Isketh", "Isketh"]
 }

@@ -29,3 +29,12 @@ test "half a shortlist can't be downloaded" {
   expect becomes_true(1s, () => not names(tab).is_empty())
   expect tab.is_disabled("Download the shortlist")
 }
+
+test "a flyby's total in the download leaves out the speed at arrival" {
+  tab = open_spring_mission()
+  tab.click("Fly past")
+  tab.click("Download the shortlist")
+  lines = tab.downloads()[0].text().lines()
+  expect lines.size == 1 + 151
+  expect lines[1] == "Rosette,Aten,Stony,50,flyby,2030-03-07,2030-07-05,120,3.21,9.02,3.21"
+}
