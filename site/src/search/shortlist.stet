@@ -2,6 +2,7 @@
 // from here.
 import ./catalog { Asteroid }
 import ./finding { Finding }
+import ./grid { Grid }
 import ./speed { Speed }
 import ./survey { Survey }
 import ./transfer { Dates, Goal, Transfer }
@@ -10,12 +11,15 @@ import ./transfer { Dates, Goal, Transfer }
 pub data Candidate { asteroid: Asteroid, transfer: Transfer, cost: Speed }
 
 fn candidate(finding: Finding, goal: Goal) -> Candidate? {
+  claim if result is some(found) { is_flyable(found, finding.grid, goal) }
+
   best = try finding.best(goal)
   Candidate { asteroid: finding.asteroid, transfer: best, cost: best.cost(goal) }
 }
 
 // The examined asteroids that have any transfer, whatever it costs, from the cheapest up.
 pub fn ranked(survey: Survey, goal: Goal) -> List<Candidate> {
+  claim every found in result { is_flyable(found, survey.grid, goal) }
   claim is_permutation(result, survey.findings.filter_map(it => candidate(it, goal)))
   claim every i in 1..result.size { result[i - 1].cost <= result[i].cost }
 
@@ -25,7 +29,10 @@ pub fn ranked(survey: Survey, goal: Goal) -> List<Candidate> {
 }
 
 pub fn shortlist(survey: Survey, goal: Goal, budget: Speed) -> List<Candidate> {
-  claim every listed in result { is_flyable(listed, survey, goal, budget) }
+  claim every listed in result {
+    is_flyable(listed, survey.grid, goal) and listed.cost <= budget
+  }
+
   claim result.size == survey.findings.count(it => is_in_reach(it, goal, budget))
   claim every finding in survey.findings {
     if is_in_reach(finding, goal, budget) { lists(result, finding.asteroid.id) }
@@ -47,7 +54,9 @@ pub const leader_count = 3
 // The cheapest few, and any that the student has starred. The budget is applied last, so that an
 // asteroid that comes within reach can't push another out.
 pub fn finalists(survey: Survey, goal: Goal, budget: Speed, starred: [Int]) -> List<Candidate> {
-  claim every finalist in result { is_flyable(finalist, survey, goal, budget) }
+  claim every finalist in result {
+    is_flyable(finalist, survey.grid, goal) and finalist.cost <= budget
+  }
 
   all = ranked(survey, goal)
   leaders = all[..min(leader_count, all.size)]
@@ -61,14 +70,13 @@ pub fn is_in_reach(finding: Finding, goal: Goal, budget: Speed) -> Bool {
 }
 
 // The candidate's transfer goes to its asteroid, on dates that the student allowed, and costs what
-// it says, which is within the budget. That it arrives is a claim of every Transfer.
-spec fn is_flyable(listed: Candidate, survey: Survey, goal: Goal, budget: Speed) -> Bool {
-  (trip, grid) = (listed.transfer, survey.grid)
+// it says. That it arrives is a claim of every Transfer.
+spec fn is_flyable(listed: Candidate, grid: Grid, goal: Goal) -> Bool {
+  trip = listed.transfer
   identical(trip.target, listed.asteroid.orbit)
     and grid.first_day <= trip.dates.launch <= grid.last_day
     and trip.dates.arrival - trip.dates.launch <= grid.longest_flight
     and listed.cost == trip.cost(goal)
-    and listed.cost <= budget
 }
 
 pub fn lists(candidates: [Candidate], id: Int) -> Bool {

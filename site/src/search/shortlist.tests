@@ -1,5 +1,4 @@
 import ./catalog
-import ./grid { Grid }
 
 // The launches are in March and April 2030. The expected figures come from a separate program.
 const spring = Grid { first_day: 21_974, last_day: 22_034, longest_flight: 200 }
