@@ -115,6 +115,15 @@ pub proof fn more_budget_removes_nothing(survey: Survey, goal: Goal, low: Speed,
   claim every listed in shortlist(survey, goal, low) {
     lists(shortlist(survey, goal, high), listed.asteroid.id)
   }
+
+  proof filtering_keeps(ranked(survey, goal), low, high)
+}
+
+proof fn filtering_keeps(all: [Candidate], low: Speed, high: Speed) {
+  require low <= high
+  claim every kept in all.filter(it => it.cost <= low) {
+    lists(all.filter(it => it.cost <= high), kept.asteroid.id)
+  }
 }
 
 pub proof fn more_budget_removes_no_finalist(
