@@ -14,14 +14,20 @@ pub type Finding {
   claim is_cheapest(@stop, :stop, @asteroid, @grid)
 
 // The best transfer goes to this asteroid on dates of the grid, and no other dates of the grid give
-// a cheaper one. It's none only if they give none at all.
+// a better one. It's none only if they give none at all.
 pub spec fn is_cheapest(best: Transfer?, goal: Goal, asteroid: Asteroid, grid: Grid) -> Bool {
   is_on_grid = if best is some(it) { identical(it.target, asteroid.orbit) and grid.has(it.dates) }
   is_on_grid and every dates: Dates {
     if grid.has(dates) and transfer.on_dates(asteroid.orbit, dates) is some(other) {
-      best is some(it) and it.cost(goal) <= other.cost(goal)
+      best is some(it) and not beats(other, it, goal)
     }
   }
+}
+
+// The cheaper trip wins, and of two that cost the same, the shorter flight.
+pub spec fn beats(one: Transfer, other: Transfer, goal: Goal) -> Bool {
+  if one.cost(goal) != other.cost(goal) { return one.cost(goal) < other.cost(goal) }
+  one.dates.arrival - one.dates.launch < other.dates.arrival - other.dates.launch
 }
 
 pub fn examine(asteroid: Asteroid, grid: Grid) -> Finding {
@@ -37,6 +43,8 @@ fn cheapest(transfers: [Transfer], goal: Goal) -> Transfer? {
 }
 
 pub fn Finding.best(self, goal: Goal) -> Transfer? {
+  claim is_cheapest(result, goal, @asteroid, @grid)
+
   match goal {
     :flyby => @flyby
     :stop => @stop

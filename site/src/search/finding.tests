@@ -13,6 +13,13 @@ expect summary(37, :stop) == "4.56 on day 21750, for 250 days"
 expect summary(37, :flyby) == "3.23 on day 21580, for 220 days"
 expect summary(386, :flyby) == "3.21 on day 21880, for 220 days"
 
+test "of two trips that cost the same, the shorter wins, though the longer leaves first" {
+  rosette = catalog.asteroids[386]
+  ties = year_2029.transfers_to(rosette.orbit).filter(it => it.cost(:flyby) == 3.21)
+  expect ties.map(it => (it.dates.launch, it.dates.flight_days())) == [(21_870, 230), (21_880, 220)]
+  expect examine(rosette, year_2029).best(:flyby)?.dates == ties[1].dates
+}
+
 test "a grid with no dates finds nothing" {
   finding = examine(catalog.asteroids[0], Grid { ..year_2029, longest_flight: 29 })
   expect finding.best(each(Goal.all)) is none

@@ -1,7 +1,7 @@
 // What a survey means for one goal and one budget. Everything that the page lists or counts comes
 // from here.
 import ./catalog { Asteroid }
-import ./finding { Finding }
+import ./finding { Finding, beats, is_cheapest }
 import ./grid { Grid }
 import ./speed { Speed }
 import ./survey { Survey }
@@ -21,7 +21,7 @@ fn candidate(finding: Finding, goal: Goal) -> Candidate? {
 pub fn ranked(survey: Survey, goal: Goal) -> List<Candidate> {
   claim every found in result { is_flyable(found, survey.grid, goal) }
   claim is_permutation(result, survey.findings.filter_map(it => candidate(it, goal)))
-  claim every i in 1..result.size { result[i - 1].cost <= result[i].cost }
+  claim is_in_order(result, goal)
 
   var all = survey.findings.filter_map(it => candidate(it, goal))
   all.sort_by(it => (it.cost.units, it.transfer.dates.flight_days(), it.asteroid.id))
@@ -33,6 +33,7 @@ pub fn shortlist(survey: Survey, goal: Goal, budget: Speed) -> List<Candidate> {
     is_flyable(listed, survey.grid, goal) and listed.cost <= budget
   }
 
+  claim is_in_order(result, goal)
   claim result.size == survey.findings.count(it => is_in_reach(it, goal, budget))
   claim every finding in survey.findings {
     if is_in_reach(finding, goal, budget) { lists(result, finding.asteroid.id) }
@@ -69,14 +70,24 @@ pub fn is_in_reach(finding: Finding, goal: Goal, budget: Speed) -> Bool {
   finding.best(goal) is some(best) and best.cost(goal) <= budget
 }
 
-// The candidate's transfer goes to its asteroid, on dates that the student allowed, and costs what
-// it says. That it arrives is a claim of every Transfer.
+// The candidate's transfer goes to its asteroid, on dates that the student allowed, costs what it
+// says, and is the best that the grid has. That it arrives is a claim of every Transfer.
 spec fn is_flyable(listed: Candidate, grid: Grid, goal: Goal) -> Bool {
   trip = listed.transfer
   identical(trip.target, listed.asteroid.orbit)
     and grid.first_day <= trip.dates.launch <= grid.last_day
     and trip.dates.arrival - trip.dates.launch <= grid.longest_flight
     and listed.cost == trip.cost(goal)
+    and is_cheapest(trip, goal, listed.asteroid, grid)
+}
+
+// No candidate's trip beats that of one which comes before it.
+spec fn is_in_order(candidates: [Candidate], goal: Goal) -> Bool {
+  every later in 0..candidates.size {
+    every earlier in 0..later {
+      not beats(candidates[later].transfer, candidates[earlier].transfer, goal)
+    }
+  }
 }
 
 pub fn lists(candidates: [Candidate], id: Int) -> Bool {

@@ -3,6 +3,8 @@ import ./catalog
 // The launches are in March and April 2030. The expected figures come from a separate program.
 const spring = Grid { first_day: 21_974, last_day: 22_034, longest_flight: 200 }
 
+const year_2029 = Grid { first_day: 21_550, last_day: 21_914, longest_flight: 450 }
+
 fn surveyed(count: Int, grid: Grid = spring) -> Survey {
   var survey = Survey(grid, catalog.asteroids)
   for asteroid in catalog.asteroids[..count] { survey.record(finding.examine(asteroid, grid)) }
@@ -15,6 +17,12 @@ test "flying past and stopping have their own shortlists, from the cheapest up" 
   survey = surveyed(480)
   expect names(shortlist(survey, :stop, 7.2)) == ["Sabano", "Sabide", "Isketh", "Calide"]
   expect names(shortlist(survey, :flyby, 3.25)) == ["Rosette", "Hesette", "Kesella", "Aldos"]
+}
+
+test "of asteroids that cost the same, the shorter flight is listed first" {
+  ties = shortlist(surveyed(480, grid: year_2029), :flyby, 3.21)
+  expect ties.map(it => "{it.asteroid.name} {it.cost} {it.transfer.dates.flight_days()}")
+    == ["Lumis 3.21 210", "Rosette 3.21 220", "Hesette 3.21 230", "Kesella 3.21 240"]
 }
 
 test "a trip that costs the whole budget is listed" {
