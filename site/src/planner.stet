@@ -6,6 +6,7 @@ import ./search/catalog { Asteroid }
 import ./search/finding { Finding }
 import ./search/grid { Grid }
 import ./search/shortlist { Candidate }
+import ./search/standings
 import ./search/survey { Survey }
 import ./views/settings
 
@@ -21,7 +22,7 @@ pub live survey = if @latest.grid == settings.grid {
   Survey(settings.grid, catalog.asteroids)
 }
 
-pub live tally = shortlist.tally(@survey, settings.goal, settings.budget)
+pub live tally = standings.tally(@survey, settings.goal, settings.budget)
 pub live listed = shortlist.shortlist(@survey, settings.goal, settings.budget)
 
 task search {
@@ -74,10 +75,8 @@ pub var starred = settings.opened.starred
 
 pub live finalists = shortlist.finalists(@survey, settings.goal, settings.budget, @starred)
 
-// The starred asteroids that have been examined, and aren't on the shortlist.
-pub live starred_out_of_reach = shortlist.with_standing(
-  @survey, settings.goal, settings.budget, :nothing_found,
-).filter(it => @starred.has(it.id))
+pub live starred_out_of_reach =
+  standings.starred_out_of_reach(@survey, settings.goal, settings.budget, @starred)
 
 pub fn toggle_star(id: Int) {
   if @starred.has(id) { @starred.retain(it => it != id) } else { @starred.push(id) }

@@ -34,6 +34,8 @@ const name_starts = "Ald Bren Cal Dor Elm Fen Gal Hes Isk Jor Kes Lum Mir Nov Or
 const name_ends = "a ara ane eth ia ion is ix o ora os une us yra ella ide ina umi ano ette"
 
 fn invent(seed: Int) -> List<Asteroid> {
+  claim every position, asteroid in result { asteroid.id == position }
+
   var rng = random.new(seed)
   var names = List<Text>()
   for start in name_starts.words() {

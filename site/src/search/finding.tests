@@ -1,6 +1,5 @@
 import ../space/newton
-
-const year_2029 = Grid { first_day: 21_550, last_day: 21_914, longest_flight: 450 }
+import ./surveys { year_2029 }
 
 fn summary(id: Int, goal: Goal) -> Text {
   best = examine(catalog.asteroids[id], year_2029).best(goal) else return "none"

@@ -1,5 +1,5 @@
-// What a survey means for one goal and one budget. Everything that the page lists or counts comes
-// from here.
+// What a survey means for one goal and one budget. Every asteroid that the page lists comes from
+// here.
 import ./catalog { Asteroid }
 import ./finding { Finding, beats, is_cheapest }
 import ./grid { Grid }
@@ -35,6 +35,12 @@ pub fn shortlist(survey: Survey, goal: Goal, budget: Speed) -> List<Candidate> {
 
   claim is_in_order(result, goal)
   claim result.size == survey.findings.count(it => is_in_reach(it, goal, budget))
+  claim every listed in result {
+    any finding in survey.findings {
+      identical(finding.asteroid, listed.asteroid) and is_in_reach(finding, goal, budget)
+    }
+  }
+
   claim every finding in survey.findings {
     if is_in_reach(finding, goal, budget) { lists(result, finding.asteroid.id) }
   }
@@ -92,33 +98,6 @@ spec fn is_in_order(candidates: [Candidate], goal: Goal) -> Bool {
 
 pub fn lists(candidates: [Candidate], id: Int) -> Bool {
   candidates.any(it => it.asteroid.id == id)
-}
-
-pub data Tally { in_reach: Int, nothing_found: Int, waiting: Int }
-
-pub fn tally(survey: Survey, goal: Goal, budget: Speed) -> Tally {
-  claim result.in_reach == shortlist(survey, goal, budget).size
-  claim result.nothing_found == survey.findings.count(it => not is_in_reach(it, goal, budget))
-  claim result.waiting == survey.asteroids.size - survey.findings.size
-  claim result.in_reach + result.nothing_found + result.waiting == survey.asteroids.size
-
-  in_reach = survey.findings.count(it => is_in_reach(it, goal, budget))
-  Tally { in_reach, nothing_found: survey.findings.size - in_reach, waiting: survey.waiting().size }
-}
-
-pub type Standing = in_reach | nothing_found | waiting
-
-// The asteroids behind one of a tally's counts.
-pub fn with_standing(
-  survey: Survey,
-  goal: Goal,
-  budget: Speed,
-  standing: Standing,
-) -> List<Asteroid> {
-  if standing == :waiting { return survey.waiting() }
-  survey.findings
-    .filter(it => is_in_reach(it, goal, budget) == (standing == :in_reach))
-    .map(it => it.asteroid)
 }
 
 pub proof fn more_budget_removes_nothing(survey: Survey, goal: Goal, low: Speed, high: Speed) {

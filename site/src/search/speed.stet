@@ -16,6 +16,9 @@ pub fn escape_burn(excess: F64) -> F64 {
   (excess * excess + 2.0 * orbiting_squared).sqrt() - orbiting_squared.sqrt()
 }
 
+// No burn is more than this, so adding two can't overflow.
+pub const most_speed: Speed = 300_000.01
+
 // It's none for what no speed can be, such as NaN, or one that's faster than light.
 pub fn rounded_up(km_a_second: F64) -> Speed? {
   // A cost is never understated, and is overstated by about a hundredth at most.
@@ -23,6 +26,7 @@ pub fn rounded_up(km_a_second: F64) -> Speed? {
     speed.units >= 0 and km_a_second * 100.0 <= F64(speed.units) <= km_a_second * 100.0 + 1.001
   }
 
+  claim if result is some(speed) { speed <= most_speed }
   claim (result is not none) == (0.0 <= km_a_second <= 300_000.0)
 
   if not (0.0 <= km_a_second <= 300_000.0) { return none }

@@ -9,12 +9,18 @@ pub type Survey {
   pub readonly asteroids: List<Asteroid>,
   pub readonly findings: List<Finding>,
 }
+  claim @asteroids.all_distinct(it => it.id)
   claim @findings.size <= @asteroids.size
   claim every place, finding in @findings {
     finding.grid == @grid and finding.asteroid == @asteroids[place]
   }
 
 pub fn Survey.new(grid: Grid, take asteroids: List<Asteroid>) -> Survey {
+  proved require asteroids.all_distinct(it => it.id)
+  claim result.grid == grid
+    and identical(result.asteroids, asteroids)
+    and result.findings.is_empty()
+
   Survey { grid, asteroids, findings: [] }
 }
 

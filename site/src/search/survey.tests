@@ -1,6 +1,5 @@
 import ./catalog
-
-const spring = Grid { first_day: 21_974, last_day: 22_034, longest_flight: 200 }
+import ./surveys { spring }
 
 test "only the next asteroid's finding, on the survey's own grid, is recorded" {
   (first, second) = (catalog.asteroids[0], catalog.asteroids[1])

@@ -3,7 +3,7 @@
 import ../space/coast { coast }
 import ../space/lambert
 import ../space/orbit { Orbit, State, Vector, earth, seconds_a_day }
-import ./speed { Speed, escape_burn, rounded_up }
+import ./speed { Speed, escape_burn, most_speed, rounded_up }
 
 // How near to the asteroid's center a transfer has to end.
 pub const tolerance_km = 100.0
@@ -34,7 +34,7 @@ pub type Transfer {
   pub readonly passing_speed: Speed,
 }
   claim @dates.launch < @dates.arrival
-  claim @launch_burn.units >= 0 and @passing_speed.units >= 0
+  claim 0.0 <= @launch_burn <= most_speed and 0.0 <= @passing_speed <= most_speed
   claim @miss_km <= tolerance_km
   claim leaves_earth(self) and meets_target(self)
 
@@ -56,6 +56,7 @@ spec fn meets_target(transfer: Transfer) -> Bool {
 fn flight_seconds(dates: Dates) -> F64 { F64(dates.flight_days()) * seconds_a_day }
 
 pub fn Transfer.cost(self, goal: Goal) -> Speed {
+  claim never panics
   claim goal is :stop or result == @launch_burn
   claim goal is :flyby or result.units == @launch_burn.units + @passing_speed.units
 

@@ -2,7 +2,8 @@
 import icons { Icon }
 import ../pictures/sky { Point, Sky }
 import ../planner
-import ../search/shortlist { Candidate, Standing }
+import ../search/shortlist { Candidate }
+import ../search/standings { Standing }
 import ../search/transfer { Transfer }
 import ../space/orbit { earth, mars }
 import ../wording { day_text }
@@ -109,7 +110,7 @@ view System(frame: Sky, day: F64, label: Str, children: view()) {
 }
 
 view Swarm(frame: Sky, day: F64, standing: Standing) {
-  live asteroids = shortlist.with_standing(planner.survey, settings.goal, settings.budget, standing)
+  live asteroids = standings.with_standing(planner.survey, settings.goal, settings.budget, standing)
 
   <path
     class="dots {standing.name}"

@@ -1,6 +1,6 @@
 // How far the search has got: three counts, and a dot for each asteroid in the catalog.
 import ../planner
-import ../search/shortlist { Standing }
+import ../search/standings { Standing }
 import ./settings
 
 const dots_across = 40
@@ -31,6 +31,6 @@ pub view Progress() {
 
 // A line of no length is drawn as a dot, by its round ends.
 fn dots(standing: Standing) -> Text {
-  asteroids = shortlist.with_standing(planner.survey, settings.goal, settings.budget, standing)
+  asteroids = standings.with_standing(planner.survey, settings.goal, settings.budget, standing)
   asteroids.map(it => "M{it.id % dots_across}.5 {it.id / dots_across}.5h0").join("")
 }

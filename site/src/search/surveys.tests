@@ -1,0 +1,18 @@
+// The grids and surveys that the search's tests share.
+import ./catalog
+import ./finding
+import ./grid { Grid }
+import ./survey { Survey }
+
+// The launches are in March and April 2030.
+pub const spring = Grid { first_day: 21_974, last_day: 22_034, longest_flight: 200 }
+
+// This is the first mission's.
+pub const year_2029 = Grid { first_day: 21_550, last_day: 21_914, longest_flight: 450 }
+
+// A survey of the catalog that has examined its first `count` asteroids.
+pub fn surveyed(count: Int, grid: Grid = spring) -> Survey {
+  var survey = Survey(grid, catalog.asteroids)
+  for asteroid in catalog.asteroids[..count] { survey.record(finding.examine(asteroid, grid)) }
+  survey
+}
