@@ -21,11 +21,22 @@ fn candidate(finding: Finding, goal: Goal) -> Candidate? {
 pub fn ranked(survey: Survey, goal: Goal) -> List<Candidate> {
   claim every found in result { is_flyable(found, survey.grid, goal) }
   claim is_permutation(result, survey.findings.filter_map(it => candidate(it, goal)))
-  claim is_in_order(result, goal)
+  claim result.all_distinct(it => it.asteroid.id) and is_in_order(result, goal)
 
+  proof ids_stay_distinct(survey.findings, goal)
   var all = survey.findings.filter_map(it => candidate(it, goal))
   all.sort_by(it => (it.cost.units, it.transfer.dates.flight_days(), it.asteroid.id))
   all
+}
+
+proof fn ids_stay_distinct(findings: [Finding], goal: Goal) {
+  require findings.all_distinct(it => it.asteroid.id)
+  claim findings.filter_map(it => candidate(it, goal)).all_distinct(it => it.asteroid.id)
+  claim every found in findings.filter_map(it => candidate(it, goal)) {
+    any finding in findings { finding.asteroid.id == found.asteroid.id }
+  }
+
+  if findings.size > 0 { ids_stay_distinct(findings[..findings.size - 1], goal) }
 }
 
 pub fn shortlist(survey: Survey, goal: Goal, budget: Speed) -> List<Candidate> {
@@ -33,7 +44,7 @@ pub fn shortlist(survey: Survey, goal: Goal, budget: Speed) -> List<Candidate> {
     is_flyable(listed, survey.grid, goal) and listed.cost <= budget
   }
 
-  claim is_in_order(result, goal)
+  claim result.all_distinct(it => it.asteroid.id) and is_in_order(result, goal)
   claim result.size == survey.findings.count(it => is_in_reach(it, goal, budget))
   claim every listed in result {
     any finding in survey.findings {
@@ -58,18 +69,25 @@ proof fn counts_agree(findings: [Finding], goal: Goal, budget: Speed) {
 
 pub const leader_count = 3
 
-// The cheapest few, and any that the student has starred. The budget is applied last, so that an
-// asteroid that comes within reach can't push another out.
+// The top of the shortlist, and any others on it that the student has starred.
 pub fn finalists(survey: Survey, goal: Goal, budget: Speed, starred: [Int]) -> List<Candidate> {
   claim every finalist in result {
     is_flyable(finalist, survey.grid, goal) and finalist.cost <= budget
   }
 
-  all = ranked(survey, goal)
-  leaders = all[..min(leader_count, all.size)]
-  all
-    .filter(it => lists(leaders, it.asteroid.id) or starred.has(it.asteroid.id))
-    .filter(it => it.cost <= budget)
+  claim every finalist in result {
+    any listed in shortlist(survey, goal, budget) { identical(listed, finalist) }
+  }
+
+  claim every place, listed in shortlist(survey, goal, budget) {
+    lists(result, listed.asteroid.id) == (place < 3 or starred.has(listed.asteroid.id))
+  }
+
+  claim result.all_distinct(it => it.asteroid.id) and is_in_order(result, goal)
+
+  all = shortlist(survey, goal, budget)
+  leaders = min(leader_count, all.size)
+  all[..leaders] + all[leaders..].filter(it => starred.has(it.asteroid.id))
 }
 
 pub fn is_in_reach(finding: Finding, goal: Goal, budget: Speed) -> Bool {
@@ -79,6 +97,8 @@ pub fn is_in_reach(finding: Finding, goal: Goal, budget: Speed) -> Bool {
 // The candidate's transfer goes to its asteroid, on dates that the student allowed, costs what it
 // says, and is the best that the grid has. That it arrives is a claim of every Transfer.
 spec fn is_flyable(listed: Candidate, grid: Grid, goal: Goal) -> Bool {
+  opaque
+
   trip = listed.transfer
   identical(trip.target, listed.asteroid.orbit)
     and grid.first_day <= trip.dates.launch <= grid.last_day
@@ -96,24 +116,34 @@ spec fn is_in_order(candidates: [Candidate], goal: Goal) -> Bool {
   }
 }
 
-pub fn lists(candidates: [Candidate], id: Int) -> Bool {
-  candidates.any(it => it.asteroid.id == id)
+pub spec fn lists(candidates: [Candidate], id: Int) -> Bool {
+  any listed in candidates { listed.asteroid.id == id }
 }
 
+// More budget only adds to the end of the shortlist, so it can't push a finalist out either.
 pub proof fn more_budget_removes_nothing(survey: Survey, goal: Goal, low: Speed, high: Speed) {
   require low <= high
   claim every listed in shortlist(survey, goal, low) {
     lists(shortlist(survey, goal, high), listed.asteroid.id)
   }
 
-  proof filtering_keeps(ranked(survey, goal), low, high)
+  claim shortlist(survey, goal, low).size <= shortlist(survey, goal, high).size
+  claim every place, listed in shortlist(survey, goal, low) {
+    identical(shortlist(survey, goal, high)[place], listed)
+  }
+
+  proof affordable_come_first(ranked(survey, goal), low)
+  proof affordable_come_first(ranked(survey, goal), high)
 }
 
-proof fn filtering_keeps(all: [Candidate], low: Speed, high: Speed) {
-  require low <= high
-  claim every kept in all.filter(it => it.cost <= low) {
-    lists(all.filter(it => it.cost <= high), kept.asteroid.id)
+proof fn affordable_come_first(all: [Candidate], budget: Speed) {
+  require every later in 0..all.size {
+    every earlier in 0..later { all[earlier].cost <= all[later].cost }
   }
+
+  claim identical(all.filter(it => it.cost <= budget), all[..all.count(it => it.cost <= budget)])
+
+  if all.size > 0 { affordable_come_first(all[..all.size - 1], budget) }
 }
 
 pub proof fn more_budget_removes_no_finalist(
@@ -127,6 +157,8 @@ pub proof fn more_budget_removes_no_finalist(
   claim every finalist in finalists(survey, goal, low, starred) {
     lists(finalists(survey, goal, high, starred), finalist.asteroid.id)
   }
+
+  proof more_budget_removes_nothing(survey, goal, low, high)
 }
 
 // A student is never told that nothing was found while the grid has a trip that they could afford.

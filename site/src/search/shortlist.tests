@@ -15,6 +15,15 @@ test "of asteroids that cost the same, the shorter flight is listed first" {
     == ["Lumis 3.21 210", "Rosette 3.21 220", "Hesette 3.21 230", "Kesella 3.21 240"]
 }
 
+test "a tie makes no fourth finalist, but a star does" {
+  survey = surveyed(480, grid: year_2029)
+  expect names(finalists(survey, :flyby, 3.21, [])) == ["Lumis", "Rosette", "Hesette"]
+
+  // These are Pella, which costs 3.22, Kesella, Lumis, Kesella again and no asteroid at all.
+  expect names(finalists(survey, :flyby, 3.21, [148, 401, 78, 401, -1]))
+    == ["Lumis", "Rosette", "Hesette", "Kesella"]
+}
+
 test "a trip that costs the whole budget is listed" {
   survey = surveyed(30)
   expect names(shortlist(survey, :stop, 6.69)) == ["Sabano"]
@@ -24,5 +33,5 @@ test "a trip that costs the whole budget is listed" {
 test "a longer launch period, or a longer flight, removes nothing" {
   wider = each(Grid { ..spring, first_day: 21_943 }, Grid { ..spring, longest_flight: 260 })
   after = shortlist(surveyed(480, grid: wider), :stop, 10.0)
-  for before in shortlist(surveyed(480), :stop, 10.0) { expect lists(after, before.asteroid.id) }
+  for before in names(shortlist(surveyed(480), :stop, 10.0)) { expect names(after).has(before) }
 }
