@@ -26,11 +26,20 @@ pub data Mission {
 
 // The launch period runs from the first day of the first month to the last day of the last.
 pub fn Mission.grid(self) -> Grid {
+  claim result.longest_flight == @longest_flight
+
   Grid {
     first_day: month_start(@first_month).day_number(),
     last_day: month_start(@last_month + 1).day_number() - 1,
     longest_flight: @longest_flight,
   }
+}
+
+// So what shortlist.stet proves of a wider grid holds for the sliders.
+pub proof fn a_wider_mission_has_a_wider_grid(narrow: Mission, wide: Mission) {
+  require wide.first_month <= narrow.first_month and narrow.last_month <= wide.last_month
+  require narrow.longest_flight <= wide.longest_flight
+  claim wide.grid().takes_in(narrow.grid())
 }
 
 pub fn month_start(month: Int) -> Date {

@@ -16,7 +16,7 @@ pub type Finding {
 // The best transfer goes to this asteroid on dates of the grid, and no other dates of the grid give
 // a better one. It's none only if they give none at all.
 pub spec fn is_cheapest(best: Transfer?, goal: Goal, asteroid: Asteroid, grid: Grid) -> Bool {
-  is_on_grid = if best is some(it) { identical(it.target, asteroid.orbit) and grid.has(it.dates) }
+  is_on_grid = if best is some(it) { grid.gives(it, asteroid.orbit) }
   is_on_grid and every dates: Dates {
     if grid.has(dates) and transfer.on_dates(asteroid.orbit, dates) is some(other) {
       best is some(it) and not beats(other, it, goal)

@@ -17,6 +17,13 @@ pub fn Grid.has(self, dates: Dates) -> Bool {
     and shortest_flight <= dates.flight_days() <= @longest_flight
 }
 
+// Its launch period takes in all of the other's, and its longest flight is no shorter.
+pub spec fn Grid.takes_in(self, other: Grid) -> Bool {
+  @first_day <= other.first_day
+    and other.last_day <= @last_day
+    and other.longest_flight <= @longest_flight
+}
+
 pub fn Grid.first_launch(self) -> Int { @first_day.ceil_div(step_days) * step_days }
 
 pub fn Grid.launch_count(self) -> Size {
@@ -71,7 +78,7 @@ fn Grid.flights_from(self, launch: Int) -> List<Dates> {
 
 // Every transfer to the target on the grid's dates, in their order.
 pub fn Grid.transfers_to(self, target: Orbit) -> List<Transfer> {
-  claim every found in result { identical(found.target, target) and @has(found.dates) }
+  claim every found in result { @gives(found, target) }
   claim every dates: Dates {
     if @has(dates) { covers(result, target, dates) }
   }
@@ -80,7 +87,7 @@ pub fn Grid.transfers_to(self, target: Orbit) -> List<Transfer> {
   all_dates = @all_dates()
   var transfers = List<Transfer>()
   for done, dates in all_dates {
-    invariant every found in transfers { identical(found.target, target) and @has(found.dates) }
+    invariant every found in transfers { @gives(found, target) }
     invariant every earlier in all_dates[..done] { covers(transfers, target, earlier) }
 
     found = transfer.between(home.on(dates.launch), away.on(dates.arrival)) else continue
@@ -88,6 +95,14 @@ pub fn Grid.transfers_to(self, target: Orbit) -> List<Transfer> {
   }
 
   transfers
+}
+
+// The trip is the very one that the solver finds to the target, on one pair of the grid's dates.
+pub spec fn Grid.gives(self, trip: Transfer, target: Orbit) -> Bool {
+  identical(trip.target, target)
+    and @has(trip.dates)
+    and transfer.on_dates(target, trip.dates) is some(solved)
+    and identical(solved, trip)
 }
 
 // If there's a transfer to the target on these dates, the list has it.

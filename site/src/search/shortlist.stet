@@ -48,7 +48,8 @@ pub fn shortlist(survey: Survey, goal: Goal, budget: Speed) -> List<Candidate> {
   claim result.size == survey.findings.count(it => is_in_reach(it, goal, budget))
   claim every listed in result {
     any finding in survey.findings {
-      identical(finding.asteroid, listed.asteroid) and is_in_reach(finding, goal, budget)
+      identical(finding.asteroid, listed.asteroid)
+        and identical(finding.best(goal), some(listed.transfer))
     }
   }
 
@@ -94,17 +95,14 @@ pub fn is_in_reach(finding: Finding, goal: Goal, budget: Speed) -> Bool {
   finding.best(goal) is some(best) and best.cost(goal) <= budget
 }
 
-// The candidate's transfer goes to its asteroid, on dates that the student allowed, costs what it
-// says, and is the best that the grid has. That it arrives is a claim of every Transfer.
+// The candidate's transfer goes to its asteroid, on dates that the student allowed, and costs what
+// it says. That it arrives is a claim of every Transfer.
 spec fn is_flyable(listed: Candidate, grid: Grid, goal: Goal) -> Bool {
-  opaque
-
   trip = listed.transfer
   identical(trip.target, listed.asteroid.orbit)
     and grid.first_day <= trip.dates.launch <= grid.last_day
     and trip.dates.arrival - trip.dates.launch <= grid.longest_flight
     and listed.cost == trip.cost(goal)
-    and is_cheapest(trip, goal, listed.asteroid, grid)
 }
 
 // No candidate's trip beats that of one which comes before it.
@@ -118,6 +116,12 @@ spec fn is_in_order(candidates: [Candidate], goal: Goal) -> Bool {
 
 pub spec fn lists(candidates: [Candidate], id: Int) -> Bool {
   any listed in candidates { listed.asteroid.id == id }
+}
+
+pub proof fn a_listed_trip_is_the_best(survey: Survey, goal: Goal, budget: Speed) {
+  claim every listed in shortlist(survey, goal, budget) {
+    is_cheapest(listed.transfer, goal, listed.asteroid, survey.grid)
+  }
 }
 
 // More budget only adds to the end of the shortlist, so it can't push a finalist out either.
@@ -159,6 +163,37 @@ pub proof fn more_budget_removes_no_finalist(
   }
 
   proof more_budget_removes_nothing(survey, goal, low, high)
+}
+
+// After a longer launch period or a longer flight, an asteroid that was listed is listed again as
+// soon as it has been examined, and costs no more than it did.
+pub proof fn more_dates_remove_nothing(narrow: Survey, wide: Survey, goal: Goal, budget: Speed) {
+  require wide.grid.takes_in(narrow.grid)
+  claim every listed in shortlist(narrow, goal, budget) {
+    every finding in wide.findings {
+      if identical(finding.asteroid, listed.asteroid) {
+        is_in_reach(finding, goal, listed.cost)
+          and lists(shortlist(wide, goal, budget), listed.asteroid.id)
+      }
+    }
+  }
+
+  proof a_listed_trip_is_the_best(narrow, goal, budget)
+  prove every listed in shortlist(narrow, goal, budget) {
+    every finding in wide.findings {
+      if identical(finding.asteroid, listed.asteroid) { is_in_reach(finding, goal, listed.cost) }
+    }
+  } by {
+    stays_in_reach(listed.transfer, narrow.grid, finding, goal)
+  }
+}
+
+proof fn stays_in_reach(trip: Transfer, narrow: Grid, finding: Finding, goal: Goal) {
+  claim if narrow.gives(trip, finding.asteroid.orbit) and finding.grid.takes_in(narrow) {
+    is_in_reach(finding, goal, trip.cost(goal))
+  }
+
+  prove if narrow.has(trip.dates) and finding.grid.takes_in(narrow) { finding.grid.has(trip.dates) }
 }
 
 // A student is never told that nothing was found while the grid has a trip that they could afford.
