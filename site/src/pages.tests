@@ -1,6 +1,7 @@
 // Steps and questions that the page tests share. Their expected figures come from a separate
 // program, which has its own ephemeris and its own Lambert solver.
 import test_tabs { BrowserTab, becomes_true, css, open_tab }
+import ./pictures/paths { cells_in }
 
 // How many are within reach, how many had nothing found, and how many are waiting.
 pub fn counts(tab: BrowserTab) -> List<Int> {
@@ -41,10 +42,7 @@ pub fn bright_cells(tab: BrowserTab, chart: Str) -> List<(Int, Int)> {
   var cells = List<(Int, Int)>()
   for band in 0..8 {
     path = tab.attribute(css("{chart} path.band-{band}"), "d") else panic("a band has a path")
-    for run in path.replace("h-1z", "").replace("h1v", " ").split('M') {
-      [column, top, height] = run.words().list().filter_map(it => it.to_int()) else continue
-      for row in top..top + height { cells.push((column, row)) }
-    }
+    cells.append(cells_in(path))
   }
 
   cells.sorted()

@@ -28,7 +28,21 @@ fn Axes.first_row(self, column: Int) -> Int {
   if @upward == :arrival { column } else { 0 }
 }
 
+// What a cell stands for. Each axis begins at the least value that the grid has, and goes up by one
+// step of the grid with each cell.
+pub spec fn Axes.stands_for(self, cell: Cell, dates: Dates) -> Bool {
+  first_launch = @grid.first_day.ceil_div(step_days) * step_days
+  up = if @upward == :arrival { dates.arrival - first_launch } else { dates.arrival - dates.launch }
+  dates.launch == first_launch + cell.column * step_days
+    and up == shortest_flight + cell.row * step_days
+}
+
 pub fn Axes.cell_of(self, dates: Dates) -> Cell {
+  claim if @grid.has(dates) { @stands_for(result, dates) }
+  claim if @grid.has(dates) and @rows() returns rows {
+    0 <= result.column < @columns() and 0 <= result.row < rows
+  }
+
   column = (dates.launch - @grid.first_launch()) / step_days
   Cell { column, row: @first_row(column) + (dates.flight_days() - shortest_flight) / step_days }
 }

@@ -13,7 +13,25 @@ pub const band_count = 12
 pub data Price { dates: Dates, cost: Speed }
 
 pub fn prices(target: Orbit, grid: Grid, goal: Goal) -> List<Price> {
-  grid.transfers_to(target).map(it => Price { dates: it.dates, cost: it.cost(goal) })
+  claim every price in result { grid.has(price.dates) }
+  claim every price in result { is_fair(price, target, goal) }
+  claim every dates: Dates {
+    if grid.has(dates) and transfer.on_dates(target, dates) is not none {
+      any price in result { price.dates == dates }
+    }
+  }
+
+  trips = grid.transfers_to(target)
+  prove every trip in trips {
+    is_fair(Price { dates: trip.dates, cost: trip.cost(goal) }, target, goal)
+  }
+
+  trips.map(it => Price { dates: it.dates, cost: it.cost(goal) })
+}
+
+// The price is what the trip on its own dates costs.
+spec fn is_fair(price: Price, target: Orbit, goal: Goal) -> Bool {
+  transfer.on_dates(target, price.dates) is some(trip) and price.cost == trip.cost(goal)
 }
 
 // All the charts on the page share one scale, so that they can be compared.
@@ -34,10 +52,30 @@ pub fn Scale.band(self, cost: Speed) -> Int {
 // Cells of one band that lie one above another, from `bottom` up.
 data Run { bottom: Cell, height: Int, band: Int }
 
+spec fn Run.covers(self, cell: Cell) -> Bool {
+  cell.column == @bottom.column and @bottom.row <= cell.row < @bottom.row + @height
+}
+
+// A rectangle for each of one band's runs, in SVG's words.
+spec fn outlines(found: [Run], band: Int, rows: Int) -> [u8] {
+  found.flat_map(run => {
+    if run.band != band { return [] }
+    "M{run.bottom.column} {rows - run.bottom.row - run.height}h1v{run.height}h-1z".bytes
+  })
+}
+
 // A path for each band, in which a cell is one unit square, and y points down.
 pub fn band_paths(all: [Price], axes: Axes, scale: Scale) -> List<Text> {
+  claim result.size == band_count
+  claim if axes.rows() returns rows {
+    every band, path in result { path.bytes == outlines(runs(all, axes, scale), band, rows) }
+  }
+
   var paths: List<Text> = List.filled(band_count, "")
-  for run in runs(all, axes, scale) {
+  found = runs(all, axes, scale)
+  for done, run in found {
+    invariant every band, path in paths { path.bytes == outlines(found[..done], band, axes.rows()) }
+
     top = axes.rows() - run.bottom.row - run.height
     paths[run.band].add("M{run.bottom.column} {top}h1v{run.height}h-1z")
   }
@@ -46,8 +84,13 @@ pub fn band_paths(all: [Price], axes: Axes, scale: Scale) -> List<Text> {
 }
 
 fn runs(all: [Price], axes: Axes, scale: Scale) -> List<Run> {
+  spec is_on_grid = every price in all { axes.grid.has(price.dates) }
+  claim if is_on_grid { paints(result, all, axes, scale) }
+
   var found = List<Run>()
-  for price in all {
+  for done, price in all {
+    invariant if is_on_grid { paints(found, all[..done], axes, scale) }
+
     (cell, band) = (axes.cell_of(price.dates), scale.band(price.cost))
     if found.last() is some(run) and run.band == band and run.is_just_below(cell) {
       found[found.size - 1].height += 1
@@ -59,6 +102,68 @@ fn runs(all: [Price], axes: Axes, scale: Scale) -> List<Run> {
   found
 }
 
+// The runs cover each price's cell in that price's band, and cover nothing else.
+spec fn paints(found: [Run], all: [Price], axes: Axes, scale: Scale) -> Bool {
+  misses_none = every price in all {
+    any run in found {
+      run.band == scale.band(price.cost)
+        and any cell: Cell { run.covers(cell) and axes.stands_for(cell, price.dates) }
+    }
+  }
+
+  misses_none and every run in found {
+    run.height >= 1 and every cell: Cell {
+      if run.covers(cell) {
+        any price in all {
+          axes.stands_for(cell, price.dates) and scale.band(price.cost) == run.band
+        }
+      }
+    }
+  }
+}
+
 fn Run.is_just_below(self, cell: Cell) -> Bool {
   cell == Cell { ..@bottom, row: @bottom.row + @height }
+}
+
+// A cell is drawn if and only if its dates are on the grid and have a trip, and then only in the
+// band of that trip's cost. So it's bright just if that trip is within the budget.
+pub proof fn a_cell_shows_its_own_trip(
+  target: Orbit,
+  axes: Axes,
+  goal: Goal,
+  scale: Scale,
+  cell: Cell,
+  dates: Dates,
+) {
+  require axes.stands_for(cell, dates)
+
+  claim if prices(target, axes.grid, goal) returns all and runs(all, axes, scale) returns drawn {
+    every run in drawn {
+      if run.covers(cell) {
+        axes.grid.has(dates)
+          and transfer.on_dates(target, dates) is some(trip)
+          and run.band == scale.band(trip.cost(goal))
+          and (run.band < bright_bands) == (trip.cost(goal) <= scale.budget)
+      }
+    }
+  }
+
+  claim if prices(target, axes.grid, goal) returns all and runs(all, axes, scale) returns drawn {
+    if axes.grid.has(dates) and transfer.on_dates(target, dates) is not none {
+      any run in drawn { run.covers(cell) }
+    }
+  }
+
+  if prices(target, axes.grid, goal) returns all and runs(all, axes, scale) returns drawn {
+    prove every price in all { axes.grid.has(price.dates) }
+    prove paints(drawn, all, axes, scale)
+    prove every price in all {
+      if axes.stands_for(cell, price.dates) { price.dates == dates }
+    }
+
+    prove every other: Cell {
+      if axes.stands_for(other, dates) { other == cell }
+    }
+  }
 }

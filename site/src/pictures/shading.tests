@@ -1,3 +1,8 @@
+import ../mission { Budget, Mission }
+import ../search/catalog
+import ./axes { Upward }
+import ./paths { cells_in }
+
 const scale = Scale { cheapest: 4.0, budget: 5.6 }
 
 test "the bright bands divide the costs up to the budget, and the dim ones go on from there" {
@@ -18,4 +23,27 @@ test "cells of one band are joined, but not over a gap or into the next column" 
 
   paths = band_paths([price(0, 30, 5.6), price(0, 40, 5.61)], axes, scale)
   expect paths[7] == "M0 4h1v1h-1z" and paths[8] == "M0 3h1v1h-1z" and paths[0] == ""
+}
+
+test "what's drawn under the pointer is the band of the trip that pointing there shows" (
+  mission: Mission,
+  upward: Upward,
+  n: u16,
+) {
+  set_time_limit(2m)
+  target = catalog.asteroids[Int(n) % 480].orbit
+  axes = Axes { grid: mission.grid(), upward }
+  shared = Scale { cheapest: 3.0, budget: mission.budget }
+  var seen = Set<Dates>()
+  for band, path in band_paths(prices(target, axes.grid, mission.goal), axes, shared) {
+    for (column, row) in cells_in(path) {
+      across = (F64(column) + 0.5) / F64(axes.columns())
+      dates = axes.dates_at(across, 1.0 - (F64(row) + 0.5) / F64(axes.rows()))
+      trip = transfer.on_dates(target, dates) else panic("a cell with no trip was drawn")
+      expect band == shared.band(trip.cost(mission.goal)) and not seen.has(dates)
+      seen.add(dates)
+    }
+  }
+
+  expect seen.size == axes.grid.size()
 }

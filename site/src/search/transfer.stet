@@ -53,7 +53,7 @@ spec fn meets_target(transfer: Transfer) -> Bool {
     and rounded_up((end.velocity - target.velocity).length()) == transfer.passing_speed
 }
 
-fn flight_seconds(dates: Dates) -> F64 { F64(dates.flight_days()) * seconds_a_day }
+fn flight_seconds(dates: Dates) -> F64 { (F64(dates.arrival) - F64(dates.launch)) * seconds_a_day }
 
 pub fn Transfer.cost(self, goal: Goal) -> Speed {
   claim never panics
@@ -95,5 +95,7 @@ fn checked(from: Waypoint, to: Waypoint, velocity: Vector) -> Transfer? {
 }
 
 pub fn on_dates(target: Orbit, dates: Dates) -> Transfer? {
+  claim never panics
+
   between(Waypoint(earth, dates.launch), Waypoint(target, dates.arrival))
 }
