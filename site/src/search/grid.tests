@@ -1,3 +1,4 @@
+import ../mission { Mission, month_count, most_flight }
 import ./catalog
 
 test "the grid has the tenth days within the period, each with every length of flight" {
@@ -11,10 +12,13 @@ test "its size is the number of its dates, even if that's none" (first: i8, last
   expect grid.size() == grid.all_dates().size
 }
 
+// Every mission's dates are among the widest one's, so this leaves no case out.
 test "every asteroid has a transfer on every date, so that none is lost to a solver giving up" {
-  set_time_limit(60s)
-  grid = Grid { first_day: 21_550, last_day: 21_600, longest_flight: 720 }
-  for asteroid in catalog.asteroids { expect grid.transfers_to(asteroid.orbit).size == grid.size() }
+  set_time_limit(3m)
+  grid = Mission { first_month: 0, last_month: month_count - 1, longest_flight: most_flight }.grid()
+  expect (grid.launch_count(), grid.flight_count()) == (365, 70)
+  lost = catalog.asteroids.filter(it => grid.transfers_to(it.orbit).size != grid.size())
+  expect lost.map(it => it.name) == []
 }
 
 // The check of these once failed to converge.
