@@ -1,5 +1,5 @@
-// Steps and questions that the page tests share. Their expected figures come from a separate
-// program, which has its own ephemeris and its own Lambert solver.
+// Steps and questions that the page tests share. Their expected figures come from
+// reference.tests, which has its own ephemeris and its own Lambert solver.
 import test_tabs { BrowserTab, becomes_true, css, open_tab }
 import ./pictures/paths { cells_in }
 

@@ -6,7 +6,7 @@ fn summary(id: Int, goal: Goal) -> Text {
   "{best.cost(goal)} on day {best.dates.launch}, for {best.dates.flight_days()} days"
 }
 
-// These come from a separate program, which has its own ephemeris and its own Lambert solver.
+// These come from ../reference.tests, which has its own ephemeris and its own Lambert solver.
 expect summary(23, :stop) == "4.28 on day 21740, for 180 days"
 expect summary(37, :stop) == "4.56 on day 21750, for 250 days"
 expect summary(37, :flyby) == "3.23 on day 21580, for 220 days"

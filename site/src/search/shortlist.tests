@@ -1,4 +1,4 @@
-// The expected figures come from a separate program.
+// The expected figures come from ../reference.tests.
 import ./surveys { spring, surveyed, year_2029 }
 
 fn names(candidates: [Candidate]) -> List<Text> { candidates.map(it => it.asteroid.name) }

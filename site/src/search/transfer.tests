@@ -1,4 +1,5 @@
 import vectors { vec3 }
+import ../reference
 import ../space/newton
 import ../space/orbit { mars }
 
@@ -7,9 +8,9 @@ const to_mars = Dates { launch: 18_473, arrival: 18_676 }
 
 fn trip_to_mars() -> Transfer { on_dates(mars, to_mars) else panic("no transfer") }
 
-// A separate solver, which bisects on the universal variable, gives 3.83995 and 2.55825.
 test "flying past pays for the launch, and stopping for the arrival too" {
-  trip = trip_to_mars()
+  (trip, exact) = (trip_to_mars(), reference.trip(mars, to_mars.launch, 203))
+  expect (exact.burn.to_fixed(5), exact.passing.to_fixed(5)) == ("3.83995", "2.55825")
   expect (trip.launch_burn, trip.passing_speed) == (3.84, 2.56)
   expect (trip.cost(:flyby), trip.cost(:stop)) == (3.84, 6.40)
 }

@@ -3,11 +3,11 @@ import ./orbit { State, Vector }
 
 fn pull(position: Vector) -> Vector { position * (-1.32712440018e11 / position.length().powi(3)) }
 
-// Steps through the flight by the Runge-Kutta method, at eight steps a day.
-pub fn fly(start: State, days: Int) -> State {
-  step = 86_400.0 / 8.0
+// Steps through the flight by the Runge-Kutta method. A pass near the sun needs more steps.
+pub fn fly(start: State, days: Int, steps_a_day: Int = 8) -> State {
+  step = 86_400.0 / F64(steps_a_day)
   var position = start.position, velocity = start.velocity
-  for _ in 0..days * 8 {
+  for _ in 0..days * steps_a_day {
     (v1, a1) = (velocity, pull(position))
     (v2, a2) = (velocity + a1 * (step / 2.0), pull(position + v1 * (step / 2.0)))
     (v3, a3) = (velocity + a2 * (step / 2.0), pull(position + v2 * (step / 2.0)))

@@ -1,0 +1,131 @@
+// A second, slow working of README.md's "What it calculates", from which the tests' expected costs
+// come. It takes only the catalog's orbits and the grid's three numbers from the program. Keep its
+// constants and its methods its own, so that no one slip can change both. To print its answers:
+//
+//     stet eval site/src/reference.tests 'listed(surveys.spring, :stop, 8.0).map(describe)'
+import math { pi }
+import vectors { Vec3, vec3 }
+import ./search/catalog
+import ./search/grid { Grid }
+import ./search/speed { Speed }
+import ./search/transfer { Goal }
+import ./space/orbit { Orbit }
+
+const sun = 132_712_440_018.0
+const km_an_au = 149_597_870.7
+
+// JPL's table gives Earth's longitude of perihelion, and its mean longitude.
+const home = Orbit {
+  axis: 1.00000261,
+  eccentricity: 0.01671123,
+  perihelion_angle: 102.93768193,
+  phase: 100.46457166 - 102.93768193,
+}
+
+// A body's position and velocity, from its true anomaly and the directions out and along its orbit.
+pub fn locate(body: Orbit, day: Int) -> (Vec3<F64>, Vec3<F64>) {
+  (axis, stretch) = (body.axis * km_an_au, body.eccentricity)
+  seconds = (F64(day) - (30.0 * 365.0 + 7.5)) * 86_400.0
+  mean = body.phase.to_radians() + seconds * (sun / axis.powi(3)).sqrt()
+  eccentric = bisect(mean - 1.0, mean + 1.0, it => it - stretch * it.sin() < mean)
+  anomaly = 2.0 * (((1.0 + stretch) / (1.0 - stretch)).sqrt() * (eccentric / 2.0).tan()).atan()
+
+  (node, tilt) = (body.node.to_radians(), body.inclination.to_radians())
+  to_node = vec3(node.cos(), node.sin(), 0.0)
+  to_summit = vec3(-node.sin() * tilt.cos(), node.cos() * tilt.cos(), tilt.sin())
+  angle = body.perihelion_angle.to_radians() + anomaly
+  outward = to_node * angle.cos() + to_summit * angle.sin()
+  onward = to_summit * angle.cos() - to_node * angle.sin()
+
+  width = axis * (1.0 - stretch * stretch)
+  swell = 1.0 + stretch * anomaly.cos()
+  velocity = (outward * (stretch * anomaly.sin()) + onward * swell) * (sun / width).sqrt()
+  (outward * (width / swell), velocity)
+}
+
+fn bisect(least: F64, most: F64, is_too_low: fn(F64) -> Bool) -> F64 {
+  var low = least, high = most
+  for _ in 0..60 {
+    middle = (low + high) / 2.0
+    if is_too_low(middle) { low = middle } else { high = middle }
+  }
+
+  high
+}
+
+// The velocities at the two ends of an arc, by bisecting on the universal variable z, as in chapter
+// 5 of Bate, Mueller and White's Fundamentals of Astrodynamics.
+fn arc(from: Vec3<F64>, to: Vec3<F64>, seconds: F64) -> (Vec3<F64>, Vec3<F64>) {
+  (near, far) = (from.length(), to.length())
+  size = (near * far + from.dot(to)).sqrt()
+  a = if from.cross(to).z >= 0.0 { size } else { -size }
+  z = bisect(-2000.0, 4.0 * pi * pi, it => progress(it, a, near + far).1 < seconds)
+  y = progress(z, a, near + far).0
+  g = a * (y / sun).sqrt()
+  ((to - from * (1.0 - y / near)) / g, (to * (1.0 - y / far) - from) / g)
+}
+
+// The book's y, and the seconds that the arc takes, or 0 if no arc has this z.
+fn progress(z: F64, a: F64, distances: F64) -> (F64, F64) {
+  root = z.abs().sqrt()
+  (c, s) = if z.abs() < 1e-4 {
+    (1.0 / 2.0 - z / 24.0 + z * z / 720.0, 1.0 / 6.0 - z / 120.0 + z * z / 5040.0)
+  } else if z > 0.0 {
+    (2.0 * (root / 2.0).sin().powi(2) / z, (root - root.sin()) / root.powi(3))
+  } else {
+    (2.0 * (root / 2.0).sinh().powi(2) / -z, (root.sinh() - root) / root.powi(3))
+  }
+
+  y = distances + a * (z * s - 1.0) / c.sqrt()
+  (y, if y < 0.0 { 0.0 } else { ((y / c).sqrt().powi(3) * s + a * y.sqrt()) / sun.sqrt() })
+}
+
+// The speeds are in km/s, and aren't rounded.
+pub data Trip { launch: Int, days: Int, burn: F64, passing: F64 }
+
+pub fn Trip.cost(self, goal: Goal) -> Speed {
+  hundredths = (@burn * 100.0).ceil() + if goal == :stop { (@passing * 100.0).ceil() } else { 0.0 }
+  Speed.units(hundredths.to_int() else panic("a cost is a number"))
+}
+
+pub fn trip(target: Orbit, launch: Int, days: Int) -> Trip {
+  (from, earth_velocity) = locate(home, launch)
+  (to, target_velocity) = locate(target, launch + days)
+  (leaving, arriving) = arc(from, to, F64(days) * 86_400.0)
+
+  // Low in Earth's well, the craft needs the energy to escape and that of its speed afterward.
+  circling = (398_600.4418 / (6378.137 + 300.0)).sqrt()
+  burn = (circling * 2.0.sqrt()).hypot((leaving - earth_velocity).length()) - circling
+  Trip { launch, days, burn, passing: (arriving - target_velocity).length() }
+}
+
+// A launch on every tenth day of the calendar, and flights from 30 days up, in tens.
+pub fn trips(target: Orbit, grid: Grid) -> List<Trip> {
+  var all = List<Trip>()
+  for launch in grid.first_day..=grid.last_day {
+    if launch % 10 != 0 { continue }
+    for days in 30..=grid.longest_flight by 10 { all.push(trip(target, launch, days)) }
+  }
+
+  all
+}
+
+pub data Row { id: Int, best: Trip, cost: Speed }
+
+// The shortlist. A tie goes to the shorter flight, and then to the earlier launch or the lower id.
+pub fn listed(grid: Grid, goal: Goal, budget: Speed) -> List<Row> {
+  var rows = List<Row>()
+  for asteroid in catalog.asteroids {
+    all = trips(asteroid.orbit, grid).sorted_by(it => (it.cost(goal).units, it.days, it.launch))
+    best = all.first() else continue
+    if best.cost(goal) <= budget {
+      rows.push(Row { id: asteroid.id, best, cost: best.cost(goal) })
+    }
+  }
+
+  rows.sorted_by(it => (it.cost.units, it.best.days, it.id))
+}
+
+pub fn describe(row: Row) -> Text {
+  "{catalog.asteroids[row.id].name} {row.cost} on day {row.best.launch}, for {row.best.days} days"
+}
