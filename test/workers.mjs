@@ -1,0 +1,106 @@
+#!/usr/bin/env node
+// Searches with the built page in Chromium, once with its worker, and once from a server that won't
+// give out the worker's script. A page test can do neither, since it has no real workers.
+import assert from "node:assert/strict"
+import { spawn } from "node:child_process"
+import { once } from "node:events"
+import { mkdtemp, readFile, rm } from "node:fs/promises"
+import { createServer } from "node:http"
+import { tmpdir } from "node:os"
+import { join } from "node:path"
+import { json } from "node:stream/consumers"
+
+// The first mission's shortlist, from site/src/reference.tests.
+const expected = [
+  "Novide 4.28", "Aldo 4.36", "Fenis 4.56", "Lumina 4.95", "Rosos 5.29",
+  "Sabide 5.30", "Doreth 5.34", "Zepheth 5.37", "Quillette 5.41", "Novyra 5.49",
+]
+
+// This runs in the page, ahead of its own script. It notes the counts in each frame, changes the
+// dates in the middle of the search, and reports once nothing is waiting.
+async function watch() {
+  let replies = 0
+  window.Worker = class extends Worker {
+    constructor(...args) {
+      super(...args)
+      this.addEventListener("message", () => replies++)
+    }
+  }
+
+  const texts = selector => [...document.querySelectorAll(selector)].map(it => it.textContent)
+  const frames = []
+  async function until(is_done) {
+    for (;;) {
+      await new Promise(requestAnimationFrame)
+      const counts = texts(".progress dd").map(Number)
+      if (counts.length == 0) continue
+      frames.push(counts)
+      if (is_done(counts[2])) return
+    }
+  }
+
+  await until(waiting => waiting < 480)
+  const slider = document.querySelector("#flight")
+  slider.value = "450"
+  slider.dispatchEvent(new Event("input", { bubbles: true }))
+  frames.length = 0
+  await until(waiting => waiting == 0)
+
+  const costs = texts(".results tbody strong")
+  const rows = texts(".results .row-link").map((name, i) => `${name} ${costs[i]}`)
+  await fetch("/report", { method: "POST", body: JSON.stringify({ replies, frames, rows }) })
+}
+
+async function search({ has_worker }) {
+  const reported = Promise.withResolvers()
+  const server = createServer(async (request, response) => {
+    const send = (status, type, body) =>
+      response.writeHead(status, { "content-type": type }).end(body)
+    const path = new URL(request.url, "http://127.0.0.1").pathname
+    if (path == "/report") {
+      reported.resolve(await json(request))
+      send(200, "text/plain", "")
+    } else if (path == "/") {
+      const page = await readFile(join(process.env.SITE, "index.html"), "utf8")
+      send(200, "text/html", page.replace("</title>", `</title><script src="/watch.js"></script>`))
+    } else if (path == "/watch.js") {
+      send(200, "text/javascript", `(${watch})()`)
+    } else if (path.startsWith("/assets/") && (has_worker || !path.includes("worker"))) {
+      send(200, "text/javascript", await readFile(join(process.env.SITE, path)))
+    } else {
+      send(404, "text/plain", "")
+    }
+  })
+
+  await once(server.listen(0, "127.0.0.1"), "listening")
+  const profile = await mkdtemp(join(tmpdir(), "asteroids-"))
+  const browser = spawn(process.env.CHROME_PATH ?? "chromium", [
+    "--headless",
+    "--disable-background-networking",
+    `--user-data-dir=${profile}`,
+    ...(process.env.STET_NO_BROWSER_SANDBOX == "1" ? ["--no-sandbox"] : []),
+    `http://127.0.0.1:${server.address().port}/?days=720`,
+  ], { stdio: "ignore", timeout: 120_000 })
+
+  // The timeout ends Chromium, so this also covers a search that never finishes.
+  const ended = once(browser, "exit").then(() => reported.reject(new Error("no report came")))
+  try {
+    return await Promise.race([reported.promise, ended])
+  } finally {
+    browser.kill()
+    await ended
+    server.close()
+    await rm(profile, { recursive: true, maxRetries: 10 })
+  }
+}
+
+for (const has_worker of [true, false]) {
+  console.log(has_worker ? "With the worker" : "Without the worker")
+  const { replies, frames, rows } = await search({ has_worker })
+  assert.equal(replies > 0, has_worker, "a worker replies just if its script is served")
+  assert.deepEqual(rows, expected)
+  assert.deepEqual(frames.at(-1), [10, 470, 0])
+  for (const counts of frames) assert.equal(counts[0] + counts[1] + counts[2], 480)
+  const partway = new Set(frames.map(counts => counts[2]).filter(it => 0 < it && it < 480))
+  assert.ok(partway.size >= 3, "the results are drawn as they come")
+}
