@@ -26,7 +26,9 @@ view Page() {
       <footer><Help/><CopyLink/></footer>
     </aside>
     <main>
-      if not planner.finalists.is_empty() { <Finalists/> }
+      if not (planner.finalists.is_empty() and planner.starred_out_of_reach.is_empty()) {
+        <Finalists/>
+      }
       <Results/>
     </main>
     <article id="detail" aria-label="Chosen asteroid">

@@ -14,9 +14,11 @@ pub view Finalists() {
         "The {leader_count} cheapest, and any that you star. Bright dates fit your budget."
       </small>
     </header>
-    <ul tabindex="-1">
-      for finalist in planner.finalists key finalist.asteroid.id { <Card finalist={finalist}/> }
-    </ul>
+    if not planner.finalists.is_empty() {
+      <ul tabindex="-1">
+        for finalist in planner.finalists key finalist.asteroid.id { <Card finalist={finalist}/> }
+      </ul>
+    }
     if not planner.starred_out_of_reach.is_empty() {
       <p class="dropped">
         "Starred, but not within reach:"

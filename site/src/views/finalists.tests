@@ -46,6 +46,15 @@ test "a star doesn't keep an asteroid that the budget can't reach, but is rememb
     and tab.count(css(".dropped")) == 0
 }
 
+test "a star that's out of reach still shows when nothing is within reach, and can be taken off" {
+  tab = open_spring_mission()
+  tab.click("Star Pella")
+  set_budget(tab, "3")
+  expect finalists(tab).is_empty() and tab.texts(css(".dropped span")) == ["Pella"]
+  tab.click("Star Pella")
+  expect tab.count(css(".finalists")) == 0
+}
+
 // Sabide's cheapest trip is in the last of six columns.
 test "a card's ring is on its own asteroid's cheapest trip" {
   tab = open_spring_mission()

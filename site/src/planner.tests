@@ -1,0 +1,108 @@
+// The claims are about functions. These tests see that the page gives those the settings that it
+// shows, and draws what they return, by comparing it with the reference.
+import random { Rng }
+import test_tabs { BrowserTab, css, open_tab, wait }
+import ./mission { Mission }
+import ./pages { bright_cells, counts, finish_search, names, set_budget }
+import ./reference { Row }
+import ./search/speed { Speed }
+
+with test_tabs
+
+fn name_of(id: Int) -> Text { catalog.asteroids[id].name }
+
+// The ids that have a dot of one standing, which are laid out forty to a row.
+fn dotted(tab: BrowserTab, standing: Str) -> List<Int> {
+  path = tab.attribute(css(".progress .dots.{standing}"), "d") else panic("the dots have a path")
+  numbers = path.replace("M", " ").replace(".5h0", "").replace(".5", "").words().list()
+  var ids = List<Int>()
+  for pair in numbers.filter_map(it => it.to_int()).chunks(2) { ids.push(pair[1] * 40 + pair[0]) }
+  ids.sorted()
+}
+
+fn expect_lists(tab: BrowserTab, rows: [Row], stars: [Int]) {
+  ids = rows.map(it => it.id)
+  expect counts(tab) == [ids.size, 480 - ids.size, 0]
+  expect dotted(tab, "in_reach") == ids.sorted()
+  expect dotted(tab, "nothing_found") == List.filled_by(480, id => id).filter(id => not ids.has(id))
+
+  // The table shows 25 rows at a time.
+  top = rows[..min(25, rows.size)]
+  expect names(tab) == top.map(it => name_of(it.id))
+  expect tab.texts(css(".results tbody strong")) == top.map(it => "{it.cost}")
+
+  var cards = List<Text>()
+  for place, id in ids {
+    if place < 3 or stars.has(id) { cards.push(name_of(id)) }
+  }
+
+  expect tab.texts(css(".finalists .name")) == cards
+  dropped = stars.filter(id => not ids.has(id)).map(name_of)
+  expect tab.texts(css(".dropped span")).sorted() == dropped.sorted()
+}
+
+// The chart has a column for each launch, and its top row is the last launch's longest flight.
+fn expect_chart(tab: BrowserTab, id: Int, asked: Mission) {
+  trips = reference.trips(catalog.asteroids[id].orbit, asked.grid())
+  (first, last) = (trips[0], trips[trips.size - 1])
+  affordable = trips.filter(it => it.cost(asked.goal) <= asked.budget).map(it => {
+    ((it.launch - first.launch) / 10, (last.launch + last.days - it.launch - it.days) / 10)
+  })
+
+  expect bright_cells(tab, ".plot") == affordable.sorted()
+}
+
+type Step = aim | spend | launch | fly | star | pause
+
+// Takes one step at random, and notes what the page should now be asking for.
+fn take_step(tab: BrowserTab, edit rng: Rng, edit asked: Mission, edit stars: List<Int>) {
+  match Step.all[rng.below(Step.all.size)] {
+    :aim => {
+      asked.goal = if asked.goal == :stop { :flyby } else { :stop }
+      tab.click(if asked.goal == :stop { "Stop there" } else { "Fly past" })
+    }
+    :spend => {
+      asked.budget = Speed.units(300 + rng.below(901))
+      set_budget(tab, "{asked.budget}")
+    }
+    :launch => {
+      month = rng.below(119)
+      asked = Mission { ..asked, first_month: month, last_month: month + rng.below(2) }
+      tab.type("First launch month", "0")
+      tab.type("Last launch month", "{asked.last_month}")
+      tab.type("First launch month", "{asked.first_month}")
+    }
+    :fly => {
+      asked.longest_flight = 60 + 10 * rng.below(30)
+      tab.type("Longest flight", "{asked.longest_flight}")
+    }
+    :star => if names(tab).get(rng.below(8)) is some(name) {
+      id = catalog.asteroids.find_where(it => it.name == name) else panic("it's in the catalog")
+      if stars.has(id) { stars.retain(it => it != id) } else { stars.push(id) }
+      tab.click(css(".results [aria-label='Star {name}']"))
+    }
+    // That's long enough for a search to begin, and too short for most to end.
+    :pause => wait(135ms)
+  }
+}
+
+test "whatever was set and whenever, the page ends with the reference's answers" {
+  set_time_limit(2m)
+  var rng = random.new(each(0..24))
+  var asked = Mission { first_month: 26, last_month: 27, longest_flight: 200, budget: 8.0 }
+  var stars: List<Int> = [148]
+  tab = open_tab("/?from=2030-03&to=2030-04&days=200&budget=8&stars=Pella")
+  tab.set_frame_rate(4)
+  finish_search(tab)
+  for _ in 0..3 {
+    for _ in 0..4 {
+      take_step(tab, edit rng, edit asked, edit stars)
+      expect counts(tab).sum(it => it) == 480
+    }
+
+    finish_search(tab)
+    rows = reference.listed(asked.grid(), asked.goal, asked.budget)
+    expect_lists(tab, rows, stars)
+    if rows.first() is some(cheapest) { expect_chart(tab, cheapest.id, asked) }
+  }
+}
