@@ -22,6 +22,8 @@ pub live survey = if @latest.grid == settings.grid {
   Survey(settings.grid, catalog.asteroids)
 }
 
+tested claim @survey.grid == settings.grid and @survey.asteroids.size == catalog.asteroids.size
+
 pub live tally = standings.tally(@survey, settings.goal, settings.budget)
 pub live listed = shortlist.shortlist(@survey, settings.goal, settings.budget)
 

@@ -1,9 +1,9 @@
 // The claims are about functions. These tests see that the page gives those the settings that it
 // shows, and draws what they return, by comparing it with the reference.
 import random { Rng }
-import test_tabs { BrowserTab, css, open_tab, wait }
+import test_tabs { BrowserTab, becomes_true, css, open_tab, wait }
 import ./mission { Mission }
-import ./pages { bright_cells, counts, finish_search, names, set_budget }
+import ./pages { bright_cells, counts, finish_search, names, open_spring_mission, set_budget }
 import ./reference { Row }
 import ./search/speed { Speed }
 
@@ -50,6 +50,28 @@ fn expect_chart(tab: BrowserTab, id: Int, asked: Mission) {
   })
 
   expect bright_cells(tab, ".plot") == affordable.sorted()
+}
+
+test "each of the three date sliders starts a new search by itself" {
+  spring = Mission { first_month: 26, last_month: 27, longest_flight: 200, budget: 8.0 }
+  (slider, value, asked) = each(
+    ("First launch month", "27", Mission { ..spring, first_month: 27 }),
+    ("Last launch month", "26", Mission { ..spring, last_month: 26 }),
+    ("Longest flight", "120", Mission { ..spring, longest_flight: 120 }),
+  )
+
+  tab = open_spring_mission()
+  tab.type(slider, value)
+  expect counts(tab) == [0, 0, 480] and names(tab).is_empty()
+  finish_search(tab)
+  expect_lists(tab, reference.listed(asked.grid(), :stop, 8.0), [])
+}
+
+test "in mid-search, the waiting dots are just the asteroids that haven't been examined" {
+  tab = open_tab("/")
+  expect becomes_true(1s, () => counts(tab)[2] < 480)
+  expect dotted(tab, "nothing_found") == List.filled_by(16, id => id)
+  expect dotted(tab, "waiting") == List.filled_by(464, id => 16 + id)
 }
 
 type Step = aim | spend | launch | fly | star | pause

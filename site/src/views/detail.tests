@@ -88,6 +88,10 @@ test "the arrow keys pick other dates, stop at the chart's edge, and say when a 
     "Total 6.77 km/s 1.23 to spare",
   ]
 
+  tab.press("left")
+  tab.press("x")
+  expect tab.attribute(plot, "aria-valuetext") == "Launch 27 Mar 2030, arrive 4 Aug 2030"
+
   for key in ["right", "down"] {
     for _ in 0..20 { tab.press(key) }
   }

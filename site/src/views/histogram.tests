@@ -1,5 +1,5 @@
 import test_tabs { css }
-import ../pages { open_spring_mission }
+import ../pages { open_spring_mission, set_budget }
 
 expect counts([3.01, 3.25, 3.26, 12.0, 12.01]) == [2, 1] + List.filled(33, 0) + [1]
 expect bars([0, 4, 1]) == "M1.1 100h0.8V0h-0.8zM2.1 100h0.8V75h-0.8z" and bars([0, 0]) == ""
@@ -10,4 +10,11 @@ test "the bars begin at the goal's cheapest trip, and are lit up to the budget" 
   expect tab.attribute(css("#in-budget rect"), "width") == "20"
   tab.click("Fly past")
   expect (tab.attribute(css("path.lit"), "d") else "").starts_with("M0.1 ")
+}
+
+test "the bars go on past the budget, to show what more would bring" with test_tabs {
+  tab = open_spring_mission()
+  before = tab.attribute(css("path.all"), "d") else ""
+  set_budget(tab, "3")
+  expect before.contains("M35.1 ") and tab.attribute(css("path.all"), "d") == before
 }

@@ -67,7 +67,9 @@ test "someone who asks for less motion sees the finished flight" {
 
 test "the map has a dot for each asteroid, even when none is within reach" {
   tab = open_spring_mission()
-  (budget, in_reach) = each(("8", 8), ("3", 0))
+  (goal, budget, in_reach) =
+    each(("Stop there", "8", 8), ("Stop there", "3", 0), ("Fly past", "8", 151))
+  tab.click(goal)
   set_budget(tab, budget)
   dots = ["in_reach", "nothing_found"].map(standing => {
     path = tab.attribute(css("#detail .dots.{standing}"), "d") else ""

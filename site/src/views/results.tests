@@ -62,6 +62,14 @@ test "an empty shortlist offers the least budget that would reach something" {
   expect names(tab) == ["Sabano"] and tab.value("Budget for changing speed") == "6.69"
 }
 
+test "for flying past, it offers the cheapest flyby's budget" {
+  tab = open_spring_mission()
+  tab.click("Fly past")
+  set_budget(tab, "3")
+  tab.click("Raise the budget to 3.21 km/s")
+  expect names(tab) == ["Rosette"]
+}
+
 test "the table fits its column, on a laptop and on a phone" {
   tab = open_spring_mission()
   tab.resize(each(1280, 390), 800)
