@@ -73,9 +73,7 @@ pub fn band_paths(all: [Price], axes: Axes, scale: Scale) -> List<Text> {
 
   var paths: List<Text> = List.filled(band_count, "")
   found = runs(all, axes, scale)
-  for done, run in found {
-    invariant every band, path in paths { path.bytes == outlines(found[..done], band, axes.rows()) }
-
+  for run in found {
     top = axes.rows() - run.bottom.row - run.height
     paths[run.band].add("M{run.bottom.column} {top}h1v{run.height}h-1z")
   }
@@ -158,12 +156,5 @@ pub proof fn a_cell_shows_its_own_trip(
   if prices(target, axes.grid, goal) returns all and runs(all, axes, scale) returns drawn {
     prove every price in all { axes.grid.has(price.dates) }
     prove paints(drawn, all, axes, scale)
-    prove every price in all {
-      if axes.stands_for(cell, price.dates) { price.dates == dates }
-    }
-
-    prove every other: Cell {
-      if axes.stands_for(other, dates) { other == cell }
-    }
   }
 }

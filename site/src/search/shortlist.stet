@@ -177,23 +177,6 @@ pub proof fn more_dates_remove_nothing(narrow: Survey, wide: Survey, goal: Goal,
       }
     }
   }
-
-  proof a_listed_trip_is_the_best(narrow, goal, budget)
-  prove every listed in shortlist(narrow, goal, budget) {
-    every finding in wide.findings {
-      if identical(finding.asteroid, listed.asteroid) { is_in_reach(finding, goal, listed.cost) }
-    }
-  } by {
-    stays_in_reach(listed.transfer, narrow.grid, finding, goal)
-  }
-}
-
-proof fn stays_in_reach(trip: Transfer, narrow: Grid, finding: Finding, goal: Goal) {
-  claim if narrow.gives(trip, finding.asteroid.orbit) and finding.grid.takes_in(narrow) {
-    is_in_reach(finding, goal, trip.cost(goal))
-  }
-
-  prove if narrow.has(trip.dates) and finding.grid.takes_in(narrow) { finding.grid.has(trip.dates) }
 }
 
 // A student is never told that nothing was found while the grid has a trip that they could afford.

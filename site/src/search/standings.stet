@@ -44,9 +44,6 @@ pub fn with_standing(
 
   claim every asteroid in result { has_id(survey.asteroids, asteroid.id) }
   claim result.all_distinct(it => it.id)
-  claim if standing is :in_reach { result.size == tally(survey, goal, budget).in_reach }
-  claim if standing is :nothing_found { result.size == tally(survey, goal, budget).nothing_found }
-  claim if standing is :waiting { result.size == tally(survey, goal, budget).waiting }
 
   if standing == :waiting { return survey.waiting() }
   examined = match standing {
@@ -70,6 +67,13 @@ pub fn starred_out_of_reach(
   }
 
   with_standing(survey, goal, budget, :nothing_found).filter(it => starred.has(it.id))
+}
+
+pub proof fn each_count_has_its_asteroids(survey: Survey, goal: Goal, budget: Speed) {
+  spec counts = tally(survey, goal, budget)
+  claim with_standing(survey, goal, budget, :in_reach).size == counts.in_reach
+  claim with_standing(survey, goal, budget, :nothing_found).size == counts.nothing_found
+  claim with_standing(survey, goal, budget, :waiting).size == counts.waiting
 }
 
 pub proof fn each_has_one_standing(survey: Survey, goal: Goal, budget: Speed) {
