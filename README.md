@@ -4,15 +4,16 @@ A page for students who are designing a mission. Set a launch period, a longest 
 for changing speed, and it searches 480 made-up asteroids for the ones that you can fly past, or
 stop at. It's written in Stet, whose pages are experimental, and has been tried only in Chromium.
 
-    stet run --watch    # serves it at http://127.0.0.1:8080
-    stet prove          # proves the claims
-    stet test           # runs the tests, some of them in Chromium
-    stet release        # writes the site to site/dist
+    stet run --watch       # serves it at http://127.0.0.1:8080
+    stet prove             # proves the claims
+    stet test --scripts    # runs the tests, some of them in Chromium
+    stet release           # writes the site to site/dist
 
 - **The shortlist** fills in as the search goes. A new budget or goal applies at once, and new dates
   start a new search. Here the first mission took about a second, and the largest took 15.
 - **The finalists** are the three cheapest, and any that you star. Each has a chart of cost by
-  departure and arrival, which is bright where a trip fits the budget.
+  departure and arrival, which is bright where a trip fits the budget. A starred asteroid that has
+  been examined and isn't within reach is named below them, even if there are no finalists.
 - **Choose any listed asteroid** to watch its flight. Point at its chart, or use the arrow keys, to
   try other dates.
 - **The address** keeps your work, so a link shares it. The shortlist also downloads as CSV.
@@ -28,53 +29,77 @@ The brief leaves these open, so they're this page's choices.
   Launches can be from 2028 to 2037, flights up to 720 days, and budgets from 3 to 12 km/s.
 - Only the sun pulls on the craft. It goes the way that Earth does, by less than one lap, and makes
   no burn on the way. So "nothing found" doesn't mean that no trip exists.
-- Of two trips that cost the same, the shorter flight wins.
+- Of two trips that cost the same, the shorter flight wins. If they tie on that too, the earlier
+  launch is an asteroid's trip, and the shortlist keeps the catalog's order.
 
 ## The rules, and how they're kept
 
 ### Proved
 
-The claims are about the functions that the page gets its lists and counts from, and about calls
-that return.
+The claims are about the functions that the page gets its lists, counts and charts from, and about
+calls that return. That the page passes them its settings, and draws their answers, is only tested.
 
 - **Every listed asteroid has a transfer that meets it, within the tolerance and the budget.** The
   transfer leaves Earth in the launch period, takes no longer than allowed, and ends within 100 km
   of that asteroid. Its cost is priced from that same flight. The distance is checked on every call,
   by flying the solver's proposal forward, and what's proved is that no transfer can skip the check.
   That the forward flight, the orbits and the formula for leaving Earth are right is only tested.
-- **Raising the budget never removes an asteroid,** from the shortlist or from the finalists.
-- **Asteroids that are waiting are counted apart from those where nothing was found.** The three
-  counts add up to the asteroids in the search, and the first is the shortlist's length. A finding
-  that was made for other dates, or made twice, is never counted.
 - **Nothing affordable is overlooked.** An examined asteroid is left off only if no pair of dates on
-  the grid gives a transfer within the budget, and the transfer that's kept for it is the grid's
-  cheapest. That the solver finds a transfer on each pair of dates is only tested.
-- A cost gets a bright color if and only if it's within the budget, and a cell of the chart never
-  leads to dates that the mission doesn't allow.
+  the grid gives a transfer within the budget. That the solver finds a transfer on each pair of
+  dates is only tested, though on every pair.
+- **The cheaper trip wins, and of two that cost the same, the shorter flight.** That picks each
+  asteroid's trip from the grid, and orders the shortlist, which has no asteroid twice. The ties
+  that remain after that are only tested.
+- **The finalists are just the shortlist's first three and its starred asteroids,** each once, with
+  the trips that the shortlist gives them.
+- **Raising the budget never removes an asteroid,** from the shortlist or from the finalists. It
+  only adds to the shortlist's end.
+- **A longer launch period or a longer flight removes nothing from the shortlist.** An asteroid that
+  was listed is back as soon as it has been examined again, and costs no more. That the search gets
+  to every asteroid is only tested.
+- **Asteroids that are waiting are counted apart from those where nothing was found.** Each asteroid
+  in the search has exactly one of the three standings, and is waiting just if it hasn't been
+  examined. Each count is the length of the list that its dots are drawn from, and those within
+  reach are the shortlist's. "Starred, but not within reach" has just the starred ones for which
+  nothing was found. A finding that was made for other dates, or made twice, is never counted.
+- **A chart's cell is drawn in the band of the trip on that cell's dates,** and in no other. Every
+  trip on the grid has its cell, no cell is drawn for other dates, and the band is one of the bright
+  eight if and only if the trip is within the budget. This stops at the text of the SVG paths, so
+  where those land on the screen, and the axes' labels, are only tested. Picking a cell never leads
+  to dates that the mission doesn't allow.
 
 ### Only tested
 
 - The physics, against step-by-step integration of Newton's law, Hohmann's transfer and
   Perseverance's launch to Mars. On the first mission, both of every asteroid's best transfers are
-  integrated, and arrive within the tolerance.
-- Turning months into the grid's days, the shortlist's order, and who the finalists are.
-- That a longer period or a longer flight removes nothing.
-- All that the page draws and does. Page tests read back the counts, the table, the charts, the map
-  and the download. Their expected costs came from a separate program with another solver, which
-  isn't in this project.
+  integrated, and arrive within the tolerance. So do those of generated missions.
+- That the solver never gives up, on all 12 million trips that the page can ask for: 480 asteroids,
+  365 launch days and 70 lengths of flight.
+- The costs, against a slow reference with its own ephemeris, solver and grid. The tests' expected
+  costs are its answers, and the top of site/src/reference.tests shows how to print them. It follows
+  this README, so it can't show that the choices above are good ones.
+- Turning months into the grid's days, for every launch period.
+- All that the page draws and does. Page tests read back the counts, the dots, the table, the
+  charts, the map and the download, and one compares the page with the reference after random steps.
+  After each event in those tests, a `tested claim` checks that the search is for the present dates.
+- The built page's search in Chromium, with its worker, and by itself when the worker won't load.
 
-If a browser can't load the worker, the page searches by itself. That was only tried by hand.
+Nothing checks the colors themselves, such as that the bright bands look bright.
 
 ## The code
 
 | In site/src | |
 |-|-|
 | space/ | Orbits, the Lambert solver, and the forward flight that checks it |
-| search/ | Transfers, the grid, the survey and the shortlist, with the main claims |
+| search/ | Transfers, the grid, the survey, the shortlist and the standings, with the main claims |
 | pictures/ | The geometry of the chart and the map |
 | mission.stet, link.stet, report.stet | What's asked for, and its address and CSV |
 | planner.stet | The page's state, and the search task |
 | views/ | The views, each with its styles and its page tests |
+| reference.tests | The slow reference, which must share no working with the search |
+
+test/workers.mjs is the script that tries the built page, and proofs/found/ keeps the proofs that
+took a long search.
 
 It uses Stet's look, data table, range slider, dialog, toasts, tooltips and icons. It leaves out
 extra/zoomable, since the map frames each trip itself and pointing at the chart picks dates;
