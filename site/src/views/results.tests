@@ -53,6 +53,13 @@ test "the table can be sorted, searched and filtered, which changes no count" {
   expect names(tab) == ["Isketh", "Pella", "Talora"] and counts(tab) == [8, 472, 0]
 }
 
+// Isketh and Pella are metal, too.
+test "the start of Talora's name finds only Talora" {
+  tab = open_spring_mission()
+  tab.type("Find by name", "Tal")
+  expect names(tab) == ["Talora"]
+}
+
 test "an empty shortlist offers the least budget that would reach something" {
   tab = open_spring_mission()
   set_budget(tab, "5")
