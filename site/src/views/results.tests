@@ -60,6 +60,22 @@ test "the start of Talora's name finds only Talora" {
   expect names(tab) == ["Talora"]
 }
 
+test "any piece of any cell finds just the names that have it" {
+  tab = open_spring_mission()
+  all = names(tab)
+  var pieces = Set<Text>()
+  for cell in tab.texts(css(".results tbody td")) {
+    for word in cell.lower_ascii().words() {
+      for start in 0..word.size { pieces.add(word[start..min(start + 2, word.size)]) }
+    }
+  }
+
+  for piece in pieces {
+    tab.type("Find by name", piece)
+    expect (piece, names(tab)) == (piece, all.filter(it => it.lower_ascii().contains(piece)))
+  }
+}
+
 test "an empty shortlist offers the least budget that would reach something" {
   tab = open_spring_mission()
   set_budget(tab, "5")
