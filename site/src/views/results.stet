@@ -32,7 +32,7 @@ pub view Results() {
   live makeups = Makeup.all.map(it => FilterOption { value: it.name, label: it.label })
   live columns = [
     column("name", "Asteroid"),
-    column("makeup", "Made of", options: @makeups),
+    column("makeup", "Made of", options: @makeups, searchable: false),
     column("size", "Size", searchable: false),
     column("launch", "Launch", searchable: false),
     column("flight", "Days", searchable: false),

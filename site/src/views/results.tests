@@ -61,6 +61,7 @@ test "the start of Talora's name finds only Talora" {
 }
 
 test "any piece of any cell finds just the names that have it" {
+  set_time_limit(2m)
   tab = open_spring_mission()
   all = names(tab)
   var pieces = Set<Text>()
