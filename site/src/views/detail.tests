@@ -1,4 +1,4 @@
-import test_tabs { BrowserTab, css }
+import test_tabs { BrowserTab, becomes_true, css, open_tab, wait }
 import ../pages {
   bright_cells, choose, figures, finish_search, open_spring_mission, set_budget, shown_name,
 }
@@ -130,6 +130,31 @@ test "picked dates outlast a new budget, but not a new asteroid, goal or grid" {
 
   finish_search(tab)
   expect tab.is_visible("Cheapest trip")
+}
+
+test "a picked trip outlasts a reload, and a budget that drops its asteroid for a moment" {
+  tab = open_spring_mission()
+  tab.press_in(plot, "right")
+  wait(1s)
+  if each(true, false) {
+    tab.reload()
+    finish_search(tab)
+  } else {
+    for budget in ["5", "8"] { set_budget(tab, budget) }
+  }
+
+  expect figures(tab)[0] == "Launch 6 Apr 2030 burn 5.16 km/s"
+}
+
+test "a trip that's picked in mid-search stays when a cheaper asteroid turns up" {
+  set_time_limit(2m)
+  tab = open_tab("/?goal=flyby")
+  expect becomes_true(1s, () => tab.is_visible("Cheapest trip"))
+  tab.press_in(plot, "up")
+  (name, picked) = (shown_name(tab), figures(tab))
+  finish_search(tab)
+  expect tab.texts(css(".finalists .name"))[0] != name
+  expect (shown_name(tab), figures(tab)) == (name, picked) and tab.is_focused(plot)
 }
 
 test "a trip that takes the whole budget isn't over it" {
