@@ -128,3 +128,51 @@ test "whatever was set and whenever, the page ends with the reference's answers"
     if rows.first() is some(cheapest) { expect_chart(tab, cheapest.id, asked) }
   }
 }
+
+// All that the page says of the student's mission, stars and trip.
+fn work_shown(tab: BrowserTab) -> List<Text> {
+  tab.texts(css(".settings :is(output, [aria-pressed=true]), .finalists :is(li, .dropped span)"))
+    + tab.texts(css("#detail h2, .trip"))
+}
+
+// Chooses an asteroid, or picks dates on the chart, if there's any.
+fn look_around(tab: BrowserTab, edit rng: Rng) {
+  rows = names(tab)
+  if rows.is_empty() { return }
+  match ["left", "right", "up", "down"].get(rng.below(6)) {
+    some(key) => tab.press_in("Dates on the cost chart", key)
+    none => pages.choose(tab, rows[rng.below(rows.size)])
+  }
+}
+
+test "whatever was done, it outlasts a dip in the budget and a reload, and its link shows it" {
+  set_time_limit(2m)
+  var rng = random.new(each(0..12))
+  var asked = Mission { first_month: 26, last_month: 27, longest_flight: 200, budget: 8.0 }
+  var stars = List<Int>()
+  tab = open_spring_mission()
+  tab.set_frame_rate(4)
+  for _ in 0..6 {
+    if rng.below(2) == 0 {
+      look_around(tab, edit rng)
+    } else {
+      take_step(tab, edit rng, edit asked, edit stars)
+      finish_search(tab)
+    }
+  }
+
+  before = work_shown(tab)
+  for budget in ["3", "{asked.budget}"] { set_budget(tab, budget) }
+  expect work_shown(tab) == before
+
+  wait(1s)
+  tab.reload()
+  finish_search(tab)
+  expect work_shown(tab) == before
+
+  tab.click("Copy link")
+  friend = open_tab("/?{(tab.copied() else "").cut('?').1 else ""}", browser: "friend")
+  friend.set_frame_rate(4)
+  finish_search(friend)
+  expect work_shown(friend) == before
+}
