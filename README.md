@@ -15,8 +15,11 @@ stop at. It's written in Stet, whose pages are experimental, and has been tried 
   departure and arrival, which is bright where a trip fits the budget. A starred asteroid that has
   been examined and isn't within reach is named below them, even if there are no finalists.
 - **Choose any listed asteroid** to watch its flight. Point at its chart, or use the arrow keys, to
-  try other dates.
-- **The address** keeps your work, so a link shares it. The shortlist also downloads as CSV.
+  try other dates. Picking dates chooses that asteroid. They belong to that chart, so another
+  asteroid, goal, launch period or longest flight starts at its own cheapest trip.
+- **The address** keeps the mission, the stars, the chosen asteroid and the dates picked for it, so
+  a link shares them. It leaves out dates picked on other charts, the chart's choice of axis, and
+  the table's order and filters. The shortlist also downloads as CSV.
 
 ## What it calculates
 
@@ -65,8 +68,8 @@ calls that return. That the page passes them its settings, and draws their answe
 - **A chart's cell is drawn in the band of the trip on that cell's dates,** and in no other. Every
   trip on the grid has its cell, no cell is drawn for other dates, and the band is one of the bright
   eight if and only if the trip is within the budget. This stops at the text of the SVG paths, so
-  where those land on the screen, and the axes' labels, are only tested. Picking a cell never leads
-  to dates that the mission doesn't allow.
+  where those land on the screen, and the axes' labels, are only tested. Neither picking a cell nor
+  editing the address leads to dates that the mission doesn't allow.
 
 ### Only tested
 

@@ -2,22 +2,32 @@
 import time
 import ./mission { Budget, FlightDays, Mission, Month, first_year, month_start }
 import ./search/catalog
-import ./search/grid { step_days }
+import ./search/grid { Grid, step_days }
 import ./search/speed { Speed }
-import ./search/transfer { Goal }
+import ./search/transfer { Dates, Goal }
 
-pub data Work { mission: Mission = Mission {}, starred: List<Int> = [], chosen: Int? = none }
+pub data Work {
+  mission: Mission = Mission {},
+  starred: List<Int> = [],
+  chosen: Int? = none,
+  // The dates that were picked on the chosen asteroid's chart.
+  picked: Dates? = none,
+}
 
 pub fn Work.address(self) -> Href {
   Mission { goal, first_month, last_month, longest_flight, budget } = @mission
   (from, to) = (month_code(first_month), month_code(last_month))
   stars = @starred.map(name_of).join("-")
   show = @chosen.map(name_of) else ""
-  "?goal={goal.name}&from={from}&to={to}&days={longest_flight}&budget={budget}&stars={stars}&show={show}"
+  address: Href = "?goal={goal.name}&from={from}&to={to}&days={longest_flight}&budget={budget}&stars={stars}&show={show}"
+  dates = @picked else return address
+  "{address}&launch={day_code(dates.launch)}&arrival={day_code(dates.arrival)}"
 }
 
 // Anyone can edit an address, so a part that's missing or makes no sense gets its usual value.
 pub fn read_work(query: fn(Str) -> Text?) -> Work {
+  claim if result.picked is some(dates) { result.mission.grid().has(dates) }
+
   usual = Mission {}
   first_month = read_month(query("from") else "") else usual.first_month
   mission = Mission {
@@ -33,7 +43,9 @@ pub fn read_work(query: fn(Str) -> Text?) -> Work {
     if id_of(name) is some(id) and not starred.has(id) { starred.push(id) }
   }
 
-  Work { mission, starred, chosen: id_of(query("show") else "") }
+  chosen = id_of(query("show") else "") else return Work { mission, starred }
+  picked = read_dates(query("launch") else "", query("arrival") else "", mission.grid())
+  Work { mission, starred, chosen, picked }
 }
 
 // As in 2029-01.
@@ -45,6 +57,18 @@ fn month_code(month: Month) -> Text {
 fn read_month(code: Str) -> Month? {
   date = try time.Date.parse("{code}-01")
   Month.of((Int(date.year) - first_year) * 12 + date.month - 1)
+}
+
+// As in 2029-01-31.
+fn day_code(day: Int) -> Text { "{time.Date.from_day_number(day)}" }
+
+fn read_dates(launch: Str, arrival: Str, grid: Grid) -> Dates? {
+  dates = Dates {
+    launch: (try time.Date.parse(launch)).day_number(),
+    arrival: (try time.Date.parse(arrival)).day_number(),
+  }
+
+  if grid.has(dates) { dates } else { none }
 }
 
 // The slider has only the grid's own lengths, and rounding down to one of those loses no trip.

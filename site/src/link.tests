@@ -7,9 +7,16 @@ fn work_in(query: Str) -> Work {
   read_work(name => parts.get(name))
 }
 
-test "every mission is read back from its address" (asked: Mission, star: u8, chosen: u8?) {
+test "every mission is read back from its address" (
+  asked: Mission,
+  star: u8,
+  chosen: u8?,
+  cell: u16?,
+) {
   mission = Mission { ..asked, longest_flight: asked.longest_flight / 10 * 10 }
-  work = Work { mission, starred: [479, Int(star)], chosen: chosen.map(it => Int(it)) }
+  all_dates = mission.grid().all_dates()
+  picked = if chosen is none { none } else { cell.map(it => all_dates[Int(it) % all_dates.size]) }
+  work = Work { mission, starred: [479, Int(star)], chosen: chosen.map(it => Int(it)), picked }
   expect work_in("{work.address()}"[1..]) == work
 }
 
@@ -22,6 +29,21 @@ test "a part that makes no sense gets its usual value" {
       "days=99999999999999999999&budget=5.555",
     )
   ) == Work {}
+}
+
+test "a link's dates are dropped unless they're on its grid, and it names their asteroid" {
+  expect work_in("show=Pella&launch=2029-07-10&arrival=2030-01-06").picked
+    == Dates { launch: 21_740, arrival: 21_920 }
+  expect work_in(
+    each(
+      "launch=2029-07-10&arrival=2030-01-06",
+      "show=Pella&launch=2029-07-10",
+      "show=Pella&launch=2029-07-11&arrival=2030-01-06",
+      "show=Pella&launch=2029-07-10&arrival=2030-01-06&days=170",
+      "show=Pella&launch=2029-07-10&arrival=2030-01-06&from=2029-08",
+      "show=Pella&launch=9999-12-31&arrival=0001-01-01",
+    )
+  ).picked is none
 }
 
 expect work_in("from=2033-05&to=2031-01").mission == Mission { first_month: 64, last_month: 64 }

@@ -8,6 +8,7 @@ import ./search/grid { Grid }
 import ./search/shortlist { Candidate }
 import ./search/standings
 import ./search/survey { Survey }
+import ./search/transfer { Dates, Goal }
 import ./views/settings
 
 // A worker gets about this many transfers at a time, which is some 30 ms of work.
@@ -73,6 +74,22 @@ pub fn choose(id: Int) {
   if Window.matches_media("(width < 54rem)") { Window.scroll_to("detail") }
 }
 
+// Dates that are picked on a chart hold only for that chart's asteroid, grid and goal.
+data ChartKey { id: Int?, grid: Grid, goal: Goal }
+
+live chosen_chart = ChartKey { id: @chosen_id, grid: settings.grid, goal: settings.goal }
+var picks = Map.of([settings.opened.picked], dates => (@chosen_chart, dates))
+live chosen_dates: Dates? = @picks.get(@chosen_chart) else none
+
+// The dates that were picked for the asteroid that's shown, in place of its cheapest.
+pub live picked: Dates? = if @shown?.asteroid.id == @chosen_id { @chosen_dates } else { none }
+
+// This chooses the asteroid too, so that a cheaper one can't take its place.
+pub fn pick(id: Int, dates: Dates?) {
+  @chosen_id = id
+  @picks[@chosen_chart] = dates
+}
+
 pub var starred = settings.opened.starred
 
 pub live finalists = shortlist.finalists(@survey, settings.goal, settings.budget, @starred)
@@ -84,7 +101,12 @@ pub fn toggle_star(id: Int) {
   if @starred.has(id) { @starred.retain(it => it != id) } else { @starred.push(id) }
 }
 
-live work = Work { mission: settings.chosen, starred: @starred, chosen: @chosen_id }
+live work = Work {
+  mission: settings.chosen,
+  starred: @starred,
+  chosen: @chosen_id,
+  picked: @chosen_dates,
+}
 
 task keep_address {
   restart on @work

@@ -1,4 +1,5 @@
 // One asteroid in full: its cheapest trip, or any other that the student points at on its chart.
+import ../planner
 import ../search/catalog { Asteroid }
 import ../search/shortlist { Candidate }
 import ../search/transfer { Dates, Transfer, tolerance_km }
@@ -7,18 +8,20 @@ import ./chart { Chart }
 import ./map { CatalogMap, TripMap }
 import ./settings
 
-// Give it a key that changes with the asteroid, the grid and the goal, so that the dates that were
-// picked for one of those aren't kept for the next.
+// Give it a key that changes with the asteroid, the grid and the goal, so that the flight starts
+// over, and the dates that were pointed at for one of those aren't kept for the next.
 pub view Detail(candidate: Candidate) {
-  var picked: Dates? = none
   var pointed: Dates? = none
 
   live asteroid = candidate.asteroid
   live cheapest = candidate.transfer.dates
-  live dates = @pointed else @picked else @cheapest
+  live dates = @pointed else planner.picked else @cheapest
   live trip = transfer.on_dates(@asteroid.orbit, @dates)
 
-  fn pick(dates: Dates?) { (@picked, @pointed) = (dates, none) }
+  fn pick(dates: Dates?) {
+    planner.pick(@asteroid.id, dates)
+    @pointed = none
+  }
 
   <div class="stage">
     <Heading asteroid={@asteroid}/>
@@ -29,7 +32,7 @@ pub view Detail(candidate: Candidate) {
       <h3>
         if @dates == @cheapest { "Cheapest trip" } else { "Another trip" }
       </h3>
-      if (@picked else @cheapest) != @cheapest {
+      if (planner.picked else @cheapest) != @cheapest {
         <button class="link" on.click={pick(none)}>"Back to the cheapest"</button>
       } else {
         <small>"Pick other dates on the chart"</small>

@@ -132,6 +132,18 @@ test "picked dates outlast a new budget, but not a new asteroid, goal or grid" {
   expect tab.is_visible("Cheapest trip")
 }
 
+test "each chart has its own picked dates, which are there on coming back to it" {
+  tab = open_spring_mission()
+  tab.press_in(plot, "right")
+  choose(tab, "Calane")
+  tab.press_in(plot, "down")
+  set_budget(tab, "7")
+  expect shown_name(tab) == "Sabano" and tab.is_visible("Cheapest trip")
+  choose(tab, "Sabano")
+  for goal in ["Fly past", "Stop there"] { tab.click(goal) }
+  expect figures(tab)[0] == "Launch 6 Apr 2030 burn 5.16 km/s"
+}
+
 test "a picked trip outlasts a reload, and a budget that drops its asteroid for a moment" {
   tab = open_spring_mission()
   tab.press_in(plot, "right")
