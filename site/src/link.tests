@@ -70,3 +70,12 @@ test "a link opens its own mission" with test_tabs {
   expect counts(tab) == [17, 463, 0]
   expect tab.texts(css("output")) == ["Mar 2030 – Apr 2030", "200 days", "3.50 km/s"]
 }
+
+test "a star outlasts a reload that comes straight after it" with test_tabs {
+  tab = open_spring_mission()
+  wait(1s)
+  tab.click("Star Pella")
+  tab.reload()
+  finish_search(tab)
+  expect tab.texts(css(".finalists .name")) == ["Sabano", "Sabide", "Isketh", "Pella"]
+}
