@@ -1,5 +1,5 @@
 import test_tabs { css, open_tab, wait }
-import ./pages { choose, counts, finish_search, open_spring_mission, shown_name }
+import ./pages { choose, counts, finish_search, open_spring_mission, set_budget, shown_name }
 
 fn work_in(query: Str) -> Work {
   parts =
@@ -78,4 +78,36 @@ test "a star outlasts a reload that comes straight after it" with test_tabs {
   tab.reload()
   finish_search(tab)
   expect tab.texts(css(".finalists .name")) == ["Sabano", "Sabide", "Isketh", "Pella"]
+}
+
+test "after a pause, each kind of change is in the address at once" with test_tabs {
+  tab = open_spring_mission()
+  wait(1s)
+  before = tab.address()
+  match each("goal", "month", "flight", "budget", "star", "asteroid", "dates") {
+    "goal" => tab.click("Fly past")
+    "month" => tab.type("Last launch month", "26")
+    "flight" => tab.type("Longest flight", "100")
+    "budget" => set_budget(tab, "9")
+    "star" => tab.click("Star Pella")
+    "asteroid" => choose(tab, "Pella")
+    else => tab.press_in("Dates on the cost chart", "up")
+  }
+
+  at_once = tab.address()
+  wait(1s)
+  expect at_once != before and at_once == tab.address()
+}
+
+test "while changes keep coming, the address is never 300 ms behind" with test_tabs {
+  tab = open_spring_mission()
+  wait(1s)
+  for step in 10..40 {
+    set_budget(tab, "9.{step}")
+    wait(100ms)
+    expect [step - 2, step - 1, step].any(it => tab.address().contains("budget=9.{it}&"))
+  }
+
+  wait(200ms)
+  expect tab.address().contains("budget=9.39&")
 }
