@@ -108,12 +108,21 @@ live work = Work {
   picked: @chosen_dates,
 }
 
-task keep_address {
-  restart on @work
+live is_saved = router.url.ends_with("{@work.address()}")
 
-  // Some browsers refuse a page that changes its address as often as a slider moves.
-  await sleep(250ms)
+task keep_address {
+  run while not @is_saved and not rest.running
+
   save_address()
+  rest()
+}
+
+// Some browsers refuse a page that changes its address as often as a slider moves. The pause comes
+// after saving, so that a lone change is safe from a reload at once.
+action rest() {
+  skip if running
+
+  await sleep(250ms)
 }
 
 pub fn save_address() { router.replace(@work.address()) }
