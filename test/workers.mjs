@@ -53,12 +53,14 @@ async function watch() {
 
 async function search({ has_worker }) {
   const reported = Promise.withResolvers()
+  const requests = new Map()
   const server = createServer(async (request, response) => {
     const send = (status, type, body) =>
       response.writeHead(status, { "content-type": type }).end(body)
     const path = new URL(request.url, "http://127.0.0.1").pathname
+    requests.set(path, (requests.get(path) ?? 0) + 1)
     if (path == "/report") {
-      reported.resolve(await json(request))
+      reported.resolve({ ...await json(request), requests })
       send(200, "text/plain", "")
     } else if (path == "/") {
       const page = await readFile(join(process.env.SITE, "index.html"), "utf8")
@@ -96,11 +98,14 @@ async function search({ has_worker }) {
 
 for (const has_worker of [true, false]) {
   console.log(has_worker ? "With the worker" : "Without the worker")
-  const { replies, frames, rows } = await search({ has_worker })
+  const { replies, frames, rows, requests } = await search({ has_worker })
   assert.equal(replies > 0, has_worker, "a worker replies just if its script is served")
   assert.deepEqual(rows, expected)
   assert.deepEqual(frames.at(-1), [10, 470, 0])
   for (const counts of frames) assert.equal(counts[0] + counts[1] + counts[2], 480)
   const partway = new Set(frames.map(counts => counts[2]).filter(it => 0 < it && it < 480))
   assert.ok(partway.size >= 3, "the results are drawn as they come")
+
+  // On a poor network each request is a long wait, so neither of the two searches may repeat one.
+  for (const [path, count] of requests) assert.ok(count <= 2, `${path} was asked for ${count} times`)
 }
