@@ -38,9 +38,16 @@ task search {
   await sleep(120ms)
 
   batch_size = transfers_a_batch.ceil_div(grid.size())
+  var has_worker = true
   while not @latest.waiting().is_empty() {
     batch: List<Asteroid> = @latest.waiting()[..min(batch_size, @latest.waiting().size)]
-    for found in await examine_all(batch, grid) { @latest.record(found) }
+    from_worker = if has_worker { await worker.run(() => examine_all(batch, grid)) } else { none }
+
+    // A worker can be slow to fail, so once one won't load, the page does the rest of the search
+    // itself, and pauses to draw.
+    has_worker = from_worker is not none
+    if not has_worker { await sleep(1ms) }
+    for found in (from_worker else examine_all(batch, grid)) { @latest.record(found) }
   }
 }
 
@@ -51,13 +58,7 @@ fn likely_ids() -> List<Int> {
   own + shortlist.ranked(@latest, settings.goal).map(it => it.asteroid.id)
 }
 
-// If no worker can be loaded, the page does the work itself, and pauses to draw.
-fn examine_all(batch: List<Asteroid>, grid: Grid) -> List<Finding> {
-  if await worker.run(() => batch.map(it => finding.examine(it, grid))) is some(found) {
-    return found
-  }
-
-  await sleep(1ms)
+fn examine_all(batch: [Asteroid], grid: Grid) -> List<Finding> {
   batch.map(it => finding.examine(it, grid))
 }
 
