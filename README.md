@@ -51,8 +51,8 @@ calls that return. That the page passes them its settings, and draws their answe
   the grid gives a transfer within the budget. That the solver finds a transfer on each pair of
   dates is only tested, though on every pair.
 - **The cheaper trip wins, and of two that cost the same, the shorter flight.** That picks each
-  asteroid's trip from the grid, and orders the shortlist, which has no asteroid twice. The ties
-  that remain after that are only tested.
+  asteroid's trip from the grid, and orders the shortlist, which has no asteroid twice and puts
+  any that still tie in the catalog's order. That the earlier launch wins a tie is only tested.
 - **The finalists are just the shortlist's first three and its starred asteroids,** each once, with
   the trips that the shortlist gives them.
 - **Raising the budget never removes an asteroid,** from the shortlist or from the finalists. It
@@ -67,9 +67,10 @@ calls that return. That the page passes them its settings, and draws their answe
   nothing was found. A finding that was made for other dates, or made twice, is never counted.
 - **A chart's cell is drawn in the band of the trip on that cell's dates,** and in no other. Every
   trip on the grid has its cell, no cell is drawn for other dates, and the band is one of the bright
-  eight if and only if the trip is within the budget. This stops at the text of the SVG paths, so
-  where those land on the screen, and the axes' labels, are only tested. Neither picking a cell nor
-  editing the address leads to dates that the mission doesn't allow.
+  eight if and only if the trip is within the budget. A dearer trip is never in a brighter band.
+  This stops at the text of the SVG paths, so where those land on the screen, and the axes' labels,
+  are only tested. Neither picking a cell nor editing the address leads to dates that the mission
+  doesn't allow.
 
 ### Only tested
 

@@ -49,6 +49,12 @@ pub fn Scale.band(self, cost: Speed) -> Int {
   (cost - @cheapest).units * bright_bands / ((@budget - @cheapest).units + 1)
 }
 
+// A student who goes for the brightest cell is never led to a dearer trip than a dimmer one has.
+pub proof fn dearer_is_never_brighter(scale: Scale, low: Speed, high: Speed) {
+  require low <= high
+  claim scale.band(low) <= scale.band(high)
+}
+
 // Cells of one band that lie one above another, from `bottom` up.
 data Run { bottom: Cell, height: Int, band: Int }
 

@@ -105,11 +105,14 @@ spec fn is_flyable(listed: Candidate, grid: Grid, goal: Goal) -> Bool {
     and listed.cost == trip.cost(goal)
 }
 
-// No candidate's trip beats that of one which comes before it.
+// No candidate's trip beats that of one which comes before it. A tie is in the catalog's order, so
+// the order in which the asteroids were examined can't change who the finalists are.
 spec fn is_in_order(candidates: [Candidate], goal: Goal) -> Bool {
   every later in 0..candidates.size {
     every earlier in 0..later {
-      not beats(candidates[later].transfer, candidates[earlier].transfer, goal)
+      (first, second) = (candidates[earlier], candidates[later])
+      not beats(second.transfer, first.transfer, goal)
+        and (beats(first.transfer, second.transfer, goal) or first.asteroid.id < second.asteroid.id)
     }
   }
 }

@@ -66,6 +66,8 @@ pub fn starred_out_of_reach(
       == (starred.has(id) and has_id(with_standing(survey, goal, budget, :nothing_found), id))
   }
 
+  claim result.all_distinct(it => it.id)
+
   with_standing(survey, goal, budget, :nothing_found).filter(it => starred.has(it.id))
 }
 

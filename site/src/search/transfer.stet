@@ -35,7 +35,8 @@ pub type Transfer {
 }
   claim @dates.launch < @dates.arrival
   claim 0.0 <= @launch_burn <= most_speed and 0.0 <= @passing_speed <= most_speed
-  claim @miss_km <= tolerance_km
+  // The figure is written out too, so that a slip in the constant can't loosen the promise.
+  claim @miss_km <= tolerance_km and @miss_km <= 100.0
   claim leaves_earth(self) and meets_target(self)
 
 // The craft starts where Earth is on the launch day, and pays for the difference in velocity.
