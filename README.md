@@ -87,8 +87,8 @@ calls that return. That the page passes them its settings, and draws their answe
   charts, the map and the download, and one compares the page with the reference after random steps.
   After each event in those tests, a `tested claim` checks that the search is for the present dates.
 - The built page's search in Chromium, with its worker, and by itself when the worker won't load.
-
-Nothing checks the colors themselves, such as that the bright bands look bright.
+- That each of a chart's bands is darker than the last, with a clear step at the budget. That reads
+  the style sheet and not the screen, and nothing checks the page's other colors.
 
 ## The code
 
