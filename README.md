@@ -21,6 +21,24 @@ stop at. It's written in Stet, whose pages are experimental, and has been tried 
   a link shares them. It leaves out dates picked on other charts, the chart's choice of axis, and
   the table's order and filters. The shortlist also downloads as CSV.
 
+## Open questions for the owner
+
+The brief doesn't settle these. Please answer the first before the page goes to students.
+
+1. **Should trips of more than one lap count?** The search leaves them out, as its help says, though
+   flights can last two years. So an asteroid can be counted under "Nothing found in budget" when a
+   trip on the grid's own dates would do. On the first mission that's Aldeth, at 5.40 km/s of 5.50.
+   For flying past in 2029, with 720 days and 3.50 km/s, the page lists 109 where there are 171.
+   Those figures come from a separate solver that isn't kept here. Counting such trips would change
+   the shortlists and the charts, and slow the search. The cheaper choice is to say beside the
+   flight's slider that they're left out.
+2. **Is a ten-day grid fine enough?** One of two days finds no more on the first mission, and 114 in
+   place of 109 for flying past on its dates with 3.50 km/s. It would be 25 times the work.
+3. **Should the longest launch periods get a larger chart?** Over ten years a cell is smaller than a
+   pixel, so a finalist's card can lose a small bright patch, or show only its ring.
+4. **Should there be a limit on stars?** Each adds a chart, which the page works out itself. On the
+   largest mission, changing the goal held it up for a second with 20 stars, and for four with 100.
+
 ## What it calculates
 
 The brief leaves these open, so they're this page's choices.
@@ -47,9 +65,10 @@ calls that return. That the page passes them its settings, and draws their answe
   of that asteroid. Its cost is priced from that same flight. The distance is checked on every call,
   by flying the solver's proposal forward, and what's proved is that no transfer can skip the check.
   That the forward flight, the orbits and the formula for leaving Earth are right is only tested.
-- **Nothing affordable is overlooked.** An examined asteroid is left off only if no pair of dates on
-  the grid gives a transfer within the budget. That the solver finds a transfer on each pair of
-  dates is only tested, though on every pair.
+- **No affordable trip that the solver finds is overlooked.** An examined asteroid is left off only
+  if the solver's transfer is over the budget, or missing, on every pair of dates on the grid. It
+  looks only for trips of less than one lap. That it finds one on each pair of dates is only tested,
+  though on every pair.
 - **The cheaper trip wins, and of two that cost the same, the shorter flight.** That picks each
   asteroid's trip from the grid, and orders the shortlist, which has no asteroid twice and puts
   any that still tie in the catalog's order. That the earlier launch wins a tie is only tested.
@@ -86,7 +105,10 @@ calls that return. That the page passes them its settings, and draws their answe
 - All that the page draws and does. Page tests read back the counts, the dots, the table, the
   charts, the map and the download, and one compares the page with the reference after random steps.
   After each event in those tests, a `tested claim` checks that the search is for the present dates.
+- That the address keeps the work, through a reload and in another browser, after random steps. A
+  change is saved at once, or within a quarter of a second if it closely follows another.
 - The built page's search in Chromium, with its worker, and by itself when the worker won't load.
+  Each search waits once for the worker, for as long as the browser takes to give up on it.
 - That each of a chart's bands is darker than the last, with a clear step at the budget. That reads
   the style sheet and not the screen, and nothing checks the page's other colors.
 
