@@ -13,45 +13,37 @@ stop at. It's written in Stet, whose pages are experimental, and has been tried 
   start a new search. Here the first mission took about a second, and the largest took 15.
 - **The finalists** are the three cheapest, and any that you star. Each has a chart of cost by
   departure and arrival, which is bright where a trip fits the budget. A starred asteroid that has
-  been examined and isn't within reach is named below them, even if there are no finalists.
+  been examined and isn't within reach is named below them, even if there are no finalists. There's
+  no limit on stars.
+- **A finalist's card** shows at most 37 launch days: its cheapest trip's and 18 on each side, slid
+  along to stay within the launch period. It labels both axes, and names the first and last launch
+  month that it shows. The large chart shows the whole period.
 - **Choose any listed asteroid** to watch its flight. Point at its chart, or use the arrow keys, to
   try other dates. Picking dates chooses that asteroid. They belong to that chart, so another
   asteroid, goal, launch period or longest flight starts at its own cheapest trip.
 - **The address** keeps the mission, the stars, the chosen asteroid and the dates picked for it, so
   a link shares them. It leaves out dates picked on other charts, the chart's choice of axis, and
-  the table's order and filters. The shortlist also downloads as CSV.
-
-## Open questions for the owner
-
-The brief doesn't settle these. Please answer the first before the page goes to students.
-
-1. **Should trips of more than one lap count?** The search leaves them out, as its help says, though
-   flights can last two years. So an asteroid can be counted under "Nothing found in budget" when a
-   trip on the grid's own dates would do. On the first mission that's Aldeth, at 5.40 km/s of 5.50.
-   For flying past in 2029, with 720 days and 3.50 km/s, the page lists 109 where there are 171.
-   Those figures come from a separate solver that isn't kept here. Counting such trips would change
-   the shortlists and the charts, and slow the search. The cheaper choice is to say beside the
-   flight's slider that they're left out.
-2. **Is a ten-day grid fine enough?** One of two days finds no more on the first mission, and 114 in
-   place of 109 for flying past on its dates with 3.50 km/s. It would be 25 times the work.
-3. **Should the longest launch periods get a larger chart?** Over ten years a cell is smaller than a
-   pixel, so a finalist's card can lose a small bright patch, or show only its ring.
-4. **Should there be a limit on stars?** Each adds a chart, which the page works out itself. On the
-   largest mission, changing the goal held it up for a second with 20 stars, and for four with 100.
+  the table's order and filters. The shortlist also downloads as CSV, whose last column is a trip's
+  full laps.
 
 ## What it calculates
 
-The brief leaves these open, so they're this page's choices.
+The brief leaves these open. The owner has settled the laps and the grid's step, and the rest are
+this page's choices.
 
 - A trip starts in a circular orbit 300 km above Earth, which takes 3.2 km/s just to leave. Flying
   past is that one burn, and stopping adds the speed at arrival. Each is rounded up to 0.01 km/s.
 - The tolerance is 100 km.
 - The grid has a launch on every tenth day of the calendar, and flights from 30 days up, in tens.
   Launches can be from 2028 to 2037, flights up to 720 days, and budgets from 3 to 12 km/s.
-- Only the sun pulls on the craft. It goes the way that Earth does, by less than one lap, and makes
-  no burn on the way. So "nothing found" doesn't mean that no trip exists.
-- Of two trips that cost the same, the shorter flight wins. If they tie on that too, the earlier
-  launch is an asteroid's trip, and the shortlist keeps the catalog's order.
+- Only the sun pulls on the craft. It goes the way that Earth does, and makes no burn on the way. So
+  "nothing found" doesn't mean that no trip exists.
+- A pair of dates has one path of less than a lap of the sun, and two more for each number of full
+  laps that there's time for. The trip on those dates is the cheapest path for the goal, so the two
+  goals may take different ones. Of two that cost the same, the slower arrival wins, by the rounded
+  speed that the page shows, and then fewer laps.
+- Of two trips on different dates that cost the same, the shorter flight wins. If they tie on that
+  too, the earlier launch is an asteroid's trip, and the shortlist keeps the catalog's order.
 
 ## The rules, and how they're kept
 
