@@ -76,7 +76,7 @@ pub fn between(from: Waypoint, to: Waypoint) -> Transfer? {
 
   if to.day <= from.day { return none }
   seconds = flight_seconds(Dates { launch: from.day, arrival: to.day })
-  arc = try lambert.solve(from.state.position, to.state.position, seconds)
+  arc = try lambert.solve(from.state.position, to.state.position, seconds).first()
   checked(from, to, arc.leaving)
 }
 
