@@ -12,8 +12,8 @@ import { json } from "node:stream/consumers"
 
 // The first mission's shortlist, from site/src/reference.tests.
 const expected = [
-  "Novide 4.28", "Aldo 4.36", "Fenis 4.56", "Lumina 4.95", "Rosos 5.29",
-  "Sabide 5.30", "Doreth 5.34", "Zepheth 5.37", "Quillette 5.41", "Novyra 5.49",
+  "Novide 4.28", "Aldo 4.36", "Fenis 4.56", "Lumina 4.95", "Sabide 5.26", "Rosos 5.29",
+  "Doreth 5.34", "Zepheth 5.37", "Aldeth 5.40", "Quillette 5.41", "Novyra 5.49",
 ]
 
 // This runs in the page, ahead of its own script. It notes the counts in each frame, changes the
@@ -101,7 +101,7 @@ for (const has_worker of [true, false]) {
   const { replies, frames, rows, requests } = await search({ has_worker })
   assert.equal(replies > 0, has_worker, "a worker replies just if its script is served")
   assert.deepEqual(rows, expected)
-  assert.deepEqual(frames.at(-1), [10, 470, 0])
+  assert.deepEqual(frames.at(-1), [11, 469, 0])
   for (const counts of frames) assert.equal(counts[0] + counts[1] + counts[2], 480)
   const partway = new Set(frames.map(counts => counts[2]).filter(it => 0 < it && it < 480))
   assert.ok(partway.size >= 3, "the results are drawn as they come")

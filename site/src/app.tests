@@ -15,7 +15,7 @@ test "the first mission is searched without being asked for, a few asteroids at 
     == ["Within reach 0", "Nothing found in budget 16", "Waiting to be examined 464"]
 
   finish_search(tab)
-  expect counts(tab) == [10, 470, 0]
+  expect counts(tab) == [11, 469, 0]
   expect tab.is_visible("Tried 1,591 pairs of dates for each of 480 asteroids.")
 }
 
@@ -72,6 +72,7 @@ test "the help opens and closes" {
   tab = open_tab("/")
   tab.click("How it works")
   expect tab.has_text(role(:dialog), "a launch every 10 days, and flights from 30 days up")
+  expect tab.has_text(role(:dialog), "with any number of full laps of the sun")
   if each(true, false) { tab.press("escape") } else { tab.click("Close") }
   expect not tab.is_visible(role(:dialog))
 }

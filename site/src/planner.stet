@@ -11,8 +11,8 @@ import ./search/survey { Survey }
 import ./search/transfer { Dates, Goal }
 import ./views/settings
 
-// A worker gets about this many transfers at a time, which is some 30 ms of work.
-const transfers_a_batch = 25_000
+// A worker gets about this many pairs of dates at a time, which is 30 to 60 ms of work.
+const dates_a_batch = 25_000
 
 var latest = Survey(settings.grid, catalog.asteroids)
 
@@ -37,7 +37,7 @@ task search {
   // A slider passes many values on its way, and those aren't worth a search.
   await sleep(120ms)
 
-  batch_size = transfers_a_batch.ceil_div(grid.size())
+  batch_size = dates_a_batch.ceil_div(grid.size())
   var has_worker = true
   while not @latest.waiting().is_empty() {
     batch: List<Asteroid> = @latest.waiting()[..min(batch_size, @latest.waiting().size)]

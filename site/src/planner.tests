@@ -43,7 +43,7 @@ fn expect_lists(tab: BrowserTab, rows: [Row], stars: [Int]) {
 
 // The chart has a column for each launch, and its top row is the last launch's longest flight.
 fn expect_chart(tab: BrowserTab, id: Int, asked: Mission) {
-  trips = reference.trips(catalog.asteroids[id].orbit, asked.grid())
+  trips = reference.trips(catalog.asteroids[id].orbit, asked.grid(), asked.goal)
   (first, last) = (trips[0], trips[trips.size - 1])
   affordable = trips.filter(it => it.cost(asked.goal) <= asked.budget).map(it => {
     ((it.launch - first.launch) / 10, (last.launch + last.days - it.launch - it.days) / 10)

@@ -53,17 +53,44 @@ fn bisect(least: F64, most: F64, is_too_low: fn(F64) -> Bool) -> F64 {
   high
 }
 
-// The velocities at the two ends of an arc, by bisecting on the universal variable z, as in chapter
-// 5 of Bate, Mueller and White's Fundamentals of Astrodynamics.
-fn arc(from: Vec3<F64>, to: Vec3<F64>, seconds: F64) -> (Vec3<F64>, Vec3<F64>) {
+data Arc { laps: Int, leaving: Vec3<F64>, arriving: Vec3<F64> }
+
+// Every arc, by bisecting on the universal variable z, as in chapter 5 of Bate, Mueller and White's
+// Fundamentals of Astrodynamics. The root of z is the angle that's swept, so each number of laps
+// has its own range, in which the time falls to a least value and rises again.
+fn arcs(from: Vec3<F64>, to: Vec3<F64>, seconds: F64) -> List<Arc> {
   (near, far) = (from.length(), to.length())
   size = (near * far + from.dot(to)).sqrt()
   a = if from.cross(to).z >= 0.0 { size } else { -size }
-  z = bisect(-2000.0, 4.0 * pi * pi, it => progress(it, a, near + far).1 < seconds)
-  y = progress(z, a, near + far).0
-  g = a * (y / sun).sqrt()
-  ((to - from * (1.0 - y / near)) / g, (to * (1.0 - y / far) - from) / g)
+  var roots: List<(Int, F64)> = [
+    (0, bisect(-2000.0, swept(1), it => progress(it, a, near + far).1 < seconds)),
+  ]
+
+  // An ellipse is longer than the greatest distance on it from the sun.
+  quickest_lap = 2.0 * pi * ((max(near, far) / 2.0).powi(3) / sun).sqrt()
+  for laps in 1..=(seconds / quickest_lap).to_int_clamped() {
+    (low, high) = (swept(laps), swept(laps + 1))
+    bottom = bisect(low, high - 1e-5, it => {
+      progress(it + 1e-5, a, near + far).1 < progress(it, a, near + far).1
+    })
+
+    if progress(bottom, a, near + far).1 > seconds { break }
+    roots.push((laps, bisect(low, bottom, it => progress(it, a, near + far).1 > seconds)))
+    roots.push((laps, bisect(bottom, high, it => progress(it, a, near + far).1 < seconds)))
+  }
+
+  roots.map(((laps, z)) => {
+    y = progress(z, a, near + far).0
+    g = a * (y / sun).sqrt()
+    Arc {
+      laps,
+      leaving: (to - from * (1.0 - y / near)) / g,
+      arriving: (to * (1.0 - y / far) - from) / g,
+    }
+  })
 }
+
+fn swept(laps: Int) -> F64 { (2.0 * pi * F64(laps)).powi(2) }
 
 // The book's y, and the seconds that the arc takes, or 0 if no arc has this z.
 fn progress(z: F64, a: F64, distances: F64) -> (F64, F64) {
@@ -81,30 +108,39 @@ fn progress(z: F64, a: F64, distances: F64) -> (F64, F64) {
 }
 
 // The speeds are in km/s, and aren't rounded.
-pub data Trip { launch: Int, days: Int, burn: F64, passing: F64 }
+pub data Trip { launch: Int, days: Int, laps: Int, burn: F64, passing: F64 }
 
 pub fn Trip.cost(self, goal: Goal) -> Speed {
   hundredths = (@burn * 100.0).ceil() + if goal == :stop { (@passing * 100.0).ceil() } else { 0.0 }
   Speed.units(hundredths.to_int() else panic("a cost is a number"))
 }
 
-pub fn trip(target: Orbit, launch: Int, days: Int) -> Trip {
+pub fn paths(target: Orbit, launch: Int, days: Int) -> List<Trip> {
   (from, earth_velocity) = locate(home, launch)
   (to, target_velocity) = locate(target, launch + days)
-  (leaving, arriving) = arc(from, to, F64(days) * 86_400.0)
 
   // Low in Earth's well, the craft needs the energy to escape and that of its speed afterward.
   circling = (398_600.4418 / (6378.137 + 300.0)).sqrt()
-  burn = (circling * 2.0.sqrt()).hypot((leaving - earth_velocity).length()) - circling
-  Trip { launch, days, burn, passing: (arriving - target_velocity).length() }
+  arcs(from, to, F64(days) * 86_400.0).map(arc => {
+    burn = (circling * 2.0.sqrt()).hypot((arc.leaving - earth_velocity).length()) - circling
+    Trip { launch, days, laps: arc.laps, burn, passing: (arc.arriving - target_velocity).length() }
+  })
+}
+
+// The cheapest path. A tie goes to the slower arrival, and then to fewer laps.
+pub fn trip(target: Orbit, launch: Int, days: Int, goal: Goal) -> Trip {
+  paths(target, launch, days)
+    .sorted_by(it => {
+      (it.cost(goal).units, (it.passing * 100.0).ceil().to_int_clamped(), it.laps)
+    })[0]
 }
 
 // A launch on every tenth day of the calendar, and flights from 30 days up, in tens.
-pub fn trips(target: Orbit, grid: Grid) -> List<Trip> {
+pub fn trips(target: Orbit, grid: Grid, goal: Goal) -> List<Trip> {
   var all = List<Trip>()
   for launch in grid.first_day..=grid.last_day {
     if launch % 10 != 0 { continue }
-    for days in 30..=grid.longest_flight by 10 { all.push(trip(target, launch, days)) }
+    for days in 30..=grid.longest_flight by 10 { all.push(trip(target, launch, days, goal)) }
   }
 
   all
@@ -116,7 +152,8 @@ pub data Row { id: Int, best: Trip, cost: Speed }
 pub fn listed(grid: Grid, goal: Goal, budget: Speed) -> List<Row> {
   var rows = List<Row>()
   for asteroid in catalog.asteroids {
-    all = trips(asteroid.orbit, grid).sorted_by(it => (it.cost(goal).units, it.days, it.launch))
+    all = trips(asteroid.orbit, grid, goal)
+      .sorted_by(it => (it.cost(goal).units, it.days, it.launch))
     best = all.first() else continue
     if best.cost(goal) <= budget {
       rows.push(Row { id: asteroid.id, best, cost: best.cost(goal) })

@@ -8,21 +8,41 @@ import ./grid { Grid }
 import ./shortlist { shortlist }
 import ./speed { Speed }
 import ./surveys { spring, surveyed, year_2029 }
-import ./transfer { Goal }
+import ./transfer { Dates, Goal, Transfer }
 
 // The two solvers may differ by a millimeter a second, and so round either way at a hundredth.
 fn is_rounded_up(speed: Speed, exact: F64) -> Bool {
   -1e-6 < F64(speed.units) / 100.0 - exact < 0.01 + 1e-6
 }
 
+fn is_same_path(found: Transfer, expected: reference.Trip) -> Bool {
+  (found.dates.launch, found.dates.flight_days(), found.laps)
+      == (expected.launch, expected.days, expected.laps)
+    and is_rounded_up(found.launch_burn, expected.burn)
+    and is_rounded_up(found.passing_speed, expected.passing)
+}
+
 fn expect_same_trips(id: Int, grid: Grid) {
   target = catalog.asteroids[id].orbit
-  (found, expected) = (grid.transfers_to(target), reference.trips(target, grid))
-  expect found.size == expected.size
-  for i, trip in found {
-    expect (trip.dates.launch, trip.dates.flight_days()) == (expected[i].launch, expected[i].days)
-    expect is_rounded_up(trip.launch_burn, expected[i].burn)
-    expect is_rounded_up(trip.passing_speed, expected[i].passing)
+  for goal in Goal.all {
+    (found, expected) = (grid.routes_to(target).trips(goal), reference.trips(target, grid, goal))
+    expect found.size == expected.size
+    for i, trip in found { expect is_same_path(trip, expected[i]) }
+  }
+}
+
+// Each has its own launch days, and together they're spread over the ten years.
+test "every asteroid has just the reference's paths, on flights of every length" {
+  set_time_limit(2m)
+  for asteroid in catalog.asteroids {
+    for launch in 21_190 + asteroid.id % 73 * 10..24_840 by 730 {
+      for days in 30..=720 by 10 {
+        found = transfer.paths_on(asteroid.orbit, Dates { launch, arrival: launch + days })
+        expected = reference.paths(asteroid.orbit, launch, days)
+        expect found.size == expected.size
+        expect expected.all(path => found.any(it => is_same_path(it, path)))
+      }
+    }
   }
 }
 

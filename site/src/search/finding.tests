@@ -1,5 +1,5 @@
 import ../space/newton
-import ./surveys { year_2029 }
+import ./surveys { long_2029, year_2029 }
 
 fn summary(id: Int, goal: Goal) -> Text {
   best = examine(catalog.asteroids[id], year_2029).best(goal) else return "none"
@@ -14,7 +14,7 @@ expect summary(386, :flyby) == "3.21 on day 21880, for 220 days"
 
 test "of two trips that cost the same, the shorter wins, though the longer leaves first" {
   rosette = catalog.asteroids[386]
-  ties = year_2029.transfers_to(rosette.orbit).filter(it => it.cost(:flyby) == 3.21)
+  ties = year_2029.routes_to(rosette.orbit).trips(:flyby).filter(it => it.cost(:flyby) == 3.21)
   expect ties.map(it => (it.dates.launch, it.dates.flight_days())) == [(21_870, 230), (21_880, 220)]
   expect examine(rosette, year_2029).best(:flyby)?.dates == ties[1].dates
 }
@@ -26,8 +26,9 @@ test "a grid with no dates finds nothing" {
 
 test "gravity alone takes each asteroid's best transfers to within 100 km of it" {
   set_time_limit(120s)
+  grid = each(year_2029, long_2029)
   for asteroid in catalog.asteroids {
-    finding = examine(asteroid, year_2029)
+    finding = examine(asteroid, grid)
     for goal in Goal.all {
       best = finding.best(goal) else panic("{asteroid.name} has no transfer")
       end = newton.fly(best.start, best.dates.flight_days())

@@ -2,7 +2,7 @@
 // period begins, so a longer period or a longer flight keeps every pair of dates that a shorter one
 // had.
 import ../space/orbit { Orbit, earth }
-import ./transfer { Dates, Transfer, Waypoint }
+import ./transfer { Dates, Goal, Transfer, Waypoint }
 
 pub const step_days = 10
 pub const shortest_flight = 30
@@ -76,39 +76,44 @@ fn Grid.flights_from(self, launch: Int) -> List<Dates> {
   flights
 }
 
-// Every transfer to the target on the grid's dates, in their order.
-pub fn Grid.transfers_to(self, target: Orbit) -> List<Transfer> {
-  claim every found in result { @gives(found, target) }
-  claim every dates: Dates {
-    if @has(dates) { covers(result, target, dates) }
+// Every path to one target, for each pair of a grid's dates. They don't depend on the goal, so a
+// search works them out once for both.
+pub type Routes { pub readonly target: Orbit, pub readonly grid: Grid, paths: List<List<Transfer>> }
+  claim @paths.size == @grid.all_dates().size
+  claim every place, dates in @grid.all_dates() {
+    identical(@paths[place], transfer.paths_on(@target, dates))
   }
+
+pub fn Grid.routes_to(self, target: Orbit) -> Routes {
+  claim identical(result.target, target) and result.grid == self
 
   (home, away) = (@ephemeris(earth), @ephemeris(target))
-  all_dates = @all_dates()
-  var transfers = List<Transfer>()
-  for done, dates in all_dates {
-    invariant every found in transfers { @gives(found, target) }
-    invariant every earlier in all_dates[..done] { covers(transfers, target, earlier) }
-
-    found = transfer.between(home.on(dates.launch), away.on(dates.arrival)) else continue
-    transfers.push(found)
-  }
-
-  transfers
+  paths = @all_dates().map(it => transfer.between(home.on(it.launch), away.on(it.arrival)))
+  Routes { target, grid: self, paths }
 }
 
-// The trip is the very one that the solver finds to the target, on one pair of the grid's dates.
-pub spec fn Grid.gives(self, trip: Transfer, target: Orbit) -> Bool {
+// The goal's trip on each pair of dates, in their order.
+pub fn Routes.trips(self, goal: Goal) -> List<Transfer> {
+  claim every found in result { @grid.gives(found, @target, goal) }
+  claim every dates: Dates {
+    if @grid.has(dates) { covers(result, @target, dates, goal) }
+  }
+
+  @paths.filter_map(it => transfer.best_path(it, goal))
+}
+
+// It's the very trip that the goal takes to the target, on one pair of the grid's dates.
+pub spec fn Grid.gives(self, trip: Transfer, target: Orbit, goal: Goal) -> Bool {
   identical(trip.target, target)
     and @has(trip.dates)
-    and transfer.on_dates(target, trip.dates) is some(solved)
+    and transfer.on_dates(target, trip.dates, goal) is some(solved)
     and identical(solved, trip)
 }
 
-// If there's a transfer to the target on these dates, the list has it.
-spec fn covers(transfers: [Transfer], target: Orbit, dates: Dates) -> Bool {
-  if transfer.on_dates(target, dates) is some(expected) {
-    any found in transfers { identical(found, expected) }
+// If there's a trip to the target on these dates, the list has it.
+spec fn covers(trips: [Transfer], target: Orbit, dates: Dates, goal: Goal) -> Bool {
+  if transfer.on_dates(target, dates, goal) is some(expected) {
+    any found in trips { identical(found, expected) }
   }
 }
 

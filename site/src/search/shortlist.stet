@@ -182,10 +182,9 @@ pub proof fn more_dates_remove_nothing(narrow: Survey, wide: Survey, goal: Goal,
   }
 }
 
-// A student is never told that nothing was found while the grid has a trip that they could afford.
+// A student is never told that nothing was found while the grid has a path that they could afford,
+// with any number of laps.
 pub proof fn nothing_found_is_true(finding: Finding, goal: Goal, budget: Speed, dates: Dates) {
   require not is_in_reach(finding, goal, budget) and finding.grid.has(dates)
-  claim if transfer.on_dates(finding.asteroid.orbit, dates) is some(trip) {
-    trip.cost(goal) > budget
-  }
+  claim every path in transfer.paths_on(finding.asteroid.orbit, dates) { path.cost(goal) > budget }
 }

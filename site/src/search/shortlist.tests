@@ -1,5 +1,6 @@
 // The expected figures come from ../reference.tests.
-import ./surveys { spring, surveyed, year_2029 }
+import ../wording { day_text }
+import ./surveys { long_2029, spring, surveyed, year_2029 }
 
 fn names(candidates: [Candidate]) -> List<Text> { candidates.map(it => it.asteroid.name) }
 
@@ -11,8 +12,10 @@ test "flying past and stopping have their own shortlists, from the cheapest up" 
 
 test "of asteroids that cost the same, the shorter flight is listed first" {
   ties = shortlist(surveyed(480, grid: year_2029), :flyby, 3.21)
-  expect ties.map(it => "{it.asteroid.name} {it.cost} {it.transfer.dates.flight_days()}")
-    == ["Lumis 3.21 210", "Rosette 3.21 220", "Hesette 3.21 230", "Kesella 3.21 240"]
+  expect ties.map(it => "{it.asteroid.name} {it.cost} {it.transfer.dates.flight_days()}") == [
+    "Lumis 3.21 210", "Rosette 3.21 220", "Hesette 3.21 230", "Kesella 3.21 240",
+    "Pellella 3.21 410", "Mira 3.21 410", "Talella 3.21 450",
+  ]
 }
 
 test "a tie makes no fourth finalist, but a star does" {
@@ -34,4 +37,19 @@ test "a longer launch period, or a longer flight, removes nothing" {
   wider = each(Grid { ..spring, first_day: 21_943 }, Grid { ..spring, longest_flight: 260 })
   after = shortlist(surveyed(480, grid: wider), :stop, 10.0)
   for before in names(shortlist(surveyed(480), :stop, 10.0)) { expect names(after).has(before) }
+}
+
+fn described(listed: Candidate) -> Text {
+  trip = listed.transfer
+  when = "{day_text(trip.dates.launch)}, {trip.dates.flight_days()} days"
+  "{listed.asteroid.name} {trip.launch_burn} + {trip.passing_speed}, {when}, {trip.laps} laps"
+}
+
+test "trips of more than one lap count, for both goals, up to the budget's last hundredth" {
+  set_time_limit(2m)
+  survey = surveyed(480, grid: long_2029)
+  expect shortlist(survey, :flyby, 3.5).size == 171 and shortlist(survey, :flyby, 3.49).size == 168
+  expect shortlist(survey, :stop, 7.93).filter(it => it.asteroid.name == "Zephix").map(described)
+    == ["Zephix 5.50 + 2.43, 12 Mar 2029, 720 days, 3 laps"]
+  expect not names(shortlist(survey, :stop, 7.92)).has("Zephix")
 }

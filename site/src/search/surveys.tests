@@ -10,6 +10,9 @@ pub const spring = Grid { first_day: 21_974, last_day: 22_034, longest_flight: 2
 // This is the first mission's.
 pub const year_2029 = Grid { first_day: 21_550, last_day: 21_914, longest_flight: 450 }
 
+// The same launches, with time for up to five laps.
+pub const long_2029 = Grid { ..year_2029, longest_flight: 720 }
+
 // A survey of the catalog that has examined its first `count` asteroids.
 pub fn surveyed(count: Int, grid: Grid = spring) -> Survey {
   var survey = Survey(grid, catalog.asteroids)

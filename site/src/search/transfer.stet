@@ -1,6 +1,7 @@
 // A trip from Earth to an asteroid. The Lambert solver only proposes one. It becomes a Transfer
-// once it has been flown forward and seen to arrive, and its burns are priced from that flight.
-import ../space/coast { coast }
+// once it has been flown forward and seen to arrive, and its burns and its laps come from that
+// flight.
+import ../space/coast { coast, full_laps }
 import ../space/lambert
 import ../space/orbit { Orbit, State, Vector, earth, seconds_a_day }
 import ./speed { Speed, escape_burn, most_speed, rounded_up }
@@ -29,6 +30,8 @@ pub type Transfer {
   // The craft's state once it's clear of Earth.
   pub readonly start: State,
   pub readonly miss_km: F64,
+  // Its full laps of the sun, which is 0 for less than one.
+  pub readonly laps: Int,
   pub readonly launch_burn: Speed,
   // The speed at which the craft passes the asteroid, which it has to shed in order to stop.
   pub readonly passing_speed: Speed,
@@ -38,6 +41,7 @@ pub type Transfer {
   // The figure is written out too, so that a slip in the constant can't loosen the promise.
   claim @miss_km <= tolerance_km and @miss_km <= 100.0
   claim leaves_earth(self) and meets_target(self)
+  claim @laps == full_laps(@start, flight_seconds(@dates))
 
 // The craft starts where Earth is on the launch day, and pays for the difference in velocity.
 spec fn leaves_earth(transfer: Transfer) -> Bool {
@@ -67,17 +71,17 @@ pub fn Transfer.cost(self, goal: Goal) -> Speed {
   }
 }
 
-// The transfer from a waypoint of Earth's to a later one of the target's, if there is one.
-pub fn between(from: Waypoint, to: Waypoint) -> Transfer? {
+// Every path from a waypoint of Earth's to a later one of the target's.
+pub fn between(from: Waypoint, to: Waypoint) -> List<Transfer> {
   proved require identical(from.body, earth)
-  claim if result is some(found) {
+  claim every found in result {
     identical(found.target, to.body) and found.dates == Dates { launch: from.day, arrival: to.day }
   }
 
-  if to.day <= from.day { return none }
+  if to.day <= from.day { return [] }
   seconds = flight_seconds(Dates { launch: from.day, arrival: to.day })
-  arc = try lambert.solve(from.state.position, to.state.position, seconds).first()
-  checked(from, to, arc.leaving)
+  arcs = lambert.solve(from.state.position, to.state.position, seconds)
+  arcs.filter_map(arc => checked(from, to, arc.leaving))
 }
 
 // Flies the craft at the proposed velocity, and refuses the trip if it misses.
@@ -92,11 +96,40 @@ fn checked(from: Waypoint, to: Waypoint, velocity: Vector) -> Transfer? {
 
   launch_burn = try rounded_up(escape_burn((velocity - from.state.velocity).length()))
   passing_speed = try rounded_up((end.velocity - to.state.velocity).length())
-  Transfer { target: to.body, dates, start, miss_km, launch_burn, passing_speed }
+  laps = full_laps(start, flight_seconds(dates))
+  Transfer { target: to.body, dates, start, miss_km, laps, launch_burn, passing_speed }
 }
 
-pub fn on_dates(target: Orbit, dates: Dates) -> Transfer? {
+pub fn paths_on(target: Orbit, dates: Dates) -> List<Transfer> {
   claim never panics
 
   between(Waypoint(earth, dates.launch), Waypoint(target, dates.arrival))
+}
+
+// The one to take, of the paths on one pair of dates.
+pub fn best_path(paths: [Transfer], goal: Goal) -> Transfer? {
+  paths.min_by(it => (it.cost(goal).units, it.passing_speed.units, it.laps))
+}
+
+// The trip on a pair of dates, which is one of their paths that no other is better than.
+pub fn on_dates(target: Orbit, dates: Dates, goal: Goal) -> Transfer? {
+  spec paths = paths_on(target, dates)
+  claim never panics
+  claim (result is none) == paths.is_empty()
+  claim if result is some(trip) {
+    any path in paths { identical(path, trip) }
+  }
+
+  claim if result is some(trip) {
+    every path in paths { not is_better_path(path, trip, goal) }
+  }
+
+  best_path(paths_on(target, dates), goal)
+}
+
+// The cheaper path wins, then the slower arrival, and then fewer laps.
+spec fn is_better_path(one: Transfer, other: Transfer, goal: Goal) -> Bool {
+  if one.cost(goal) != other.cost(goal) { return one.cost(goal) < other.cost(goal) }
+  if one.passing_speed != other.passing_speed { return one.passing_speed < other.passing_speed }
+  one.laps < other.laps
 }

@@ -1,15 +1,17 @@
+import time { Date }
 import vectors { vec3 }
 import ../reference
 import ../space/newton
 import ../space/orbit { mars }
+import ./catalog
 
 // These are Perseverance's dates, July 30, 2020 and February 18, 2021.
 const to_mars = Dates { launch: 18_473, arrival: 18_676 }
 
-fn trip_to_mars() -> Transfer { on_dates(mars, to_mars) else panic("no transfer") }
+fn trip_to_mars() -> Transfer { on_dates(mars, to_mars, :stop) else panic("no transfer") }
 
 test "flying past pays for the launch, and stopping for the arrival too" {
-  (trip, exact) = (trip_to_mars(), reference.trip(mars, to_mars.launch, 203))
+  (trip, exact) = (trip_to_mars(), reference.trip(mars, to_mars.launch, 203, :stop))
   expect (exact.burn.to_fixed(5), exact.passing.to_fixed(5)) == ("3.83995", "2.55825")
   expect (trip.launch_burn, trip.passing_speed) == (3.84, 2.56)
   expect (trip.cost(:flyby), trip.cost(:stop)) == (3.84, 6.40)
@@ -30,5 +32,32 @@ test "a proposal is refused if it misses by more than the tolerance" {
   expect checked(from, to, vec3(F64.nan(), 0.0, 0.0)) is none
 }
 
-expect on_dates(mars, Dates { launch: 18_473, arrival: 18_473 }) is none
-expect on_dates(mars, Dates { launch: 18_676, arrival: 18_473 }) is none
+expect on_dates(mars, Dates { launch: 18_473, arrival: 18_473 }, :stop) is none
+expect on_dates(mars, Dates { launch: 18_676, arrival: 18_473 }, :stop) is none
+
+fn orbit_of(name: Str) -> Orbit {
+  (catalog.asteroids.first_where(it => it.name == name) else panic("no such asteroid")).orbit
+}
+
+fn dates_of(launch: Str, arrival: Str) -> Dates {
+  day = [launch, arrival].map(it => (Date.parse(it) else panic("not a date")).day_number())
+  Dates { launch: day[0], arrival: day[1] }
+}
+
+fn described(trip: Transfer) -> Text { "{trip.launch_burn} {trip.passing_speed} {trip.laps}" }
+
+test "the two goals may take different paths on the same dates" {
+  (talella, dates) = (orbit_of("Talella"), dates_of("2029-04-21", "2031-03-02"))
+  expect on_dates(talella, dates, :flyby).map(described) == "3.83 5.54 1"
+  expect on_dates(talella, dates, :stop).map(described) == "4.41 0.72 2"
+}
+
+test "of two paths that cost the same, the slower arrival wins, even with more laps" {
+  (name, dates, slower, faster) = each(
+    ("Dorus", dates_of("2029-04-01", "2030-06-05"), "5.28 1.23 1", "5.28 13.20 0"),
+    ("Lumina", dates_of("2029-05-21", "2031-04-21"), "5.01 1.69 1", "5.01 10.45 1"),
+  )
+
+  expect paths_on(orbit_of(name), dates).map(described).has(faster)
+  expect on_dates(orbit_of(name), dates, :flyby).map(described) == slower
+}

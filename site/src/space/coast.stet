@@ -1,5 +1,6 @@
 // Flies a spacecraft forward with its engine off. This checks the transfers that lambert.stet
 // proposes, so the two share no code, and use different methods.
+import math { tau }
 import ./orbit { State, sun_gravity }
 
 // Where a craft is after some seconds, on an ellipse or a hyperbola alike. It's none if the
@@ -23,6 +24,13 @@ pub fn coast(start: State, seconds: F64) -> State? {
   f_rate = root_gravity * anomaly * (inverse_axis * squared * s - 1.0) / (distance * new_distance)
   g_rate = 1.0 - squared * c / new_distance
   State { position, velocity: start.position * f_rate + start.velocity * g_rate }
+}
+
+// How many times a craft comes back to where it started. One on a hyperbola never does.
+pub fn full_laps(start: State, seconds: F64) -> Int {
+  inverse_axis = 2.0 / start.position.length() - start.velocity.length_squared() / sun_gravity
+  if inverse_axis <= 0.0 { return 0 }
+  (seconds * inverse_axis * (sun_gravity * inverse_axis).sqrt() / tau).floor().to_int_clamped()
 }
 
 // Solves the universal form of Kepler's equation by Laguerre's method. That can leap about on a

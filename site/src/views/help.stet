@@ -28,16 +28,19 @@ view Explanation() {
   <h3>"The search"</h3>
   <p>
     "The page tries a launch every {step_days} days, and flights from {shortest_flight} days up in "
-    "steps of {step_days}. For each pair of dates, it finds the orbit around the sun that joins "
-    "Earth to the asteroid. It then flies that orbit forward by another method, and keeps it only "
-    "if it ends within {tolerance_km} km of the asteroid."
+    "steps of {step_days}. For each pair of dates, it finds every orbit that joins Earth to the "
+    "asteroid, going the way that Earth does, with any number of full laps of the sun. It then "
+    "flies each forward by another method, and keeps it only if it ends within {tolerance_km} km "
+    "of the asteroid."
   </p>
   <h3>"The cost"</h3>
   <p>
     "Your craft starts in a circular orbit {parking_height_km} km above Earth, and needs 3.2 km/s "
     "just to escape. Flying past takes that one burn. Stopping takes a second, as large as the "
     "speed at which you would have passed. Each is rounded up to 0.01 km/s. The share of fuel is "
-    "for an engine whose exhaust leaves at 3.2 km/s."
+    "for an engine whose exhaust leaves at 3.2 km/s. The trip on a pair of dates is the cheapest "
+    "orbit for your goal, so flying past and stopping may take different ones. Of two that cost "
+    "the same, the slower arrival wins, and then fewer laps."
   </p>
   <h3>"The chart"</h3>
   <p>
@@ -47,8 +50,7 @@ view Explanation() {
   </p>
   <h3>"“Nothing found” isn't “impossible”"</h3>
   <p>
-    "There may be a cheaper trip between the grid's dates, or one that circles the sun more than "
-    "once, steers on the way or swings past a planet. Only the sun pulls on the craft in flight, and "
-    "the asteroids are all made up."
+    "There may be a cheaper trip between the grid's dates, or one that steers on the way or swings "
+    "past a planet. Only the sun pulls on the craft in flight, and the asteroids are all made up."
   </p>
 }
