@@ -27,6 +27,13 @@ pub fn open_spring_mission() -> BrowserTab {
   tab
 }
 
+pub fn open_mission(query: Str) -> BrowserTab {
+  tab = open_tab("/?{query}")
+  tab.set_frame_rate(4)
+  finish_search(tab)
+  tab
+}
+
 // The asteroids in the shortlist's table, from the top.
 pub fn names(tab: BrowserTab) -> List<Text> { tab.texts(css(".results .row-link")) }
 

@@ -16,6 +16,7 @@ const headings: List<Text> = [
   "Launch burn (km/s)",
   "Arrival speed (km/s)",
   "Total (km/s)",
+  "Full laps",
 ]
 
 pub fn as_csv(listed: [Candidate], goal: Goal) -> Text {
@@ -39,5 +40,6 @@ fn cells(candidate: Candidate, goal: Goal) -> List<Text> {
     "{trip.launch_burn}",
     "{trip.passing_speed}",
     "{candidate.cost}",
+    "{trip.laps}",
   ]
 }

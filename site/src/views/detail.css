@@ -23,8 +23,10 @@ hgroup p { margin: 0; font-size: 0.85rem; color: var(--muted-foreground) }
 .trip small, .trip .link { font-size: 0.78rem }
 .trip small { color: var(--muted-foreground) }
 
-dl { display: grid; grid-template-columns: repeat(3, 1fr); gap: 0.5rem; margin: 0; white-space: nowrap }
-dl div { display: block }
+/* On a phone the small lines may wrap, so the three columns share their rows. */
+dl { display: grid; grid-template-columns: 1fr 1.4fr 1fr; gap: 0 0.5rem; margin: 0 }
+dl div { display: grid; grid-row: span 3; grid-template: subgrid / auto; gap: 0 }
+dt + dd, .laps { white-space: nowrap }
 dt, dd { margin: 0; font-size: 0.8rem; color: var(--muted-foreground) }
 dt + dd { font-size: 1.05rem; font-weight: 600; line-height: 1.3; color: var(--foreground) }
 .total dt + dd { color: var(--in-reach) }

@@ -87,7 +87,12 @@ view Figures(trip: Transfer) {
       <dd>"burn {trip.launch_burn} km/s"</dd>
     </div>
     <div>
-      <dt>"{trip.dates.flight_days()} days later"</dt>
+      <dt>
+        "{trip.dates.flight_days()} days later"
+        if trip.laps > 0 {
+          ", " <span class="laps">{trip.laps.with_noun("full lap", "full laps")}</span>
+        }
+      </dt>
       <dd>{day_text(trip.dates.arrival)}</dd>
       <dd>
         match settings.goal {
