@@ -2,7 +2,7 @@
 import math { tau }
 import ../search/transfer { Transfer }
 import ../space/coast { coast }
-import ../space/orbit { Orbit, Vector, au, seconds_a_day }
+import ../space/orbit { Orbit, State, Vector, au, seconds_a_day, sun_gravity }
 
 // How far from the sun the picture shows for certain, in its own units.
 pub const radius = 130.0
@@ -44,9 +44,30 @@ pub fn lap(body: Orbit) -> List<Vector> {
   List.filled_by(segments + 1, i => body.state_at(tau * F64(i) / F64(segments)).position)
 }
 
-// The craft's path over a part of its flight, where 1 is the whole.
+// The craft's path over a part of its flight, where 1 is the whole. Even steps of time would cut
+// the corners, since a craft turns fastest near the sun, and may pass it several times.
 pub fn course(trip: Transfer, part: F64 = 1.0) -> List<Vector> {
   seconds = F64(trip.dates.flight_days()) * seconds_a_day * part
-  times = List.filled_by(segments + 1, i => seconds * F64(i) / F64(segments))
-  times.filter_map(time => coast(trip.start, time)?.position)
+  var positions: List<Vector> = [trip.start.position]
+  var time = 0.0, state = trip.start
+  while time < seconds {
+    time = min(time + smooth_step(state), seconds)
+    state = coast(trip.start, time) else continue
+    positions.push(state.position)
+  }
+
+  positions
+}
+
+// In radians. It's about two degrees.
+const most_turn = 0.04
+
+// A step of fewer seconds than this would be too small to see.
+const least_step = 600.0
+
+// The seconds in which a craft can turn only a little, and go only a little way around the sun.
+fn smooth_step(state: State) -> F64 {
+  (distance, speed) = (state.position.length(), state.velocity.length())
+  pull = sun_gravity / (distance * distance)
+  max(most_turn * min(speed / pull, distance / speed), least_step)
 }

@@ -1,5 +1,6 @@
 import test_tabs { BrowserTab, css, role, wait }
-import ../pages { open_spring_mission, set_budget }
+import ../pages { figures, open_mission, open_spring_mission, set_budget }
+import ../pictures/paths { corners_in }
 
 with test_tabs
 
@@ -83,11 +84,8 @@ test "the map has a dot for each asteroid, even when none is within reach" {
 // How near a path's nearest corner is to a point.
 fn gap(tab: BrowserTab, path: Str, point: Point) -> F64 {
   steps = tab.attribute(css("#detail {path}"), "d") else panic("a path has steps")
-  numbers = steps.replace("h0", "").replace("M", " ").replace("L", " ").words().list()
   var least = F64.infinity()
-  for corner in numbers.filter_map(it => it.to_float()).chunks(2) {
-    least = min(least, (corner[0] - point.x).hypot(corner[1] - point.y))
-  }
+  for (x, y) in corners_in(steps) { least = min(least, (x - point.x).hypot(y - point.y)) }
 
   least
 }
@@ -103,4 +101,25 @@ test "in mid-flight, each body is on its own line, and the solid course ends at 
   for body in ["earth", "mars", "target"] {
     expect gap(tab, ".orbit.{body}", center(tab, "g.{body} circle")) < 5.0
   }
+}
+
+test "the map draws the path that the figures are of, with every lap, in small steps" {
+  set_time_limit(2m)
+  (goal, laps) = each(("flyby", 1), ("stop", 2))
+  tab = open_mission(
+    "goal={goal}&from=2029-04&to=2029-04&days=720&show=Talella&launch=2029-04-21&arrival=2031-03-02"
+  )
+  tab.type("Day of the flight", "680")
+  expect figures(tab)[1].contains(", {laps} full lap") and craft_is_at(tab, "target")
+
+  line = corners_in(tab.attribute(css(each(".course", ".flown")), "d") else "")
+  var swept = 0.0
+  for i in 1..line.size {
+    ((x, y), (next_x, next_y)) = (line[i - 1], line[i])
+    step = (y * next_x - x * next_y).atan2(x * next_x + y * next_y).to_degrees()
+    expect 0.0 <= step < 3.0
+    swept += step
+  }
+
+  expect (swept / 360.0).floor() == F64(laps)
 }
