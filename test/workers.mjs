@@ -1,6 +1,7 @@
 #!/usr/bin/env node
 // Searches with the built page in Chromium, once with its worker, and once from a server that won't
-// give out the worker's script. A page test can do neither, since it has no real workers.
+// give out the worker's script. A page test can do neither, since it has no real workers. Then it
+// searches the largest mission, which would be slow in a page test.
 import assert from "node:assert/strict"
 import { spawn } from "node:child_process"
 import { once } from "node:events"
@@ -16,9 +17,9 @@ const expected = [
   "Doreth 5.34", "Zepheth 5.37", "Aldeth 5.40", "Quillette 5.41", "Novyra 5.49",
 ]
 
-// This runs in the page, ahead of its own script. It notes the counts in each frame, changes the
-// dates in the middle of the search, and reports once nothing is waiting.
-async function watch() {
+// This runs in the page, ahead of its own script. It notes the counts in each frame, sets the
+// longest flight to `days` in the middle of the search, and reports once nothing is waiting.
+async function watch(days) {
   let replies = 0
   window.Worker = class extends Worker {
     constructor(...args) {
@@ -41,7 +42,7 @@ async function watch() {
 
   await until(waiting => waiting < 480)
   const slider = document.querySelector("#flight")
-  slider.value = "450"
+  slider.value = days
   slider.dispatchEvent(new Event("input", { bubbles: true }))
   frames.length = 0
   await until(waiting => waiting == 0)
@@ -51,7 +52,7 @@ async function watch() {
   await fetch("/report", { method: "POST", body: JSON.stringify({ replies, frames, rows }) })
 }
 
-async function search({ has_worker }) {
+async function search({ has_worker, query, days }) {
   const reported = Promise.withResolvers()
   const requests = new Map()
   const server = createServer(async (request, response) => {
@@ -66,7 +67,7 @@ async function search({ has_worker }) {
       const page = await readFile(join(process.env.SITE, "index.html"), "utf8")
       send(200, "text/html", page.replace("</title>", `</title><script src="/watch.js"></script>`))
     } else if (path == "/watch.js") {
-      send(200, "text/javascript", `(${watch})()`)
+      send(200, "text/javascript", `(${watch})(${days})`)
     } else if (path.startsWith("/assets/") && (has_worker || !path.includes("worker"))) {
       send(200, "text/javascript", await readFile(join(process.env.SITE, path)))
     } else {
@@ -81,8 +82,8 @@ async function search({ has_worker }) {
     "--disable-background-networking",
     `--user-data-dir=${profile}`,
     ...(process.env.STET_NO_BROWSER_SANDBOX == "1" ? ["--no-sandbox"] : []),
-    `http://127.0.0.1:${server.address().port}/?days=720`,
-  ], { stdio: "ignore", timeout: 120_000 })
+    `http://127.0.0.1:${server.address().port}/?${query}`,
+  ], { stdio: "ignore", timeout: 240_000 })
 
   // The timeout ends Chromium, so this also covers a search that never finishes.
   const ended = once(browser, "exit").then(() => reported.reject(new Error("no report came")))
@@ -98,7 +99,7 @@ async function search({ has_worker }) {
 
 for (const has_worker of [true, false]) {
   console.log(has_worker ? "With the worker" : "Without the worker")
-  const { replies, frames, rows, requests } = await search({ has_worker })
+  const { replies, frames, rows, requests } = await search({ has_worker, query: "days=720", days: 450 })
   assert.equal(replies > 0, has_worker, "a worker replies just if its script is served")
   assert.deepEqual(rows, expected)
   assert.deepEqual(frames.at(-1), [11, 469, 0])
@@ -109,3 +110,10 @@ for (const has_worker of [true, false]) {
   // On a poor network each request is a long wait, so neither of the two searches may repeat one.
   for (const [path, count] of requests) assert.ok(count <= 2, `${path} was asked for ${count} times`)
 }
+
+console.log("The largest mission")
+const query = "from=2028-01&to=2037-12&days=710&budget=4.5&stars=Novide"
+const { frames, rows } = await search({ has_worker: true, query, days: 720 })
+assert.deepEqual(frames.at(-1), [11, 469, 0])
+assert.equal(rows[0], "Fenis 3.90")
+assert.ok(rows.includes("Novide 4.26"))

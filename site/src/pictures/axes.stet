@@ -19,6 +19,25 @@ pub data Tick { along: F64, key label: Text }
 
 pub data Axes { grid: Grid, upward: Upward }
 
+// How far a finalist's card reaches on each side of its cheapest launch.
+const card_reach = 18 * step_days
+
+// The part of a grid that a card shows. That's 37 launch days, or all that there are, with every
+// length of flight. `launch` is in the middle, unless the card has met that end of the period.
+pub fn card_grid(whole: Grid, launch: Int) -> Grid {
+  require launch % step_days == 0
+  claim whole.takes_in(result) and result.longest_flight == whole.longest_flight
+  claim result.launch_count() == min(whole.launch_count(), 37)
+  claim if whole.first_day <= launch <= whole.last_day {
+    result.first_day <= max(launch - 180, whole.first_launch())
+      and min(launch + 180, whole.last_launch()) <= result.last_day
+  }
+
+  latest_start = whole.last_launch() - 2 * card_reach
+  first_day = max(min(launch - card_reach, latest_start), whole.first_launch())
+  Grid { ..whole, first_day, last_day: min(first_day + 2 * card_reach, whole.last_launch()) }
+}
+
 pub fn Axes.columns(self) -> Int { @grid.launch_count() }
 
 pub fn Axes.rows(self) -> Int { @grid.flight_count() + @first_row(@columns() - 1) }

@@ -48,3 +48,20 @@ test "every axis has from two to five labels" (mission: Mission, upward: Upward)
     expect 2 <= ticks.size <= 5 and ticks.all(it => 0.0 <= it.along <= 1.0)
   }
 }
+
+test "a card has the 37 launch days that are nearest to its own" (mission: Mission, n: u16) {
+  whole = mission.grid()
+  launches = Grid { ..whole, longest_flight: 30 }.all_dates().map(it => it.launch)
+  own = launches[Int(n) % launches.size]
+  nearest = launches.sorted_by(it => (it - own).abs())[..min(37, launches.size)]
+  expect card_grid(whole, own).all_dates() == whole.all_dates().filter(it => nearest.has(it.launch))
+}
+
+test "any period of a year is shown whole, from either end" {
+  for first_month in 0..=108 {
+    whole = Mission { first_month, last_month: first_month + 11, longest_flight: 60 }.grid()
+    for launch in [whole.first_launch(), whole.last_launch()] {
+      expect card_grid(whole, launch).all_dates() == whole.all_dates()
+    }
+  }
+}

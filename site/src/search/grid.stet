@@ -26,6 +26,8 @@ pub spec fn Grid.takes_in(self, other: Grid) -> Bool {
 
 pub fn Grid.first_launch(self) -> Int { @first_day.ceil_div(step_days) * step_days }
 
+pub fn Grid.last_launch(self) -> Int { @last_day.floor_div(step_days) * step_days }
+
 pub fn Grid.launch_count(self) -> Size {
   max((@last_day - @first_launch()).floor_div(step_days) + 1, 0)
 }

@@ -1,10 +1,12 @@
 // The chart of what a trip to one asteroid costs, by its departure and its arrival.
-import ../pictures/axes { Axes, Cell, Upward }
+import time { Date }
+import ../pictures/axes { Axes, Cell, Upward, card_grid }
 import ../pictures/shading { Scale, band_count, bright_bands }
 import ../planner
 import ../search/catalog
+import ../search/grid { Grid }
 import ../search/transfer { Dates }
-import ../wording { day_text }
+import ../wording { day_text, month_text }
 import ./settings
 
 var upward = Upward.arrival
@@ -16,25 +18,41 @@ live scale = Scale {
   budget: settings.budget,
 }
 
-// The colored cells, with a ring around the cheapest. This is all that a finalist's card shows.
-pub view Shades(id: Int, cheapest: Dates) {
-  live prices = shading.prices(catalog.asteroids[id].orbit, settings.grid, settings.goal)
-  live paths = shading.band_paths(@prices, @axes, @scale)
+// A finalist's chart, which has only the launches around its cheapest.
+pub view CardChart(id: Int, cheapest: Dates) {
+  live grid = card_grid(settings.grid, cheapest.launch)
+
+  <figure class="card-chart">
+    <div>"↑ {@upward.label}"</div>
+    <div class="picture"><Shades id={id} grid={@grid} cheapest={cheapest}/></div>
+    <div class="months">
+      <span>{month_text(Date.from_day_number(@grid.first_launch()))}</span>
+      <span>{month_text(Date.from_day_number(@grid.last_launch()))}</span>
+    </div>
+    <div class="onward">"Launch date →"</div>
+  </figure>
+}
+
+// The colored cells, with a ring around the cheapest.
+view Shades(id: Int, grid: Grid, cheapest: Dates) {
+  live own_axes = Axes { grid, upward: @upward }
+  live prices = shading.prices(catalog.asteroids[id].orbit, grid, settings.goal)
+  live paths = shading.band_paths(@prices, @own_axes, @scale)
 
   <div class="shades">
     <svg
-      viewBox="0 0 {@axes.columns()} {@axes.rows()}"
+      viewBox="0 0 {@own_axes.columns()} {@own_axes.rows()}"
       preserveAspectRatio="none"
       aria-hidden="true"
     >
       for band, path in @paths key band { <path class="band-{band}" d={path}/> }
     </svg>
-    <Marker class="cheapest" dates={cheapest}/>
+    <Marker class="cheapest" on_axes={@own_axes} dates={cheapest}/>
   </div>
 }
 
-view Marker(dates: Dates, ...span) {
-  live place = @axes.place_of(dates)
+view Marker(on_axes: Axes, dates: Dates, ...span) {
+  live place = on_axes.place_of(dates)
 
   <span style.left="{@place.0 * 100.0}%" style.bottom="{@place.1 * 100.0}%" ...></span>
 }
@@ -69,8 +87,8 @@ pub view Chart(id: Int, cheapest: Dates, marked: Dates, on.point: Dates?, on.pic
       on.click={on.pick(dates_under(event))}
       on.keydown={step(event)}
     >
-      <Shades id={id} cheapest={cheapest}/>
-      <Marker class="marked" dates={marked}/>
+      <Shades id={id} grid={settings.grid} cheapest={cheapest}/>
+      <Marker class="marked" on_axes={@axes} dates={marked}/>
     </div>
     <div class="ticks across" aria-hidden="true">
       for tick in @axes.ticks_across() {

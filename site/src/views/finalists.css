@@ -14,9 +14,9 @@ ul {
 li {
   position: relative;
   flex: 0 1 33.3%;
-  min-width: 6.9rem;
+  min-width: 7.1rem;
   margin: 0;
-  padding: 0.3rem 0.5rem 0.5rem;
+  padding: 0.3rem 0.4rem 0.5rem;
   background: var(--panel);
   border: 1px solid var(--line);
   border-radius: 0.6rem;
@@ -24,7 +24,7 @@ li {
 
 li:hover { border-color: var(--input) }
 li:has([aria-current="true"]) { border-color: var(--in-reach) }
-li header { display: flex; align-items: center; justify-content: space-between; margin-right: -0.35rem }
+li header { display: flex; align-items: center; justify-content: space-between; margin-right: -0.25rem }
 li p { display: flex; gap: 0.3rem; align-items: center; margin: 0; font-size: 0.78rem; line-height: 1.4; color: var(--muted-foreground); white-space: nowrap }
 li p :global(svg) { width: 0.75rem; height: 0.75rem }
 li strong { font-size: 0.95rem; color: var(--in-reach) }
@@ -32,8 +32,6 @@ li strong { font-size: 0.95rem; color: var(--in-reach) }
 /* The whole card chooses its asteroid. */
 .name { position: static; font-weight: 600 }
 .name::after { position: absolute; inset: 0; z-index: 1; content: "" }
-
-.picture { height: clamp(5.5rem, 7.5vw, 9rem); margin-block: 0.15rem 0.45rem; background: #0b1020 }
 
 .dropped { display: flex; flex-wrap: wrap; gap: 0 0.5rem; align-items: center; margin: 0; color: var(--muted-foreground) }
 .dropped span { display: inline-flex; align-items: center; color: var(--foreground) }

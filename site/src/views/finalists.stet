@@ -3,7 +3,7 @@ import icons { Icon }
 import ../planner
 import ../search/shortlist { Candidate, leader_count }
 import ../wording { day_text }
-import ./chart { Shades }
+import ./chart { CardChart }
 import ./star { Star }
 
 pub view Finalists() {
@@ -45,7 +45,7 @@ view Card(finalist: Candidate) {
       </button>
       <Star id={@id}/>
     </header>
-    <div class="picture"><Shades id={@id} cheapest={@dates}/></div>
+    <CardChart id={@id} cheapest={@dates}/>
     <p><strong>"{finalist.cost} km/s"</strong></p>
     <p><Icon name={icons.rocket}/>{day_text(@dates.launch)}</p>
     <p><Icon name={icons.hourglass}/>"{@dates.flight_days()} days"</p>

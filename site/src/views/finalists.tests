@@ -1,5 +1,8 @@
-import test_tabs { BrowserTab, css, in_row }
+import test_tabs { BrowserTab, becomes_true, css, in_row, open_tab }
 import ../pages { bright_cells, open_spring_mission, set_budget, shown_name }
+import ../reference
+import ../search/catalog
+import ../search/grid { Grid }
 
 with test_tabs
 
@@ -7,10 +10,11 @@ fn finalists(tab: BrowserTab) -> List<Text> { tab.texts(css(".finalists .name"))
 
 test "the three cheapest are finalists, and the goal changes who they are" {
   tab = open_spring_mission()
+  axes = "↑ Arrival date Mar 2030 Apr 2030 Launch date →"
   expect tab.texts(css(".finalists li")) == [
-    "Sabano 6.69 km/s 27 Mar 2030 130 days",
-    "Sabide 6.70 km/s 26 Apr 2030 170 days",
-    "Isketh 7.12 km/s 26 Apr 2030 110 days",
+    "Sabano {axes} 6.69 km/s 27 Mar 2030 130 days",
+    "Sabide {axes} 6.70 km/s 26 Apr 2030 170 days",
+    "Isketh {axes} 7.12 km/s 26 Apr 2030 110 days",
   ]
   tab.click("Fly past")
   expect finalists(tab) == ["Rosette", "Hesette", "Kesella"]
@@ -60,4 +64,55 @@ test "a card's ring is on its own asteroid's cheapest trip" {
   tab = open_spring_mission()
   ring = tab.attribute(css(".finalists li:nth-child(2) .cheapest"), "style") else ""
   expect ring.replace(" ", "").contains("left:91.66")
+}
+
+test "a card's side is labeled with what's drawn up it" {
+  tab = open_spring_mission()
+  tab.click("Days in flight")
+  expect tab.texts(css(".finalists li:nth-child(1) figure"))
+    == ["↑ Days in flight Mar 2030 Apr 2030 Launch date →"]
+  expect tab.attribute(css(".finalists li:nth-child(1) .shades svg"), "viewBox") == "0 0 6 18"
+}
+
+// These two are examined first, so there's no need to wait for the rest. test/workers.mjs does.
+test "over ten years, a card shows a year around its cheapest trip, and the large chart all ten" {
+  set_time_limit(2m)
+  tab = open_tab("/?from=2028-01&to=2037-12&days=720&budget=4.5&stars=Novide&show=Fenis")
+  expect becomes_true(1s, () => finalists(tab) == ["Fenis", "Novide"])
+  expect tab.attribute(css(".plot svg"), "viewBox") == "0 0 365 434"
+
+  // Fenis's launches run from 31 Dec 2034 to 26 Dec 2035. Novide's have slid to the period's end,
+  // and run from 30 Dec 2036 to 25 Dec 2037.
+  for (name, first_day, months, trip) in [
+    ("Fenis", 23_740, "Dec 2034 Dec 2035", "3.90 km/s 29 Jun 2035 720 days"),
+    ("Novide", 24_470, "Dec 2036 Dec 2037", "4.26 km/s 18 Jul 2037"),
+  ] {
+    card = ".finalists li:has([aria-label='Star {name}'])"
+    expect tab.texts(css(card))[0]
+      .starts_with("{name} ↑ Arrival date {months} Launch date → {trip}")
+    expect tab.attribute(css("{card} .shades svg"), "viewBox") == "0 0 37 106"
+
+    target = catalog.asteroids.first_where(it => it.name == name) else panic("it's in the catalog")
+    grid = Grid { first_day, last_day: first_day + 360, longest_flight: 720 }
+    bright = reference.trips(target.orbit, grid, :stop)
+      .filter(it => it.cost(:stop) <= 4.5)
+      .map(it => {
+        ((it.launch - first_day) / 10, (first_day + 1080 - it.launch - it.days) / 10)
+      })
+
+    expect not bright.is_empty() and bright_cells(tab, card) == bright.sorted()
+  }
+}
+
+test "over several years, a card's ring is in the middle, and its labels fit the narrowest card" {
+  set_time_limit(2m)
+  tab = open_tab("/?from=2028-01&to=2031-12&show=Novide")
+  expect becomes_true(1s, () => tab.count(css(".finalists li")) > 0)
+  tab.resize(320, 800)
+  card = ".finalists li:has([aria-label='Star Novide'])"
+  expect tab.texts(css("{card} .months")) == ["Jan 2029 Jan 2030"]
+  ring = tab.bounding_box(css("{card} .cheapest"))
+  picture = tab.bounding_box(css("{card} .picture"))
+  expect (ring.x + ring.width / 2.0).is_near(picture.x + picture.width / 2.0, 0.5)
+  expect not tab.overflows_horizontally(css(".finalists figure"))
 }

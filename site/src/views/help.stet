@@ -46,7 +46,8 @@ view Explanation() {
   <p>
     "Each cell is one pair of dates, and the ring is the cheapest. A large bright patch forgives a "
     "late launch. A dark seam is where a trip goes half way around the sun, and would have to tilt "
-    "steeply to reach an asteroid above or below Earth's path."
+    "steeply to reach an asteroid above or below Earth's path. A finalist's card shows up to a "
+    "year of launches around its cheapest, and the large chart shows your whole launch period."
   </p>
   <h3>"“Nothing found” isn't “impossible”"</h3>
   <p>
