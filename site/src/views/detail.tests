@@ -1,6 +1,7 @@
 import test_tabs { BrowserTab, becomes_true, css, open_tab, wait }
 import ../pages {
-  bright_cells, choose, figures, finish_search, open_spring_mission, set_budget, shown_name,
+  bright_cells, choose, figures, finish_search, open_mission, open_spring_mission, set_budget,
+  shown_name,
 }
 
 with test_tabs
@@ -100,6 +101,20 @@ test "the arrow keys pick other dates, stop at the chart's edge, and say when a 
   expect figures(tab)[2] == "Total 9.98 km/s 1.98 over budget"
   tab.click("Back to the cheapest")
   expect figures(tab)[2] == "Total 6.69 km/s 1.31 to spare" and tab.is_visible("Cheapest trip")
+}
+
+test "Alt+Left leaves the picked dates alone, and Left by itself moves the launch" {
+  set_time_limit(2m)
+  tab = open_mission("show=Novide&launch=2029-06-30&arrival=2030-02-25")
+  tab.press_in(plot, "alt+left")
+  wait(1s)
+  expect tab.attribute(plot, "aria-valuetext") == "Launch 30 Jun 2029, arrive 25 Feb 2030"
+  expect tab.address().ends_with("&launch=2029-06-30&arrival=2030-02-25")
+
+  tab.press("left")
+  wait(1s)
+  expect tab.attribute(plot, "aria-valuetext") == "Launch 20 Jun 2029, arrive 25 Feb 2030"
+  expect tab.address().ends_with("&launch=2029-06-20&arrival=2030-02-25")
 }
 
 test "pointing previews a trip, and a click keeps it" {
