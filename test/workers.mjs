@@ -49,7 +49,19 @@ async function watch(days) {
 
   const costs = texts(".results tbody strong")
   const rows = texts(".results .row-link").map((name, i) => `${name} ${costs[i]}`)
-  await fetch("/report", { method: "POST", body: JSON.stringify({ replies, frames, rows }) })
+
+  // A page test can't see whether a key was kept from the browser.
+  const taken = []
+  for (const control of document.querySelectorAll("button, input, select, [tabindex]")) {
+    for (const held of ["shiftKey", "altKey", "ctrlKey", "metaKey"]) {
+      for (const key of ["ArrowLeft", "ArrowRight", "ArrowUp", "ArrowDown"]) {
+        const press = new KeyboardEvent("keydown", { key, [held]: true, bubbles: true, cancelable: true })
+        if (!control.dispatchEvent(press)) taken.push(held)
+      }
+    }
+  }
+
+  await fetch("/report", { method: "POST", body: JSON.stringify({ replies, frames, rows, taken }) })
 }
 
 async function search({ has_worker, query, days }) {
@@ -99,13 +111,14 @@ async function search({ has_worker, query, days }) {
 
 for (const has_worker of [true, false]) {
   console.log(has_worker ? "With the worker" : "Without the worker")
-  const { replies, frames, rows, requests } = await search({ has_worker, query: "days=720", days: 450 })
+  const { replies, frames, rows, taken, requests } = await search({ has_worker, query: "days=720", days: 450 })
   assert.equal(replies > 0, has_worker, "a worker replies just if its script is served")
   assert.deepEqual(rows, expected)
   assert.deepEqual(frames.at(-1), [11, 469, 0])
   for (const counts of frames) assert.equal(counts[0] + counts[1] + counts[2], 480)
   const partway = new Set(frames.map(counts => counts[2]).filter(it => 0 < it && it < 480))
   assert.ok(partway.size >= 3, "the results are drawn as they come")
+  assert.deepEqual([...new Set(taken)], ["shiftKey"], "Alt, Ctrl and Meta leave an arrow to the browser")
 
   // On a poor network each request is a long wait, so neither of the two searches may repeat one.
   for (const [path, count] of requests) assert.ok(count <= 2, `${path} was asked for ${count} times`)

@@ -117,6 +117,23 @@ test "Alt+Left leaves the picked dates alone, and Left by itself moves the launc
   expect tab.address().ends_with("&launch=2029-06-20&arrival=2030-02-25")
 }
 
+test "an arrow picks dates just if none of Alt, Ctrl and Meta is held" {
+  set_time_limit(2m)
+  tab = open_spring_mission()
+  for held in 0..16 {
+    var keys = ""
+    for bit, name in ["shift", "alt", "ctrl", "meta"] {
+      if (held >> bit) % 2 == 1 { keys.add("{name}+") }
+    }
+
+    for arrow in ["left", "right", "up", "down"] {
+      before = figures(tab)
+      tab.press_in(plot, keys + arrow)
+      expect (keys, arrow, figures(tab) != before) == (keys, arrow, keys is "" | "shift+")
+    }
+  }
+}
+
 test "pointing previews a trip, and a click keeps it" {
   tab = open_spring_mission()
   point_at_cell(tab, 0, 5)
