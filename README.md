@@ -19,7 +19,8 @@ stop at. It's written in Stet, whose pages are experimental, and has been tried 
   along to stay within the launch period. It labels both axes, and names the first and last launch
   month that it shows. The large chart shows the whole period.
 - **Choose any listed asteroid** to watch its flight. Point at its chart, or use the arrow keys, to
-  try other dates. Picking dates chooses that asteroid. They belong to that chart, so another
+  try other dates. An arrow with Alt, Ctrl or Meta held is left to the browser.
+  Picking dates chooses that asteroid. They belong to that chart, so another
   asteroid, goal, launch period or longest flight starts at its own cheapest trip.
 - **The address** keeps the mission, the stars, the chosen asteroid and the dates picked for it, so
   a link shares them. It leaves out dates picked on other charts, the chart's choice of axis, and

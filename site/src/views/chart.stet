@@ -61,6 +61,8 @@ view Marker(on_axes: Axes, dates: Dates, ...span) {
 // that were clicked, or reached with the arrow keys.
 pub view Chart(id: Int, cheapest: Dates, marked: Dates, on.point: Dates?, on.pick: Dates) {
   fn step(event: KeyEvent) {
+    // These make the browser's own shortcuts, such as Alt+Left for going back.
+    if event.alt or event.ctrl or event.meta { return }
     (across, up) = direction(event.key) else return
     event.prevent_default()
     cell = @axes.cell_of(marked)
