@@ -1,5 +1,7 @@
-/* The trip fits between the heading and the timeline, and the rest of the sky runs on behind them. */
+/* The trip fits between the heading and the timeline. The rest of the sky runs on behind the
+   heading, but stops where the timeline begins. */
 svg[role="img"] { flex: 1 1 0; width: 100%; min-height: 0; overflow: visible }
+svg:has(+ .timeline) { margin-bottom: 0.25rem; clip-path: inset(-100vmax -100vmax -0.25rem) }
 
 .sun { fill: #fff1c4 }
 .sunlight { fill: url(#sunlight) }
@@ -22,6 +24,15 @@ text { font-size: 12px; font-weight: 600; text-anchor: middle; stroke: var(--spa
 .flown { stroke-width: 2 }
 .craft { fill: white; stroke: var(--craft); stroke-width: 1.5 }
 
-.timeline { position: relative; display: flex; gap: 0.6rem; align-items: center }
+/* It runs to the edges of the stage, whose padding is in detail.css. */
+.timeline {
+  display: flex;
+  gap: 0.6rem;
+  align-items: center;
+  margin-inline: -1.25rem;
+  padding: 0.3rem 1.25rem 0;
+  border-top: 1px solid var(--line);
+}
+
 .timeline input { flex: 1; min-width: 0; margin: 0 }
 .timeline time { width: 5.2rem; font-size: 0.85rem; text-align: right; white-space: nowrap }
