@@ -19,9 +19,9 @@
 .cheapest { width: 9px; height: 9px; border: 1.5px solid white; box-shadow: 0 0 0 1.5px var(--space) }
 .marked { width: 17px; height: 17px; border: 2px solid var(--craft); box-shadow: 0 0 0 1.5px var(--space) }
 
-.card-chart { margin: 0 0 0.3rem; font-size: 0.66rem; line-height: 1.4; color: var(--muted-foreground); white-space: nowrap }
+.card-chart { margin: 0 0 0.3rem; font-size: 0.65rem; line-height: 1.4; color: var(--muted-foreground); white-space: nowrap }
 .picture { height: clamp(5.5rem, 7.5vw, 9rem); background: #0b1020 }
-.months { display: flex; flex-wrap: wrap; gap: 0 0.2rem; justify-content: space-between }
+.months { display: flex; flex-wrap: wrap; gap: 0 0.1rem; justify-content: space-between }
 .onward { text-align: center }
 
 .chart {

@@ -14,7 +14,7 @@ ul {
 li {
   position: relative;
   flex: 0 1 33.3%;
-  min-width: 7.1rem;
+  min-width: 6.9rem;
   margin: 0;
   padding: 0.3rem 0.4rem 0.5rem;
   background: var(--panel);

@@ -116,3 +116,9 @@ test "over several years, a card's ring is in the middle, and its labels fit the
   expect (ring.x + ring.width / 2.0).is_near(picture.x + picture.width / 2.0, 0.5)
   expect not tab.overflows_horizontally(css(".finalists figure"))
 }
+
+test "four cards fit side by side on a laptop" {
+  tab = open_spring_mission()
+  tab.click("Star Pella")
+  expect finalists(tab).size == 4 and not tab.overflows_horizontally(css(".finalists ul"))
+}
