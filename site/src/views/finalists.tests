@@ -1,4 +1,4 @@
-import test_tabs { BrowserTab, becomes_true, css, in_row, open_tab }
+import test_tabs { BrowserTab, becomes_true, css, in_row, open_tab, wait }
 import ../pages { bright_cells, open_spring_mission, set_budget, shown_name }
 import ../reference
 import ../search/catalog
@@ -121,4 +121,12 @@ test "four cards fit side by side on a laptop" {
   tab = open_spring_mission()
   tab.click("Star Pella")
   expect finalists(tab).size == 4 and not tab.overflows_horizontally(css(".finalists ul"))
+}
+
+test "on a phone, the page says that two starred cards are off to the right" {
+  tab = open_spring_mission()
+  for name in ["Pella", "Talora"] { tab.click("Star {name}") }
+  tab.resize(390, 800)
+  wait(1s)
+  expect tab.texts(css(".finalists .more")) == ["2 more"]
 }

@@ -106,3 +106,10 @@ test "the chosen asteroid is marked, in the table and among the finalists" {
   choose(tab, "Isketh")
   expect tab.texts(css("button[aria-current=true]:is(.row-link, .name)")) == ["Isketh", "Isketh"]
 }
+
+// Its words take 85 pixels, and its icon and padding 45.
+test "on a phone, the search box has room for its words" {
+  tab = open_spring_mission()
+  tab.resize(390, 800)
+  expect tab.bounding_box("Find by name").width >= 140.0
+}
