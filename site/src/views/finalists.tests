@@ -130,3 +130,32 @@ test "on a phone, the page says that two starred cards are off to the right" {
   wait(1s)
   expect tab.texts(css(".finalists .more")) == ["2 more"]
 }
+
+// The page counts the cards that end past the right of their row, and says nothing if none does.
+fn expect_more_is_true(tab: BrowserTab) {
+  wait(1s)
+  row = tab.bounding_box(css(".finalists ul"))
+  cut_off =
+    tab.bounding_boxes(css(".finalists li")).count(it => it.x + it.width > row.x + row.width + 1.0)
+  expected: List<Text> = if cut_off == 0 { [] } else { ["{cut_off} more"] }
+  expect tab.texts(css(".finalists .more")) == expected
+}
+
+test "in any window, however it's scrolled, the page counts the cards that are off to the right" {
+  set_time_limit(3m)
+  tab = open_spring_mission()
+  tab.set_frame_rate(4)
+  for name in ["Pella", "Talora", "Calane", "Talora", "Pella", "Calane"] {
+    tab.click(css(".results [aria-label='Star {name}']"))
+    expect_more_is_true(tab)
+    for width in [320, 600, 870, 1920, 390] {
+      tab.resize(width, 800)
+      expect_more_is_true(tab)
+    }
+
+    for pixels in [130.0, 1000.0, -1000.0] {
+      tab.scroll_by(css(".finalists ul"), pixels, 0.0)
+      expect_more_is_true(tab)
+    }
+  }
+}

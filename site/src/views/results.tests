@@ -108,8 +108,12 @@ test "the chosen asteroid is marked, in the table and among the finalists" {
 }
 
 // Its words take 85 pixels, and its icon and padding 45.
-test "on a phone, the search box has room for its words" {
+test "on a phone, and in any other window, the search box has room for its words" {
+  set_time_limit(2m)
   tab = open_spring_mission()
-  tab.resize(390, 800)
-  expect tab.bounding_box("Find by name").width >= 140.0
+  for width in 320..=1500 by 10 {
+    tab.resize(width, 800)
+    expect (width, tab.bounding_box("Find by name").width >= 140.0) == (width, true)
+    expect not tab.overflows_horizontally(css(".results > header"))
+  }
 }
