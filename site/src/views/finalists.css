@@ -1,10 +1,12 @@
 .finalists { display: grid; gap: 0.7rem }
-small { color: var(--muted-foreground) }
+.finalists > header { display: grid; grid-template-columns: 1fr auto; align-items: center }
+small { grid-column: 1 / -1; color: var(--muted-foreground) }
+.more { display: flex; gap: 0.25rem; align-items: center; font-weight: 600; line-height: 1.2; text-decoration: none }
 
 /* The cards keep to one row, so that starring an asteroid doesn't move the table under the pointer. */
 ul {
   display: flex;
-  gap: 0.5rem;
+  gap: 8px;
   overflow-x: auto;
   margin: 0;
   padding: 0;

@@ -1,5 +1,6 @@
 // A card for each finalist, so that their charts can be compared side by side.
 import icons { Icon }
+import page { Rect }
 import ../planner
 import ../search/shortlist { Candidate, leader_count }
 import ../wording { day_text }
@@ -10,6 +11,7 @@ pub view Finalists() {
   <section class="finalists" aria-label="Finalists">
     <header>
       <h2>"Finalists"</h2>
+      if planner.finalists.last() is some(last) { <MoreCards key={last.asteroid.id}/> }
       <small>
         "The {leader_count} cheapest, and any that you star. Bright dates fit your budget."
       </small>
@@ -30,13 +32,49 @@ pub view Finalists() {
   </section>
 }
 
+// Says how many cards are cut off at the right, and brings in the next. Give it the last card's
+// key.
+view MoreCards() {
+  var row: Rect? = none
+  var last: Rect? = none
+
+  task watch_row { await page.watch_rect(".finalists ul", box => @row = box) }
+  task watch_last {
+    await page.watch_rect(".finalists li:last-child", box => @last = box)
+  }
+
+  live count = if (@row, @last) is (some(row), some(last)) { cut_off(row, last) } else { 0 }
+
+  fn show_next() {
+    next = planner.finalists.get(planner.finalists.size - @count) else return
+    Window.focus("card-name-{next.asteroid.id}")
+    Window.scroll_into_view("card-{next.asteroid.id}")
+  }
+
+  if @count > 0 {
+    <button class="link more" on.click={show_next()}>
+      "{@count} more"<Icon name={icons.arrow_right}/>
+    </button>
+  }
+}
+
+// In pixels, as in finalists.css.
+const card_gap = 8.0
+
+// The cards are all as wide as the last. One that's over by a pixel or less counts as whole.
+fn cut_off(row: Rect, last: Rect) -> Int {
+  beyond = last.x + last.width - (row.x + row.width) - 1.0
+  max((beyond / (last.width + card_gap)).ceil().to_int_clamped(), 0)
+}
+
 view Card(finalist: Candidate) {
   live id = finalist.asteroid.id
   live dates = finalist.transfer.dates
 
-  <li>
+  <li id="card-{@id}">
     <header>
       <button
+        id="card-name-{@id}"
         class="plain name"
         aria-current={planner.shown?.asteroid.id == @id}
         on.click={planner.choose(@id)}

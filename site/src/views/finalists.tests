@@ -159,3 +159,18 @@ test "in any window, however it's scrolled, the page counts the cards that are o
     }
   }
 }
+
+test "the sign of more cards brings in the next one, and doesn't move the table" {
+  tab = open_spring_mission()
+  tab.resize(390, 800)
+  height = tab.bounding_box(css(".finalists")).height
+  for name in ["Pella", "Talora"] { tab.click("Star {name}") }
+  wait(1s)
+  expect tab.bounding_box(css(".finalists")).height == height
+  for sign in ["2 more", "1 more"] {
+    tab.click(sign)
+    wait(1s)
+  }
+
+  expect tab.count(css(".more")) == 0 and tab.is_focused(css(".finalists .name", text: "Pella"))
+}
