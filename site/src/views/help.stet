@@ -4,6 +4,7 @@ import widgets/dialog
 import ../search/grid { shortest_flight, step_days }
 import ../search/speed { parking_height_km }
 import ../search/transfer { tolerance_km }
+import ./histogram { bar_width }
 
 pub view Help() {
   var is_open = false
@@ -41,6 +42,10 @@ view Explanation() {
     "for an engine whose exhaust leaves at 3.2 km/s. The trip on a pair of dates is the cheapest "
     "orbit for your goal, so flying past and stopping may take different ones. Of two that cost "
     "the same, the slower arrival wins, and then fewer laps."
+  </p>
+  <p>
+    "Each bar over the budget's slider counts the asteroids whose cheapest trip costs that much, in "
+    "steps of {bar_width} km/s. The lit ones are within your budget."
   </p>
   <h3>"The chart"</h3>
   <p>

@@ -5,7 +5,7 @@ import ../search/shortlist
 import ../search/speed { Speed }
 import ./settings
 
-const bar_width: Speed = 0.25
+pub const bar_width: Speed = 0.25
 const bar_count = (most_budget - least_budget).units / bar_width.units
 
 pub view Histogram() {
@@ -13,6 +13,7 @@ pub view Histogram() {
   live path = bars(counts(@costs))
   live lit = F64((settings.budget - least_budget).units) / F64(bar_width.units)
 
+  <small class="bars-label">"Bars count asteroids by their cheapest trip."</small>
   <svg viewBox="0 0 {bar_count} 100" preserveAspectRatio="none" aria-hidden="true">
     <clipPath id="in-budget"><rect width={@lit} height="100"/></clipPath>
     <path class="all" d={@path}/>

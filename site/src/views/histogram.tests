@@ -1,4 +1,4 @@
-import test_tabs { css }
+import test_tabs { css, open_tab }
 import ../pages { open_spring_mission, set_budget }
 
 expect counts([3.01, 3.25, 3.26, 12.0, 12.01]) == [2, 1] + List.filled(33, 0) + [1]
@@ -17,4 +17,11 @@ test "the bars go on past the budget, to show what more would bring" with test_t
   before = tab.attribute(css("path.all"), "d") else ""
   set_budget(tab, "3")
   expect before.contains("M35.1 ") and tab.attribute(css("path.all"), "d") == before
+}
+
+test "the bars say what they count" with test_tabs {
+  tab = open_tab("/")
+  expect tab.is_visible("Bars count asteroids by their cheapest trip.")
+  tab.click("How it works")
+  expect tab.has_text(css("dialog"), "in steps of 0.25 km/s")
 }
