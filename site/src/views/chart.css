@@ -24,6 +24,9 @@
 .months { display: flex; flex-wrap: wrap; gap: 0 0.1rem; justify-content: space-between }
 .onward { text-align: center }
 
+/* A card's cells are small, so its ring is wide and thin, to go around a patch and not over it. */
+.card-chart .cheapest { width: 15px; height: 15px; border-width: 1px; box-shadow: 0 0 0 1px var(--space) }
+
 .chart {
   display: grid;
   grid-template:
