@@ -81,16 +81,31 @@ fn Grid.flights_from(self, launch: Int) -> List<Dates> {
 // Every path to one target, for each pair of a grid's dates. They don't depend on the goal, so a
 // search works them out once for both.
 pub type Routes { pub readonly target: Orbit, pub readonly grid: Grid, paths: List<List<Transfer>> }
-  claim @paths.size == @grid.all_dates().size
-  claim every place, dates in @grid.all_dates() {
-    identical(@paths[place], transfer.paths_on(@target, dates))
+  claim every found in @paths {
+    any dates: Dates {
+      @grid.has(dates) and identical(found, transfer.paths_on(@target, dates))
+    }
+  }
+  claim every dates: Dates {
+    if @grid.has(dates) {
+      any found in @paths { identical(found, transfer.paths_on(@target, dates)) }
+    }
   }
 
 pub fn Grid.routes_to(self, target: Orbit) -> Routes {
   claim identical(result.target, target) and result.grid == self
 
   (home, away) = (@ephemeris(earth), @ephemeris(target))
-  paths = @all_dates().map(it => transfer.between(home.on(it.launch), away.on(it.arrival)))
+  all_dates = @all_dates()
+  var paths = List<List<Transfer>>()
+  for done, dates in all_dates {
+    invariant paths.size == done and every place, found in paths {
+      identical(found, transfer.paths_on(target, all_dates[place]))
+    }
+
+    paths.push(transfer.between(home.on(dates.launch), away.on(dates.arrival)))
+  }
+
   Routes { target, grid: self, paths }
 }
 

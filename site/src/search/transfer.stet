@@ -78,6 +78,16 @@ pub fn between(from: Waypoint, to: Waypoint) -> List<Transfer> {
     identical(found.target, to.body) and found.dates == Dates { launch: from.day, arrival: to.day }
   }
 
+  // Only the check may refuse one of the solver's proposals.
+  claim if from.day < to.day {
+    seconds = flight_seconds(Dates { launch: from.day, arrival: to.day })
+    every arc in lambert.solve(from.state.position, to.state.position, seconds) {
+      if checked(from, to, arc.leaving) is some(path) {
+        any found in result { identical(found, path) }
+      }
+    }
+  }
+
   if to.day <= from.day { return [] }
   seconds = flight_seconds(Dates { launch: from.day, arrival: to.day })
   arcs = lambert.solve(from.state.position, to.state.position, seconds)
