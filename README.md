@@ -10,18 +10,21 @@ stop at. It's written in Stet, whose pages are experimental, and has been tried 
     stet release           # writes the site to site/dist
 
 - **The shortlist** fills in as the search goes. A new budget or goal applies at once, and new dates
-  start a new search. Here the first mission took about a second, and the largest took 15.
+  start a new search. Here the first mission took under two seconds, and the largest took 27.
 - **The finalists** are the three cheapest, and any that you star. Each has a chart of cost by
   departure and arrival, which is bright where a trip fits the budget. A starred asteroid that has
   been examined and isn't within reach is named below them, even if there are no finalists. There's
-  no limit on stars.
+  no limit on stars, though on the largest mission 140 of them hold up a change of goal for a second.
+  Cards that don't fit are counted above their row, as in "2 more", which brings in the next.
 - **A finalist's card** shows at most 37 launch days: its cheapest trip's and 18 on each side, slid
   along to stay within the launch period. It labels both axes, and names the first and last launch
-  month that it shows. The large chart shows the whole period.
-- **Choose any listed asteroid** to watch its flight. Point at its chart, or use the arrow keys, to
-  try other dates. An arrow with Alt, Ctrl or Meta held is left to the browser.
-  Picking dates chooses that asteroid. They belong to that chart, so another
-  asteroid, goal, launch period or longest flight starts at its own cheapest trip.
+  month that it shows. The large chart shows the whole period, and its choice of "Days in flight"
+  for the side applies to the cards too.
+- **Choose any listed asteroid** to watch its flight. The map frames the craft's path, so an
+  asteroid that starts far away comes into view on the way. Point at its chart, or use the arrow
+  keys, to try other dates. An arrow with Alt, Ctrl or Meta held is left to the browser. Picking
+  dates chooses that asteroid. They belong to that chart, so another asteroid, goal, launch period
+  or longest flight starts at its own cheapest trip.
 - **The address** keeps the mission, the stars, the chosen asteroid and the dates picked for it, so
   a link shares them. It leaves out dates picked on other charts, the chart's choice of axis, and
   the table's order and filters. The shortlist also downloads as CSV, whose last column is a trip's
@@ -55,16 +58,21 @@ calls that return. That the page passes them its settings, and draws their answe
 
 - **Every listed asteroid has a transfer that meets it, within the tolerance and the budget.** The
   transfer leaves Earth in the launch period, takes no longer than allowed, and ends within 100 km
-  of that asteroid. Its cost is priced from that same flight. The distance is checked on every call,
-  by flying the solver's proposal forward, and what's proved is that no transfer can skip the check.
-  That the forward flight, the orbits and the formula for leaving Earth are right is only tested.
-- **No affordable trip that the solver finds is overlooked.** An examined asteroid is left off only
-  if the solver's transfer is over the budget, or missing, on every pair of dates on the grid. It
-  looks only for trips of less than one lap. That it finds one on each pair of dates is only tested,
-  though on every pair.
-- **The cheaper trip wins, and of two that cost the same, the shorter flight.** That picks each
-  asteroid's trip from the grid, and orders the shortlist, which has no asteroid twice and puts
-  any that still tie in the catalog's order. That the earlier launch wins a tie is only tested.
+  of that asteroid, however many laps it takes. Its cost and its laps come from that same flight,
+  which is the very one that looking up its dates gives for the figures and the map. The distance is
+  checked on every call, by flying the solver's proposal forward, and what's proved is that no
+  transfer can skip the check. That the forward flight, the orbits, and the formulas for laps and
+  for leaving Earth are right is only tested.
+- **No affordable path that the solver finds is overlooked.** An examined asteroid is left off only
+  if every path that the solver proposes, on every pair of the grid's dates, is over the budget or
+  is refused by the check. That the solver proposes every orbit there is, with any number of laps,
+  and that the check refuses none of them, is only tested.
+- **On one pair of dates, the cheapest path for the goal is the trip.** Of two that cost the same,
+  the slower arrival wins, and then fewer laps.
+- **Across dates, the cheaper trip wins, and of two that cost the same, the shorter flight.** That
+  picks each asteroid's trip from the grid, and orders the shortlist, which has no asteroid twice
+  and puts any that still tie in the catalog's order. That the earlier launch wins a tie is only
+  tested.
 - **The finalists are just the shortlist's first three and its starred asteroids,** each once, with
   the trips that the shortlist gives them.
 - **Raising the budget never removes an asteroid,** from the shortlist or from the finalists. It
@@ -83,14 +91,20 @@ calls that return. That the page passes them its settings, and draws their answe
   This stops at the text of the SVG paths, so where those land on the screen, and the axes' labels,
   are only tested. Neither picking a cell nor editing the address leads to dates that the mission
   doesn't allow.
+- **A card has 37 of the period's launch days, or all if there are fewer,** with every length of
+  flight. They include each one that's within 18 steps of its cheapest. The months that it names are
+  only tested.
 
 ### Only tested
 
 - The physics, against step-by-step integration of Newton's law, Hohmann's transfer and
-  Perseverance's launch to Mars. On the first mission, both of every asteroid's best transfers are
-  integrated, and arrive within the tolerance. So do those of generated missions.
-- That the solver never gives up, on all 12 million trips that the page can ask for: 480 asteroids,
-  365 launch days and 70 lengths of flight.
+  Perseverance's launch to Mars. For launches in 2029, with 450 days and with 720, both of every
+  asteroid's best transfers are integrated, and arrive within the tolerance. So do those of
+  generated missions.
+- That no path is lost. On all 12 million pairs of dates that the page can ask for (480 asteroids,
+  365 launch days and 70 lengths of flight), there's one path of less than a lap, and two for each
+  number of laps up to the most that's found. That no greater number would fit is compared with the
+  reference on 168,000 of those pairs, spread over every asteroid, and on generated missions.
 - The costs, against a slow reference with its own ephemeris, solver and grid. The tests' expected
   costs are its answers, and the top of site/src/reference.tests shows how to print them. It follows
   this README, so it can't show that the choices above are good ones.
@@ -102,6 +116,10 @@ calls that return. That the page passes them its settings, and draws their answe
   change is saved at once, or within a quarter of a second if it closely follows another.
 - The built page's search in Chromium, with its worker, and by itself when the worker won't load.
   Each search waits once for the worker, for as long as the browser takes to give up on it.
+- That a course is drawn with all of its laps and no visible corner, for generated trips.
+- In Chromium: the largest mission's counts, that no control takes the browser's arrow shortcuts,
+  and that the map keeps clear of its controls, the search box has room and the count of cards that
+  don't fit is right, in windows of several sizes.
 - That each of a chart's bands is darker than the last, with a clear step at the budget. That reads
   the style sheet and not the screen, and nothing checks the page's other colors.
 
@@ -117,8 +135,7 @@ calls that return. That the page passes them its settings, and draws their answe
 | views/ | The views, each with its styles and its page tests |
 | reference.tests | The slow reference, which must share no working with the search |
 
-test/workers.mjs is the script that tries the built page, and proofs/found/ keeps the proofs that
-took a long search.
+The scripts in test/ try the built page, and proofs/found/ keeps the proofs that took a long search.
 
 It uses Stet's look, data table, range slider, dialog, toasts, tooltips and icons. It leaves out
 extra/zoomable, since the map frames each trip itself and pointing at the chart picks dates;
