@@ -2,21 +2,32 @@
 
 A page for students who are designing a mission. Set a launch period, a longest flight and a budget
 for changing speed, and it searches 480 made-up asteroids for the ones that you can fly past, or
-stop at. It's written in Stet, whose pages are experimental, and has been tried only in Chromium.
+stop at. You can also ask for a launch window, and for a pass that's slow enough to see. It's
+written in Stet, whose pages are experimental, and has been tried only in Chromium.
 
     stet run --watch       # serves it at http://127.0.0.1:8080
     stet prove             # proves the claims
     stet test --scripts    # runs the tests, some of them in Chromium
     stet release           # writes the site to site/dist
 
-- **The shortlist** fills in as the search goes. A new budget or goal applies at once, and new dates
-  start a new search. Here the first mission took under two seconds, and the largest took 27.
+- **The shortlist** fills in as the search goes. A new budget or goal applies at once. New dates,
+  a new window or a new fastest pass start a new search, and nothing from the old one is shown
+  meanwhile. Here the first mission took under two seconds, and the largest took 27.
+- **Fastest pass** runs from 0.5 to 15.0 km/s, and then "Any", which is usual. It's shown for flying
+  past, where the cards and the table give the passing speed. Stopping ignores it, but remembers it.
+  Dates on which every path is too fast are hatched on the charts, whatever they cost. Picking them
+  shows their cheapest path, and says that it's too fast.
+- **Launch window** runs from 0 days, which is usual, to 60. Above 0, an asteroid's trip and cost
+  are those of its window's worst trip, all over the page. The table and the cards give the window's
+  first and last day, and the charts bracket its days, but keep their colors. The chosen asteroid
+  lists each day, and choosing one picks its dates. If the launch period has too few of the grid's
+  days for the window, nothing is listed, and the page says so.
 - **The finalists** are the three cheapest, and any that you star. Each has a chart of cost by
   departure and arrival, which is bright where a trip fits the budget. A starred asteroid that has
   been examined and isn't within reach is named below them, even if there are no finalists. There's
   no limit on stars, though on the largest mission 140 of them hold up a change of goal for a second.
   Cards that don't fit are counted above their row, as in "2 more", which brings in the next.
-- **A finalist's card** shows at most 37 launch days: its cheapest trip's and 18 on each side, slid
+- **A finalist's card** shows at most 37 launch days: that of its trip and 18 on each side, slid
   along to stay within the launch period. It labels both axes, and names the first and last launch
   month that it shows. The large chart shows the whole period, and its choice of "Days in flight"
   for the side applies to the cards too.
@@ -24,16 +35,17 @@ stop at. It's written in Stet, whose pages are experimental, and has been tried 
   asteroid that starts far away comes into view on the way. Point at its chart, or use the arrow
   keys, to try other dates. An arrow with Alt, Ctrl or Meta held is left to the browser. Picking
   dates chooses that asteroid. They belong to that chart, so another asteroid, goal, launch period
-  or longest flight starts at its own cheapest trip.
+  or longest flight starts at its own trip. They outlast a new budget, window or fastest pass.
 - **The address** keeps the mission, the stars, the chosen asteroid and the dates picked for it, so
-  a link shares them. It leaves out dates picked on other charts, the chart's choice of axis, and
-  the table's order and filters. The shortlist also downloads as CSV, whose last column is a trip's
-  full laps.
+  a link shares them. It has `window=20` and `pass=3.0` only when they aren't usual, and a value
+  that the control doesn't offer gets the usual one. It leaves out dates picked on other charts, the
+  chart's choice of axis, and the table's order and filters. The shortlist also downloads as CSV,
+  whose last columns are a trip's full laps, and the days on which its window opens and closes.
 
 ## What it calculates
 
-The brief leaves these open. The owner has settled the laps and the grid's step, and the rest are
-this page's choices.
+The brief leaves these open. The owner has settled the laps, the grid's step, the fastest pass and
+the window, and the rest are this page's choices.
 
 - A trip starts in a circular orbit 300 km above Earth, which takes 3.2 km/s just to leave. Flying
   past is that one burn, and stopping adds the speed at arrival. Each is rounded up to 0.01 km/s.
@@ -46,8 +58,15 @@ this page's choices.
   laps that there's time for. The trip on those dates is the cheapest path for the goal, so the two
   goals may take different ones. Of two that cost the same, the slower arrival wins, by the rounded
   speed that the page shows, and then fewer laps.
+- When flying past, a path counts only if its passing speed, as shown, is within the fastest pass.
+  The trip on a pair of dates is the best path that counts, even if a faster one is cheaper.
 - Of two trips on different dates that cost the same, the shorter flight wins. If they tie on that
   too, the earlier launch is an asteroid's trip, and the shortlist keeps the catalog's order.
+- A window of 20 days is three of the grid's launch days in a row, all inside the launch period.
+  Each takes that day's best trip, with its own arrival, and a window needs a trip on every day.
+- The craft is fueled for the window's worst trip: the dearest, then the longest, then the latest to
+  launch. An asteroid's window is the one whose worst trip is best, and of two that share that trip,
+  the earlier. A window of 0 is one launch day, so its trip is the cheapest of all.
 
 ## The rules, and how they're kept
 
