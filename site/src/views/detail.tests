@@ -213,3 +213,21 @@ test "the chart for flying past has the costs of flying past" {
   set_budget(tab, "3.21")
   expect shown_name(tab) == "Rosette" and bright_cells(tab, ".plot") == [(0, 13)]
 }
+
+// Zephix has one bright cell, in the eighth of 37 columns and the 30th of 106 rows.
+test "the large chart's rings go around a small bright patch, with room to spare" {
+  set_time_limit(2m)
+  tab = open_tab("/?days=720&budget=7.93&show=Zephix")
+  expect becomes_true(1s, () => shown_name(tab) == "Zephix")
+  expect bright_cells(tab, ".plot") == [(7, 29)]
+  for width in [320, 390, 850, 1440, 1920] {
+    tab.resize(width, 900)
+    frame = tab.bounding_box(plot)
+    patch = (frame.width / 37.0).hypot(frame.height / 106.0)
+    for ring in [css(".plot .cheapest"), css(".plot .marked")] {
+      (across, down) = place_in_plot(tab, ring)
+      expect (across * 37.0).is_near(7.5, 0.1) and (down * 106.0).is_near(29.5, 0.5)
+      expect tab.bounding_box(ring).width >= patch + 4.0
+    }
+  }
+}
