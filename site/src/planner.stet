@@ -8,58 +8,59 @@ import ./search/grid { Grid }
 import ./search/shortlist { Candidate }
 import ./search/standings
 import ./search/survey { Survey }
+import ./search/terms { Terms }
 import ./search/transfer { Dates, Goal }
 import ./views/settings
 
 // A worker gets about this many pairs of dates at a time, which is 30 to 60 ms of work.
 const dates_a_batch = 25_000
 
-var latest = Survey(settings.grid, catalog.asteroids)
+var latest = Survey(settings.terms, catalog.asteroids)
 
-// When the dates change, the old findings go at once, even before the search has started over.
-pub live survey = if @latest.grid == settings.grid {
+// When the terms change, the old findings go at once, even before the search has started over.
+pub live survey = if @latest.terms == settings.terms {
   @latest
 } else {
-  Survey(settings.grid, catalog.asteroids)
+  Survey(settings.terms, catalog.asteroids)
 }
 
-tested claim @survey.grid == settings.grid and @survey.asteroids.size == catalog.asteroids.size
+tested claim @survey.terms == settings.terms and @survey.asteroids.size == catalog.asteroids.size
 
 pub live tally = standings.tally(@survey, settings.goal, settings.budget)
 pub live listed = shortlist.shortlist(@survey, settings.goal, settings.budget)
 
 task search {
-  restart on settings.grid
+  restart on settings.terms
 
-  grid = settings.grid
-  @latest = @latest.started_over(grid, likely_ids())
+  terms = settings.terms
+  @latest = @latest.started_over(terms, likely_ids())
 
   // A slider passes many values on its way, and those aren't worth a search.
   await sleep(120ms)
 
-  batch_size = dates_a_batch.ceil_div(grid.size())
+  batch_size = dates_a_batch.ceil_div(terms.grid.size())
   var has_worker = true
   while not @latest.waiting().is_empty() {
     batch: List<Asteroid> = @latest.waiting()[..min(batch_size, @latest.waiting().size)]
-    from_worker = if has_worker { await worker.run(() => examine_all(batch, grid)) } else { none }
+    from_worker = if has_worker { await worker.run(() => examine_all(batch, terms)) } else { none }
 
     // A worker can be slow to fail, so once one won't load, the page does the rest of the search
     // itself, and pauses to draw.
     has_worker = from_worker is not none
     if not has_worker { await sleep(1ms) }
-    for found in (from_worker else examine_all(batch, grid)) { @latest.record(found) }
+    for found in (from_worker else examine_all(batch, terms)) { @latest.record(found) }
   }
 }
 
-// The student's own asteroids are examined first, and then those that were cheapest on the last
-// dates, so that the top of the shortlist settles long before the search ends.
+// The student's own asteroids are examined first, and then those that were cheapest in the last
+// search, so that the top of the shortlist settles long before the search ends.
 fn likely_ids() -> List<Int> {
   own = if @chosen_id is some(id) { [id] + @starred } else { @starred }
   own + shortlist.ranked(@latest, settings.goal).map(it => it.asteroid.id)
 }
 
-fn examine_all(batch: [Asteroid], grid: Grid) -> List<Finding> {
-  batch.map(it => finding.examine(it, grid))
+fn examine_all(batch: [Asteroid], terms: Terms) -> List<Finding> {
+  batch.map(it => finding.examine(it, terms))
 }
 
 var chosen_id = settings.opened.chosen

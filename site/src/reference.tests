@@ -127,20 +127,23 @@ pub fn paths(target: Orbit, launch: Int, days: Int) -> List<Trip> {
   })
 }
 
-// The cheapest path. A tie goes to the slower arrival, and then to fewer laps.
-pub fn trip(target: Orbit, launch: Int, days: Int, goal: Goal) -> Trip {
-  paths(target, launch, days)
-    .sorted_by(it => {
-      (it.cost(goal).units, (it.passing * 100.0).ceil().to_int_clamped(), it.laps)
-    })[0]
+pub fn Trip.shown_passing(self) -> Speed { Speed.units((@passing * 100.0).ceil().to_int_clamped()) }
+
+// The cheapest path that counts. A tie goes to the slower arrival, and then to fewer laps.
+pub fn trip(target: Orbit, launch: Int, days: Int, goal: Goal, pass: Speed? = none) -> Trip? {
+  var counted = paths(target, launch, days)
+  if (goal, pass) is (:flyby, some(limit)) { counted.retain(it => it.shown_passing() <= limit) }
+  counted.sorted_by(it => (it.cost(goal).units, it.shown_passing().units, it.laps)).first()
 }
 
 // A launch on every tenth day of the calendar, and flights from 30 days up, in tens.
-pub fn trips(target: Orbit, grid: Grid, goal: Goal) -> List<Trip> {
+pub fn trips(target: Orbit, grid: Grid, goal: Goal, pass: Speed? = none) -> List<Trip> {
   var all = List<Trip>()
   for launch in grid.first_day..=grid.last_day {
     if launch % 10 != 0 { continue }
-    for days in 30..=grid.longest_flight by 10 { all.push(trip(target, launch, days, goal)) }
+    for days in 30..=grid.longest_flight by 10 {
+      if trip(target, launch, days, goal, pass: pass) is some(found) { all.push(found) }
+    }
   }
 
   all
@@ -149,10 +152,10 @@ pub fn trips(target: Orbit, grid: Grid, goal: Goal) -> List<Trip> {
 pub data Row { id: Int, best: Trip, cost: Speed }
 
 // The shortlist. A tie goes to the shorter flight, and then to the earlier launch or the lower id.
-pub fn listed(grid: Grid, goal: Goal, budget: Speed) -> List<Row> {
+pub fn listed(grid: Grid, goal: Goal, budget: Speed, pass: Speed? = none) -> List<Row> {
   var rows = List<Row>()
   for asteroid in catalog.asteroids {
-    all = trips(asteroid.orbit, grid, goal)
+    all = trips(asteroid.orbit, grid, goal, pass: pass)
       .sorted_by(it => (it.cost(goal).units, it.days, it.launch))
     best = all.first() else continue
     if best.cost(goal) <= budget {

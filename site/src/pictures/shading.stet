@@ -16,12 +16,12 @@ pub fn prices(target: Orbit, grid: Grid, goal: Goal) -> List<Price> {
   claim every price in result { grid.has(price.dates) }
   claim every price in result { is_fair(price, target, goal) }
   claim every dates: Dates {
-    if grid.has(dates) and transfer.on_dates(target, dates, goal) is not none {
+    if grid.has(dates) and transfer.on_dates(target, dates, goal, none) is not none {
       any price in result { price.dates == dates }
     }
   }
 
-  trips = grid.routes_to(target).trips(goal)
+  trips = grid.routes_to(target).trips(goal, none)
   prove every trip in trips {
     is_fair(Price { dates: trip.dates, cost: trip.cost(goal) }, target, goal)
   }
@@ -31,7 +31,7 @@ pub fn prices(target: Orbit, grid: Grid, goal: Goal) -> List<Price> {
 
 // The price is what the trip on its own dates costs.
 spec fn is_fair(price: Price, target: Orbit, goal: Goal) -> Bool {
-  transfer.on_dates(target, price.dates, goal) is some(trip) and price.cost == trip.cost(goal)
+  transfer.on_dates(target, price.dates, goal, none) is some(trip) and price.cost == trip.cost(goal)
 }
 
 // All the charts on the page share one scale, so that they can be compared.
@@ -146,7 +146,7 @@ pub proof fn a_cell_shows_its_own_trip(
     every run in drawn {
       if run.covers(cell) {
         axes.grid.has(dates)
-          and transfer.on_dates(target, dates, goal) is some(trip)
+          and transfer.on_dates(target, dates, goal, none) is some(trip)
           and run.band == scale.band(trip.cost(goal))
           and (run.band < bright_bands) == (trip.cost(goal) <= scale.budget)
       }
@@ -154,7 +154,7 @@ pub proof fn a_cell_shows_its_own_trip(
   }
 
   claim if prices(target, axes.grid, goal) returns all and runs(all, axes, scale) returns drawn {
-    if axes.grid.has(dates) and transfer.on_dates(target, dates, goal) is not none {
+    if axes.grid.has(dates) and transfer.on_dates(target, dates, goal, none) is not none {
       any run in drawn { run.covers(cell) }
     }
   }

@@ -39,8 +39,8 @@ test "what's drawn under the pointer is the band of the trip that pointing there
     for (column, row) in cells_in(path) {
       across = (F64(column) + 0.5) / F64(axes.columns())
       dates = axes.dates_at(across, 1.0 - (F64(row) + 0.5) / F64(axes.rows()))
-      trip =
-        transfer.on_dates(target, dates, mission.goal) else panic("a cell with no trip was drawn")
+      trip = transfer.on_dates(target, dates, mission.goal, none)
+        else panic("a cell with no trip was drawn")
       expect band == shared.band(trip.cost(mission.goal)) and not seen.has(dates)
       seen.add(dates)
     }

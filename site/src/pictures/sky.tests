@@ -11,8 +11,8 @@ test "north of the sun is up, and the view's reach is its radius" {
 }
 
 test "a course runs from Earth to its target, and fits the view around it" {
-  trip =
-    transfer.on_dates(mars, Dates { launch: 18_473, arrival: 18_676 }, :stop) else panic("no trip")
+  trip = transfer.on_dates(mars, Dates { launch: 18_473, arrival: 18_676 }, :stop, none)
+    else panic("no trip")
   whole = course(trip)
   expect whole[0] == earth.state_on(18_473.0).position
   expect (whole[whole.size - 1] - mars.state_on(18_676.0).position).length() < 1.0

@@ -8,6 +8,7 @@ import ./grid { Grid }
 import ./shortlist { shortlist }
 import ./speed { Speed }
 import ./surveys { spring, surveyed, year_2029 }
+import ./terms { Terms }
 import ./transfer { Dates, Goal, Transfer }
 
 // The two solvers may differ by a millimeter a second, and so round either way at a hundredth.
@@ -22,10 +23,11 @@ fn is_same_path(found: Transfer, expected: reference.Trip) -> Bool {
     and is_rounded_up(found.passing_speed, expected.passing)
 }
 
-fn expect_same_trips(id: Int, grid: Grid) {
+fn expect_same_trips(id: Int, grid: Grid, pass: Speed? = none) {
   target = catalog.asteroids[id].orbit
   for goal in Goal.all {
-    (found, expected) = (grid.routes_to(target).trips(goal), reference.trips(target, grid, goal))
+    found = grid.routes_to(target).trips(goal, pass).filter(it => not it.is_too_fast(goal, pass))
+    expected = reference.trips(target, grid, goal, pass: pass)
     expect found.size == expected.size
     for i, trip in found { expect is_same_path(trip, expected[i]) }
   }
@@ -50,9 +52,14 @@ test "every trip of the spring mission has the reference's burns" {
   for id in 0..480 { expect_same_trips(id, spring) }
 }
 
-test "so has every trip to an asteroid in any month" (month: mission.Month, n: u16) {
+test "so has every trip to an asteroid in any month, with any fastest pass" (
+  month: mission.Month,
+  n: u16,
+  tenths: u8,
+) {
   asked = Mission { first_month: month, last_month: month, longest_flight: 720 }
   expect_same_trips(Int(n) % 480, asked.grid())
+  expect_same_trips(Int(n) % 480, asked.grid(), pass: Speed.units(Int(tenths) * 10))
 }
 
 test "the missions that the tests use have the reference's shortlists, whatever the budget" {
@@ -73,7 +80,8 @@ test "on any mission, gravity takes a listed trip to where the reference has its
 ) {
   set_time_limit(2m)
   asteroid = catalog.asteroids[Int(n) % 480]
-  best = finding.examine(asteroid, asked.grid()).best(asked.goal) else panic("no transfer")
+  best = finding.examine(asteroid, Terms { grid: asked.grid() }).best(asked.goal)
+    else panic("no transfer")
   if best.cost(asked.goal) > most_budget { return }
   end = newton.fly(best.start, best.dates.flight_days(), steps_a_day: 32)
   expect (end.position - reference.locate(asteroid.orbit, best.dates.arrival).0).length() < 100.0

@@ -2,6 +2,7 @@
 // period begins, so a longer period or a longer flight keeps every pair of dates that a shorter one
 // had.
 import ../space/orbit { Orbit, earth }
+import ./speed { Speed }
 import ./transfer { Dates, Goal, Transfer, Waypoint }
 
 pub const step_days = 10
@@ -109,27 +110,39 @@ pub fn Grid.routes_to(self, target: Orbit) -> Routes {
   Routes { target, grid: self, paths }
 }
 
-// The goal's trip on each pair of dates, in their order.
-pub fn Routes.trips(self, goal: Goal) -> List<Transfer> {
-  claim every found in result { @grid.gives(found, @target, goal) }
+// The goal's trip on each pair of dates, in their order, including any that are too fast.
+pub fn Routes.trips(self, goal: Goal, fastest_pass: Speed?) -> List<Transfer> {
+  claim every found in result { @grid.gives(found, @target, goal, fastest_pass) }
   claim every dates: Dates {
-    if @grid.has(dates) { covers(result, @target, dates, goal) }
+    if @grid.has(dates) { covers(result, @target, dates, goal, fastest_pass) }
   }
 
-  @paths.filter_map(it => transfer.best_path(it, goal))
+  @paths.filter_map(it => transfer.best_path(it, goal, fastest_pass))
 }
 
 // It's the very trip that the goal takes to the target, on one pair of the grid's dates.
-pub spec fn Grid.gives(self, trip: Transfer, target: Orbit, goal: Goal) -> Bool {
+pub spec fn Grid.gives(
+  self,
+  trip: Transfer,
+  target: Orbit,
+  goal: Goal,
+  fastest_pass: Speed?,
+) -> Bool {
   identical(trip.target, target)
     and @has(trip.dates)
-    and transfer.on_dates(target, trip.dates, goal) is some(solved)
+    and transfer.on_dates(target, trip.dates, goal, fastest_pass) is some(solved)
     and identical(solved, trip)
 }
 
 // If there's a trip to the target on these dates, the list has it.
-spec fn covers(trips: [Transfer], target: Orbit, dates: Dates, goal: Goal) -> Bool {
-  if transfer.on_dates(target, dates, goal) is some(expected) {
+spec fn covers(
+  trips: [Transfer],
+  target: Orbit,
+  dates: Dates,
+  goal: Goal,
+  fastest_pass: Speed?,
+) -> Bool {
+  if transfer.on_dates(target, dates, goal, fastest_pass) is some(expected) {
     any found in trips { identical(found, expected) }
   }
 }

@@ -2,16 +2,16 @@
 // here.
 import ./catalog { Asteroid }
 import ./finding { Finding, beats, is_cheapest }
-import ./grid { Grid }
 import ./speed { Speed }
 import ./survey { Survey }
+import ./terms { Terms }
 import ./transfer { Dates, Goal, Transfer }
 
 // An asteroid with its cheapest transfer for the goal.
 pub data Candidate { asteroid: Asteroid, transfer: Transfer, cost: Speed }
 
 fn candidate(finding: Finding, goal: Goal) -> Candidate? {
-  claim if result is some(found) { is_flyable(found, finding.grid, goal) }
+  claim if result is some(found) { is_flyable(found, finding.terms, goal) }
 
   best = try finding.best(goal)
   Candidate { asteroid: finding.asteroid, transfer: best, cost: best.cost(goal) }
@@ -19,7 +19,7 @@ fn candidate(finding: Finding, goal: Goal) -> Candidate? {
 
 // The examined asteroids that have any transfer, whatever it costs, from the cheapest up.
 pub fn ranked(survey: Survey, goal: Goal) -> List<Candidate> {
-  claim every found in result { is_flyable(found, survey.grid, goal) }
+  claim every found in result { is_flyable(found, survey.terms, goal) }
   claim is_permutation(result, survey.findings.filter_map(it => candidate(it, goal)))
   claim result.all_distinct(it => it.asteroid.id) and is_in_order(result, goal)
 
@@ -41,7 +41,7 @@ proof fn ids_stay_distinct(findings: [Finding], goal: Goal) {
 
 pub fn shortlist(survey: Survey, goal: Goal, budget: Speed) -> List<Candidate> {
   claim every listed in result {
-    is_flyable(listed, survey.grid, goal) and listed.cost <= budget
+    is_flyable(listed, survey.terms, goal) and listed.cost <= budget
   }
 
   claim result.all_distinct(it => it.asteroid.id) and is_in_order(result, goal)
@@ -73,7 +73,7 @@ pub const leader_count = 3
 // The top of the shortlist, and any others on it that the student has starred.
 pub fn finalists(survey: Survey, goal: Goal, budget: Speed, starred: [Int]) -> List<Candidate> {
   claim every finalist in result {
-    is_flyable(finalist, survey.grid, goal) and finalist.cost <= budget
+    is_flyable(finalist, survey.terms, goal) and finalist.cost <= budget
   }
 
   claim every finalist in result {
@@ -95,13 +95,14 @@ pub fn is_in_reach(finding: Finding, goal: Goal, budget: Speed) -> Bool {
   finding.best(goal) is some(best) and best.cost(goal) <= budget
 }
 
-// The candidate's transfer goes to its asteroid, on dates that the student allowed, and costs what
-// it says. That it arrives is a claim of every Transfer.
-spec fn is_flyable(listed: Candidate, grid: Grid, goal: Goal) -> Bool {
-  trip = listed.transfer
+// The candidate's transfer goes to its asteroid, on dates and at a speed that the student allowed,
+// and costs what it says. That it arrives is a claim of every Transfer.
+spec fn is_flyable(listed: Candidate, terms: Terms, goal: Goal) -> Bool {
+  (trip, grid) = (listed.transfer, terms.grid)
   identical(trip.target, listed.asteroid.orbit)
     and grid.first_day <= trip.dates.launch <= grid.last_day
     and trip.dates.arrival - trip.dates.launch <= grid.longest_flight
+    and (goal == :stop or trip.passing_speed <= (terms.fastest_pass else trip.passing_speed))
     and listed.cost == trip.cost(goal)
 }
 
@@ -123,7 +124,7 @@ pub spec fn lists(candidates: [Candidate], id: Int) -> Bool {
 
 pub proof fn a_listed_trip_is_the_best(survey: Survey, goal: Goal, budget: Speed) {
   claim every listed in shortlist(survey, goal, budget) {
-    is_cheapest(listed.transfer, goal, listed.asteroid, survey.grid)
+    is_cheapest(listed.transfer, goal, listed.asteroid, survey.terms)
   }
 }
 
@@ -168,10 +169,10 @@ pub proof fn more_budget_removes_no_finalist(
   proof more_budget_removes_nothing(survey, goal, low, high)
 }
 
-// After a longer launch period or a longer flight, an asteroid that was listed is listed again as
-// soon as it has been examined, and costs no more than it did.
-pub proof fn more_dates_remove_nothing(narrow: Survey, wide: Survey, goal: Goal, budget: Speed) {
-  require wide.grid.takes_in(narrow.grid)
+// After a longer launch period, a longer flight or a faster pass, an asteroid that was listed is
+// listed again as soon as it has been examined, and costs no more than it did.
+pub proof fn easier_terms_remove_nothing(narrow: Survey, wide: Survey, goal: Goal, budget: Speed) {
+  require wide.terms.takes_in(narrow.terms)
   claim every listed in shortlist(narrow, goal, budget) {
     every finding in wide.findings {
       if identical(finding.asteroid, listed.asteroid) {
@@ -183,8 +184,10 @@ pub proof fn more_dates_remove_nothing(narrow: Survey, wide: Survey, goal: Goal,
 }
 
 // A student is never told that nothing was found while the grid has a path that they could afford,
-// with any number of laps.
+// with any number of laps, and that isn't too fast.
 pub proof fn nothing_found_is_true(finding: Finding, goal: Goal, budget: Speed, dates: Dates) {
-  require not is_in_reach(finding, goal, budget) and finding.grid.has(dates)
-  claim every path in transfer.paths_on(finding.asteroid.orbit, dates) { path.cost(goal) > budget }
+  require not is_in_reach(finding, goal, budget) and finding.terms.grid.has(dates)
+  claim every path in transfer.paths_on(finding.asteroid.orbit, dates) {
+    path.cost(goal) > budget or path.is_too_fast(goal, finding.terms.fastest_pass)
+  }
 }

@@ -1,5 +1,6 @@
 // The expected figures come from ../reference.tests.
 import ../wording { day_text }
+import ./grid { Grid }
 import ./surveys { long_2029, spring, surveyed, year_2029 }
 
 fn names(candidates: [Candidate]) -> List<Text> { candidates.map(it => it.asteroid.name) }
@@ -52,4 +53,18 @@ test "trips of more than one lap count, for both goals, up to the budget's last 
   expect shortlist(survey, :stop, 7.93).filter(it => it.asteroid.name == "Zephix").map(described)
     == ["Zephix 5.50 + 2.43, 12 Mar 2029, 720 days, 3 laps"]
   expect not names(shortlist(survey, :stop, 7.92)).has("Zephix")
+}
+
+test "a flyby is listed by its best trip that's slow enough, up to the limit's last hundredth" {
+  set_time_limit(2m)
+  at_three = shortlist(surveyed(480, grid: year_2029, fastest_pass: 3.0), :flyby, 5.5)
+  slower = shortlist(surveyed(480, grid: year_2029, fastest_pass: 2.9), :flyby, 5.5)
+  expect (at_three.size, slower.size) == (95, 90)
+  keso = (at_three + slower).filter(it => it.asteroid.name == "Keso")
+  expect keso.map(it => "{it.cost} {it.transfer.passing_speed}") == ["4.62 3.00", "4.69 2.89"]
+}
+
+test "the fastest pass makes no difference to stopping" {
+  expect shortlist(surveyed(480, fastest_pass: 0.5), :stop, 12.0).map(described)
+    == shortlist(surveyed(480), :stop, 12.0).map(described)
 }

@@ -2,7 +2,9 @@
 import ./catalog
 import ./finding
 import ./grid { Grid }
+import ./speed { Speed }
 import ./survey { Survey }
+import ./terms { Terms }
 
 // The launches are in March and April 2030.
 pub const spring = Grid { first_day: 21_974, last_day: 22_034, longest_flight: 200 }
@@ -14,8 +16,9 @@ pub const year_2029 = Grid { first_day: 21_550, last_day: 21_914, longest_flight
 pub const long_2029 = Grid { ..year_2029, longest_flight: 720 }
 
 // A survey of the catalog that has examined its first `count` asteroids.
-pub fn surveyed(count: Int, grid: Grid = spring) -> Survey {
-  var survey = Survey(grid, catalog.asteroids)
-  for asteroid in catalog.asteroids[..count] { survey.record(finding.examine(asteroid, grid)) }
+pub fn surveyed(count: Int, grid: Grid = spring, fastest_pass: Speed? = none) -> Survey {
+  terms = Terms { grid, fastest_pass }
+  var survey = Survey(terms, catalog.asteroids)
+  for asteroid in catalog.asteroids[..count] { survey.record(finding.examine(asteroid, terms)) }
   survey
 }

@@ -71,6 +71,11 @@ pub fn Transfer.cost(self, goal: Goal) -> Speed {
   }
 }
 
+// A path that's too fast doesn't count. Stopping ignores the limit.
+pub fn Transfer.is_too_fast(self, goal: Goal, fastest_pass: Speed?) -> Bool {
+  goal == :flyby and fastest_pass is some(limit) and @passing_speed > limit
+}
+
 // Every path from a waypoint of Earth's to a later one of the target's.
 pub fn between(from: Waypoint, to: Waypoint) -> List<Transfer> {
   proved require identical(from.body, earth)
@@ -116,13 +121,16 @@ pub fn paths_on(target: Orbit, dates: Dates) -> List<Transfer> {
   between(Waypoint(earth, dates.launch), Waypoint(target, dates.arrival))
 }
 
-// The one to take, of the paths on one pair of dates.
-pub fn best_path(paths: [Transfer], goal: Goal) -> Transfer? {
-  paths.min_by(it => (it.cost(goal).units, it.passing_speed.units, it.laps))
+// The one to take, of the paths on one pair of dates. It's too fast only if they all are.
+pub fn best_path(paths: [Transfer], goal: Goal, fastest_pass: Speed?) -> Transfer? {
+  paths.min_by(it => {
+    (it.is_too_fast(goal, fastest_pass), it.cost(goal).units, it.passing_speed.units, it.laps)
+  })
 }
 
-// The trip on a pair of dates, which is one of their paths that no other is better than.
-pub fn on_dates(target: Orbit, dates: Dates, goal: Goal) -> Transfer? {
+// The trip on a pair of dates, which is the best of their paths that count. If none counts, this is
+// the best of those that are too fast, which the page may show but never lists.
+pub fn on_dates(target: Orbit, dates: Dates, goal: Goal, fastest_pass: Speed?) -> Transfer? {
   spec paths = paths_on(target, dates)
   claim never panics
   claim (result is none) == paths.is_empty()
@@ -130,11 +138,19 @@ pub fn on_dates(target: Orbit, dates: Dates, goal: Goal) -> Transfer? {
     any path in paths { identical(path, trip) }
   }
 
-  claim if result is some(trip) {
-    every path in paths { not is_better_path(path, trip, goal) }
+  claim if result is some(trip) and trip.is_too_fast(goal, fastest_pass) {
+    every path in paths {
+      path.is_too_fast(goal, fastest_pass) and not is_better_path(path, trip, goal)
+    }
   }
 
-  best_path(paths_on(target, dates), goal)
+  claim if result is some(trip) {
+    every path in paths {
+      path.is_too_fast(goal, fastest_pass) or not is_better_path(path, trip, goal)
+    }
+  }
+
+  best_path(paths_on(target, dates), goal, fastest_pass)
 }
 
 // The cheaper path wins, then the slower arrival, and then fewer laps.

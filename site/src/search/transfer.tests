@@ -8,10 +8,13 @@ import ./catalog
 // These are Perseverance's dates, July 30, 2020 and February 18, 2021.
 const to_mars = Dates { launch: 18_473, arrival: 18_676 }
 
-fn trip_to_mars() -> Transfer { on_dates(mars, to_mars, :stop) else panic("no transfer") }
+fn trip_to_mars() -> Transfer {
+  on_dates(mars, to_mars, :stop, none) else panic("no transfer")
+}
 
 test "flying past pays for the launch, and stopping for the arrival too" {
-  (trip, exact) = (trip_to_mars(), reference.trip(mars, to_mars.launch, 203, :stop))
+  trip = trip_to_mars()
+  exact = reference.trip(mars, to_mars.launch, 203, :stop) else panic("no transfer")
   expect (exact.burn.to_fixed(5), exact.passing.to_fixed(5)) == ("3.83995", "2.55825")
   expect (trip.launch_burn, trip.passing_speed) == (3.84, 2.56)
   expect (trip.cost(:flyby), trip.cost(:stop)) == (3.84, 6.40)
@@ -32,8 +35,8 @@ test "a proposal is refused if it misses by more than the tolerance" {
   expect checked(from, to, vec3(F64.nan(), 0.0, 0.0)) is none
 }
 
-expect on_dates(mars, Dates { launch: 18_473, arrival: 18_473 }, :stop) is none
-expect on_dates(mars, Dates { launch: 18_676, arrival: 18_473 }, :stop) is none
+expect on_dates(mars, Dates { launch: 18_473, arrival: 18_473 }, :stop, none) is none
+expect on_dates(mars, Dates { launch: 18_676, arrival: 18_473 }, :stop, none) is none
 
 fn orbit_of(name: Str) -> Orbit {
   (catalog.asteroids.first_where(it => it.name == name) else panic("no such asteroid")).orbit
@@ -48,8 +51,8 @@ fn described(trip: Transfer) -> Text { "{trip.launch_burn} {trip.passing_speed} 
 
 test "the two goals may take different paths on the same dates" {
   (talella, dates) = (orbit_of("Talella"), dates_of("2029-04-21", "2031-03-02"))
-  expect on_dates(talella, dates, :flyby).map(described) == "3.83 5.54 1"
-  expect on_dates(talella, dates, :stop).map(described) == "4.41 0.72 2"
+  expect on_dates(talella, dates, :flyby, none).map(described) == "3.83 5.54 1"
+  expect on_dates(talella, dates, :stop, none).map(described) == "4.41 0.72 2"
 }
 
 test "of two paths that cost the same, the slower arrival wins, even with more laps" {
@@ -59,5 +62,22 @@ test "of two paths that cost the same, the slower arrival wins, even with more l
   )
 
   expect paths_on(orbit_of(name), dates).map(described).has(faster)
-  expect on_dates(orbit_of(name), dates, :flyby).map(described) == slower
+  expect on_dates(orbit_of(name), dates, :flyby, none).map(described) == slower
+}
+
+test "a flyby takes the best path that's slow enough, or if none is, the cheapest" {
+  (talella, dates) = (orbit_of("Talella"), dates_of("2029-04-21", "2031-03-02"))
+  limits: List<Speed> = [5.54, 5.53, 0.72, 0.71]
+  trips = limits.filter_map(limit => {
+    trip = try on_dates(talella, dates, :flyby, limit)
+    "{described(trip)} {trip.is_too_fast(:flyby, limit)}"
+  })
+
+  expect trips
+    == ["3.83 5.54 1 false", "4.41 0.72 2 false", "4.41 0.72 2 false", "3.83 5.54 1 true"]
+}
+
+test "stopping ignores the fastest pass" {
+  trip = on_dates(mars, to_mars, :stop, 0.5) else panic("no transfer")
+  expect trip.cost(:stop) == 6.40 and not trip.is_too_fast(:stop, 0.5)
 }

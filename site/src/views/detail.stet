@@ -16,7 +16,7 @@ pub view Detail(candidate: Candidate) {
   live asteroid = candidate.asteroid
   live cheapest = candidate.transfer.dates
   live dates = @pointed else planner.picked else @cheapest
-  live trip = transfer.on_dates(@asteroid.orbit, @dates, settings.goal)
+  live trip = transfer.on_dates(@asteroid.orbit, @dates, settings.goal, none)
 
   fn pick(dates: Dates?) {
     planner.pick(@asteroid.id, dates)

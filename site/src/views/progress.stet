@@ -8,7 +8,7 @@ const dots_across = 40
 pub view Progress() {
   live tally = planner.tally
   live total = planner.survey.asteroids.size
-  live grid = planner.survey.grid
+  live grid = planner.survey.terms.grid
 
   <section class="progress" aria-label="Search">
     <svg viewBox="0 0 {dots_across} {@total.ceil_div(dots_across)}" aria-hidden="true">

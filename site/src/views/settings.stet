@@ -5,6 +5,7 @@ import ../link
 import ../mission { Budget, FlightDays, Mission, fuel_percent, month_start }
 import ../search/grid { step_days }
 import ../search/speed { parking_height_km }
+import ../search/terms { Terms }
 import ../search/transfer { Goal }
 import ../wording { month_text }
 
@@ -25,6 +26,7 @@ pub live chosen = Mission {
 }
 
 pub live grid = @chosen.grid()
+pub live terms = Terms { grid: @grid }
 
 pub fn set_budget(speed: Budget) { @budget = speed }
 
