@@ -27,6 +27,10 @@ test "a part that makes no sense gets its usual value" {
       "goal=land&from=2027-12&to=2038-01&days=59&budget=12.01&stars=Ceres--&show=26",
       "from=2029-13&to=soon&days=-9223372036854775808&budget=NaN",
       "days=99999999999999999999&budget=5.555",
+      "pass=0.4",
+      "pass=3.05",
+      "pass=15.1",
+      "pass=-3.0",
     )
   ) == Work {}
 }
@@ -47,6 +51,10 @@ test "a link's dates are dropped unless they're on its grid, and it names their 
 }
 
 expect work_in("from=2033-05&to=2031-01").mission == Mission { first_month: 64, last_month: 64 }
+
+expect ["0.5", "3", "3.00", "15.0"].filter_map(it => work_in("pass={it}").mission.fastest_pass)
+  == [0.5, 3.0, 3.0, 15.0]
+
 expect work_in("days=199").mission.longest_flight == 190
 expect work_in("stars=Pella-Sabano-Pella").starred == [148, 26]
 
@@ -68,7 +76,7 @@ test "a link opens its own mission" with test_tabs {
   tab = open_tab("/?goal=flyby&from=2030-03&to=2030-04&days=200&budget=3.5")
   finish_search(tab)
   expect counts(tab) == [17, 463, 0]
-  expect tab.texts(css("output")) == ["Mar 2030 – Apr 2030", "200 days", "3.50 km/s"]
+  expect tab.texts(css("output")) == ["Mar 2030 – Apr 2030", "200 days", "3.50 km/s", "Any"]
 }
 
 test "a star outlasts a reload that comes straight after it" with test_tabs {

@@ -2,6 +2,7 @@
 import time { Date }
 import ./search/grid { Grid }
 import ./search/speed { Speed }
+import ./search/terms { Terms }
 import ./search/transfer { Goal }
 
 pub const first_year = 2028
@@ -10,11 +11,17 @@ pub const least_flight = 60
 pub const most_flight = 720
 pub const least_budget: Speed = 3.0
 pub const most_budget: Speed = 12.0
+pub const least_pass: Tenths = 0.5
+pub const most_pass: Tenths = 15.0
 
 // It counts from January of the first year.
 pub type Month = Int where 0 <= it < month_count
 pub type FlightDays = Int where least_flight <= it <= most_flight
 pub type Budget = Speed where least_budget <= it <= most_budget
+
+// In km/s.
+pub type Tenths = Decimal(1)
+pub type Pass = Tenths where least_pass <= it <= most_pass
 
 pub data Mission {
   goal: Goal = :stop,
@@ -22,6 +29,8 @@ pub data Mission {
   last_month: Month = 23,
   longest_flight: FlightDays = 450,
   budget: Budget = 5.5,
+  // This is none for "Any".
+  fastest_pass: Pass? = none,
 } where first_month <= last_month
 
 // The launch period runs from the first day of the first month to the last day of the last.
@@ -35,11 +44,19 @@ pub fn Mission.grid(self) -> Grid {
   }
 }
 
-// So what shortlist.stet proves of a wider grid holds for the sliders.
-pub proof fn a_wider_mission_has_a_wider_grid(narrow: Mission, wide: Mission) {
+pub fn Mission.terms(self) -> Terms {
+  Terms { grid: @grid(), fastest_pass: @fastest_pass.map(it => Speed.units(it.units * 10)) }
+}
+
+// So what shortlist.stet proves of easier terms holds for the sliders.
+pub proof fn an_easier_mission_has_easier_terms(narrow: Mission, wide: Mission) {
   require wide.first_month <= narrow.first_month and narrow.last_month <= wide.last_month
   require narrow.longest_flight <= wide.longest_flight
-  claim wide.grid().takes_in(narrow.grid())
+  require if wide.fastest_pass is some(limit) {
+    narrow.fastest_pass is some(stricter) and stricter <= limit
+  }
+
+  claim wide.terms().takes_in(narrow.terms())
 }
 
 pub fn month_start(month: Int) -> Date {

@@ -12,6 +12,9 @@ pub fn finish_search(tab: BrowserTab) { expect becomes_true(30s, () => counts(ta
 
 pub fn set_budget(tab: BrowserTab, speed: Str) { tab.type("Budget for changing speed", speed) }
 
+// The slider's last place, 15.1, is "Any".
+pub fn set_pass(tab: BrowserTab, speed: Str) { tab.type("Fastest pass", speed) }
+
 // A mission that's quick to search, with launches in March and April 2030.
 pub fn set_spring_mission(tab: BrowserTab) {
   tab.type("Last launch month", "27")

@@ -30,7 +30,8 @@ dt + dd, .laps { white-space: nowrap }
 dt, dd { margin: 0; font-size: 0.8rem; color: var(--muted-foreground) }
 dt + dd { font-size: 1.05rem; font-weight: 600; line-height: 1.3; color: var(--foreground) }
 .total dt + dd { color: var(--in-reach) }
-.total.over dd { color: #fb8f8f }
+.too-fast .total dt + dd { color: var(--foreground) }
+.trip .total.over dd, .too-fast :is(h3, .arrival-speed) { color: #fb8f8f }
 
 @media (width < 30rem) {
   dl { grid-template-columns: repeat(3, 1fr) }

@@ -16,7 +16,8 @@ pub view Detail(candidate: Candidate) {
   live asteroid = candidate.asteroid
   live cheapest = candidate.transfer.dates
   live dates = @pointed else planner.picked else @cheapest
-  live trip = transfer.on_dates(@asteroid.orbit, @dates, settings.goal, none)
+  live trip = transfer.on_dates(@asteroid.orbit, @dates, settings.goal, settings.fastest_pass)
+  live is_too_fast = @trip is some(trip) and trip.is_too_fast(settings.goal, settings.fastest_pass)
 
   fn pick(dates: Dates?) {
     planner.pick(@asteroid.id, dates)
@@ -27,10 +28,16 @@ pub view Detail(candidate: Candidate) {
     <Heading asteroid={@asteroid}/>
     if @trip is some(trip) { <TripMap candidate={candidate} trip={trip}/> }
   </div>
-  <section class="trip" aria-label="Trip">
+  <section class="trip" class.too-fast={@is_too_fast} aria-label="Trip">
     <header>
-      <h3>
-        if @dates == @cheapest { "Cheapest trip" } else { "Another trip" }
+      <h3 aria-live="polite">
+        if @is_too_fast {
+          "This pass is too fast"
+        } else if @dates == @cheapest {
+          "Cheapest trip"
+        } else {
+          "Another trip"
+        }
       </h3>
       if (planner.picked else @cheapest) != @cheapest {
         <button class="link" on.click={pick(none)}>"Back to the cheapest"</button>
@@ -94,7 +101,7 @@ view Figures(trip: Transfer) {
         }
       </dt>
       <dd>{day_text(trip.dates.arrival)}</dd>
-      <dd>
+      <dd class="arrival-speed">
         match settings.goal {
           :flyby => "pass at {trip.passing_speed} km/s"
           :stop => "burn {trip.passing_speed} km/s"

@@ -2,10 +2,9 @@
 import router
 import widgets/range_slider { Range }
 import ../link
-import ../mission { Budget, FlightDays, Mission, fuel_percent, month_start }
+import ../mission { Budget, FlightDays, Mission, Pass, Tenths, fuel_percent, month_start }
 import ../search/grid { step_days }
 import ../search/speed { parking_height_km }
-import ../search/terms { Terms }
 import ../search/transfer { Goal }
 import ../wording { month_text }
 
@@ -17,16 +16,22 @@ pub var budget: Budget = @opened.mission.budget
 var months = Range { low: @opened.mission.first_month, high: @opened.mission.last_month }
 var longest_flight: FlightDays = @opened.mission.longest_flight
 
+// The slider's last place, just past the greatest limit, stands for "Any".
+const any_pass: Tenths = mission.most_pass + 0.1
+var pass_slider: Tenths = @opened.mission.fastest_pass else any_pass
+
 pub live chosen = Mission {
   goal: @goal,
   first_month: @months.low,
   last_month: @months.high,
   longest_flight: @longest_flight,
   budget: @budget,
+  fastest_pass: Pass.of(@pass_slider),
 }
 
 pub live grid = @chosen.grid()
-pub live terms = Terms { grid: @grid }
+pub live terms = @chosen.terms()
+pub live fastest_pass = @terms.fastest_pass
 
 pub fn set_budget(speed: Budget) { @budget = speed }
 
@@ -37,6 +42,7 @@ pub view Settings(children: view()) {
     <PeriodSetting/>
     <FlightSetting/>
     <BudgetSetting>children()</BudgetSetting>
+    if @goal == :flyby { <PassSetting/> }
   </section>
 }
 
@@ -120,5 +126,25 @@ view BudgetSetting(children: view()) {
       "From an orbit {parking_height_km} km above Earth. To spend it all, "
       "{fuel_percent(@budget)}% of your craft must be fuel."
     </small>
+  </div>
+}
+
+view PassSetting() {
+  live words = if @chosen.fastest_pass is some(limit) { "{limit} km/s" } else { "Any" }
+
+  <div class="setting">
+    <header>
+      <label for="pass">"Fastest pass"</label>
+      <output id="pass-speed">{@words}</output>
+    </header>
+    <input
+      id="pass"
+      type="range"
+      min="{mission.least_pass}"
+      max="{any_pass}"
+      step="0.1"
+      aria-valuetext={@words}
+      value={edit @pass_slider}
+    />
   </div>
 }
