@@ -1,9 +1,10 @@
 // What the page does with a fastest pass.
 import test_tabs { BrowserTab, becomes_true, css, open_tab, wait }
 import ./pages {
-  choose, counts, figures, finish_search, names, open_mission, open_spring_mission, set_pass,
+  bright_cells, counts, figures, finish_search, names, open_mission, open_spring_mission, set_pass,
   shown_name,
 }
+import ./pictures/paths { cells_in }
 
 with test_tabs
 
@@ -45,6 +46,7 @@ test "stopping ignores the fastest pass, but remembers it, and so does the addre
   tab.click("Stop there")
   expect counts(tab) == [8, 472, 0] and figures(tab)[1].ends_with("burn 2.00 km/s")
   expect heading(tab) == "Cheapest trip"
+  expect tab.count(css(".too-fast")) == 0 and not tab.is_visible("too fast")
 
   wait(1s)
   expect tab.address().ends_with("&pass=1.0")
@@ -60,6 +62,11 @@ test "dates with no path that's slow enough show their cheapest, and say that it
   expect heading(tab) == "This pass is too fast"
   expect figures(tab)[..2]
     == ["Launch 29 Aug 2029 burn 3.21 km/s", "210 days later 27 Mar 2030 pass at 16.47 km/s"]
+
+  // That's the 25th launch day and the 43rd of 79 arrivals. Its cost is within the budget.
+  expect not bright_cells(tab, ".plot").has((24, 36))
+  expect cells_in(tab.attribute(css(".plot .too-fast path"), "d") else "").has((24, 36))
+  expect tab.is_visible("too fast") and tab.count(css(".finalists .too-fast")) == 3
 
   tab.click("Back to the cheapest")
   expect heading(tab) == "Cheapest trip" and figures(tab)[0] == "Launch 7 Dec 2029 burn 4.97 km/s"

@@ -1,7 +1,7 @@
 // The colors of a cost chart. Costs fall into bands, and each band's cells become one SVG path.
 import ../search/grid { Grid }
 import ../search/speed { Speed }
-import ../search/transfer { Dates, Goal }
+import ../search/transfer { Dates, Goal, Transfer }
 import ../space/orbit { Orbit }
 import ./axes { Axes, Cell }
 
@@ -10,28 +10,41 @@ import ./axes { Axes, Cell }
 pub const bright_bands = 8
 pub const band_count = 12
 
-pub data Price { dates: Dates, cost: Speed }
+// After those comes one for the dates on which every path is too fast, whatever they cost.
+pub const too_fast_band = band_count
 
-pub fn prices(target: Orbit, grid: Grid, goal: Goal) -> List<Price> {
+pub data Price { dates: Dates, cost: Speed, is_too_fast: Bool }
+
+fn price_of(trip: Transfer, goal: Goal, fastest_pass: Speed?) -> Price {
+  Price {
+    dates: trip.dates,
+    cost: trip.cost(goal),
+    is_too_fast: trip.is_too_fast(goal, fastest_pass),
+  }
+}
+
+pub fn prices(target: Orbit, grid: Grid, goal: Goal, fastest_pass: Speed?) -> List<Price> {
   claim every price in result { grid.has(price.dates) }
-  claim every price in result { is_fair(price, target, goal) }
+  claim every price in result { is_fair(price, target, goal, fastest_pass) }
   claim every dates: Dates {
-    if grid.has(dates) and transfer.on_dates(target, dates, goal, none) is not none {
+    if grid.has(dates) and transfer.on_dates(target, dates, goal, fastest_pass) is not none {
       any price in result { price.dates == dates }
     }
   }
 
-  trips = grid.routes_to(target).trips(goal, none)
+  trips = grid.routes_to(target).trips(goal, fastest_pass)
   prove every trip in trips {
-    is_fair(Price { dates: trip.dates, cost: trip.cost(goal) }, target, goal)
+    is_fair(price_of(trip, goal, fastest_pass), target, goal, fastest_pass)
   }
 
-  trips.map(it => Price { dates: it.dates, cost: it.cost(goal) })
+  trips.map(it => price_of(it, goal, fastest_pass))
 }
 
-// The price is what the trip on its own dates costs.
-spec fn is_fair(price: Price, target: Orbit, goal: Goal) -> Bool {
-  transfer.on_dates(target, price.dates, goal, none) is some(trip) and price.cost == trip.cost(goal)
+// The price is that of the trip on its own dates.
+spec fn is_fair(price: Price, target: Orbit, goal: Goal, fastest_pass: Speed?) -> Bool {
+  transfer.on_dates(target, price.dates, goal, fastest_pass) is some(trip)
+    and price.cost == trip.cost(goal)
+    and price.is_too_fast == trip.is_too_fast(goal, fastest_pass)
 }
 
 // All the charts on the page share one scale, so that they can be compared.
@@ -47,6 +60,10 @@ pub fn Scale.band(self, cost: Speed) -> Int {
 
   if cost <= @cheapest { return 0 }
   (cost - @cheapest).units * bright_bands / ((@budget - @cheapest).units + 1)
+}
+
+fn Price.band(self, scale: Scale) -> Int {
+  if @is_too_fast { too_fast_band } else { scale.band(@cost) }
 }
 
 // A student who goes for the brightest cell is never led to a dearer trip than a dimmer one has.
@@ -72,12 +89,12 @@ spec fn outlines(found: [Run], band: Int, rows: Int) -> [u8] {
 
 // A path for each band, in which a cell is one unit square, and y points down.
 pub fn band_paths(all: [Price], axes: Axes, scale: Scale) -> List<Text> {
-  claim result.size == band_count
+  claim result.size == band_count + 1
   claim if axes.rows() returns rows {
     every band, path in result { path.bytes == outlines(runs(all, axes, scale), band, rows) }
   }
 
-  var paths: List<Text> = List.filled(band_count, "")
+  var paths: List<Text> = List.filled(band_count + 1, "")
   found = runs(all, axes, scale)
   for run in found {
     top = axes.rows() - run.bottom.row - run.height
@@ -95,7 +112,7 @@ fn runs(all: [Price], axes: Axes, scale: Scale) -> List<Run> {
   for done, price in all {
     invariant if is_on_grid { paints(found, all[..done], axes, scale) }
 
-    (cell, band) = (axes.cell_of(price.dates), scale.band(price.cost))
+    (cell, band) = (axes.cell_of(price.dates), price.band(scale))
     if found.last() is some(run) and run.band == band and run.is_just_below(cell) {
       found[found.size - 1].height += 1
     } else {
@@ -110,7 +127,7 @@ fn runs(all: [Price], axes: Axes, scale: Scale) -> List<Run> {
 spec fn paints(found: [Run], all: [Price], axes: Axes, scale: Scale) -> Bool {
   misses_none = every price in all {
     any run in found {
-      run.band == scale.band(price.cost)
+      run.band == price.band(scale)
         and any cell: Cell { run.covers(cell) and axes.stands_for(cell, price.dates) }
     }
   }
@@ -119,7 +136,7 @@ spec fn paints(found: [Run], all: [Price], axes: Axes, scale: Scale) -> Bool {
     run.height >= 1 and every cell: Cell {
       if run.covers(cell) {
         any price in all {
-          axes.stands_for(cell, price.dates) and scale.band(price.cost) == run.band
+          axes.stands_for(cell, price.dates) and price.band(scale) == run.band
         }
       }
     }
@@ -131,35 +148,43 @@ fn Run.is_just_below(self, cell: Cell) -> Bool {
 }
 
 // A cell is drawn if and only if its dates are on the grid and have a trip, and then only in the
-// band of that trip's cost. So it's bright just if that trip is within the budget.
+// band of that trip. So it's bright just if that trip is within the budget, and isn't too fast.
 pub proof fn a_cell_shows_its_own_trip(
   target: Orbit,
   axes: Axes,
   goal: Goal,
+  fastest_pass: Speed?,
   scale: Scale,
   cell: Cell,
   dates: Dates,
 ) {
   require axes.stands_for(cell, dates)
 
-  claim if prices(target, axes.grid, goal) returns all and runs(all, axes, scale) returns drawn {
+  claim if prices(target, axes.grid, goal, fastest_pass) returns all
+      and runs(all, axes, scale) returns drawn {
     every run in drawn {
       if run.covers(cell) {
         axes.grid.has(dates)
-          and transfer.on_dates(target, dates, goal, none) is some(trip)
-          and run.band == scale.band(trip.cost(goal))
-          and (run.band < bright_bands) == (trip.cost(goal) <= scale.budget)
+          and transfer.on_dates(target, dates, goal, fastest_pass) is some(trip)
+          and if trip.is_too_fast(goal, fastest_pass) {
+            run.band == too_fast_band and run.band >= bright_bands
+          } else {
+            run.band == scale.band(trip.cost(goal))
+              and (run.band < bright_bands) == (trip.cost(goal) <= scale.budget)
+          }
       }
     }
   }
 
-  claim if prices(target, axes.grid, goal) returns all and runs(all, axes, scale) returns drawn {
-    if axes.grid.has(dates) and transfer.on_dates(target, dates, goal, none) is not none {
+  claim if prices(target, axes.grid, goal, fastest_pass) returns all
+      and runs(all, axes, scale) returns drawn {
+    if axes.grid.has(dates) and transfer.on_dates(target, dates, goal, fastest_pass) is not none {
       any run in drawn { run.covers(cell) }
     }
   }
 
-  if prices(target, axes.grid, goal) returns all and runs(all, axes, scale) returns drawn {
+  if prices(target, axes.grid, goal, fastest_pass) returns all
+      and runs(all, axes, scale) returns drawn {
     prove every price in all { axes.grid.has(price.dates) }
     prove paints(drawn, all, axes, scale)
   }

@@ -13,7 +13,7 @@ test "the bright bands divide the costs up to the budget, and the dim ones go on
 expect Scale { cheapest: 4.0, budget: 4.0 }.band(4.0) == 0
 
 fn price(launch: Int, arrival: Int, cost: Speed) -> Price {
-  Price { dates: Dates { launch, arrival }, cost }
+  Price { dates: Dates { launch, arrival }, cost, is_too_fast: false }
 }
 
 test "cells of one band are joined, but not over a gap or into the next column" {
@@ -34,14 +34,16 @@ test "what's drawn under the pointer is the band of the trip that pointing there
   target = catalog.asteroids[Int(n) % 480].orbit
   axes = Axes { grid: mission.grid(), upward }
   shared = Scale { cheapest: 3.0, budget: mission.budget }
+  (goal, pass) = (mission.goal, mission.terms().fastest_pass)
   var seen = Set<Dates>()
-  for band, path in band_paths(prices(target, axes.grid, mission.goal), axes, shared) {
+  for band, path in band_paths(prices(target, axes.grid, goal, pass), axes, shared) {
     for (column, row) in cells_in(path) {
       across = (F64(column) + 0.5) / F64(axes.columns())
       dates = axes.dates_at(across, 1.0 - (F64(row) + 0.5) / F64(axes.rows()))
-      trip = transfer.on_dates(target, dates, mission.goal, none)
-        else panic("a cell with no trip was drawn")
-      expect band == shared.band(trip.cost(mission.goal)) and not seen.has(dates)
+      trip =
+        transfer.on_dates(target, dates, goal, pass) else panic("a cell with no trip was drawn")
+      expected = if trip.is_too_fast(goal, pass) { 12 } else { shared.band(trip.cost(goal)) }
+      expect band == expected and not seen.has(dates)
       seen.add(dates)
     }
   }

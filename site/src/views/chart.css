@@ -11,6 +11,9 @@
 .band-10 { --shade: #212946 }
 .band-11 { --shade: #1a213a }
 
+/* The hatching is a mask on a layer of its own, since a pattern would stretch with the cells. */
+.too-fast { --shade: #5a3048; mask-image: repeating-linear-gradient(-45deg, black 0 1.5px, #0006 1.5px 5px) }
+
 .shades { position: relative; height: 100% }
 .shades svg { position: absolute; width: 100%; height: 100%; shape-rendering: crispEdges }
 .shades path { fill: var(--shade) }
@@ -60,8 +63,11 @@
 .across span { padding-top: 0.3rem; translate: -50% 0 }
 .across span::after { top: 0; left: 50%; width: 1px; height: 4px }
 
-figcaption { display: flex; grid-area: legend; align-items: center; margin-top: 0.4rem; font-size: inherit; white-space: nowrap }
-figcaption i { flex: 1; height: 0.55rem; background: var(--shade) }
-figcaption > :first-child { margin-right: 0.4rem }
-figcaption > :last-child { margin-left: 0.4rem }
+figcaption { display: flex; flex-wrap: wrap; grid-area: legend; gap: 0.1rem 1.2rem; justify-content: end; margin-top: 0.4rem; font-size: inherit; white-space: nowrap }
+figcaption div { display: flex; gap: 0.4rem; align-items: center }
+figcaption i { width: 1.5rem; height: 0.7rem; background: var(--shade) }
+figcaption .costs { gap: 0; width: 100% }
+.costs i { flex: 1; width: 0; height: 0.55rem }
+.costs > :first-child { margin-right: 0.4rem }
+.costs > :last-child { margin-left: 0.4rem }
 figcaption strong { margin-inline: 0.4rem; color: var(--foreground) }

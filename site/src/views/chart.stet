@@ -1,7 +1,7 @@
 // The chart of what a trip to one asteroid costs, by its departure and its arrival.
 import time { Date }
 import ../pictures/axes { Axes, Cell, Upward, card_grid }
-import ../pictures/shading { Scale, band_count, bright_bands }
+import ../pictures/shading { Scale, band_count, bright_bands, too_fast_band }
 import ../planner
 import ../search/catalog
 import ../search/grid { Grid }
@@ -36,19 +36,30 @@ pub view CardChart(id: Int, cheapest: Dates) {
 // The colored cells, with a ring around the cheapest.
 view Shades(id: Int, grid: Grid, cheapest: Dates) {
   live own_axes = Axes { grid, upward: @upward }
-  live prices = shading.prices(catalog.asteroids[id].orbit, grid, settings.goal)
+  live prices =
+    shading.prices(catalog.asteroids[id].orbit, grid, settings.goal, settings.fastest_pass)
   live paths = shading.band_paths(@prices, @own_axes, @scale)
 
   <div class="shades">
-    <svg
-      viewBox="0 0 {@own_axes.columns()} {@own_axes.rows()}"
-      preserveAspectRatio="none"
-      aria-hidden="true"
-    >
-      for band, path in @paths key band { <path class="band-{band}" d={path}/> }
-    </svg>
+    <Layer on_axes={@own_axes}>
+      for band, path in @paths[..band_count] key band { <path class="band-{band}" d={path}/> }
+    </Layer>
+    if not @paths[too_fast_band].is_empty() {
+      <Layer class="too-fast" on_axes={@own_axes}><path d={@paths[too_fast_band]}/></Layer>
+    }
     <Marker class="cheapest" on_axes={@own_axes} dates={cheapest}/>
   </div>
+}
+
+view Layer(on_axes: Axes, children: view(), ...svg) {
+  <svg
+    viewBox="0 0 {on_axes.columns()} {on_axes.rows()}"
+    preserveAspectRatio="none"
+    aria-hidden="true"
+    ...
+  >
+    children()
+  </svg>
 }
 
 view Marker(on_axes: Axes, dates: Dates, ...span) {
@@ -126,11 +137,16 @@ view UpwardChoice() {
 
 view Legend() {
   <figcaption>
-    <span>"{@scale.cheapest}"</span>
-    for band in 0..band_count {
-      if band == bright_bands { <strong>"{@scale.budget} km/s"</strong> }
-      <i class="band-{band}"></i>
+    <div class="costs">
+      <span>"{@scale.cheapest}"</span>
+      for band in 0..band_count {
+        if band == bright_bands { <strong>"{@scale.budget} km/s"</strong> }
+        <i class="band-{band}"></i>
+      }
+      <span>"over budget"</span>
+    </div>
+    if settings.goal == :flyby and settings.fastest_pass is not none {
+      <div><i class="too-fast"></i>"too fast"</div>
     }
-    <span>"over budget"</span>
   </figcaption>
 }
