@@ -1,5 +1,5 @@
 // What the page does with a fastest pass.
-import test_tabs { BrowserTab, becomes_true, css, open_tab, wait }
+import test_tabs { BrowserTab, becomes_true, css, open_tab, role, wait }
 import ./pages {
   bright_cells, counts, figures, finish_search, names, open_mission, open_spring_mission, set_pass,
   shown_name,
@@ -90,4 +90,24 @@ test "picked dates take the best path that counts, and outlast a new fastest pas
 
   wait(300ms)
   expect not tab.address().contains("pass=")
+}
+
+test "when flying past, the cards and the table give the passing speed, and the table sorts by it" {
+  set_time_limit(2m)
+  tab = open_mission("goal=flyby&pass=3.0")
+  expect tab.texts(css(".finalists .name, .finalists li p")).chunks(5).map(it => it.join(", ")) == [
+    "Fenis, 3.24 km/s, 1 Jan 2029, 230 days, Pass 2.86 km/s",
+    "Sabide, 3.24 km/s, 7 Dec 2029, 290 days, Pass 2.96 km/s",
+    "Calide, 3.29 km/s, 27 Dec 2029, 300 days, Pass 2.96 km/s",
+  ]
+
+  expect tab.texts(css(".results tbody tr"))[0].ends_with("1 Jan 2029 230 2.86 3.24")
+  for _ in 0..2 { tab.click(role(:button, "Pass")) }
+  speeds = tab.texts(css(".results tbody td:nth-last-child(3)"))
+  expect speeds[0] == "3.00" and speeds == speeds.sorted().reversed()
+
+  // With its column gone, the table goes back to the order of cost.
+  tab.click("Stop there")
+  expect names(tab)[..3] == ["Novide", "Aldo", "Fenis"]
+  expect not tab.has_text(css("main"), "Pass")
 }

@@ -5,6 +5,7 @@ import ../planner
 import ../search/shortlist { Candidate, leader_count }
 import ../wording { day_text }
 import ./chart { CardChart }
+import ./settings
 import ./star { Star }
 
 pub view Finalists() {
@@ -87,5 +88,6 @@ view Card(finalist: Candidate) {
     <p><strong>"{finalist.cost} km/s"</strong></p>
     <p><Icon name={icons.rocket}/>{day_text(@dates.launch)}</p>
     <p><Icon name={icons.hourglass}/>"{@dates.flight_days()} days"</p>
+    if settings.goal == :flyby { <p>"Pass {finalist.transfer.passing_speed} km/s"</p> }
   </li>
 }

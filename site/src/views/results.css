@@ -26,3 +26,14 @@ strong { color: var(--in-reach) }
 @container (width < 24rem) {
   .results :global(:is(th, td):nth-child(3)) { display: none }
 }
+
+/* To make room for an added column, a heading's arrow goes above its word, and the stars close up. */
+@container (width < 33rem) {
+  .crowded :global(th button) { flex-direction: column-reverse; gap: 0; align-items: end; height: auto; padding-bottom: 0.3rem }
+  .crowded :global(th:nth-child(-n + 2) button) { align-items: start }
+  .crowded :global(:is(th, td):last-child) { width: 1.8rem !important; min-width: 0 !important; padding: 0 }
+}
+
+@container (width < 26rem) {
+  .crowded :global(:is(th, td)) { padding-inline: 0.15rem; font-size: 0.8rem }
+}

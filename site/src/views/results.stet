@@ -12,7 +12,17 @@ import ./settings
 import ./sharing { Download }
 import ./star { Star }
 
-data Row { id: Int, name: Text, makeup: Makeup, size: Int, launch: Int, flight: Int, cost: Speed }
+data Row {
+  id: Int,
+  name: Text,
+  makeup: Makeup,
+  size: Int,
+  launch: Int,
+  flight: Int,
+  pass: Speed,
+  cost: Speed,
+}
+
 Row is fields.Fields
 
 fn row_for(candidate: Candidate) -> Row {
@@ -24,6 +34,7 @@ fn row_for(candidate: Candidate) -> Row {
     size: asteroid.meters_across,
     launch: dates.launch,
     flight: dates.flight_days(),
+    pass: candidate.transfer.passing_speed,
     cost: candidate.cost,
   }
 }
@@ -36,13 +47,14 @@ pub view Results() {
     column("size", "Size", searchable: false),
     column("launch", "Launch", searchable: false),
     column("flight", "Days", searchable: false),
+    column("pass", "Pass", searchable: false),
     column("cost", "km/s", searchable: false),
     data_table.actions_column("Star", width: 48),
-  ]
+  ].filter(it => it.field != "pass" or settings.goal == :flyby)
   live rows = planner.listed.map(row_for)
   live table = data_table.table(@rows, row => "{row.id}", @columns, default_sort: "cost")
 
-  <section class="results" aria-label="Shortlist">
+  <section class="results" class.crowded={settings.goal == :flyby} aria-label="Shortlist">
     if @rows.is_empty() {
       <NoResults/>
     } else {
@@ -73,6 +85,7 @@ view Cell(row: Row, field: Str) {
     "size" => "{size_text(row.size)}"
     "launch" => "{day_text(row.launch)}"
     "flight" => "{row.flight}"
+    "pass" => "{row.pass}"
     "cost" => <strong>"{row.cost}"</strong>
     else => <Star id={row.id}/>
   }

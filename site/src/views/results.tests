@@ -1,5 +1,7 @@
 import test_tabs { becomes_true, css, open_tab, role }
-import ../pages { choose, counts, finish_search, names, open_spring_mission, set_budget }
+import ../pages {
+  choose, counts, finish_search, names, open_mission, open_spring_mission, set_budget,
+}
 
 with test_tabs
 
@@ -16,9 +18,9 @@ test "each row has the asteroid's cheapest trip for the goal" {
   tab.click("Fly past")
   set_budget(tab, "3.24")
   expect tab.texts(css(".results tbody tr")) == [
-    "Rosette Stony 50 m 7 Mar 2030 120 3.21",
-    "Hesette Stony 60 m 17 Mar 2030 100 3.22",
-    "Kesella Stony 60 m 6 Apr 2030 150 3.24",
+    "Rosette Stony 50 m 7 Mar 2030 120 9.02 3.21",
+    "Hesette Stony 60 m 17 Mar 2030 100 13.24 3.22",
+    "Kesella Stony 60 m 6 Apr 2030 150 9.42 3.24",
   ]
 }
 
@@ -115,5 +117,17 @@ test "on a phone, and in any other window, the search box has room for its words
     tab.resize(width, 800)
     expect (width, tab.bounding_box("Find by name").width >= 140.0) == (width, true)
     expect not tab.overflows_horizontally(css(".results > header"))
+  }
+}
+
+test "with its added columns, the table fits every window, and so do the cards' words" {
+  set_time_limit(3m)
+  tab = open_mission("from=2029-11&to=2029-12&days=300&budget=9&goal=flyby")
+  for width in [320, 360, 390, 416, 448, 488, 560, 600, 870, 980, 1120, 1220, 1280, 1440, 1920] {
+    tab.resize(width, 800)
+    (table, column) =
+      (tab.bounding_box(css(".results table")), tab.bounding_box(css(".results > header")))
+    expect (width, table.width <= column.width + 1.0) == (width, true)
+    expect not tab.overflows_horizontally(css("html, .finalists li p"))
   }
 }
