@@ -149,23 +149,40 @@ pub fn trips(target: Orbit, grid: Grid, goal: Goal, pass: Speed? = none) -> List
   all
 }
 
-pub data Row { id: Int, best: Trip, cost: Speed }
+// From the best to the worst, by cost, then by the length of the flight, and then by launch.
+fn in_order(all: [Trip], goal: Goal) -> List<Trip> {
+  all.sorted_by(it => (it.cost(goal).units, it.days, it.launch))
+}
 
-// The shortlist. A tie goes to the shorter flight, and then to the earlier launch or the lower id.
-pub fn listed(grid: Grid, goal: Goal, budget: Speed, pass: Speed? = none) -> List<Row> {
-  var rows = List<Row>()
-  for asteroid in catalog.asteroids {
-    all = trips(asteroid.orbit, grid, goal, pass: pass)
-      .sorted_by(it => (it.cost(goal).units, it.days, it.launch))
-    best = all.first() else continue
-    if best.cost(goal) <= budget {
-      rows.push(Row { id: asteroid.id, best, cost: best.cost(goal) })
+// An asteroid's window has a trip for each of its days, and `trip` is the worst of them.
+pub data Row { id: Int, days: List<Trip>, trip: Trip, cost: Speed }
+
+// Tries a window from each launch day in turn, and keeps it only if it's better than those before.
+pub fn best_row(id: Int, grid: Grid, goal: Goal, pass: Speed?, window: Int) -> Row? {
+  all = in_order(trips(catalog.asteroids[id].orbit, grid, goal, pass: pass), goal)
+  var kept: Row? = none
+  for opens in grid.first_day..=grid.last_day - window {
+    if opens % 10 != 0 { continue }
+    var days = List<Trip>()
+    for launch in opens..=opens + window by 10 {
+      if all.first_where(it => it.launch == launch) is some(best) { days.push(best) }
     }
+
+    if days.size * 10 <= window { continue }
+    worst = in_order(days, goal)[days.size - 1]
+    if kept is some(row) and in_order([row.trip, worst], goal)[0] == row.trip { continue }
+    kept = Row { id, days, trip: worst, cost: worst.cost(goal) }
   }
 
-  rows.sorted_by(it => (it.cost.units, it.best.days, it.id))
+  kept
+}
+
+// The shortlist. A tie goes to the shorter flight, and then to the lower id.
+pub fn listed(grid: Grid, goal: Goal, budget: Speed, pass: Speed? = none, window: Int = 0) -> List<Row> {
+  rows = catalog.asteroids.filter_map(it => best_row(it.id, grid, goal, pass, window))
+  rows.filter(it => it.cost <= budget).sorted_by(it => (it.cost.units, it.trip.days, it.id))
 }
 
 pub fn describe(row: Row) -> Text {
-  "{catalog.asteroids[row.id].name} {row.cost} on day {row.best.launch}, for {row.best.days} days"
+  "{catalog.asteroids[row.id].name} {row.cost} on day {row.trip.launch}, for {row.trip.days} days"
 }

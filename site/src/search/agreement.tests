@@ -74,13 +74,37 @@ test "the missions that the tests use have the reference's shortlists, whatever 
   expect found == reference.listed(grid, goal, most_budget).map(reference.describe)
 }
 
+// Flybys often cost the same to the hundredth, so this tries the rules for ties many times over.
+test "every asteroid has the reference's window, for each length and with several fastest passes" {
+  set_time_limit(3m)
+  passes: List<Speed?> = [none, 2.0, 5.0, 9.5]
+  for asteroid in catalog.asteroids {
+    for window_days in [asteroid.id % 7 * 10, (asteroid.id + 3) % 7 * 10] {
+      first_month = (asteroid.id + window_days) % 114
+      grid = Mission { first_month, last_month: first_month + asteroid.id % 6 }.grid()
+      terms = Terms { grid, fastest_pass: passes[asteroid.id / 6 % 4], window_days }
+      for goal in Goal.all { expect_same_window(asteroid.id, terms, goal) }
+    }
+  }
+}
+
+fn expect_same_window(id: Int, terms: Terms, goal: Goal) {
+  found = finding.examine(catalog.asteroids[id], terms).best(goal)
+  expected = reference.best_row(id, terms.grid, goal, terms.fastest_pass, terms.window_days)
+  expect (id, found is none) == (id, expected is none)
+  (some(window), some(row)) = (found, expected) else return
+  expect (window.opens, window.closes) == (row.days[0].launch, row.days[row.days.size - 1].launch)
+  expect is_same_path(window.worst, row.trip) and window.trips.size == row.days.size
+  for step, trip in window.trips { expect is_same_path(trip, row.days[step]) }
+}
+
 test "on any mission, gravity takes a listed trip to where the reference has its asteroid" (
   asked: Mission,
   n: u16,
 ) {
   set_time_limit(2m)
   asteroid = catalog.asteroids[Int(n) % 480]
-  best = finding.examine(asteroid, Terms { grid: asked.grid() }).best(asked.goal)
+  best = finding.examine(asteroid, Terms { grid: asked.grid() }).best(asked.goal)?.worst
     else panic("no transfer")
   if best.cost(asked.goal) > most_budget { return }
   end = newton.fly(best.start, best.dates.flight_days(), steps_a_day: 32)

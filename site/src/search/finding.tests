@@ -3,7 +3,8 @@ import ./grid { Grid }
 import ./surveys { long_2029, year_2029 }
 
 fn summary(id: Int, goal: Goal) -> Text {
-  best = examine(catalog.asteroids[id], Terms { grid: year_2029 }).best(goal) else return "none"
+  best =
+    examine(catalog.asteroids[id], Terms { grid: year_2029 }).best(goal)?.worst else return "none"
   "{best.cost(goal)} on day {best.dates.launch}, for {best.dates.flight_days()} days"
 }
 
@@ -18,7 +19,7 @@ test "of two trips that cost the same, the shorter wins, though the longer leave
   ties =
     year_2029.routes_to(rosette.orbit).trips(:flyby, none).filter(it => it.cost(:flyby) == 3.21)
   expect ties.map(it => (it.dates.launch, it.dates.flight_days())) == [(21_870, 230), (21_880, 220)]
-  expect examine(rosette, Terms { grid: year_2029 }).best(:flyby)?.dates == ties[1].dates
+  expect examine(rosette, Terms { grid: year_2029 }).best(:flyby)?.worst.dates == ties[1].dates
 }
 
 test "a grid with no dates finds nothing" {
@@ -32,7 +33,7 @@ test "gravity alone takes each asteroid's best transfers to within 100 km of it"
   for asteroid in catalog.asteroids {
     finding = examine(asteroid, Terms { grid })
     for goal in Goal.all {
-      best = finding.best(goal) else panic("{asteroid.name} has no transfer")
+      best = finding.best(goal)?.worst else panic("{asteroid.name} has no transfer")
       end = newton.fly(best.start, best.dates.flight_days())
       there = asteroid.orbit.state_on(F64(best.dates.arrival))
       expect (end.position - there.position).length() < 100.0

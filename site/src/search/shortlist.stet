@@ -1,23 +1,30 @@
 // What a survey means for one goal and one budget. Every asteroid that the page lists comes from
 // here.
 import ./catalog { Asteroid }
-import ./finding { Finding, beats, is_cheapest }
+import ./finding { Finding }
+import ./launch_window { LaunchWindow, beats, is_best_window }
 import ./speed { Speed }
 import ./survey { Survey }
 import ./terms { Terms }
 import ./transfer { Dates, Goal, Transfer }
 
-// An asteroid with its cheapest transfer for the goal.
-pub data Candidate { asteroid: Asteroid, transfer: Transfer, cost: Speed }
+// An asteroid with its best window for the goal. Its transfer and its cost are those of the
+// window's worst trip, which for a window of one launch day is the cheapest of all.
+pub data Candidate { asteroid: Asteroid, window: LaunchWindow, transfer: Transfer, cost: Speed }
 
 fn candidate(finding: Finding, goal: Goal) -> Candidate? {
   claim if result is some(found) { is_flyable(found, finding.terms, goal) }
 
-  best = try finding.best(goal)
-  Candidate { asteroid: finding.asteroid, transfer: best, cost: best.cost(goal) }
+  window = try finding.best(goal)
+  Candidate {
+    asteroid: finding.asteroid,
+    window,
+    transfer: window.worst,
+    cost: window.worst.cost(goal),
+  }
 }
 
-// The examined asteroids that have any transfer, whatever it costs, from the cheapest up.
+// The examined asteroids that have any window, whatever it costs, from the cheapest up.
 pub fn ranked(survey: Survey, goal: Goal) -> List<Candidate> {
   claim every found in result { is_flyable(found, survey.terms, goal) }
   claim is_permutation(result, survey.findings.filter_map(it => candidate(it, goal)))
@@ -49,7 +56,7 @@ pub fn shortlist(survey: Survey, goal: Goal, budget: Speed) -> List<Candidate> {
   claim every listed in result {
     any finding in survey.findings {
       identical(finding.asteroid, listed.asteroid)
-        and identical(finding.best(goal), some(listed.transfer))
+        and identical(finding.best(goal), some(listed.window))
     }
   }
 
@@ -92,18 +99,28 @@ pub fn finalists(survey: Survey, goal: Goal, budget: Speed, starred: [Int]) -> L
 }
 
 pub fn is_in_reach(finding: Finding, goal: Goal, budget: Speed) -> Bool {
-  finding.best(goal) is some(best) and best.cost(goal) <= budget
+  finding.best(goal) is some(best) and best.worst.cost(goal) <= budget
 }
 
-// The candidate's transfer goes to its asteroid, on dates and at a speed that the student allowed,
-// and costs what it says. That it arrives is a claim of every Transfer.
+// The candidate's transfer is its window's worst, is one that the student allowed, and costs what
+// it says.
 spec fn is_flyable(listed: Candidate, terms: Terms, goal: Goal) -> Bool {
-  (trip, grid) = (listed.transfer, terms.grid)
-  identical(trip.target, listed.asteroid.orbit)
-    and grid.first_day <= trip.dates.launch <= grid.last_day
-    and trip.dates.arrival - trip.dates.launch <= grid.longest_flight
-    and (goal == :stop or trip.passing_speed <= (terms.fastest_pass else trip.passing_speed))
-    and listed.cost == trip.cost(goal)
+  identical(listed.transfer, listed.window.worst)
+    and is_permitted(listed.transfer, listed.asteroid, terms, goal)
+    and listed.cost == listed.transfer.cost(goal)
+}
+
+// The trip goes to the asteroid, on dates and at a speed that the student allowed. That it arrives
+// is a claim of every Transfer.
+spec fn is_permitted(trip: Transfer, asteroid: Asteroid, terms: Terms, goal: Goal) -> Bool {
+  is_slow_enough = if goal == :flyby and terms.fastest_pass is some(limit) {
+    trip.passing_speed <= limit
+  }
+
+  is_slow_enough
+    and identical(trip.target, asteroid.orbit)
+    and terms.grid.first_day <= trip.dates.launch <= terms.grid.last_day
+    and trip.dates.arrival - trip.dates.launch <= terms.grid.longest_flight
 }
 
 // No candidate's trip beats that of one which comes before it. A tie is in the catalog's order, so
@@ -122,9 +139,9 @@ pub spec fn lists(candidates: [Candidate], id: Int) -> Bool {
   any listed in candidates { listed.asteroid.id == id }
 }
 
-pub proof fn a_listed_trip_is_the_best(survey: Survey, goal: Goal, budget: Speed) {
+pub proof fn a_listed_window_is_the_best(survey: Survey, goal: Goal, budget: Speed) {
   claim every listed in shortlist(survey, goal, budget) {
-    is_cheapest(listed.transfer, goal, listed.asteroid, survey.terms)
+    is_best_window(listed.window, listed.asteroid.orbit, survey.terms, goal)
   }
 }
 
@@ -169,8 +186,8 @@ pub proof fn more_budget_removes_no_finalist(
   proof more_budget_removes_nothing(survey, goal, low, high)
 }
 
-// After a longer launch period, a longer flight or a faster pass, an asteroid that was listed is
-// listed again as soon as it has been examined, and costs no more than it did.
+// After a longer launch period, a longer flight, a faster pass or a shorter window, an asteroid
+// that was listed is listed again as soon as it has been examined, and costs no more than it did.
 pub proof fn easier_terms_remove_nothing(narrow: Survey, wide: Survey, goal: Goal, budget: Speed) {
   require wide.terms.takes_in(narrow.terms)
   claim every listed in shortlist(narrow, goal, budget) {
@@ -183,11 +200,33 @@ pub proof fn easier_terms_remove_nothing(narrow: Survey, wide: Survey, goal: Goa
   }
 }
 
-// A student is never told that nothing was found while the grid has a path that they could afford,
-// with any number of laps, and that isn't too fast.
-pub proof fn nothing_found_is_true(finding: Finding, goal: Goal, budget: Speed, dates: Dates) {
-  require not is_in_reach(finding, goal, budget) and finding.terms.grid.has(dates)
-  claim every path in transfer.paths_on(finding.asteroid.orbit, dates) {
-    path.cost(goal) > budget or path.is_too_fast(goal, finding.terms.fastest_pass)
+// A launch that slips to any other day of a listed window never leaves the student without a trip.
+pub proof fn every_day_of_a_window_has_a_trip(survey: Survey, goal: Goal, budget: Speed, day: Int) {
+  spec terms = survey.terms
+  claim every listed in shortlist(survey, goal, budget) {
+    listed.window.closes - listed.window.opens == terms.window_days
+      and if day % 10 == 0 and listed.window.opens <= day <= listed.window.closes {
+        any trip in listed.window.trips {
+          trip.dates.launch == day
+            and is_permitted(trip, listed.asteroid, terms, goal)
+            and trip.cost(goal) <= listed.cost
+            and listed.cost <= budget
+        }
+      }
+  }
+}
+
+// A student is never told that nothing was found while the grid has a window that they could
+// afford. Each one has a day on which every path, with any number of laps, is too dear or too fast.
+pub proof fn nothing_found_is_true(finding: Finding, goal: Goal, budget: Speed, opens: Int) {
+  require not is_in_reach(finding, goal, budget) and finding.terms.has_window(opens)
+  claim any day: Int {
+    finding.terms.window_has(opens, day) and every dates: Dates {
+      if dates.launch == day and finding.terms.grid.has(dates) {
+        every path in transfer.paths_on(finding.asteroid.orbit, dates) {
+          path.cost(goal) > budget or path.is_too_fast(goal, finding.terms.fastest_pass)
+        }
+      }
+    }
   }
 }

@@ -12,7 +12,7 @@ pub type Standing = in_reach | nothing_found | waiting
 spec fn standing_at(place: Int, survey: Survey, goal: Goal, budget: Speed) -> Standing {
   finding = survey.findings.get(place) else return :waiting
   best = finding.best(goal) else return :nothing_found
-  if best.cost(goal) <= budget { :in_reach } else { :nothing_found }
+  if best.worst.cost(goal) <= budget { :in_reach } else { :nothing_found }
 }
 
 spec fn has_id(asteroids: [Asteroid], id: Int) -> Bool {

@@ -10,6 +10,7 @@ test "only the next asteroid's finding, on the survey's own terms, is recorded" 
   survey.record(finding.examine(second, asked))
   survey.record(finding.examine(first, Terms { grid: Grid { ..spring, longest_flight: 210 } }))
   survey.record(finding.examine(first, Terms { ..asked, fastest_pass: 3.0 }))
+  survey.record(finding.examine(first, Terms { ..asked, window_days: 10 }))
   expect survey.waiting() == [first, second]
 
   for _ in 0..2 { survey.record(finding.examine(first, asked)) }

@@ -16,8 +16,13 @@ pub const year_2029 = Grid { first_day: 21_550, last_day: 21_914, longest_flight
 pub const long_2029 = Grid { ..year_2029, longest_flight: 720 }
 
 // A survey of the catalog that has examined its first `count` asteroids.
-pub fn surveyed(count: Int, grid: Grid = spring, fastest_pass: Speed? = none) -> Survey {
-  terms = Terms { grid, fastest_pass }
+pub fn surveyed(
+  count: Int,
+  grid: Grid = spring,
+  fastest_pass: Speed? = none,
+  window_days: Int = 0,
+) -> Survey {
+  terms = Terms { grid, fastest_pass, window_days }
   var survey = Survey(terms, catalog.asteroids)
   for asteroid in catalog.asteroids[..count] { survey.record(finding.examine(asteroid, terms)) }
   survey

@@ -1,15 +1,38 @@
 // The settings that a search depends on, so that a change to any of them needs a new one. The goal
 // and the budget aren't among them.
-import ./grid { Grid }
+import ../space/orbit { Orbit }
+import ./grid { Grid, step_days }
 import ./speed { Speed }
+import ./transfer { Goal, Transfer }
 
-// With no fastest pass, any will do.
-pub data Terms { grid: Grid, fastest_pass: Speed? = none }
+// With no fastest pass, any will do. A window's days run from its first launch to its last.
+pub data Terms { grid: Grid, fastest_pass: Speed? = none, window_days: Int = 0 }
+  where window_days >= 0 and window_days % step_days == 0
 
-// These terms have all of the other's dates, and allow at least as fast a pass.
+// How many of the grid's launch days a window takes.
+pub fn Terms.window_launches(self) -> Int { @window_days / step_days + 1 }
+
+// A window can open on this day, and close within the launch period.
+pub spec fn Terms.has_window(self, opens: Int) -> Bool {
+  opens % step_days == 0 and @grid.first_day <= opens and opens + @window_days <= @grid.last_day
+}
+
+// The day is one of the launch days of a window.
+pub spec fn Terms.window_has(self, opens: Int, day: Int) -> Bool {
+  day % step_days == 0 and opens <= day <= opens + @window_days
+}
+
+// It's the goal's trip to the target on one pair of the grid's dates, and it isn't too fast.
+pub spec fn Terms.allows(self, trip: Transfer, target: Orbit, goal: Goal) -> Bool {
+  @grid.gives(trip, target, goal, @fastest_pass) and not trip.is_too_fast(goal, @fastest_pass)
+}
+
+// These terms have all of the other's dates, allow at least as fast a pass, and ask for no longer a
+// window.
 pub spec fn Terms.takes_in(self, other: Terms) -> Bool {
-  @grid.takes_in(other.grid)
-    and if @fastest_pass is some(limit) {
-      other.fastest_pass is some(stricter) and stricter <= limit
-    }
+  allows_the_pass = if @fastest_pass is some(limit) {
+    other.fastest_pass is some(stricter) and stricter <= limit
+  }
+
+  @grid.takes_in(other.grid) and allows_the_pass and @window_days <= other.window_days
 }
