@@ -21,9 +21,9 @@ test "the first mission is searched without being asked for, a few asteroids at 
 
 test "the settings say what they're set to" {
   tab = open_tab("/")
-  expect tab.texts(css("output")) == ["Jan 2029 – Dec 2029", "450 days", "5.50 km/s"]
+  expect tab.texts(css("output")) == ["Jan 2029 – Dec 2029", "0 days", "450 days", "5.50 km/s"]
   set_spring_mission(tab)
-  expect tab.texts(css("output")) == ["Mar 2030 – Apr 2030", "200 days", "8.00 km/s"]
+  expect tab.texts(css("output")) == ["Mar 2030 – Apr 2030", "0 days", "200 days", "8.00 km/s"]
   expect tab.has_text(css("#fuel"), "92% of your craft")
   tab.type("First launch month", "27")
   expect tab.texts(css("#period")) == ["Apr 2030"]

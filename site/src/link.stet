@@ -1,6 +1,8 @@
 // The student's work is kept in the page's address, so that it outlasts a reload and can be shared.
 import time
-import ./mission { Budget, FlightDays, Mission, Month, Pass, Tenths, first_year, month_start }
+import ./mission {
+  Budget, FlightDays, Mission, Month, Pass, Tenths, WindowDays, first_year, month_start,
+}
 import ./search/catalog
 import ./search/grid { Grid, step_days }
 import ./search/speed { Speed }
@@ -15,11 +17,13 @@ pub data Work {
 }
 
 pub fn Work.address(self) -> Href {
-  Mission { goal, first_month, last_month, longest_flight, budget, fastest_pass } = @mission
+  Mission { goal, first_month, last_month, longest_flight, budget, window_days, fastest_pass } =
+    @mission
   (from, to) = (month_code(first_month), month_code(last_month))
   stars = @starred.map(name_of).join("-")
   show = @chosen.map(name_of) else ""
   var address: Href = "?goal={goal.name}&from={from}&to={to}&days={longest_flight}&budget={budget}&stars={stars}&show={show}"
+  if window_days > 0 { address = "{address}&window={window_days}" }
   if fastest_pass is some(limit) { address = "{address}&pass={limit}" }
   dates = @picked else return address
   "{address}&launch={day_code(dates.launch)}&arrival={day_code(dates.arrival)}"
@@ -37,6 +41,7 @@ pub fn read_work(query: fn(Str) -> Text?) -> Work {
     last_month: max(first_month, read_month(query("to") else "") else usual.last_month),
     longest_flight: read_flight(query("days") else "") else usual.longest_flight,
     budget: read_budget(query("budget") else "") else usual.budget,
+    window_days: read_window(query("window") else "") else usual.window_days,
     fastest_pass: read_pass(query("pass") else ""),
   }
 
@@ -79,6 +84,8 @@ fn read_flight(text: Str) -> FlightDays? {
 }
 
 fn read_budget(text: Str) -> Budget? { Budget.of(try Speed.read(text)) }
+
+fn read_window(text: Str) -> WindowDays? { WindowDays.of(try text.to_int()) }
 
 fn read_pass(text: Str) -> Pass? {
   hundredths = (try Speed.read(text)).units

@@ -27,6 +27,9 @@ test "a part that makes no sense gets its usual value" {
       "goal=land&from=2027-12&to=2038-01&days=59&budget=12.01&stars=Ceres--&show=26",
       "from=2029-13&to=soon&days=-9223372036854775808&budget=NaN",
       "days=99999999999999999999&budget=5.555",
+      "window=25&pass=0.2",
+      "window=70",
+      "window=-10",
       "pass=0.4",
       "pass=3.05",
       "pass=15.1",
@@ -76,7 +79,8 @@ test "a link opens its own mission" with test_tabs {
   tab = open_tab("/?goal=flyby&from=2030-03&to=2030-04&days=200&budget=3.5")
   finish_search(tab)
   expect counts(tab) == [17, 463, 0]
-  expect tab.texts(css("output")) == ["Mar 2030 – Apr 2030", "200 days", "3.50 km/s", "Any"]
+  expect tab.texts(css("output"))
+    == ["Mar 2030 – Apr 2030", "0 days", "200 days", "3.50 km/s", "Any"]
 }
 
 test "a star outlasts a reload that comes straight after it" with test_tabs {

@@ -1,6 +1,6 @@
 // What a student asks for, and the limits on that.
 import time { Date }
-import ./search/grid { Grid }
+import ./search/grid { Grid, step_days }
 import ./search/speed { Speed }
 import ./search/terms { Terms }
 import ./search/transfer { Goal }
@@ -9,6 +9,7 @@ pub const first_year = 2028
 pub const month_count = 120
 pub const least_flight = 60
 pub const most_flight = 720
+pub const most_window = 60
 pub const least_budget: Speed = 3.0
 pub const most_budget: Speed = 12.0
 pub const least_pass: Tenths = 0.5
@@ -17,6 +18,7 @@ pub const most_pass: Tenths = 15.0
 // It counts from January of the first year.
 pub type Month = Int where 0 <= it < month_count
 pub type FlightDays = Int where least_flight <= it <= most_flight
+pub type WindowDays = Int where 0 <= it <= most_window and it % step_days == 0
 pub type Budget = Speed where least_budget <= it <= most_budget
 
 // In km/s.
@@ -29,6 +31,7 @@ pub data Mission {
   last_month: Month = 23,
   longest_flight: FlightDays = 450,
   budget: Budget = 5.5,
+  window_days: WindowDays = 0,
   // This is none for "Any".
   fastest_pass: Pass? = none,
 } where first_month <= last_month
@@ -45,13 +48,17 @@ pub fn Mission.grid(self) -> Grid {
 }
 
 pub fn Mission.terms(self) -> Terms {
-  Terms { grid: @grid(), fastest_pass: @fastest_pass.map(it => Speed.units(it.units * 10)) }
+  Terms {
+    grid: @grid(),
+    fastest_pass: @fastest_pass.map(it => Speed.units(it.units * 10)),
+    window_days: @window_days,
+  }
 }
 
 // So what shortlist.stet proves of easier terms holds for the sliders.
 pub proof fn an_easier_mission_has_easier_terms(narrow: Mission, wide: Mission) {
   require wide.first_month <= narrow.first_month and narrow.last_month <= wide.last_month
-  require narrow.longest_flight <= wide.longest_flight
+  require narrow.longest_flight <= wide.longest_flight and wide.window_days <= narrow.window_days
   require if wide.fastest_pass is some(limit) {
     narrow.fastest_pass is some(stricter) and stricter <= limit
   }

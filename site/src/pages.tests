@@ -12,6 +12,8 @@ pub fn finish_search(tab: BrowserTab) { expect becomes_true(30s, () => counts(ta
 
 pub fn set_budget(tab: BrowserTab, speed: Str) { tab.type("Budget for changing speed", speed) }
 
+pub fn set_window(tab: BrowserTab, days: Int) { tab.type("Launch window", "{days}") }
+
 // The slider's last place, 15.1, is "Any".
 pub fn set_pass(tab: BrowserTab, speed: Str) { tab.type("Fastest pass", speed) }
 

@@ -111,3 +111,12 @@ test "when flying past, the cards and the table give the passing speed, and the 
   expect names(tab)[..3] == ["Novide", "Aldo", "Fenis"]
   expect not tab.has_text(css("main"), "Pass")
 }
+
+test "an empty shortlist says whether more budget would bring a pass that's slow enough" {
+  tab = open_mission("goal=flyby&from=2030-03&to=2030-04&days=200&budget=3&pass=2.0")
+  expect tab.is_visible("The cheapest trip that's slow enough is to Sabano, for 4.69 km/s.")
+  set_pass(tab, "0.5")
+  finish_search(tab)
+  expect tab.is_visible("At any budget, no asteroid has a pass that's slow enough on these dates.")
+  expect tab.is_visible("Allowing a faster pass may help.") and tab.count(css(".empty button")) == 0
+}

@@ -83,7 +83,7 @@ live chosen_chart = ChartKey { id: @chosen_id, grid: settings.grid, goal: settin
 var picks = Map.of([settings.opened.picked], dates => (@chosen_chart, dates))
 live chosen_dates: Dates? = @picks.get(@chosen_chart) else none
 
-// The dates that were picked for the asteroid that's shown, in place of its cheapest.
+// The dates that were picked for the asteroid that's shown, in place of its own trip's.
 pub live picked: Dates? = if @shown?.asteroid.id == @chosen_id { @chosen_dates } else { none }
 
 // This chooses the asteroid too, so that a cheaper one can't take its place.

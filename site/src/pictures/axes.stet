@@ -19,7 +19,7 @@ pub data Tick { along: F64, key label: Text }
 
 pub data Axes { grid: Grid, upward: Upward }
 
-// How far a finalist's card reaches on each side of its cheapest launch.
+// How far a finalist's card reaches on each side of its trip's launch.
 const card_reach = 18 * step_days
 
 // The part of a grid that a card shows. That's 37 launch days, or all that there are, with every

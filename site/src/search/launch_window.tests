@@ -2,7 +2,6 @@
 import ../wording { day_text }
 import ./catalog
 import ./grid { Grid }
-import ./speed { Speed }
 import ./surveys { year_2029 }
 
 // Its launch days are the 10th, the 20th and the 30th.

@@ -19,15 +19,15 @@
 .shades path { fill: var(--shade) }
 
 /* The rings are wide and thin, to go around a small patch and not over it. */
-.cheapest, .marked { position: absolute; border-radius: 50%; translate: -50% 50%; pointer-events: none }
-.cheapest { width: 25px; height: 25px; border: 1px solid white; box-shadow: 0 0 0 1px var(--space) }
+.planned, .marked { position: absolute; border-radius: 50%; translate: -50% 50%; pointer-events: none }
+.planned { width: 25px; height: 25px; border: 1px solid white; box-shadow: 0 0 0 1px var(--space) }
 .marked { width: 31px; height: 31px; border: 2px solid var(--craft); box-shadow: 0 0 0 1px var(--space) }
 
 .card-chart { margin: 0 0 0.3rem; font-size: 0.65rem; line-height: 1.4; color: var(--muted-foreground); white-space: nowrap }
 .picture { height: clamp(5.5rem, 7.5vw, 9rem); background: #0b1020 }
 .months { display: flex; flex-wrap: wrap; gap: 0 0.1rem; justify-content: space-between }
 .onward { text-align: center }
-.card-chart .cheapest { width: 15px; height: 15px }
+.card-chart .planned { width: 15px; height: 15px }
 
 .chart {
   display: grid;

@@ -18,13 +18,13 @@ live scale = Scale {
   budget: settings.budget,
 }
 
-// A finalist's chart, which has only the launches around its cheapest.
-pub view CardChart(id: Int, cheapest: Dates) {
-  live grid = card_grid(settings.grid, cheapest.launch)
+// A finalist's chart, which has only the launches around that of its trip.
+pub view CardChart(id: Int, planned: Dates) {
+  live grid = card_grid(settings.grid, planned.launch)
 
   <figure class="card-chart">
     <div>"↑ {@upward.label}"</div>
-    <div class="picture"><Shades id={id} grid={@grid} cheapest={cheapest}/></div>
+    <div class="picture"><Shades id={id} grid={@grid} planned={planned}/></div>
     <div class="months">
       <span>{month_text(Date.from_day_number(@grid.first_launch()))}</span>
       <span>{month_text(Date.from_day_number(@grid.last_launch()))}</span>
@@ -33,8 +33,8 @@ pub view CardChart(id: Int, cheapest: Dates) {
   </figure>
 }
 
-// The colored cells, with a ring around the cheapest.
-view Shades(id: Int, grid: Grid, cheapest: Dates) {
+// The colored cells, with a ring around the asteroid's trip.
+view Shades(id: Int, grid: Grid, planned: Dates) {
   live own_axes = Axes { grid, upward: @upward }
   live prices =
     shading.prices(catalog.asteroids[id].orbit, grid, settings.goal, settings.fastest_pass)
@@ -47,7 +47,7 @@ view Shades(id: Int, grid: Grid, cheapest: Dates) {
     if not @paths[too_fast_band].is_empty() {
       <Layer class="too-fast" on_axes={@own_axes}><path d={@paths[too_fast_band]}/></Layer>
     }
-    <Marker class="cheapest" on_axes={@own_axes} dates={cheapest}/>
+    <Marker class="planned" on_axes={@own_axes} dates={planned}/>
   </div>
 }
 
@@ -70,7 +70,7 @@ view Marker(on_axes: Axes, dates: Dates, ...span) {
 
 // `on.point` tells of the dates under the pointer, or none when it leaves. `on.pick` tells of those
 // that were clicked, or reached with the arrow keys.
-pub view Chart(id: Int, cheapest: Dates, marked: Dates, on.point: Dates?, on.pick: Dates) {
+pub view Chart(id: Int, planned: Dates, marked: Dates, on.point: Dates?, on.pick: Dates) {
   fn step(event: KeyEvent) {
     // These make the browser's own shortcuts, such as Alt+Left for going back.
     if event.alt or event.ctrl or event.meta { return }
@@ -100,7 +100,7 @@ pub view Chart(id: Int, cheapest: Dates, marked: Dates, on.point: Dates?, on.pic
       on.click={on.pick(dates_under(event))}
       on.keydown={step(event)}
     >
-      <Shades id={id} grid={settings.grid} cheapest={cheapest}/>
+      <Shades id={id} grid={settings.grid} planned={planned}/>
       <Marker class="marked" on_axes={@axes} dates={marked}/>
     </div>
     <div class="ticks across" aria-hidden="true">
@@ -145,7 +145,7 @@ view Legend() {
       }
       <span>"over budget"</span>
     </div>
-    if settings.goal == :flyby and settings.fastest_pass is not none {
+    if settings.limits_pass {
       <div><i class="too-fast"></i>"too fast"</div>
     }
   </figcaption>

@@ -1,4 +1,5 @@
-// One asteroid in full: its cheapest trip, or any other that the student points at on its chart.
+// One asteroid in full: the trip that it's listed for, or any other that the student points at on
+// its chart.
 import ../planner
 import ../search/catalog { Asteroid }
 import ../search/shortlist { Candidate }
@@ -14,8 +15,8 @@ pub view Detail(candidate: Candidate) {
   var pointed: Dates? = none
 
   live asteroid = candidate.asteroid
-  live cheapest = candidate.transfer.dates
-  live dates = @pointed else planner.picked else @cheapest
+  live planned = candidate.transfer.dates
+  live dates = @pointed else planner.picked else @planned
   live trip = transfer.on_dates(@asteroid.orbit, @dates, settings.goal, settings.fastest_pass)
   live is_too_fast = @trip is some(trip) and trip.is_too_fast(settings.goal, settings.fastest_pass)
 
@@ -33,14 +34,18 @@ pub view Detail(candidate: Candidate) {
       <h3 aria-live="polite">
         if @is_too_fast {
           "This pass is too fast"
-        } else if @dates == @cheapest {
-          "Cheapest trip"
-        } else {
+        } else if @dates != @planned {
           "Another trip"
+        } else if settings.has_window {
+          "Window's worst trip"
+        } else {
+          "Cheapest trip"
         }
       </h3>
-      if (planner.picked else @cheapest) != @cheapest {
-        <button class="link" on.click={pick(none)}>"Back to the cheapest"</button>
+      if (planner.picked else @planned) != @planned {
+        <button class="link" on.click={pick(none)}>
+          if settings.has_window { "Back to the worst trip" } else { "Back to the cheapest" }
+        </button>
       } else {
         <small>"Pick other dates on the chart"</small>
       }
@@ -53,7 +58,7 @@ pub view Detail(candidate: Candidate) {
   </section>
   <Chart
     id={@asteroid.id}
-    cheapest={@cheapest}
+    planned={@planned}
     marked={@dates}
     on.point={@pointed = value}
     on.pick={pick(value)}

@@ -72,7 +72,7 @@ fn place_in_plot(tab: BrowserTab, target: Str) -> (F64, F64) {
 
 test "the ring is on the cheapest cell, in line with the labels of its dates" {
   tab = open_spring_mission()
-  (across, down) = place_in_plot(tab, css(".plot .cheapest"))
+  (across, down) = place_in_plot(tab, css(".plot .planned"))
   expect across.is_near(2.5 / 6.0, 0.01) and down.is_near(10.5 / 23.0, 0.01)
   expect place_in_plot(tab, css(".across span", text: "27 Mar 2030")).0.is_near(across, 0.01)
 
@@ -138,7 +138,7 @@ test "pointing previews a trip, and a click keeps it" {
   tab = open_spring_mission()
   point_at_cell(tab, 0, 5)
   expect figures(tab)[2] == "Total 7.91 km/s 0.09 to spare" and tab.is_visible("Another trip")
-  expect tab.bounding_box(css(".marked")).x < tab.bounding_box(css(".plot .cheapest")).x - 50.0
+  expect tab.bounding_box(css(".marked")).x < tab.bounding_box(css(".plot .planned")).x - 50.0
   tab.hover(css("h1"))
   expect figures(tab)[2] == "Total 6.69 km/s 1.31 to spare"
 
@@ -224,7 +224,7 @@ test "the large chart's rings go around a small bright patch, with room to spare
     tab.resize(width, 900)
     frame = tab.bounding_box(plot)
     patch = (frame.width / 37.0).hypot(frame.height / 106.0)
-    for ring in [css(".plot .cheapest"), css(".plot .marked")] {
+    for ring in [css(".plot .planned"), css(".plot .marked")] {
       (across, down) = place_in_plot(tab, ring)
       expect (across * 37.0).is_near(7.5, 0.1) and (down * 106.0).is_near(29.5, 0.5)
       expect tab.bounding_box(ring).width >= patch + 4.0

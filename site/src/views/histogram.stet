@@ -13,7 +13,13 @@ pub view Histogram() {
   live path = bars(counts(@costs))
   live lit = F64((settings.budget - least_budget).units) / F64(bar_width.units)
 
-  <small class="bars-label">"Bars count asteroids by their cheapest trip."</small>
+  <small class="bars-label">
+    if settings.has_window {
+      "Bars count asteroids by their window's cost."
+    } else {
+      "Bars count asteroids by their cheapest trip."
+    }
+  </small>
   <svg viewBox="0 0 {bar_count} 100" preserveAspectRatio="none" aria-hidden="true">
     <clipPath id="in-budget"><rect width={@lit} height="100"/></clipPath>
     <path class="all" d={@path}/>

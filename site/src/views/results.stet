@@ -5,6 +5,7 @@ import extra/data_table { FilterOption, column }
 import ../mission { Budget }
 import ../planner
 import ../search/catalog { Makeup }
+import ../search/grid { step_days }
 import ../search/shortlist { Candidate }
 import ../search/speed { Speed }
 import ../wording { day_text, size_text }
@@ -92,26 +93,51 @@ view Cell(row: Row, field: Str) {
 }
 
 view NoResults() {
-  live cheapest = shortlist.ranked(planner.survey, settings.goal).first()
+  live launches = settings.grid.launch_count()
+  live needed = settings.terms.window_launches()
 
   <div class="empty">
     <Icon name={icons.telescope}/>
-    if planner.tally.waiting > 0 {
+    if @launches < @needed {
+      <h2>"The launch period is too short for the window"</h2>
+      <p>
+        "A window of {settings.window_days} days takes {@needed} launch days, {step_days} days "
+        "apart, and this period has {@launches}. Lengthen the period, or shorten the window."
+      </p>
+    } else if planner.tally.waiting > 0 {
       <h2>"Still looking"</h2>
       <p>"Asteroids will appear here as trips to them are found."</p>
     } else {
       <h2>"Nothing was found in budget"</h2>
-      if @cheapest is some(nearest) {
-        <p>
-          "The cheapest trip on these dates is to {nearest.asteroid.name}, for {nearest.cost} km/s."
-        </p>
-        if Budget.of(nearest.cost) is some(enough) {
-          <button class="primary" on.click={settings.set_budget(enough)}>
-            "Raise the budget to {enough} km/s"
-          </button>
-        }
-      }
-      <p>"A longer launch period or a longer flight may turn up a cheaper one."</p>
+      <Advice/>
     }
   </div>
+}
+
+view Advice() {
+  live cheapest = shortlist.ranked(planner.survey, settings.goal).first()
+
+  if @cheapest is some(nearest) {
+    (name, cost) = (nearest.asteroid.name, nearest.cost)
+    if settings.has_window {
+      <p>"The best window on these dates is to {name}, and its worst trip takes {cost} km/s."</p>
+    } else if settings.limits_pass {
+      <p>"The cheapest trip that's slow enough is to {name}, for {cost} km/s."</p>
+    } else {
+      <p>"The cheapest trip on these dates is to {name}, for {cost} km/s."</p>
+    }
+    if Budget.of(cost) is some(enough) {
+      <button class="primary" on.click={settings.set_budget(enough)}>
+        "Raise the budget to {enough} km/s"
+      </button>
+    }
+    <p>"A longer launch period or a longer flight may turn up a cheaper one."</p>
+  } else if settings.limits_pass {
+    <p>
+      "At any budget, no asteroid has a pass that's slow enough"
+      if settings.has_window { " on every day of a window." } else { " on these dates." }
+    </p>
+  }
+  if settings.has_window { <p>"You could also shorten the window."</p> }
+  if settings.limits_pass { <p>"Allowing a faster pass may help."</p> }
 }

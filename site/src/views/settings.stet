@@ -2,7 +2,7 @@
 import router
 import widgets/range_slider { Range }
 import ../link
-import ../mission { Budget, FlightDays, Mission, Pass, Tenths, fuel_percent, month_start }
+import ../mission { Budget, FlightDays, Mission, Pass, Tenths, WindowDays, fuel_percent, month_start }
 import ../search/grid { step_days }
 import ../search/speed { parking_height_km }
 import ../search/transfer { Goal }
@@ -14,6 +14,7 @@ pub var opened = link.read_work(name => router.query(name))
 pub var goal = @opened.mission.goal
 pub var budget: Budget = @opened.mission.budget
 var months = Range { low: @opened.mission.first_month, high: @opened.mission.last_month }
+pub var window_days: WindowDays = @opened.mission.window_days
 var longest_flight: FlightDays = @opened.mission.longest_flight
 
 // The slider's last place, just past the greatest limit, stands for "Any".
@@ -26,12 +27,15 @@ pub live chosen = Mission {
   last_month: @months.high,
   longest_flight: @longest_flight,
   budget: @budget,
+  window_days: @window_days,
   fastest_pass: Pass.of(@pass_slider),
 }
 
 pub live grid = @chosen.grid()
 pub live terms = @chosen.terms()
 pub live fastest_pass = @terms.fastest_pass
+pub live has_window = @window_days > 0
+pub live limits_pass = @goal == :flyby and @fastest_pass is not none
 
 pub fn set_budget(speed: Budget) { @budget = speed }
 
@@ -40,6 +44,7 @@ pub view Settings(children: view()) {
   <section class="settings" aria-label="Your mission">
     <GoalSetting/>
     <PeriodSetting/>
+    <WindowSetting/>
     <FlightSetting/>
     <BudgetSetting>children()</BudgetSetting>
     if @goal == :flyby { <PassSetting/> }
@@ -86,6 +91,23 @@ view PeriodSetting() {
       high_label="Last launch month"
       max={mission.month_count - 1}
       value={edit @months}
+    />
+  </div>
+}
+
+view WindowSetting() {
+  <div class="setting">
+    <header>
+      <label for="window">"Launch window"</label>
+      <output id="window-days">"{@window_days} days"</output>
+    </header>
+    <input
+      id="window"
+      type="range"
+      min="0"
+      max={mission.most_window}
+      step={step_days}
+      value={edit @window_days}
     />
   </div>
 }
