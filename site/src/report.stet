@@ -17,6 +17,8 @@ const headings: List<Text> = [
   "Arrival speed (km/s)",
   "Total (km/s)",
   "Full laps",
+  "Window opens",
+  "Window closes",
 ]
 
 pub fn as_csv(listed: [Candidate], goal: Goal) -> Text {
@@ -41,5 +43,7 @@ fn cells(candidate: Candidate, goal: Goal) -> List<Text> {
     "{trip.passing_speed}",
     "{candidate.cost}",
     "{trip.laps}",
+    "{Date.from_day_number(candidate.window.opens)}",
+    "{Date.from_day_number(candidate.window.closes)}",
   ]
 }

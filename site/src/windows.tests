@@ -12,6 +12,8 @@ fn costs(tab: BrowserTab) -> List<Text> {
   tab.texts(css(".results tbody :is(.row-link, strong)")).chunks(2).map(it => it.join(" "))
 }
 
+fn windows(tab: BrowserTab) -> List<Text> { tab.texts(css(".results tbody td:nth-child(4)")) }
+
 test "a window of 20 days drops two of the first mission's asteroids, and Novide leads by its worst trip" {
   set_time_limit(2m)
   tab = open_tab("/")
@@ -26,6 +28,16 @@ test "a window of 20 days drops two of the first mission's asteroids, and Novide
     "170 days later 17 Dec 2029 burn 0.99 km/s",
     "Total 4.46 km/s 1.04 to spare",
   ]
+
+  expect tab.texts(css(".results tbody tr"))[0].ends_with("30 Jun to 20 Jul 30 Jun 2029 170 4.46")
+  expect tab.texts(css(".finalists li:first-child p"))
+    == ["4.46 km/s", "30 Jun 2029", "170 days", "Opens 30 Jun", "Closes 20 Jul"]
+
+  tab.click("Download the shortlist")
+  expect tab.downloads()[0]
+    .text()
+    .lines()[1]
+    .ends_with(",stop,2029-06-30,2029-12-17,170,3.47,0.99,4.46,0,2029-06-30,2029-07-20")
 }
 
 test "with a window and a fastest pass, a new goal or budget applies at once, and a reload keeps all" {
@@ -33,10 +45,13 @@ test "with a window and a fastest pass, a new goal or budget applies at once, an
   tab = open_mission("goal=flyby&window=60&pass=2.0")
   flybys = costs(tab)
   expect counts(tab) == [11, 469, 0] and flybys[..3] == ["Fenis 3.43", "Novide 3.46", "Aldo 3.50"]
+  expect windows(tab)[0] == "20 Jun to 19 Aug"
 
   tab.click("Stop there")
   expect counts(tab) == [4, 476, 0]
   expect costs(tab) == ["Novide 4.98", "Fenis 5.03", "Aldo 5.07", "Quillette 5.48"]
+  expect windows(tab)
+    == ["10 Jun to 9 Aug", "30 Jun to 29 Aug", "11 Jan to 12 Mar", "22 Mar to 21 May"]
   set_budget(tab, "5.47")
   expect names(tab) == ["Novide", "Fenis", "Aldo"]
   set_budget(tab, "5.5")
@@ -49,6 +64,16 @@ test "with a window and a fastest pass, a new goal or budget applies at once, an
   finish_search(tab)
   expect costs(tab) == flybys
     and tab.texts(css("#window-days, #pass-speed")) == ["60 days", "2.0 km/s"]
+}
+
+test "of flybys that cost the same on every day of their windows, Lumis leads" {
+  set_time_limit(2m)
+  tab = open_mission("goal=flyby&window=20")
+  expect costs(tab)[0] == "Lumis 3.21" and windows(tab)[0] == "9 Aug to 29 Aug"
+  expect figures(tab)[0].starts_with("Launch 9 Aug 2029")
+    and figures(tab)[1].starts_with("230 days")
+  tab.type("Find by name", "Elmella")
+  expect costs(tab) == ["Elmella 5.03"] and windows(tab) == ["21 May to 10 Jun"]
 }
 
 test "an address with values that the controls don't offer opens with the usual ones" {

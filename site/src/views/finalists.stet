@@ -3,7 +3,7 @@ import icons { Icon }
 import page { Rect }
 import ../planner
 import ../search/shortlist { Candidate, leader_count }
-import ../wording { day_text }
+import ../wording { day_text, short_day_text }
 import ./chart { CardChart }
 import ./settings
 import ./star { Star }
@@ -89,5 +89,9 @@ view Card(finalist: Candidate) {
     <p><Icon name={icons.rocket}/>{day_text(@dates.launch)}</p>
     <p><Icon name={icons.hourglass}/>"{@dates.flight_days()} days"</p>
     if settings.goal == :flyby { <p>"Pass {finalist.transfer.passing_speed} km/s"</p> }
+    if settings.has_window {
+      <p>"Opens {short_day_text(finalist.window.opens)}"</p>
+      <p>"Closes {short_day_text(finalist.window.closes)}"</p>
+    }
   </li>
 }

@@ -28,7 +28,7 @@ strong { color: var(--in-reach) }
 }
 
 /* To make room for an added column, a heading's arrow goes above its word, and the stars close up. */
-@container (width < 33rem) {
+@container (width < 37rem) {
   .crowded :global(th button) { flex-direction: column-reverse; gap: 0; align-items: end; height: auto; padding-bottom: 0.3rem }
   .crowded :global(th:nth-child(-n + 2) button) { align-items: start }
   .crowded :global(:is(th, td):last-child) { width: 1.8rem !important; min-width: 0 !important; padding: 0 }
@@ -36,4 +36,20 @@ strong { color: var(--in-reach) }
 
 @container (width < 26rem) {
   .crowded :global(:is(th, td)) { padding-inline: 0.15rem; font-size: 0.8rem }
+}
+
+/* A window's two days may go on two lines. It's a wide column, so the optional two go sooner. */
+.window { display: inline-block; font-size: 0.9em; line-height: 1.25; color: var(--muted-foreground); white-space: normal }
+.window span { white-space: nowrap }
+
+@container (width < 32rem) {
+  .windowed :global(:is(th, td):nth-child(2)) { display: none }
+}
+
+@container (width < 28.5rem) {
+  .windowed :global(:is(th, td):nth-child(3)) { display: none }
+}
+
+@container (width < 22rem) {
+  .windowed .launch { display: inline-block; line-height: 1.25; white-space: normal }
 }

@@ -8,7 +8,7 @@ import ../search/catalog { Makeup }
 import ../search/grid { step_days }
 import ../search/shortlist { Candidate }
 import ../search/speed { Speed }
-import ../wording { day_text, size_text }
+import ../wording { day_text, short_day_text, size_text }
 import ./settings
 import ./sharing { Download }
 import ./star { Star }
@@ -18,6 +18,8 @@ data Row {
   name: Text,
   makeup: Makeup,
   size: Int,
+  opens: Int,
+  closes: Int,
   launch: Int,
   flight: Int,
   pass: Speed,
@@ -33,10 +35,20 @@ fn row_for(candidate: Candidate) -> Row {
     name: asteroid.name,
     makeup: asteroid.makeup,
     size: asteroid.meters_across,
+    opens: candidate.window.opens,
+    closes: candidate.window.closes,
     launch: dates.launch,
     flight: dates.flight_days(),
     pass: candidate.transfer.passing_speed,
     cost: candidate.cost,
+  }
+}
+
+fn is_shown(field: Str) -> Bool {
+  match field {
+    "opens" => settings.has_window
+    "pass" => settings.goal == :flyby
+    else => true
   }
 }
 
@@ -46,16 +58,22 @@ pub view Results() {
     column("name", "Asteroid"),
     column("makeup", "Made of", options: @makeups, searchable: false),
     column("size", "Size", searchable: false),
+    column("opens", "Window", searchable: false),
     column("launch", "Launch", searchable: false),
     column("flight", "Days", searchable: false),
     column("pass", "Pass", searchable: false),
     column("cost", "km/s", searchable: false),
     data_table.actions_column("Star", width: 48),
-  ].filter(it => it.field != "pass" or settings.goal == :flyby)
+  ].filter(it => is_shown(it.field))
   live rows = planner.listed.map(row_for)
   live table = data_table.table(@rows, row => "{row.id}", @columns, default_sort: "cost")
 
-  <section class="results" class.crowded={settings.goal == :flyby} aria-label="Shortlist">
+  <section
+    class="results"
+    class.crowded={is_shown("opens") or is_shown("pass")}
+    class.windowed={is_shown("opens")}
+    aria-label="Shortlist"
+  >
     if @rows.is_empty() {
       <NoResults/>
     } else {
@@ -84,7 +102,10 @@ view Cell(row: Row, field: Str) {
     </button>
     "makeup" => "{row.makeup.label}"
     "size" => "{size_text(row.size)}"
-    "launch" => "{day_text(row.launch)}"
+    "opens" => <span class="window">
+      <span>{short_day_text(row.opens)}</span> " " <span>"to {short_day_text(row.closes)}"</span>
+    </span>
+    "launch" => <span class="launch">{day_text(row.launch)}</span>
     "flight" => "{row.flight}"
     "pass" => "{row.pass}"
     "cost" => <strong>"{row.cost}"</strong>

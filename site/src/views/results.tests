@@ -122,7 +122,8 @@ test "on a phone, and in any other window, the search box has room for its words
 
 test "with its added columns, the table fits every window, and so do the cards' words" {
   set_time_limit(3m)
-  tab = open_mission("from=2029-11&to=2029-12&days=300&budget=9&goal=flyby")
+  added = each("goal=flyby", "window=20", "goal=flyby&window=20")
+  tab = open_mission("from=2029-11&to=2029-12&days=300&budget=9&{added}")
   for width in [320, 360, 390, 416, 448, 488, 560, 600, 870, 980, 1120, 1220, 1280, 1440, 1920] {
     tab.resize(width, 800)
     (table, column) =
