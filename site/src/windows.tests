@@ -130,3 +130,32 @@ test "stars, the chosen asteroid and its picked dates outlast a new window, even
   expect (shown_name(tab), figures(tab)) == ("Sabide", picked)
   expect tab.texts(css(".finalists :is(.name, .dropped span)")).has("Pella")
 }
+
+// The first column that a chart's bracket takes in, and how many, of the first mission's 37.
+fn bracketed(tab: BrowserTab, chart: Str) -> List<Int> {
+  (frame, box) =
+    (tab.bounding_box(css("{chart} .shades")), tab.bounding_box(css("{chart} .bracket")))
+  [box.x + 1.0 - frame.x, box.width - 2.0].map(
+    it => (it / frame.width * 37.0).round().to_int_clamped()
+  )
+}
+
+fn band_paths(tab: BrowserTab) -> List<Text?> {
+  List.filled_by(12, band => tab.attribute(css(".plot .band-{band}"), "d"))
+}
+
+// Novide's window opens on 10 June, which is the 17th launch day, and Aldo's on 11 January.
+test "the charts mark a window's days, and color their cells as they do without one" {
+  set_time_limit(2m)
+  tab = open_mission("show=Novide")
+  before = band_paths(tab)
+  expect tab.count(css(".bracket")) == 0
+  set_window(tab, 60)
+  finish_search(tab)
+  expect band_paths(tab) == before
+  expect tab.texts(css(".chart figcaption")) == ["4.28 5.50 km/s over budget launch window"]
+  for side in ["Days in flight", "Arrival date"] {
+    tab.click(side)
+    expect bracketed(tab, ".plot") == [16, 7] and bracketed(tab, "li:nth-child(3)") == [1, 7]
+  }
+}

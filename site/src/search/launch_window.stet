@@ -2,6 +2,7 @@
 // their trips.
 import ../space/orbit { Orbit }
 import ./grid { Routes, step_days }
+import ./speed { Speed }
 import ./terms { Terms }
 import ./transfer { Dates, Goal, Transfer }
 
@@ -13,38 +14,52 @@ pub type LaunchWindow {
   pub readonly worst: Transfer,
 }
 
-// The window whose worst trip is best, and of two that share that trip, the earlier.
-pub fn best_window(routes: Routes, terms: Terms, goal: Goal) -> LaunchWindow? {
-  proved require routes.grid == terms.grid
-  claim is_best_window(result, routes.target, terms, goal)
-
-  daily = daily_bests(routes, terms, goal)
-  count = terms.window_launches()
-  var windows = List<LaunchWindow>()
-  for first in 0..=daily.size - count {
-    if window_of(daily[first..first + count], goal) is some(found) { windows.push(found) }
+// For each of the grid's launch days, the best trip that counts, if there's any.
+pub type DailyTrips {
+  pub readonly target: Orbit,
+  pub readonly terms: Terms,
+  pub readonly goal: Goal,
+  days: List<Transfer?>,
+}
+  claim @days.size == @terms.grid.launch_count()
+  claim every column, best in @days {
+    is_best_of_day(best, @terms.grid.first_launch() + column * step_days, @target, @terms, @goal)
   }
 
-  windows.min_by(it => (rank(it.worst, goal), it.opens))
+pub fn DailyTrips.new(routes: Routes, terms: Terms, goal: Goal) -> DailyTrips {
+  proved require routes.grid == terms.grid
+  claim identical(result.target, routes.target) and result.terms == terms and result.goal == goal
+
+  first_launch = terms.grid.first_launch()
+  var days = List<Transfer?>.filled(terms.grid.launch_count(), none)
+  for trip in routes.trips(goal, terms.fastest_pass) {
+    if trip.is_too_fast(goal, terms.fastest_pass) { continue }
+    column = (trip.dates.launch - first_launch) / step_days
+    if days[column] is some(best) and rank(best, goal) <= rank(trip, goal) { continue }
+    days[column] = trip
+  }
+
+  DailyTrips { target: routes.target, terms, goal, days }
+}
+
+pub fn DailyTrips.least_cost(self) -> Speed? { @days.filter_map(it => it?.cost(@goal)).min() }
+
+// The window whose worst trip is best, and of two that share that trip, the earlier.
+pub fn DailyTrips.best_window(self) -> LaunchWindow? {
+  claim is_best_window(result, @target, @terms, @goal)
+
+  count = @terms.window_launches()
+  var windows = List<LaunchWindow>()
+  for first in 0..=@days.size - count {
+    if window_of(@days[first..first + count], @goal) is some(found) { windows.push(found) }
+  }
+
+  windows.min_by(it => (rank(it.worst, @goal), it.opens))
 }
 
 // A better trip has a lower rank.
 fn rank(trip: Transfer, goal: Goal) -> (Int, Int, Int) {
   (trip.cost(goal).units, trip.dates.flight_days(), trip.dates.launch)
-}
-
-// For each of the grid's launch days, the best trip that counts, if there's any.
-fn daily_bests(routes: Routes, terms: Terms, goal: Goal) -> List<Transfer?> {
-  first_launch = terms.grid.first_launch()
-  var daily = List<Transfer?>.filled(terms.grid.launch_count(), none)
-  for trip in routes.trips(goal, terms.fastest_pass) {
-    if trip.is_too_fast(goal, terms.fastest_pass) { continue }
-    column = (trip.dates.launch - first_launch) / step_days
-    if daily[column] is some(best) and rank(best, goal) <= rank(trip, goal) { continue }
-    daily[column] = trip
-  }
-
-  daily
 }
 
 // It's none unless every one of the days has a trip.

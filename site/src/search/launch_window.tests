@@ -9,7 +9,7 @@ const july = Grid { ..year_2029, first_day: 21_731, last_day: 21_761 }
 
 fn window_for(name: Str, terms: Terms, goal: Goal) -> LaunchWindow? {
   asteroid = catalog.asteroids.first_where(it => it.name == name) else panic("no such asteroid")
-  best_window(terms.grid.routes_to(asteroid.orbit), terms, goal)
+  DailyTrips(terms.grid.routes_to(asteroid.orbit), terms, goal).best_window()
 }
 
 fn twenty_days(name: Str, goal: Goal, grid: Grid = year_2029) -> LaunchWindow {

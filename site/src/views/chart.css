@@ -18,6 +18,11 @@
 .shades svg { position: absolute; width: 100%; height: 100%; shape-rendering: crispEdges }
 .shades path { fill: var(--shade) }
 
+/* The bracket's lines lie outside the window's cells, which keep their own colors. */
+.bracket { box-sizing: content-box; border: solid var(--in-reach); border-width: 3px 1px; border-inline-color: #5eead480 }
+.shades .bracket { position: absolute; inset-block: -3px; margin-left: -1px; pointer-events: none }
+figcaption .bracket { width: 0.8rem; height: 0.45rem; border-block-width: 2px }
+
 /* The rings are wide and thin, to go around a small patch and not over it. */
 .planned, .marked { position: absolute; border-radius: 50%; translate: -50% 50%; pointer-events: none }
 .planned { width: 25px; height: 25px; border: 1px solid white; box-shadow: 0 0 0 1px var(--space) }

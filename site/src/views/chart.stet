@@ -5,6 +5,7 @@ import ../pictures/shading { Scale, band_count, bright_bands, too_fast_band }
 import ../planner
 import ../search/catalog
 import ../search/grid { Grid }
+import ../search/launch_window { LaunchWindow }
 import ../search/transfer { Dates }
 import ../wording { day_text, month_text }
 import ./settings
@@ -13,18 +14,19 @@ var upward = Upward.arrival
 
 live axes = Axes { grid: settings.grid, upward: @upward }
 
+// It starts at the cheapest cell of any chart, so a window changes no cell's color.
 live scale = Scale {
-  cheapest: planner.listed.first()?.cost else settings.budget,
+  cheapest: planner.survey.findings.filter_map(it => it.least_cost(settings.goal)).min() else settings.budget,
   budget: settings.budget,
 }
 
 // A finalist's chart, which has only the launches around that of its trip.
-pub view CardChart(id: Int, planned: Dates) {
-  live grid = card_grid(settings.grid, planned.launch)
+pub view CardChart(id: Int, window: LaunchWindow) {
+  live grid = card_grid(settings.grid, window.worst.dates.launch)
 
   <figure class="card-chart">
     <div>"↑ {@upward.label}"</div>
-    <div class="picture"><Shades id={id} grid={@grid} planned={planned}/></div>
+    <div class="picture"><Shades id={id} grid={@grid} window={window}/></div>
     <div class="months">
       <span>{month_text(Date.from_day_number(@grid.first_launch()))}</span>
       <span>{month_text(Date.from_day_number(@grid.last_launch()))}</span>
@@ -33,8 +35,8 @@ pub view CardChart(id: Int, planned: Dates) {
   </figure>
 }
 
-// The colored cells, with a ring around the asteroid's trip.
-view Shades(id: Int, grid: Grid, planned: Dates) {
+// The colored cells, with a bracket on the window's days and a ring around its worst trip.
+view Shades(id: Int, grid: Grid, window: LaunchWindow) {
   live own_axes = Axes { grid, upward: @upward }
   live prices =
     shading.prices(catalog.asteroids[id].orbit, grid, settings.goal, settings.fastest_pass)
@@ -47,7 +49,8 @@ view Shades(id: Int, grid: Grid, planned: Dates) {
     if not @paths[too_fast_band].is_empty() {
       <Layer class="too-fast" on_axes={@own_axes}><path d={@paths[too_fast_band]}/></Layer>
     }
-    <Marker class="planned" on_axes={@own_axes} dates={planned}/>
+    if settings.has_window { <Bracket on_axes={@own_axes} window={window}/> }
+    <Marker class="planned" on_axes={@own_axes} dates={window.worst.dates}/>
   </div>
 }
 
@@ -62,6 +65,16 @@ view Layer(on_axes: Axes, children: view(), ...svg) {
   </svg>
 }
 
+view Bracket(on_axes: Axes, window: LaunchWindow) {
+  live column_width = 100.0 / F64(on_axes.columns())
+
+  <span
+    class="bracket"
+    style.left="{F64(on_axes.cell_of(window.trips[0].dates).column) * @column_width}%"
+    style.width="{F64(window.trips.size) * @column_width}%"
+  ></span>
+}
+
 view Marker(on_axes: Axes, dates: Dates, ...span) {
   live place = on_axes.place_of(dates)
 
@@ -70,7 +83,7 @@ view Marker(on_axes: Axes, dates: Dates, ...span) {
 
 // `on.point` tells of the dates under the pointer, or none when it leaves. `on.pick` tells of those
 // that were clicked, or reached with the arrow keys.
-pub view Chart(id: Int, planned: Dates, marked: Dates, on.point: Dates?, on.pick: Dates) {
+pub view Chart(id: Int, window: LaunchWindow, marked: Dates, on.point: Dates?, on.pick: Dates) {
   fn step(event: KeyEvent) {
     // These make the browser's own shortcuts, such as Alt+Left for going back.
     if event.alt or event.ctrl or event.meta { return }
@@ -100,7 +113,7 @@ pub view Chart(id: Int, planned: Dates, marked: Dates, on.point: Dates?, on.pick
       on.click={on.pick(dates_under(event))}
       on.keydown={step(event)}
     >
-      <Shades id={id} grid={settings.grid} planned={planned}/>
+      <Shades id={id} grid={settings.grid} window={window}/>
       <Marker class="marked" on_axes={@axes} dates={marked}/>
     </div>
     <div class="ticks across" aria-hidden="true">
@@ -145,6 +158,7 @@ view Legend() {
       }
       <span>"over budget"</span>
     </div>
+    if settings.has_window { <div><i class="bracket"></i>"launch window"</div> }
     if settings.limits_pass {
       <div><i class="too-fast"></i>"too fast"</div>
     }

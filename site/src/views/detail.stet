@@ -58,7 +58,7 @@ pub view Detail(candidate: Candidate) {
   </section>
   <Chart
     id={@asteroid.id}
-    planned={@planned}
+    window={candidate.window}
     marked={@dates}
     on.point={@pointed = value}
     on.pick={pick(value)}

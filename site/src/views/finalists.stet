@@ -84,7 +84,7 @@ view Card(finalist: Candidate) {
       </button>
       <Star id={@id}/>
     </header>
-    <CardChart id={@id} planned={@dates}/>
+    <CardChart id={@id} window={finalist.window}/>
     <p><strong>"{finalist.cost} km/s"</strong></p>
     <p><Icon name={icons.rocket}/>{day_text(@dates.launch)}</p>
     <p><Icon name={icons.hourglass}/>"{@dates.flight_days()} days"</p>
