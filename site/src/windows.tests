@@ -159,3 +159,43 @@ test "the charts mark a window's days, and color their cells as they do without 
     expect bracketed(tab, ".plot") == [16, 7] and bracketed(tab, "li:nth-child(3)") == [1, 7]
   }
 }
+
+test "the chosen asteroid lists each day of its window, and choosing one picks its dates" {
+  set_time_limit(2m)
+  tab = open_tab("/?window=20&show=Novide")
+  expect becomes_true(1s, () => shown_name(tab) == "Novide")
+  days: List<Text> = [
+    "30 Jun 2029 arrives 17 Dec 2029 4.46 km/s",
+    "10 Jul 2029 arrives 6 Jan 2030 4.28 km/s",
+    "20 Jul 2029 arrives 6 Jan 2030 4.29 km/s",
+  ]
+
+  expect tab.texts(css(".days button")) == days
+  expect tab.texts(css(".days [aria-current=true]")) == [days[0]]
+  tab.click(css(".days li:nth-child(3) button"))
+  expect tab.texts(css(".days [aria-current=true]")) == [days[2]]
+  expect figures(tab)[2] == "Total 4.29 km/s 1.21 to spare"
+  wait(300ms)
+  expect tab.address().ends_with("&show=Novide&window=20&launch=2029-07-20&arrival=2030-01-06")
+
+  set_window(tab, 0)
+  expect becomes_true(1s, () => shown_name(tab) == "Novide")
+  expect tab.count(css(".days")) == 0 and figures(tab)[2] == "Total 4.29 km/s 1.21 to spare"
+}
+
+test "a window's days, and a pass that's too fast, fit a phone" {
+  set_time_limit(2m)
+  tab = open_tab("/?goal=flyby&window=60&pass=2.0&show=Fenis")
+  expect becomes_true(1s, () => shown_name(tab) == "Fenis")
+  for heading in ["Window's worst trip", "This pass is too fast"] {
+    expect tab.is_visible(heading)
+    for width in [320, 390, 870, 1220] {
+      tab.resize(width, 800)
+      expect not tab.overflows_horizontally(css("html, aside, #detail, .trip dl, .days button"))
+      expect tab.bounding_box(css(".trip h3")).height
+        <= tab.bounding_box(css(".trip header")).height
+    }
+
+    for _ in 0..10 { tab.press_in("Dates on the cost chart", "right") }
+  }
+}

@@ -30,6 +30,7 @@ figcaption .bracket { width: 0.8rem; height: 0.45rem; border-block-width: 2px }
 
 .card-chart { margin: 0 0 0.3rem; font-size: 0.65rem; line-height: 1.4; color: var(--muted-foreground); white-space: nowrap }
 .picture { height: clamp(5.5rem, 7.5vw, 9rem); background: #0b1020 }
+.picture:has(.bracket) { margin-block: 3px }
 .months { display: flex; flex-wrap: wrap; gap: 0 0.1rem; justify-content: space-between }
 .onward { text-align: center }
 .card-chart .planned { width: 15px; height: 15px }

@@ -33,6 +33,26 @@ dt + dd { font-size: 1.05rem; font-weight: 600; line-height: 1.3; color: var(--f
 .too-fast .total dt + dd { color: var(--foreground) }
 .trip .total.over dd, .too-fast :is(h3, .arrival-speed) { color: #fb8f8f }
 
+.days h3 { margin-bottom: 0.3rem; font-size: 0.85rem }
+.days ol { display: grid; grid-template-columns: repeat(auto-fill, minmax(7.4rem, 1fr)); gap: 0.3rem; margin: 0; padding: 0; list-style: none }
+.days li { margin: 0 }
+.days button { display: grid; gap: 0; justify-content: start; width: 100%; padding: 0.2rem 0.35rem; font-size: 0.75rem; line-height: 1.3; text-align: left; white-space: nowrap; border: 1px solid var(--line); border-radius: 0.4rem }
+.days button:hover { border-color: var(--input) }
+.days button[aria-current="true"] { border-color: var(--craft) }
+.days span { color: var(--muted-foreground) }
+.days strong { color: var(--in-reach) }
+
+/* Where the column is as tall as the window, the map gives up some room to the days. */
+@media (width >= 54rem) {
+  .stage.short { flex-basis: 19.5rem }
+}
+
 @media (width < 30rem) {
   dl { grid-template-columns: repeat(3, 1fr) }
+}
+
+/* The longest headings and dates need this on the narrowest phones. */
+@media (width < 23rem) {
+  .trip header { flex-direction: column; align-items: start; height: 2.7rem }
+  dt + dd { font-size: 0.95rem }
 }

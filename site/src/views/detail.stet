@@ -2,6 +2,7 @@
 // its chart.
 import ../planner
 import ../search/catalog { Asteroid }
+import ../search/launch_window { LaunchWindow }
 import ../search/shortlist { Candidate }
 import ../search/transfer { Dates, Transfer, tolerance_km }
 import ../wording { day_text, miss_text, size_text }
@@ -25,7 +26,7 @@ pub view Detail(candidate: Candidate) {
     @pointed = none
   }
 
-  <div class="stage">
+  <div class="stage" class.short={settings.has_window}>
     <Heading asteroid={@asteroid}/>
     if @trip is some(trip) { <TripMap candidate={candidate} trip={trip}/> }
   </div>
@@ -63,6 +64,9 @@ pub view Detail(candidate: Candidate) {
     on.point={@pointed = value}
     on.pick={pick(value)}
   />
+  if settings.has_window {
+    <WindowDays window={candidate.window} picked={planner.picked else @planned} on.pick={pick(value)}/>
+  }
 }
 
 pub view NoDetail() {
@@ -128,4 +132,21 @@ view Figures(trip: Transfer) {
   <small class="check">
     "Flown forward, it misses by {miss_text(trip.miss_km)}. The tolerance is {tolerance_km} km."
   </small>
+}
+
+view WindowDays(window: LaunchWindow, picked: Dates, on.pick: Dates) {
+  <section class="days" aria-label="Days of the window">
+    <h3>"Days of the window"</h3>
+    <ol>
+      for trip in window.trips key trip.dates.launch {
+        <li>
+          <button class="plain" aria-current={trip.dates == picked} on.click={on.pick(trip.dates)}>
+            <b>{day_text(trip.dates.launch)}</b>
+            <span>"arrives {day_text(trip.dates.arrival)}"</span>
+            <strong>"{trip.cost(settings.goal)} km/s"</strong>
+          </button>
+        </li>
+      }
+    </ol>
+  </section>
 }
