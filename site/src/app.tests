@@ -73,6 +73,8 @@ test "the help opens and closes" {
   tab.click("How it works")
   expect tab.has_text(role(:dialog), "a launch every 10 days, and flights from 30 days up")
   expect tab.has_text(role(:dialog), "with any number of full laps of the sun")
+  expect tab.has_text(role(:dialog), "A window of 20 days is three of them.")
+  expect tab.has_text(role(:dialog), "only if its passing speed, as shown, is within your limit")
   if each(true, false) { tab.press("escape") } else { tab.click("Close") }
   expect not tab.is_visible(role(:dialog))
 }
@@ -84,6 +86,13 @@ test "the page fits a phone, a tablet and a laptop" {
     tab.resize(width, 800)
     expect not tab.overflows_horizontally(css("html, aside, #detail, .trip dl"))
   }
+}
+
+test "on a laptop, the counts are in sight below all of the sliders" {
+  tab = open_tab("/?goal=flyby")
+  tab.resize(1280, 800)
+  box = tab.bounding_box(css(".progress dl"))
+  expect box.y + box.height <= 800.0
 }
 
 test "on a phone, choosing an asteroid brings it into sight" {

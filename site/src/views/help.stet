@@ -44,15 +44,32 @@ view Explanation() {
     "the same, the slower arrival wins, and then fewer laps."
   </p>
   <p>
-    "Each bar over the budget's slider counts the asteroids whose cheapest trip costs that much, in "
-    "steps of {bar_width} km/s. The lit ones are within your budget."
+    "Each bar over the budget's slider counts the asteroids that cost that much to reach, in steps "
+    "of {bar_width} km/s. The lit ones are within your budget."
+  </p>
+  <h3>"The launch window"</h3>
+  <p>
+    "Launches slip, so you can ask for several launch days in a row, all inside your launch period. "
+    "A window of {2 * step_days} days is three of them. Each day takes its own best trip, with its "
+    "own arrival, and a window needs a trip on every day. Your craft is fueled for the worst of "
+    "those: the dearest, then the longest, then the latest to launch. An asteroid is listed by the "
+    "window whose worst trip is best, or the earlier of two that share it, and costs what that "
+    "trip does. A window of 0 days is a single launch, on the best dates of all."
+  </p>
+  <h3>"The fastest pass"</h3>
+  <p>
+    "A camera sees little of an asteroid that goes by too quickly. When flying past, an orbit counts "
+    "only if its passing speed, as shown, is within your limit, even if a faster one is cheaper. "
+    "Dates on which none counts are hatched on the charts, and picking them shows the cheapest "
+    "one that's too fast. Stopping ignores the limit, but remembers it."
   </p>
   <h3>"The chart"</h3>
   <p>
-    "Each cell is one pair of dates, and the ring is the cheapest. A large bright patch forgives a "
-    "late launch. A dark seam is where a trip goes half way around the sun, and would have to tilt "
-    "steeply to reach an asteroid above or below Earth's path. A finalist's card shows up to a "
-    "year of launches around its cheapest, and the large chart shows your whole launch period."
+    "Each cell is one pair of dates, colored by its own trip. The white ring is the trip that the "
+    "asteroid is listed for, and a bracket takes in its window's days. A large bright patch "
+    "forgives a late launch. A dark seam is where a trip goes half way around the sun, and would "
+    "have to tilt steeply to reach an asteroid above or below Earth's path. A finalist's card shows "
+    "up to a year of launches around its ring, and the large chart shows your whole launch period."
   </p>
   <h3>"“Nothing found” isn't “impossible”"</h3>
   <p>

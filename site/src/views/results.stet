@@ -159,6 +159,6 @@ view Advice() {
       if settings.has_window { " on every day of a window." } else { " on these dates." }
     </p>
   }
-  if settings.has_window { <p>"You could also shorten the window."</p> }
+  if settings.has_window { <p>"Shortening the window may help."</p> }
   if settings.limits_pass { <p>"Allowing a faster pass may help."</p> }
 }

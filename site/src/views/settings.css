@@ -16,3 +16,9 @@
 @media (34rem <= width < 76rem) {
   .settings { grid-template-columns: 1fr 1fr; gap: 0.8rem 2rem; align-items: start }
 }
+
+/* In a laptop's side column, the sliders close up to leave the counts in sight. */
+@media (width >= 76rem) and (height < 58rem) {
+  .settings { gap: 0.4rem }
+  .setting:has(> header + input) { gap: 0.15rem }
+}
