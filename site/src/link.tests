@@ -96,10 +96,11 @@ test "after a pause, each kind of change is in the address at once" with test_ta
   tab = open_spring_mission()
   wait(1s)
   before = tab.address()
-  match each("goal", "month", "flight", "budget", "star", "asteroid", "dates") {
+  match each("goal", "month", "flight", "window", "budget", "star", "asteroid", "dates") {
     "goal" => tab.click("Fly past")
     "month" => tab.type("Last launch month", "26")
     "flight" => tab.type("Longest flight", "100")
+    "window" => pages.set_window(tab, 10)
     "budget" => set_budget(tab, "9")
     "star" => tab.click("Star Pella")
     "asteroid" => choose(tab, "Pella")

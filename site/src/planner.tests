@@ -2,10 +2,13 @@
 // shows, and draws what they return, by comparing it with the reference.
 import random { Rng }
 import test_tabs { BrowserTab, becomes_true, css, open_tab, wait }
-import ./mission { Mission }
-import ./pages { bright_cells, counts, finish_search, names, open_spring_mission, set_budget }
+import ./mission { Mission, Pass, Tenths }
+import ./pages {
+  bright_cells, counts, finish_search, names, open_spring_mission, set_budget, set_pass, set_window,
+}
 import ./reference { Row }
 import ./search/speed { Speed }
+import ./wording { day_text }
 
 with test_tabs
 
@@ -41,15 +44,25 @@ fn expect_lists(tab: BrowserTab, rows: [Row], stars: [Int]) {
   expect tab.texts(css(".dropped span")).sorted() == dropped.sorted()
 }
 
+fn limit_of(asked: Mission) -> Speed? { Speed.read("{try asked.fastest_pass}") }
+
 // The chart has a column for each launch, and its top row is the last launch's longest flight.
 fn expect_chart(tab: BrowserTab, id: Int, asked: Mission) {
-  trips = reference.trips(catalog.asteroids[id].orbit, asked.grid(), asked.goal)
-  (first, last) = (trips[0], trips[trips.size - 1])
+  target = catalog.asteroids[id].orbit
+  all = reference.trips(target, asked.grid(), asked.goal)
+  (first, last) = (all[0], all[all.size - 1])
+  trips = reference.trips(target, asked.grid(), asked.goal, pass: limit_of(asked))
   affordable = trips.filter(it => it.cost(asked.goal) <= asked.budget).map(it => {
     ((it.launch - first.launch) / 10, (last.launch + last.days - it.launch - it.days) / 10)
   })
 
   expect bright_cells(tab, ".plot") == affordable.sorted()
+}
+
+fn expect_days(tab: BrowserTab, row: Row, asked: Mission) {
+  expect tab.texts(css(".days button")) == row.days.map(it => {
+    "{day_text(it.launch)} arrives {day_text(it.launch + it.days)} {it.cost(asked.goal)} km/s"
+  })
 }
 
 test "each of the three date sliders starts a new search by itself" {
@@ -74,7 +87,7 @@ test "in mid-search, the waiting dots are just the asteroids that haven't been e
   expect dotted(tab, "waiting") == List.filled_by(464, id => 16 + id)
 }
 
-type Step = aim | spend | launch | fly | star | pause
+type Step = aim | spend | launch | fly | widen | slow | star | pause
 
 // Takes one step at random, and notes what the page should now be asking for.
 fn take_step(tab: BrowserTab, edit rng: Rng, edit asked: Mission, edit stars: List<Int>) {
@@ -97,6 +110,17 @@ fn take_step(tab: BrowserTab, edit rng: Rng, edit asked: Mission, edit stars: Li
     :fly => {
       asked.longest_flight = 60 + 10 * rng.below(30)
       tab.type("Longest flight", "{asked.longest_flight}")
+    }
+    :widen => {
+      asked.window_days = 10 * rng.below(4)
+      set_window(tab, asked.window_days)
+    }
+    // The slider is there only for flying past. One time in four, it goes to "Any".
+    :slow => {
+      place = Tenths.units(if rng.below(4) == 0 { 151 } else { 5 + rng.below(80) })
+      asked = Mission { ..asked, goal: :flyby, fastest_pass: Pass.of(place) }
+      tab.click("Fly past")
+      set_pass(tab, "{place}")
     }
     :star => if names(tab).get(rng.below(8)) is some(name) {
       id = catalog.asteroids.find_where(it => it.name == name) else panic("it's in the catalog")
@@ -123,16 +147,25 @@ test "whatever was set and whenever, the page ends with the reference's answers"
     }
 
     finish_search(tab)
-    rows = reference.listed(asked.grid(), asked.goal, asked.budget)
+    rows = reference.listed(
+      asked.grid(),
+      asked.goal,
+      asked.budget,
+      pass: limit_of(asked),
+      window: asked.window_days,
+    )
     expect_lists(tab, rows, stars)
-    if rows.first() is some(cheapest) { expect_chart(tab, cheapest.id, asked) }
+    if rows.first() is some(cheapest) {
+      expect_chart(tab, cheapest.id, asked)
+      if asked.window_days > 0 { expect_days(tab, cheapest, asked) }
+    }
   }
 }
 
 // All that the page says of the student's mission, stars and trip.
 fn work_shown(tab: BrowserTab) -> List<Text> {
   tab.texts(css(".settings :is(output, [aria-pressed=true]), .finalists :is(li, .dropped span)"))
-    + tab.texts(css("#detail h2, .trip"))
+    + tab.texts(css("#detail h2, .trip, .days"))
 }
 
 // Chooses an asteroid, or picks dates on the chart, if there's any.
