@@ -178,7 +178,13 @@ pub fn best_row(id: Int, grid: Grid, goal: Goal, pass: Speed?, window: Int) -> R
 }
 
 // The shortlist. A tie goes to the shorter flight, and then to the lower id.
-pub fn listed(grid: Grid, goal: Goal, budget: Speed, pass: Speed? = none, window: Int = 0) -> List<Row> {
+pub fn listed(
+  grid: Grid,
+  goal: Goal,
+  budget: Speed,
+  pass: Speed? = none,
+  window: Int = 0,
+) -> List<Row> {
   rows = catalog.asteroids.filter_map(it => best_row(it.id, grid, goal, pass, window))
   rows.filter(it => it.cost <= budget).sorted_by(it => (it.cost.units, it.trip.days, it.id))
 }

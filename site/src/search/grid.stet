@@ -92,6 +92,9 @@ pub type Routes { pub readonly target: Orbit, pub readonly grid: Grid, paths: Li
       any found in @paths { identical(found, transfer.paths_on(@target, dates)) }
     }
   }
+  claim every dates: Dates {
+    if @grid.has(dates) { transfer.paths_on(@target, dates) returns _ }
+  }
 
 pub fn Grid.routes_to(self, target: Orbit) -> Routes {
   claim identical(result.target, target) and result.grid == self
@@ -104,6 +107,8 @@ pub fn Grid.routes_to(self, target: Orbit) -> Routes {
       identical(found, transfer.paths_on(target, all_dates[place]))
     }
 
+    invariant every earlier in all_dates[..done] { transfer.paths_on(target, earlier) returns _ }
+
     paths.push(transfer.between(home.on(dates.launch), away.on(dates.arrival)))
   }
 
@@ -113,6 +118,10 @@ pub fn Grid.routes_to(self, target: Orbit) -> Routes {
 // The goal's trip on each pair of dates, in their order, including any that are too fast.
 pub fn Routes.trips(self, goal: Goal, fastest_pass: Speed?) -> List<Transfer> {
   claim every found in result { @grid.gives(found, @target, goal, fastest_pass) }
+  claim every found in result {
+    transfer.on_dates(@target, found.dates, goal, fastest_pass) returns _
+  }
+
   claim every dates: Dates {
     if @grid.has(dates) { covers(result, @target, dates, goal, fastest_pass) }
   }

@@ -3,8 +3,8 @@
 import ../space/orbit { Orbit }
 import ./grid { Routes, step_days }
 import ./speed { Speed }
-import ./terms { Terms }
-import ./transfer { Dates, Goal, Transfer }
+import ./terms { Terms, easier_terms_keep_a_trip }
+import ./transfer { Goal, Transfer }
 
 pub type LaunchWindow {
   pub readonly opens: Int,
@@ -31,9 +31,31 @@ pub fn DailyTrips.new(routes: Routes, terms: Terms, goal: Goal) -> DailyTrips {
   claim identical(result.target, routes.target) and result.terms == terms and result.goal == goal
 
   first_launch = terms.grid.first_launch()
+  trips = routes.trips(goal, terms.fastest_pass)
+  prove every other: Transfer {
+    if terms.allows(other, routes.target, goal) {
+      any trip in trips { identical(trip, other) }
+    }
+  }
+
   var days = List<Transfer?>.filled(terms.grid.launch_count(), none)
-  for trip in routes.trips(goal, terms.fastest_pass) {
+  for done, trip in trips {
+    invariant days.size == terms.grid.launch_count()
+    invariant every place, kept in days {
+      if kept is some(it) {
+        it.dates.launch == first_launch + place * step_days
+          and terms.allows(it, routes.target, goal)
+      }
+    }
+
+    invariant every seen in trips[..done] {
+      seen.is_too_fast(goal, terms.fastest_pass)
+        or (days[(seen.dates.launch - first_launch) / step_days] is some(it)
+          and not beats(seen, it, goal))
+    }
+
     if trip.is_too_fast(goal, terms.fastest_pass) { continue }
+    prove terms.allows(trip, routes.target, goal)
     column = (trip.dates.launch - first_launch) / step_days
     if days[column] is some(best) and rank(best, goal) <= rank(trip, goal) { continue }
     days[column] = trip
@@ -44,31 +66,70 @@ pub fn DailyTrips.new(routes: Routes, terms: Terms, goal: Goal) -> DailyTrips {
 
 pub fn DailyTrips.least_cost(self) -> Speed? { @days.filter_map(it => it?.cost(@goal)).min() }
 
+fn DailyTrips.on(self, day: Int) -> read Transfer? {
+  proved require day % step_days == 0 and @terms.grid.first_day <= day <= @terms.grid.last_day
+  claim is_best_of_day(result, day, @target, @terms, @goal)
+
+  @days[(day - @terms.grid.first_launch()) / step_days]
+}
+
 // The window whose worst trip is best, and of two that share that trip, the earlier.
 pub fn DailyTrips.best_window(self) -> LaunchWindow? {
   claim is_best_window(result, @target, @terms, @goal)
 
-  count = @terms.window_launches()
-  var windows = List<LaunchWindow>()
-  for first in 0..=@days.size - count {
-    if window_of(@days[first..first + count], @goal) is some(found) { windows.push(found) }
+  first_launch = @terms.grid.first_launch()
+  var best: LaunchWindow? = none
+  for first in 0..=@days.size - @terms.window_launches() {
+    invariant if best is some(it) {
+      is_window(it, @target, @terms, @goal) and it.opens < first_launch + first * step_days
+    }
+
+    invariant every opens: Int {
+      if @terms.has_window(opens) and opens < first_launch + first * step_days {
+        is_no_better(opens, best, @target, @terms, @goal)
+      }
+    }
+
+    found = @window_from(first_launch + first * step_days) else continue
+    if best is some(kept) and rank(kept.worst, @goal) <= rank(found.worst, @goal) { continue }
+    best = found
   }
 
-  windows.min_by(it => (rank(it.worst, @goal), it.opens))
+  best
+}
+
+// It's none unless each of the window's days has a trip.
+fn DailyTrips.window_from(self, opens: Int) -> LaunchWindow? {
+  proved require @terms.has_window(opens)
+  claim if result is some(it) { is_window(it, @target, @terms, @goal) and it.opens == opens }
+  claim is_no_better(opens, result, @target, @terms, @goal)
+
+  var trips = List<Transfer>()
+  for step in 0..@terms.window_launches() {
+    invariant trips.size == step and every place, it in trips {
+      is_best_of_day(it, opens + place * step_days, @target, @terms, @goal)
+    }
+
+    day = opens + step * step_days
+    trip = @on(day) else {
+      prove @terms.window_has(opens, day) and all_lose(day, opens, none, @target, @terms, @goal)
+      return none
+    }
+
+    trips.push(trip)
+  }
+
+  worst = trips.max_by(it => rank(it, @goal)) else panic("a window has a day")
+  prove @terms.window_has(opens, worst.dates.launch)
+  prove is_best_of_day(worst, worst.dates.launch, @target, @terms, @goal)
+  window = LaunchWindow { opens, closes: opens + @terms.window_days, trips, worst }
+  prove all_lose(worst.dates.launch, opens, window, @target, @terms, @goal)
+  window
 }
 
 // A better trip has a lower rank.
 fn rank(trip: Transfer, goal: Goal) -> (Int, Int, Int) {
   (trip.cost(goal).units, trip.dates.flight_days(), trip.dates.launch)
-}
-
-// It's none unless every one of the days has a trip.
-fn window_of(days: [Transfer?], goal: Goal) -> LaunchWindow? {
-  var trips = List<Transfer>()
-  for day in days { trips.push(try day) }
-  worst = try trips.max_by(it => rank(it, goal))
-  (opens, closes) = (trips[0].dates.launch, trips[trips.size - 1].dates.launch)
-  LaunchWindow { opens, closes, trips, worst }
 }
 
 // The cheaper trip wins, and of two that cost the same, the shorter flight.
@@ -108,19 +169,38 @@ pub spec fn is_window(window: LaunchWindow, target: Orbit, terms: Terms, goal: G
     and any trip in window.trips { identical(trip, window.worst) }
 }
 
-// Every window of the launch period has a day that keeps it from being better. With no best window,
-// that's a day with no trip.
+// It's none only if every window of the launch period has a day with no trip.
 pub spec fn is_best_window(best: LaunchWindow?, target: Orbit, terms: Terms, goal: Goal) -> Bool {
   is_real = if best is some(it) { is_window(it, target, terms, goal) }
   is_real and every opens: Int {
-    if terms.has_window(opens) {
-      any day: Int {
-        terms.window_has(opens, day) and every trip: Transfer {
-          if trip.dates.launch == day and terms.allows(trip, target, goal) {
-            best is some(it) and loses(trip, opens, it, goal)
-          }
-        }
-      }
+    if terms.has_window(opens) { is_no_better(opens, best, target, terms, goal) }
+  }
+}
+
+// The window that opens on this day has a day on which every trip loses to the best window.
+pub spec fn is_no_better(
+  opens: Int,
+  best: LaunchWindow?,
+  target: Orbit,
+  terms: Terms,
+  goal: Goal,
+) -> Bool {
+  any day: Int {
+    terms.window_has(opens, day) and all_lose(day, opens, best, target, terms, goal)
+  }
+}
+
+spec fn all_lose(
+  day: Int,
+  opens: Int,
+  best: LaunchWindow?,
+  target: Orbit,
+  terms: Terms,
+  goal: Goal,
+) -> Bool {
+  every trip: Transfer {
+    if trip.dates.launch == day and terms.allows(trip, target, goal) {
+      best is some(it) and loses(trip, opens, it, goal)
     }
   }
 }
@@ -132,5 +212,55 @@ spec fn loses(trip: Transfer, opens: Int, best: LaunchWindow, goal: Goal) -> Boo
     is_worse(trip, best.worst, goal)
   } else {
     not is_worse(best.worst, trip, goal)
+  }
+}
+
+// Each launch day of a window has its trip, which costs no more than the worst.
+pub proof fn a_day_has_its_trip(
+  window: LaunchWindow,
+  day: Int,
+  target: Orbit,
+  terms: Terms,
+  goal: Goal,
+) {
+  require is_window(window, target, terms, goal) and terms.window_has(window.opens, day)
+  claim any trip in window.trips {
+    trip.dates.launch == day
+      and terms.allows(trip, target, goal)
+      and trip.cost(goal) <= window.worst.cost(goal)
+  }
+
+  prove is_best_of_day(window.trips[(day - window.opens) / step_days], day, target, terms, goal)
+}
+
+// Easier terms have a window that opens on the same day, and a trip that's no dearer on each of its
+// days. So their best window is no dearer.
+pub proof fn easier_terms_cost_no_more(
+  window: LaunchWindow,
+  best: LaunchWindow?,
+  target: Orbit,
+  narrow: Terms,
+  wide: Terms,
+  goal: Goal,
+) {
+  require is_window(window, target, narrow, goal) and is_best_window(best, target, wide, goal)
+  require wide.takes_in(narrow)
+  claim best is some(it) and it.worst.cost(goal) <= window.worst.cost(goal)
+
+  prove wide.has_window(window.opens)
+  prove every day: Int {
+    if wide.window_has(window.opens, day)
+        and all_lose(day, window.opens, best, target, wide, goal) {
+      best is some(it) and it.worst.cost(goal) <= window.worst.cost(goal)
+    }
+  } by {
+    a_day_has_its_trip(window, day, target, narrow, goal)
+    prove every trip in window.trips {
+      if trip.dates.launch == day and narrow.allows(trip, target, goal) {
+        best is some(it) and it.worst.cost(goal) <= trip.cost(goal)
+      }
+    } by {
+      easier_terms_keep_a_trip(trip, target, narrow, wide, goal)
+    }
   }
 }

@@ -2,7 +2,9 @@
 // here.
 import ./catalog { Asteroid }
 import ./finding { Finding }
-import ./launch_window { LaunchWindow, beats, is_best_window }
+import ./launch_window {
+  LaunchWindow, a_day_has_its_trip, beats, easier_terms_cost_no_more, is_best_window, is_window,
+}
 import ./speed { Speed }
 import ./survey { Survey }
 import ./terms { Terms }
@@ -143,6 +145,24 @@ pub proof fn a_listed_window_is_the_best(survey: Survey, goal: Goal, budget: Spe
   claim every listed in shortlist(survey, goal, budget) {
     is_best_window(listed.window, listed.asteroid.orbit, survey.terms, goal)
   }
+
+  prove every listed in shortlist(survey, goal, budget) {
+    every finding in survey.findings {
+      if identical(finding.asteroid, listed.asteroid)
+          and identical(finding.best(goal), some(listed.window)) {
+        is_best_window(listed.window, listed.asteroid.orbit, survey.terms, goal)
+      }
+    }
+  } by {
+    prove identical(finding.terms, survey.terms)
+    prove identical(finding.asteroid.orbit, listed.asteroid.orbit)
+    prove is_best_window(finding.best(goal), finding.asteroid.orbit, survey.terms, goal)
+    prove is_best_window(finding.best(goal), listed.asteroid.orbit, survey.terms, goal)
+    prove finding.best(goal) is some(it)
+      and is_window(it, listed.asteroid.orbit, survey.terms, goal)
+    prove finding.best(goal) is some(it) and identical(it, listed.window)
+    prove is_window(listed.window, listed.asteroid.orbit, survey.terms, goal)
+  }
 }
 
 // More budget only adds to the end of the shortlist, so it can't push a finalist out either.
@@ -198,6 +218,27 @@ pub proof fn easier_terms_remove_nothing(narrow: Survey, wide: Survey, goal: Goa
       }
     }
   }
+
+  proof a_listed_window_is_the_best(narrow, goal, budget)
+  prove every listed in shortlist(narrow, goal, budget) {
+    every finding in wide.findings {
+      if identical(finding.asteroid, listed.asteroid) { is_in_reach(finding, goal, listed.cost) }
+    }
+  } by {
+    prove is_best_window(listed.window, listed.asteroid.orbit, narrow.terms, goal)
+    prove identical(finding.asteroid.orbit, listed.asteroid.orbit)
+    prove is_best_window(listed.window, finding.asteroid.orbit, narrow.terms, goal)
+    prove is_best_window(finding.best(goal), finding.asteroid.orbit, finding.terms, goal)
+    prove finding.terms.takes_in(narrow.terms)
+    easier_terms_cost_no_more(
+      listed.window,
+      finding.best(goal),
+      finding.asteroid.orbit,
+      narrow.terms,
+      finding.terms,
+      goal,
+    )
+  }
 }
 
 // A launch that slips to any other day of a listed window never leaves the student without a trip.
@@ -213,6 +254,19 @@ pub proof fn every_day_of_a_window_has_a_trip(survey: Survey, goal: Goal, budget
             and listed.cost <= budget
         }
       }
+  }
+
+  proof a_listed_window_is_the_best(survey, goal, budget)
+  prove every listed in shortlist(survey, goal, budget) {
+    if terms.window_has(listed.window.opens, day) {
+      any trip in listed.window.trips {
+        trip.dates.launch == day
+          and terms.allows(trip, listed.asteroid.orbit, goal)
+          and trip.cost(goal) <= listed.cost
+      }
+    }
+  } by {
+    a_day_has_its_trip(listed.window, day, listed.asteroid.orbit, terms, goal)
   }
 }
 

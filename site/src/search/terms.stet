@@ -24,6 +24,7 @@ pub spec fn Terms.window_has(self, opens: Int, day: Int) -> Bool {
 
 // It's the goal's trip to the target on one pair of the grid's dates, and it isn't too fast.
 pub spec fn Terms.allows(self, trip: Transfer, target: Orbit, goal: Goal) -> Bool {
+  opaque
   @grid.gives(trip, target, goal, @fastest_pass) and not trip.is_too_fast(goal, @fastest_pass)
 }
 
@@ -35,4 +36,25 @@ pub spec fn Terms.takes_in(self, other: Terms) -> Bool {
   }
 
   @grid.takes_in(other.grid) and allows_the_pass and @window_days <= other.window_days
+}
+
+// On the same dates, easier terms have a trip that's no dearer, though it may take another path.
+pub proof fn easier_terms_keep_a_trip(
+  trip: Transfer,
+  target: Orbit,
+  narrow: Terms,
+  wide: Terms,
+  goal: Goal,
+) {
+  require narrow.allows(trip, target, goal) and wide.takes_in(narrow)
+  claim any other: Transfer {
+    wide.allows(other, target, goal)
+      and other.dates == trip.dates
+      and other.cost(goal) <= trip.cost(goal)
+  }
+
+  prove transfer.on_dates(target, trip.dates, goal, wide.fastest_pass) is some(other)
+    and wide.allows(other, target, goal)
+    and other.dates == trip.dates
+    and other.cost(goal) <= trip.cost(goal)
 }

@@ -73,6 +73,11 @@ pub fn Transfer.cost(self, goal: Goal) -> Speed {
 
 // A path that's too fast doesn't count. Stopping ignores the limit.
 pub fn Transfer.is_too_fast(self, goal: Goal, fastest_pass: Speed?) -> Bool {
+  claim if goal == :stop or fastest_pass is none { not result }
+  claim if (goal, fastest_pass) is (:flyby, some(limit)) {
+    result != (@passing_speed.units <= limit.units)
+  }
+
   goal == :flyby and fastest_pass is some(limit) and @passing_speed > limit
 }
 

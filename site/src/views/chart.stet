@@ -16,7 +16,8 @@ live axes = Axes { grid: settings.grid, upward: @upward }
 
 // It starts at the cheapest cell of any chart, so a window changes no cell's color.
 live scale = Scale {
-  cheapest: planner.survey.findings.filter_map(it => it.least_cost(settings.goal)).min() else settings.budget,
+  cheapest: planner.survey.findings.filter_map(it => it.least_cost(settings.goal)).min()
+    else settings.budget,
   budget: settings.budget,
 }
 

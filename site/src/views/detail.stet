@@ -65,7 +65,11 @@ pub view Detail(candidate: Candidate) {
     on.pick={pick(value)}
   />
   if settings.has_window {
-    <WindowDays window={candidate.window} picked={planner.picked else @planned} on.pick={pick(value)}/>
+    <WindowDays
+      window={candidate.window}
+      picked={planner.picked else @planned}
+      on.pick={pick(value)}
+    />
   }
 }
 

@@ -2,7 +2,9 @@
 import router
 import widgets/range_slider { Range }
 import ../link
-import ../mission { Budget, FlightDays, Mission, Pass, Tenths, WindowDays, fuel_percent, month_start }
+import ../mission {
+  Budget, FlightDays, Mission, Pass, Tenths, WindowDays, fuel_percent, month_start,
+}
 import ../search/grid { step_days }
 import ../search/speed { parking_height_km }
 import ../search/transfer { Goal }
