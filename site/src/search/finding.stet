@@ -23,10 +23,15 @@ pub fn examine(asteroid: Asteroid, terms: Terms) -> Finding {
   routes = terms.grid.routes_to(asteroid.orbit)
   flyby = outcome(DailyTrips(routes, terms, :flyby))
   stop = outcome(DailyTrips(routes, terms, :stop))
+  prove identical(routes.target, asteroid.orbit)
+  prove is_best_window(flyby.window, routes.target, terms, :flyby)
+  prove is_best_window(stop.window, routes.target, terms, :stop)
   Finding { asteroid, terms, flyby, stop }
 }
 
 fn outcome(daily: DailyTrips) -> Outcome {
+  claim is_best_window(result.window, daily.target, daily.terms, daily.goal)
+
   Outcome { window: daily.best_window(), least_cost: daily.least_cost() }
 }
 

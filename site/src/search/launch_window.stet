@@ -28,7 +28,9 @@ pub type DailyTrips {
 
 pub fn DailyTrips.new(routes: Routes, terms: Terms, goal: Goal) -> DailyTrips {
   proved require routes.grid == terms.grid
-  claim identical(result.target, routes.target) and result.terms == terms and result.goal == goal
+  claim identical(result.target, routes.target)
+    and identical(result.terms, terms)
+    and result.goal == goal
 
   first_launch = terms.grid.first_launch()
   trips = routes.trips(goal, terms.fastest_pass)

@@ -160,7 +160,6 @@ pub proof fn a_listed_window_is_the_best(survey: Survey, goal: Goal, budget: Spe
     prove is_best_window(finding.best(goal), listed.asteroid.orbit, survey.terms, goal)
     prove finding.best(goal) is some(it)
       and is_window(it, listed.asteroid.orbit, survey.terms, goal)
-    prove finding.best(goal) is some(it) and identical(it, listed.window)
     prove is_window(listed.window, listed.asteroid.orbit, survey.terms, goal)
   }
 }
@@ -228,8 +227,6 @@ pub proof fn easier_terms_remove_nothing(narrow: Survey, wide: Survey, goal: Goa
     prove is_best_window(listed.window, listed.asteroid.orbit, narrow.terms, goal)
     prove identical(finding.asteroid.orbit, listed.asteroid.orbit)
     prove is_best_window(listed.window, finding.asteroid.orbit, narrow.terms, goal)
-    prove is_best_window(finding.best(goal), finding.asteroid.orbit, finding.terms, goal)
-    prove finding.terms.takes_in(narrow.terms)
     easier_terms_cost_no_more(
       listed.window,
       finding.best(goal),
