@@ -57,6 +57,12 @@ for (const has_worker of [true, false]) {
   for (const [path, count] of requests) assert.ok(count <= 2, `${path} was asked for ${count} times`)
 }
 
+console.log("With a window and a fastest pass")
+const slow = await visit("goal=flyby&days=460&window=60&pass=2.0", watch, { given: 450 })
+assert.ok(slow.replies > 0)
+assert.deepEqual(slow.frames.at(-1), [11, 469, 0])
+assert.deepEqual(slow.rows.slice(0, 3), ["Fenis 3.43", "Novide 3.46", "Aldo 3.50"])
+
 console.log("The largest mission")
 const query = "from=2028-01&to=2037-12&days=710&budget=4.5&stars=Novide"
 const { frames, rows } = await visit(query, watch, { given: 720 })

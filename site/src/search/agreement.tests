@@ -110,3 +110,22 @@ test "on any mission, gravity takes a listed trip to where the reference has its
   end = newton.fly(best.start, best.dates.flight_days(), steps_a_day: 32)
   expect (end.position - reference.locate(asteroid.orbit, best.dates.arrival).0).length() < 100.0
 }
+
+test "on any mission, gravity takes each day's trip of a window to the asteroid, slowly enough" (
+  asked: Mission,
+  n: u16,
+) {
+  set_time_limit(2m)
+  (asteroid, terms) = (catalog.asteroids[Int(n) % 480], asked.terms())
+  found = finding.examine(asteroid, terms)
+  window = found.best(asked.goal) else return
+  if window.worst.cost(asked.goal) > most_budget { return }
+  for trip in window.trips {
+    end = newton.fly(trip.start, trip.dates.flight_days(), steps_a_day: 32)
+    (position, velocity) = reference.locate(asteroid.orbit, trip.dates.arrival)
+    expect (end.position - position).length() < 100.0
+    if (asked.goal, asked.fastest_pass) is (:flyby, some(limit)) {
+      expect (end.velocity - velocity).length() < F64(limit.units) / 10.0 + 1e-4
+    }
+  }
+}
