@@ -12,7 +12,7 @@ written in Stet, whose pages are experimental, and has been tried only in Chromi
 
 - **The shortlist** fills in as the search goes. A new budget or goal applies at once. New dates,
   a new window or a new fastest pass start a new search, and nothing from the old one is shown
-  meanwhile. Here the first mission took under two seconds, and the largest took 27.
+  meanwhile. Here the first mission took under two seconds, and the largest took about 30.
 - **Fastest pass** runs from 0.5 to 15.0 km/s, and then "Any", which is usual. It's shown for flying
   past, where the cards and the table give the passing speed. Stopping ignores it, but remembers it.
   Dates on which every path is too fast are hatched on the charts, whatever they cost. Picking them
@@ -31,6 +31,8 @@ written in Stet, whose pages are experimental, and has been tried only in Chromi
   along to stay within the launch period. It labels both axes, and names the first and last launch
   month that it shows. The large chart shows the whole period, and its choice of "Days in flight"
   for the side applies to the cards too.
+- **The table** gives a window's days without their year, which the launch beside them has. With a
+  window, a narrow table drops what an asteroid is made of, and its size, sooner.
 - **Choose any listed asteroid** to watch its flight. The map frames the craft's path, so an
   asteroid that starts far away comes into view on the way. Point at its chart, or use the arrow
   keys, to try other dates. An arrow with Alt, Ctrl or Meta held is left to the browser. Picking
@@ -75,43 +77,49 @@ the window, and the rest are this page's choices.
 The claims are about the functions that the page gets its lists, counts and charts from, and about
 calls that return. That the page passes them its settings, and draws their answers, is only tested.
 
-- **Every listed asteroid has a transfer that meets it, within the tolerance and the budget.** The
-  transfer leaves Earth in the launch period, takes no longer than allowed, and ends within 100 km
-  of that asteroid, however many laps it takes. Its cost and its laps come from that same flight,
-  which is the very one that looking up its dates gives for the figures and the map. The distance is
-  checked on every call, by flying the solver's proposal forward, and what's proved is that no
-  transfer can skip the check. That the forward flight, the orbits, and the formulas for laps and
-  for leaving Earth are right is only tested.
-- **No affordable path that the solver finds is overlooked.** An examined asteroid is left off only
-  if every path that the solver proposes, on every pair of the grid's dates, is over the budget or
-  is refused by the check. That the solver proposes every orbit there is, with any number of laps,
-  and that the check refuses none of them, is only tested.
-- **On one pair of dates, the cheapest path for the goal is the trip.** Of two that cost the same,
-  the slower arrival wins, and then fewer laps.
-- **Across dates, the cheaper trip wins, and of two that cost the same, the shorter flight.** That
-  picks each asteroid's trip from the grid, and orders the shortlist, which has no asteroid twice
-  and puts any that still tie in the catalog's order. That the earlier launch wins a tie is only
-  tested.
+- **On every launch day of a listed asteroid's window, a transfer meets it within the tolerance, the
+  budget and, when flying past, the fastest pass.** The window is as long as was asked for. Each
+  transfer leaves Earth in the launch period, takes no longer than allowed, costs no more than the
+  asteroid is listed for, and ends within 100 km of it, however many laps it takes. Its cost and its
+  laps come from that same flight, which is the very one that looking up its dates gives for the
+  figures and the map. The distance is checked on every call, by flying the solver's proposal
+  forward, and what's proved is that no transfer can skip the check. That the forward flight, the
+  orbits, and the formulas for laps and for leaving Earth are right is only tested.
+- **No affordable window that the solver finds is overlooked.** An examined asteroid is left off
+  only if every window of the launch period has a day on which every path that the solver proposes,
+  for every length of flight, is over the budget, is too fast or is refused by the check. That the
+  solver proposes every orbit there is, with any number of laps, and that the check refuses none of
+  them, is only tested.
+- **On one pair of dates, the cheapest path that counts is the trip.** Of two that cost the same,
+  the slower arrival wins, and then fewer laps. A path fails to count only when flying past faster
+  than the limit. If none counts, looking up the dates gives the cheapest of them all.
+- **Each day of a window has that day's cheapest trip,** and of two that cost the same, the shorter.
+  The asteroid's trip is the worst of those: the dearest, then the longest, then the latest to
+  launch. No other window has a better worst trip, and no earlier one has as good a one.
+- **The shortlist is in order of cost, and then of the shorter flight.** It has no asteroid twice,
+  and puts any that still tie in the catalog's order.
 - **The finalists are just the shortlist's first three and its starred asteroids,** each once, with
   the trips that the shortlist gives them.
 - **Raising the budget never removes an asteroid,** from the shortlist or from the finalists. It
-  only adds to the shortlist's end.
-- **A longer launch period or a longer flight removes nothing from the shortlist.** An asteroid that
-  was listed is back as soon as it has been examined again, and costs no more. That the search gets
-  to every asteroid is only tested.
+  only adds to the shortlist's end, and changes no cost.
+- **A faster pass, a shorter window, a longer launch period or a longer flight removes nothing from
+  the shortlist.** An asteroid that was listed is back as soon as it has been examined again, and
+  costs no more. That the search gets to every asteroid is only tested.
 - **Asteroids that are waiting are counted apart from those where nothing was found.** Each asteroid
   in the search has exactly one of the three standings, and is waiting just if it hasn't been
   examined. Each count is the length of the list that its dots are drawn from, and those within
   reach are the shortlist's. "Starred, but not within reach" has just the starred ones for which
-  nothing was found. A finding that was made for other dates, or made twice, is never counted.
+  nothing was found. A finding that was made for other dates, another window or another fastest
+  pass, or made twice, is never counted.
 - **A chart's cell is drawn in the band of the trip on that cell's dates,** and in no other. Every
   trip on the grid has its cell, no cell is drawn for other dates, and the band is one of the bright
-  eight if and only if the trip is within the budget. A dearer trip is never in a brighter band.
-  This stops at the text of the SVG paths, so where those land on the screen, and the axes' labels,
-  are only tested. Neither picking a cell nor editing the address leads to dates that the mission
-  doesn't allow.
+  eight if and only if the trip is within the budget and isn't too fast. Dates that are too fast
+  have a band of their own, and among the rest, a dearer trip is never in a brighter band. This
+  stops at the text of the SVG paths, so where those land on the screen, the axes' labels, the
+  window's bracket and the cost at which the colors start are only tested. Neither picking a cell
+  nor editing the address leads to dates that the mission doesn't allow.
 - **A card has 37 of the period's launch days, or all if there are fewer,** with every length of
-  flight. They include each one that's within 18 steps of its cheapest. The months that it names are
+  flight. They include each one that's within 18 steps of its trip's. The months that it names are
   only tested.
 
 ### Only tested
@@ -119,26 +127,29 @@ calls that return. That the page passes them its settings, and draws their answe
 - The physics, against step-by-step integration of Newton's law, Hohmann's transfer and
   Perseverance's launch to Mars. For launches in 2029, with 450 days and with 720, both of every
   asteroid's best transfers are integrated, and arrive within the tolerance. So do those of
-  generated missions.
+  generated missions, on every day of their windows.
 - That no path is lost. On all 12 million pairs of dates that the page can ask for (480 asteroids,
   365 launch days and 70 lengths of flight), there's one path of less than a lap, and two for each
   number of laps up to the most that's found. That no greater number would fit is compared with the
   reference on 168,000 of those pairs, spread over every asteroid, and on generated missions.
-- The costs, against a slow reference with its own ephemeris, solver and grid. The tests' expected
-  costs are its answers, and the top of site/src/reference.tests shows how to print them. It follows
-  this README, so it can't show that the choices above are good ones.
-- Turning months into the grid's days, for every launch period.
+- The costs and the windows, against a slow reference with its own ephemeris, solver and grid. The
+  tests' expected costs are its answers or the owner's, and the top of site/src/reference.tests
+  shows how to print them. It follows this README, so it can't show that the choices above are good.
+- Turning months into the grid's days, for every launch period, and the slider's tenths of a km/s
+  into the search's limit.
 - All that the page draws and does. Page tests read back the counts, the dots, the table, the
   charts, the map and the download, and one compares the page with the reference after random steps.
-  After each event in those tests, a `tested claim` checks that the search is for the present dates.
+  After each event in those tests, a `tested claim` checks that the search is for the present dates,
+  window and fastest pass.
 - That the address keeps the work, through a reload and in another browser, after random steps. A
   change is saved at once, or within a quarter of a second if it closely follows another.
 - The built page's search in Chromium, with its worker, and by itself when the worker won't load.
   Each search waits once for the worker, for as long as the browser takes to give up on it.
 - That a course is drawn with all of its laps and no visible corner, for generated trips.
 - In Chromium: the largest mission's counts, that no control takes the browser's arrow shortcuts,
-  and that the map keeps clear of its controls, the search box has room and the count of cards that
-  don't fit is right, in windows of several sizes.
+  and that the map keeps clear of its controls, the search box has room, the table and a window's
+  days fit, the large chart's rings go around a small patch and the count of cards that don't fit is
+  right, on screens of several sizes.
 - That each of a chart's bands is darker than the last, with a clear step at the budget. That reads
   the style sheet and not the screen, and nothing checks the page's other colors.
 
@@ -147,7 +158,7 @@ calls that return. That the page passes them its settings, and draws their answe
 | In site/src | |
 |-|-|
 | space/ | Orbits, the Lambert solver, and the forward flight that checks it |
-| search/ | Transfers, the grid, the survey, the shortlist and the standings, with the main claims |
+| search/ | Transfers, the grid, launch windows, the survey, the shortlist and the standings, with the main claims |
 | pictures/ | The geometry of the chart and the map |
 | mission.stet, link.stet, report.stet | What's asked for, and its address and CSV |
 | planner.stet | The page's state, and the search task |
@@ -159,4 +170,5 @@ The scripts in test/ try the built page, and proofs/found/ keeps the proofs that
 It uses Stet's look, data table, range slider, dialog, toasts, tooltips and icons. It leaves out
 extra/zoomable, since the map frames each trip itself and pointing at the chart picks dates;
 extra/panes, since the columns rearrange by the window's width; and tabs, since the two switches
-change a setting and not a panel.
+change a setting and not a panel. A window's days are a list of buttons and not a data table, since
+they're there to be chosen, and have only one order.
