@@ -25,8 +25,9 @@ written in Stet, whose pages are experimental, and has been tried only in Chromi
 - **The finalists** are the three cheapest, and any that you star. Each has a chart of cost by
   departure and arrival, which is bright where a trip fits the budget. A starred asteroid that has
   been examined and isn't within reach is named below them, even if there are no finalists. There's
-  no limit on stars, though on the largest mission 140 of them hold up a change of goal for a second.
-  Cards that don't fit are counted above their row, as in "2 more", which brings in the next.
+  no limit on stars, though on the largest mission 140 of them hold up a change of goal for about
+  two seconds. Cards that don't fit are counted above their row, as in "2 more", which brings in the
+  next.
 - **A finalist's card** shows at most 37 launch days: that of its trip and 18 on each side, slid
   along to stay within the launch period. It labels both axes, and names the first and last launch
   month that it shows. The large chart shows the whole period, and its choice of "Days in flight"
