@@ -10,6 +10,10 @@ written in Stet, whose pages are experimental, and has been tried only in Chromi
     stet test --scripts    # runs the tests, some of them in Chromium
     stet release           # writes the site to site/dist
 
+**A question for the owner:** should a picked trip that's over the budget, or too fast, go into the
+shortlist? For now it doesn't, since the brief promises that what's listed is within the budget, and
+a pass that's too fast doesn't count.
+
 - **The shortlist** fills in as the search goes. A new budget or goal applies at once. New dates,
   a new window or a new fastest pass start a new search, and nothing from the old one is shown
   meanwhile. Here the first mission took under two seconds, and the largest took about 30.
@@ -28,10 +32,10 @@ written in Stet, whose pages are experimental, and has been tried only in Chromi
   no limit on stars, though on the largest mission 140 of them hold up a change of goal for about
   two seconds. Cards that don't fit are counted above their row, as in "2 more", which brings in the
   next.
-- **A finalist's card** shows at most 37 launch days: that of its trip and 18 on each side, slid
-  along to stay within the launch period. It labels both axes, and names the first and last launch
-  month that it shows. The large chart shows the whole period, and its choice of "Days in flight"
-  for the side applies to the cards too.
+- **A finalist's card** shows at most 37 launch days: that of the trip that it gives and 18 on each
+  side, slid along to stay within the launch period. It labels both axes, and names the first and
+  last launch month that it shows. The large chart shows the whole period, and its choice of "Days
+  in flight" for the side applies to the cards too.
 - **The table** gives a window's days without their year, which the launch beside them has. With a
   window, a narrow table drops what an asteroid is made of, and its size, sooner.
 - **Choose any listed asteroid** to watch its flight. The map frames the craft's path, so an
@@ -39,11 +43,23 @@ written in Stet, whose pages are experimental, and has been tried only in Chromi
   keys, to try other dates. An arrow with Alt, Ctrl or Meta held is left to the browser. Picking
   dates chooses that asteroid. They belong to that chart, so another asteroid, goal, launch period
   or longest flight starts at its own trip. They outlast a new budget, window or fastest pass.
-- **The address** keeps the mission, the stars, the chosen asteroid and the dates picked for it, so
-  a link shares them. It has `window=20` and `pass=3.0` only when they aren't usual, and a value
-  that the control doesn't offer gets the usual one. It leaves out dates picked on other charts, the
-  chart's choice of axis, and the table's order and filters. The shortlist also downloads as CSV,
-  whose last columns are a trip's full laps, and the days on which its window opens and closes.
+- **A picked trip stands in for the cheapest** in its asteroid's row, on its card and in the
+  download, and several asteroids can have one. The row and the card are marked "Your dates", the
+  card's chart rings that trip, and the table sorts by the figures that it shows. Pointing changes
+  none of this. "Back to the cheapest", or picking the cheapest trip's own dates, forgets the pick.
+  Which asteroids are listed, the finalists and their order, the download's order, the counts and
+  the budget's bars all still go by the cheapest trips.
+- **A picked trip doesn't stand in** while it's over the budget or too fast, and the page says so
+  below its figures. Nor does it with a launch window above 0. It's remembered, and stands in as
+  soon as the settings allow.
+- **The address** keeps the mission, the stars, the chosen asteroid and all of the dates picked for
+  that mission, so a link shares them. The chosen asteroid's are `launch` and `arrival`, and the
+  others' are in `picks`. It has `window=20` and `pass=3.0` only when they aren't usual, and a value
+  that the control doesn't offer gets the usual one. It leaves out dates picked for another goal,
+  launch period or longest flight, the chart's choice of axis, and the table's order and filters.
+- **The download** is the shortlist as CSV. Its last columns are a trip's full laps, the days on
+  which its window opens and closes, and "Picked", which says yes or no. A picked trip's window is
+  its launch day.
 
 ## What it calculates
 
