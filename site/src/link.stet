@@ -12,8 +12,8 @@ pub data Work {
   mission: Mission = Mission {},
   starred: List<Int> = [],
   chosen: Int? = none,
-  // The dates that were picked on the chosen asteroid's chart.
-  picked: Dates? = none,
+  // The dates that were picked on this mission's charts, by the asteroid's id.
+  picks: Map<Int, Dates> = Map(),
 }
 
 pub fn Work.address(self) -> Href {
@@ -25,13 +25,16 @@ pub fn Work.address(self) -> Href {
   var address: Href = "?goal={goal.name}&from={from}&to={to}&days={longest_flight}&budget={budget}&stars={stars}&show={show}"
   if window_days > 0 { address = "{address}&window={window_days}" }
   if fastest_pass is some(limit) { address = "{address}&pass={limit}" }
-  dates = @picked else return address
+  others = @picks.filter((id, _) => id != @chosen).map(pick_code).join(".")
+  if not others.is_empty() { address = "{address}&picks={others}" }
+  chosen = @chosen else return address
+  dates = @picks.get(chosen) else return address
   "{address}&launch={day_code(dates.launch)}&arrival={day_code(dates.arrival)}"
 }
 
 // Anyone can edit an address, so a part that's missing or makes no sense gets its usual value.
 pub fn read_work(query: fn(Str) -> Text?) -> Work {
-  claim if result.picked is some(dates) { result.mission.grid().has(dates) }
+  claim every _, dates in result.picks { result.mission.grid().has(dates) }
 
   usual = Mission {}
   first_month = read_month(query("from") else "") else usual.first_month
@@ -50,9 +53,16 @@ pub fn read_work(query: fn(Str) -> Text?) -> Work {
     if id_of(name) is some(id) and not starred.has(id) { starred.push(id) }
   }
 
-  chosen = id_of(query("show") else "") else return Work { mission, starred }
-  picked = read_dates(query("launch") else "", query("arrival") else "", mission.grid())
-  Work { mission, starred, chosen, picked }
+  grid = mission.grid()
+  var picks = Map<Int, Dates>()
+  for code in (query("picks") else "").split('.') {
+    if read_pick(code, grid) is some((id, dates)) { picks[id] = dates }
+  }
+
+  chosen = id_of(query("show") else "")
+  picked = read_dates(query("launch") else "", query("arrival") else "", grid)
+  if (chosen, picked) is (some(id), some(dates)) { picks[id] = dates }
+  Work { mission, starred, chosen, picks }
 }
 
 // As in 2029-01.
@@ -76,6 +86,16 @@ fn read_dates(launch: Str, arrival: Str, grid: Grid) -> Dates? {
   }
 
   if grid.has(dates) { dates } else { none }
+}
+
+// As in Aldo_2029-02-20_2029-05-21.
+fn pick_code(id: Int, dates: Dates) -> Text {
+  "{name_of(id)}_{day_code(dates.launch)}_{day_code(dates.arrival)}"
+}
+
+fn read_pick(code: Str, grid: Grid) -> (Int, Dates)? {
+  [name, launch, arrival] = code.split('_').list() else return none
+  (try id_of(name), try read_dates(launch, arrival, grid))
 }
 
 // The slider has only the grid's own lengths, and rounding down to one of those loses no trip.

@@ -11,12 +11,19 @@ test "every mission is read back from its address" (
   asked: Mission,
   star: u8,
   chosen: u8?,
-  cell: u16?,
+  cells: List<(u8, u16)>,
+  own_cell: u16?,
 ) {
   mission = Mission { ..asked, longest_flight: asked.longest_flight / 10 * 10 }
   all_dates = mission.grid().all_dates()
-  picked = if chosen is none { none } else { cell.map(it => all_dates[Int(it) % all_dates.size]) }
-  work = Work { mission, starred: [479, Int(star)], chosen: chosen.map(it => Int(it)), picked }
+  all_cells = if (chosen, own_cell) is (some(id), some(cell)) {
+    cells + [(id, cell)]
+  } else {
+    cells
+  }
+
+  picks = Map.of(all_cells, ((id, cell)) => (Int(id), all_dates[Int(cell) % all_dates.size]))
+  work = Work { mission, starred: [479, Int(star)], chosen: chosen.map(it => Int(it)), picks }
   expect work_in("{work.address()}"[1..]) == work
 }
 
@@ -39,8 +46,8 @@ test "a part that makes no sense gets its usual value" {
 }
 
 test "a link's dates are dropped unless they're on its grid, and it names their asteroid" {
-  expect work_in("show=Pella&launch=2029-07-10&arrival=2030-01-06").picked
-    == Dates { launch: 21_740, arrival: 21_920 }
+  expect work_in("show=Pella&launch=2029-07-10&arrival=2030-01-06").picks.into_list()
+    == [(148, Dates { launch: 21_740, arrival: 21_920 })]
   expect work_in(
     each(
       "launch=2029-07-10&arrival=2030-01-06",
@@ -49,8 +56,23 @@ test "a link's dates are dropped unless they're on its grid, and it names their 
       "show=Pella&launch=2029-07-10&arrival=2030-01-06&days=170",
       "show=Pella&launch=2029-07-10&arrival=2030-01-06&from=2029-08",
       "show=Pella&launch=9999-12-31&arrival=0001-01-01",
+      "picks=Pella",
+      "picks=Pella_2029-07-10",
+      "picks=Pella_2029-07-10_2030-01-06_2030-01-16",
+      "picks=Ceres_2029-07-10_2030-01-06",
+      "picks=Pella_2029-07-11_2030-01-06",
+      "picks=Pella_2029-07-10_2030-01-06&days=170",
+      "picks=.__._",
     )
-  ).picked is none
+  ).picks.is_empty()
+}
+
+test "a bad pick spoils no other, and the chosen asteroid's own dates come before those in the list" {
+  list = "picks=Pella_2029-07-20_2030-01-06.Aldo_soon.Sabano_2029-01-01_2029-01-31"
+  expect work_in("{list}&show=Pella&launch=2029-07-10&arrival=2030-01-06").picks.into_list() == [
+    (148, Dates { launch: 21_740, arrival: 21_920 }),
+    (26, Dates { launch: 21_550, arrival: 21_580 }),
+  ]
 }
 
 expect work_in("from=2033-05&to=2031-01").mission == Mission { first_month: 64, last_month: 64 }
@@ -73,6 +95,28 @@ test "the settings, the stars and the chosen asteroid outlast a reload" with tes
   finish_search(tab)
   expect counts(tab) == [8, 472, 0] and shown_name(tab) == "Talora"
   expect tab.texts(css(".finalists .name")) == ["Sabano", "Sabide", "Isketh", "Pella"]
+}
+
+test "the address has the dates picked on each of this mission's charts, and no other's"
+    with test_tabs {
+  tab = open_spring_mission()
+  for (goal, name) in [
+    ("Fly past", "Rosette"), ("Stop there", "Sabano"), ("Stop there", "Sabide"),
+  ] {
+    tab.click(goal)
+    choose(tab, name)
+    tab.press_in("Dates on the cost chart", "down")
+  }
+
+  wait(1s)
+  expect tab.address().ends_with(
+    "&show=Sabide&picks=Sabano_2030-03-27_2030-07-25&launch=2030-04-26&arrival=2030-10-03"
+  )
+
+  tab.reload()
+  finish_search(tab)
+  choose(tab, "Sabano")
+  expect pages.figures(tab)[1].starts_with("120 days later 25 Jul 2030")
 }
 
 test "a link opens its own mission" with test_tabs {

@@ -76,20 +76,20 @@ pub fn choose(id: Int) {
   if Window.matches_media("(width < 54rem)") { Window.scroll_to("detail") }
 }
 
-// Dates that are picked on a chart hold only for that chart's asteroid, grid and goal.
-data ChartKey { id: Int?, grid: Grid, goal: Goal }
+// Dates that are picked on an asteroid's chart hold only for that chart's grid and goal.
+data Charts { grid: Grid, goal: Goal }
 
-live chosen_chart = ChartKey { id: @chosen_id, grid: settings.grid, goal: settings.goal }
-var picks = Map.of([settings.opened.picked], dates => (@chosen_chart, dates))
-live chosen_dates: Dates? = @picks.get(@chosen_chart) else none
+live charts = Charts { grid: settings.grid, goal: settings.goal }
+var all_picks = Map.of([settings.opened.picks], picks => (@charts, picks))
 
-// The dates that were picked for the asteroid that's shown, in place of its own trip's.
-pub live picked: Dates? = if @shown?.asteroid.id == @chosen_id { @chosen_dates } else { none }
+// The present mission's picked dates, by the asteroid's id.
+pub live picks: Map<Int, Dates> = @all_picks.get(@charts) else Map()
 
 // This chooses the asteroid too, so that a cheaper one can't take its place.
 pub fn pick(id: Int, dates: Dates?) {
   @chosen_id = id
-  @picks[@chosen_chart] = dates
+  edit own = @all_picks.get_or_insert(@charts, Map())
+  if dates is some(picked) { own[id] = picked } else { own.swap_remove(id) }
 }
 
 pub var starred = settings.opened.starred
@@ -107,7 +107,7 @@ live work = Work {
   mission: settings.chosen,
   starred: @starred,
   chosen: @chosen_id,
-  picked: @chosen_dates,
+  picks: @picks,
 }
 
 live is_saved = router.url.ends_with("{@work.address()}")

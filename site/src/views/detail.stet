@@ -17,7 +17,8 @@ pub view Detail(candidate: Candidate) {
 
   live asteroid = candidate.asteroid
   live planned = candidate.transfer.dates
-  live dates = @pointed else planner.picked else @planned
+  live picked = planner.picks.get(@asteroid.id) else @planned
+  live dates = @pointed else @picked
   live trip = transfer.on_dates(@asteroid.orbit, @dates, settings.goal, settings.fastest_pass)
   live is_too_fast = @trip is some(trip) and trip.is_too_fast(settings.goal, settings.fastest_pass)
 
@@ -43,7 +44,7 @@ pub view Detail(candidate: Candidate) {
           "Cheapest trip"
         }
       </h3>
-      if (planner.picked else @planned) != @planned {
+      if @picked != @planned {
         <button class="link" on.click={pick(none)}>
           if settings.has_window { "Back to the worst trip" } else { "Back to the cheapest" }
         </button>
@@ -65,11 +66,7 @@ pub view Detail(candidate: Candidate) {
     on.pick={pick(value)}
   />
   if settings.has_window {
-    <WindowDays
-      window={candidate.window}
-      picked={planner.picked else @planned}
-      on.pick={pick(value)}
-    />
+    <WindowDays window={candidate.window} picked={@picked} on.pick={pick(value)}/>
   }
 }
 

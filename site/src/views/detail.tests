@@ -170,7 +170,7 @@ test "each chart has its own picked dates, which are there on coming back to it"
   choose(tab, "Calane")
   tab.press_in(plot, "down")
   set_budget(tab, "7")
-  expect shown_name(tab) == "Sabano" and tab.is_visible("Cheapest trip")
+  expect shown_name(tab) == "Sabano" and figures(tab)[0] == "Launch 6 Apr 2030 burn 5.16 km/s"
   choose(tab, "Sabano")
   for goal in ["Fly past", "Stop there"] { tab.click(goal) }
   expect figures(tab)[0] == "Launch 6 Apr 2030 burn 5.16 km/s"
