@@ -9,9 +9,14 @@ import ./transfer { Goal, Transfer }
 pub type LaunchWindow {
   pub readonly opens: Int,
   pub readonly closes: Int,
-  // The best trip of each launch day, in order.
+  // The trip of each launch day, in order.
   pub readonly trips: List<Transfer>,
   pub readonly worst: Transfer,
+}
+
+// A window of 0 days, for a trip that the student picked.
+pub fn LaunchWindow.of_one(trip: Transfer) -> LaunchWindow {
+  LaunchWindow { opens: trip.dates.launch, closes: trip.dates.launch, trips: [trip], worst: trip }
 }
 
 // For each of the grid's launch days, the best trip that counts, if there's any.
