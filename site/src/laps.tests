@@ -26,9 +26,9 @@ test "the first mission reaches Aldeth in more than a lap, and its figures and d
 
   tab.click("Download the shortlist")
   lines = tab.downloads()[0].text().lines()
-  expect lines[1].starts_with("Novide,") and lines[1].ends_with(",4.28,0,2029-07-10,2029-07-10")
+  expect lines[1].starts_with("Novide,") and lines[1].ends_with(",4.28,0,2029-07-10,2029-07-10,no")
   expect lines[9].ends_with(
-    ",stop,2029-03-22,2030-05-06,410,4.21,1.19,5.40,1,2029-03-22,2029-03-22"
+    ",stop,2029-03-22,2030-05-06,410,4.21,1.19,5.40,1,2029-03-22,2029-03-22,no"
   )
 }
 

@@ -3,6 +3,7 @@ import router
 import worker
 import ./link { Work }
 import ./search/catalog { Asteroid }
+import ./search/entry { Entry }
 import ./search/finding { Finding }
 import ./search/grid { Grid }
 import ./search/shortlist { Candidate }
@@ -27,7 +28,7 @@ pub live survey = if @latest.terms == settings.terms {
 tested claim @survey.terms == settings.terms and @survey.asteroids.size == catalog.asteroids.size
 
 pub live tally = standings.tally(@survey, settings.goal, settings.budget)
-pub live listed = shortlist.shortlist(@survey, settings.goal, settings.budget)
+live listed = shortlist.shortlist(@survey, settings.goal, settings.budget)
 
 task search {
   restart on settings.terms
@@ -92,9 +93,17 @@ pub fn pick(id: Int, dates: Dates?) {
   if dates is some(picked) { own[id] = picked } else { own.swap_remove(id) }
 }
 
+fn with_picks(candidates: [Candidate]) -> List<Entry> {
+  entry.entries(candidates, @picks, settings.terms, settings.goal, settings.budget)
+}
+
+// The shortlist, with the trips that the table and the download give.
+pub live entries = with_picks(@listed)
+
 pub var starred = settings.opened.starred
 
-pub live finalists = shortlist.finalists(@survey, settings.goal, settings.budget, @starred)
+live cheapest_finalists = shortlist.finalists(@survey, settings.goal, settings.budget, @starred)
+pub live finalists = with_picks(@cheapest_finalists)
 
 pub live starred_out_of_reach =
   standings.starred_out_of_reach(@survey, settings.goal, settings.budget, @starred)

@@ -1,7 +1,7 @@
 // The shortlist as a file for a spreadsheet.
 import csv
 import time { Date }
-import ./search/shortlist { Candidate }
+import ./search/entry { Entry }
 import ./search/transfer { Goal }
 
 const headings: List<Text> = [
@@ -19,17 +19,18 @@ const headings: List<Text> = [
   "Full laps",
   "Window opens",
   "Window closes",
+  "Picked",
 ]
 
-pub fn as_csv(listed: [Candidate], goal: Goal) -> Text {
+pub fn as_csv(listed: [Entry], goal: Goal) -> Text {
   var writer = csv.Writer.for_programs(',')
   writer.write_row(headings)
-  for candidate in listed { writer.write_row(cells(candidate, goal)) }
+  for entry in listed { writer.write_row(cells(entry, goal)) }
   writer.take_text()
 }
 
-fn cells(candidate: Candidate, goal: Goal) -> List<Text> {
-  (asteroid, trip) = (candidate.asteroid, candidate.transfer)
+fn cells(entry: Entry, goal: Goal) -> List<Text> {
+  (asteroid, trip) = (entry.asteroid, entry.transfer)
   [
     asteroid.name,
     asteroid.family.label,
@@ -41,9 +42,10 @@ fn cells(candidate: Candidate, goal: Goal) -> List<Text> {
     "{trip.dates.flight_days()}",
     "{trip.launch_burn}",
     "{trip.passing_speed}",
-    "{candidate.cost}",
+    "{entry.cost}",
     "{trip.laps}",
-    "{Date.from_day_number(candidate.window.opens)}",
-    "{Date.from_day_number(candidate.window.closes)}",
+    "{Date.from_day_number(entry.window.opens)}",
+    "{Date.from_day_number(entry.window.closes)}",
+    if entry.is_picked { "yes" } else { "no" },
   ]
 }

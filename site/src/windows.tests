@@ -37,7 +37,7 @@ test "a window of 20 days drops two of the first mission's asteroids, and Novide
   expect tab.downloads()[0]
     .text()
     .lines()[1]
-    .ends_with(",stop,2029-06-30,2029-12-17,170,3.47,0.99,4.46,0,2029-06-30,2029-07-20")
+    .ends_with(",stop,2029-06-30,2029-12-17,170,3.47,0.99,4.46,0,2029-06-30,2029-07-20,no")
 }
 
 test "with a window and a fastest pass, a new goal or budget applies at once, and a reload keeps all" {

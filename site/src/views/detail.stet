@@ -23,7 +23,8 @@ pub view Detail(candidate: Candidate) {
   live is_too_fast = @trip is some(trip) and trip.is_too_fast(settings.goal, settings.fastest_pass)
 
   fn pick(dates: Dates?) {
-    planner.pick(@asteroid.id, dates)
+    is_cheapest = dates == @planned and not settings.has_window
+    planner.pick(@asteroid.id, if is_cheapest { none } else { dates })
     @pointed = none
   }
 

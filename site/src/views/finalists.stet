@@ -2,7 +2,8 @@
 import icons { Icon }
 import page { Rect }
 import ../planner
-import ../search/shortlist { Candidate, leader_count }
+import ../search/entry { Entry }
+import ../search/shortlist { leader_count }
 import ../wording { day_text, short_day_text }
 import ./chart { CardChart }
 import ./settings
@@ -68,7 +69,7 @@ fn cut_off(row: Rect, last: Rect) -> Int {
   max((beyond / (last.width + card_gap)).ceil().to_int_clamped(), 0)
 }
 
-view Card(finalist: Candidate) {
+view Card(finalist: Entry) {
   live id = finalist.asteroid.id
   live dates = finalist.transfer.dates
 

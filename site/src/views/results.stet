@@ -5,8 +5,9 @@ import extra/data_table { FilterOption, column }
 import ../mission { Budget }
 import ../planner
 import ../search/catalog { Makeup }
+import ../search/entry { Entry, by_shown_cost }
 import ../search/grid { step_days }
-import ../search/shortlist { Candidate }
+import ../search/shortlist
 import ../search/speed { Speed }
 import ../wording { day_text, short_day_text, size_text }
 import ./settings
@@ -28,19 +29,19 @@ data Row {
 
 Row is fields.Fields
 
-fn row_for(candidate: Candidate) -> Row {
-  (asteroid, dates) = (candidate.asteroid, candidate.transfer.dates)
+fn row_for(listed: Entry) -> Row {
+  (asteroid, dates) = (listed.asteroid, listed.transfer.dates)
   Row {
     id: asteroid.id,
     name: asteroid.name,
     makeup: asteroid.makeup,
     size: asteroid.meters_across,
-    opens: candidate.window.opens,
-    closes: candidate.window.closes,
+    opens: listed.window.opens,
+    closes: listed.window.closes,
     launch: dates.launch,
     flight: dates.flight_days(),
-    pass: candidate.transfer.passing_speed,
-    cost: candidate.cost,
+    pass: listed.transfer.passing_speed,
+    cost: listed.cost,
   }
 }
 
@@ -65,7 +66,7 @@ pub view Results() {
     column("cost", "km/s", searchable: false),
     data_table.actions_column("Star", width: 48),
   ].filter(it => is_shown(it.field))
-  live rows = planner.listed.map(row_for)
+  live rows = by_shown_cost(planner.entries).map(row_for)
   live table = data_table.table(@rows, row => "{row.id}", @columns, default_sort: "cost")
 
   <section

@@ -28,7 +28,9 @@ pub view Download() {
     aria-label="Download the shortlist"
     data-tip="Download the whole shortlist as CSV"
     disabled={planner.tally.waiting > 0}
-    on.click={Files.download(File([report.as_csv(planner.listed, settings.goal)], "shortlist.csv"))}
+    on.click={Files.download(
+      File([report.as_csv(planner.entries, settings.goal)], "shortlist.csv")
+    )}
   >
     <Icon name={icons.download}/>
   </button>

@@ -18,9 +18,9 @@ test "the download has each listed asteroid's trip" {
   set_budget(tab, "7")
   tab.click("Download the shortlist")
   expect tab.downloads()[0].text().lines() == [
-    "Asteroid,Family,Made of,Size (m),Goal,Launch,Arrival,Days,Launch burn (km/s),Arrival speed (km/s),Total (km/s),Full laps,Window opens,Window closes",
-    "Sabano,Apollo,Stony,160,stop,2030-03-27,2030-08-04,130,4.69,2.00,6.69,0,2030-03-27,2030-03-27",
-    "Sabide,Aten,Carbon,980,stop,2030-04-26,2030-10-13,170,3.48,3.22,6.70,0,2030-04-26,2030-04-26",
+    "Asteroid,Family,Made of,Size (m),Goal,Launch,Arrival,Days,Launch burn (km/s),Arrival speed (km/s),Total (km/s),Full laps,Window opens,Window closes,Picked",
+    "Sabano,Apollo,Stony,160,stop,2030-03-27,2030-08-04,130,4.69,2.00,6.69,0,2030-03-27,2030-03-27,no",
+    "Sabide,Aten,Carbon,980,stop,2030-04-26,2030-10-13,170,3.48,3.22,6.70,0,2030-04-26,2030-04-26,no",
   ]
 }
 
@@ -37,5 +37,5 @@ test "a flyby's total in the download leaves out the speed at arrival" {
   lines = tab.downloads()[0].text().lines()
   expect lines.size == 1 + 151
   expect lines[1]
-    == "Rosette,Aten,Stony,50,flyby,2030-03-07,2030-07-05,120,3.21,9.02,3.21,0,2030-03-07,2030-03-07"
+    == "Rosette,Aten,Stony,50,flyby,2030-03-07,2030-07-05,120,3.21,9.02,3.21,0,2030-03-07,2030-03-07,no"
 }

@@ -1,0 +1,176 @@
+// What the shortlist makes of picked dates. The figures of the 2029 missions are the owner's.
+import test_tabs { BrowserTab, css, open_tab, role, wait }
+import ./pages { choose, counts, finish_search, names, open_mission, set_window }
+import ./wording { day_text }
+
+with test_tabs
+
+const plot = "Dates on the cost chart"
+
+// A link from before the address could have several picks.
+const fenis_picked = "goal=stop&from=2029-01&to=2029-12&days=720&budget=5.50&stars=&show=Fenis&launch=2029-07-20&arrival=2030-03-27"
+
+// The grid's day, from 2029 to 2031, that's written like this.
+fn day_of(text: Str) -> Int {
+  List.filled_by(110, step => 21_550 + step * 10).first_where(it => day_text(it) == text)
+    else panic("it's on the grid")
+}
+
+fn ringed(tab: BrowserTab) -> (Int, Int) {
+  words = tab.attribute(plot, "aria-valuetext") else ""
+  (launch, arrival) = words.replace("Launch ", "").cut_text(", arrive ")
+  (day_of(launch), day_of(arrival else ""))
+}
+
+// Walks the chart's ring to these dates with the arrow keys.
+fn pick(tab: BrowserTab, name: Str, launch: Str, arrival: Str) {
+  choose(tab, name)
+  across = (day_of(launch) - ringed(tab).0) / 10
+  for _ in 0..across.abs() {
+    tab.press_in(plot, if across < 0 { "left" } else { "right" })
+  }
+
+  up = (day_of(arrival) - ringed(tab).1) / 10
+  for _ in 0..up.abs() {
+    tab.press_in(plot, if up < 0 { "down" } else { "up" })
+  }
+
+  expect ringed(tab) == (day_of(launch), day_of(arrival))
+}
+
+// A row's figures, from its launch on.
+fn row(tab: BrowserTab, name: Str) -> Text {
+  tab.texts(css("tr:has([aria-label='Star {name}']) td:nth-child(n + 4)")).join(" ").trim()
+}
+
+fn card(tab: BrowserTab, name: Str) -> Text {
+  tab.texts(css(".finalists li:has([aria-label='Star {name}']) p")).join(", ")
+}
+
+fn finalists(tab: BrowserTab) -> List<Text> { tab.texts(css(".finalists .name")) }
+
+fn download(tab: BrowserTab) -> List<Text> {
+  tab.click("Download the shortlist")
+  files = tab.downloads()
+  files[files.size - 1].text().lines().map(it => copy it)
+}
+
+// An asteroid's line in the download, from its goal on.
+fn line(tab: BrowserTab, name: Str) -> Text {
+  whole = download(tab).first_where(it => it.starts_with("{name},")) else panic("it's listed")
+  whole.split(',').list()[4..].join(",")
+}
+
+// The row and the card of each of these is marked, and its line says yes. No other's is.
+fn expect_marked(tab: BrowserTab, marked: List<Text>) {
+  lines = download(tab)[1..].filter(it => not it.ends_with(",no"))
+  expect lines.all(it => it.ends_with(",yes"))
+  expect lines.map(it => copy it.cut(',').0).sorted() == marked.sorted()
+}
+
+fn expect_fenis_is_cheapest(tab: BrowserTab) {
+  expect row(tab, "Fenis") == "20 Jul 2029 550 4.23"
+  expect card(tab, "Fenis") == "4.23 km/s, 20 Jul 2029, 550 days"
+  expect line(tab, "Fenis")
+    == "stop,2029-07-20,2031-01-21,550,3.35,0.88,4.23,1,2029-07-20,2029-07-20,no"
+}
+
+fn expect_only_fenis_is_picked(tab: BrowserTab) {
+  expect row(tab, "Fenis") == "20 Jul 2029 250 4.56"
+  expect card(tab, "Fenis") == "4.56 km/s, 20 Jul 2029, 250 days"
+  expect line(tab, "Fenis")
+    == "stop,2029-07-20,2030-03-27,250,3.39,1.17,4.56,0,2029-07-20,2029-07-20,yes"
+  expect_marked(tab, ["Fenis"])
+  expect names(tab)[..4] == ["Novide", "Aldo", "Sabide", "Fenis"]
+  expect finalists(tab) == ["Fenis", "Novide", "Aldo"] and counts(tab) == [15, 465, 0]
+  expect download(tab)[1].starts_with("Fenis,")
+}
+
+test "a picked trip takes the cheapest one's place in the row, on the card and in the download" {
+  set_time_limit(3m)
+  tab = open_mission("days=720")
+  expect_fenis_is_cheapest(tab)
+  expect_marked(tab, [])
+  bars = tab.attribute(css(".settings path.all"), "d")
+
+  pick(tab, "Fenis", "20 Jul 2029", "27 Mar 2030")
+  expect_only_fenis_is_picked(tab)
+  expect bars is not none and tab.attribute(css(".settings path.all"), "d") == bars
+  for _ in 0..2 { tab.click(role(:button, "Days")) }
+  days = tab.texts(css(".results tbody td:nth-child(5)"))
+  expect days.has("250") and days == days.sorted().reversed()
+}
+
+test "several asteroids keep their picked trips, through a reload and a link, until each is undone" {
+  set_time_limit(3m)
+  tab = open_mission(fenis_picked)
+  pick(tab, "Aldo", "20 Feb 2029", "21 May 2029")
+  pick(tab, "Talella", "21 Apr 2029", "31 Jan 2031")
+  choose(tab, "Novide")
+  expect row(tab, "Aldo") == "20 Feb 2029 90 5.20"
+  expect card(tab, "Aldo") == "5.20 km/s, 20 Feb 2029, 90 days"
+  expect line(tab, "Talella")
+    == "stop,2029-04-21,2031-01-31,650,4.42,1.05,5.47,2,2029-04-21,2029-04-21,yes"
+  expect finalists(tab) == ["Fenis", "Novide", "Aldo"]
+  expect_marked(tab, ["Fenis", "Aldo", "Talella"])
+
+  before = download(tab)
+  wait(1s)
+  tab.reload()
+  finish_search(tab)
+  expect download(tab) == before
+  tab.click("Copy link")
+  friend = open_tab("/?{(tab.copied() else "").cut('?').1 else ""}", browser: "friend")
+  friend.set_frame_rate(4)
+  finish_search(friend)
+  expect download(friend) == before
+
+  choose(tab, "Fenis")
+  tab.click("Back to the cheapest")
+  expect_fenis_is_cheapest(tab)
+  expect_marked(tab, ["Aldo", "Talella"])
+
+  pick(tab, "Novide", "10 Jul 2029", "16 Jan 2030")
+  expect_marked(tab, ["Aldo", "Talella", "Novide"])
+  pick(tab, "Novide", "10 Jul 2029", "6 Jan 2030")
+  expect row(tab, "Novide") == "10 Jul 2029 180 4.28"
+  expect_marked(tab, ["Aldo", "Talella"])
+
+  // It's forgotten, so it can't come back when other settings make another trip the cheapest.
+  wait(1s)
+  expect not tab.address().contains("launch=") and not tab.address().contains("Novide_")
+}
+
+test "an older link's trip stands in, but not for the other goal, nor with a window" {
+  set_time_limit(3m)
+  tab = open_mission(fenis_picked)
+  expect_only_fenis_is_picked(tab)
+
+  tab.click("Fly past")
+  expect_marked(tab, [])
+  tab.click("Stop there")
+  expect_only_fenis_is_picked(tab)
+
+  set_window(tab, 20)
+  finish_search(tab)
+  expect row(tab, "Fenis") == "10 Jul to 30 Jul 10 Jul 2029 550 4.31"
+  expect card(tab, "Fenis") == "4.31 km/s, 10 Jul 2029, 550 days, Opens 10 Jul, Closes 30 Jul"
+  expect line(tab, "Fenis").ends_with(",4.31,1,2029-07-10,2029-07-30,no")
+  expect_marked(tab, [])
+  set_window(tab, 0)
+  finish_search(tab)
+  expect_only_fenis_is_picked(tab)
+}
+
+test "a picked flyby gives its own passing speed" {
+  set_time_limit(2m)
+  tab = open_mission("goal=flyby&pass=3.0")
+  pick(tab, "Fenis", "31 Jan 2029", "21 Apr 2029")
+  expect finalists(tab) == ["Fenis", "Sabide", "Calide"] and counts(tab)[0] == 95
+  expect card(tab, "Fenis") == "3.96 km/s, 31 Jan 2029, 80 days, Pass 2.80 km/s"
+
+  // It's now too dear for the table's first page.
+  tab.type("Find by name", "Fenis")
+  expect row(tab, "Fenis") == "31 Jan 2029 80 2.80 3.96"
+  expect_marked(tab, ["Fenis"])
+}
