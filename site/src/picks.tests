@@ -1,5 +1,5 @@
 // What the shortlist makes of picked dates. The figures of the 2029 missions are the owner's.
-import test_tabs { BrowserTab, css, open_tab, role, wait }
+import test_tabs { BrowserTab, becomes_true, css, open_tab, role, wait }
 import ./pages { choose, counts, finish_search, names, open_mission, set_window }
 import ./wording { day_text }
 
@@ -63,6 +63,9 @@ fn line(tab: BrowserTab, name: Str) -> Text {
 
 // The row and the card of each of these is marked, and its line says yes. No other's is.
 fn expect_marked(tab: BrowserTab, marked: List<Text>) {
+  expect tab.texts(css("tr:has(.mark) .row-link")).sorted() == marked.sorted()
+  expect tab.texts(css("li:has(.mark) .name")) == finalists(tab).filter(it => marked.has(it))
+  expect tab.texts(css(".mark")).all(it => it == "Your dates")
   lines = download(tab)[1..].filter(it => not it.ends_with(",no"))
   expect lines.all(it => it.ends_with(",yes"))
   expect lines.map(it => copy it.cut(',').0).sorted() == marked.sorted()
@@ -173,4 +176,68 @@ test "a picked flyby gives its own passing speed" {
   tab.type("Find by name", "Fenis")
   expect row(tab, "Fenis") == "31 Jan 2029 80 2.80 3.96"
   expect_marked(tab, ["Fenis"])
+}
+
+test "pointing at the chart changes no row, card or line, and a click does" {
+  tab = pages.open_spring_mission()
+  listing = tab.texts(css("main"))
+  tab.click("Download the shortlist")
+
+  // The chart has 6 columns and 23 rows.
+  box = tab.bounding_box(plot)
+  tab.point_at(plot, box.width * 4.5 / 6.0, box.height * 8.5 / 23.0)
+  expect tab.is_visible("Another trip") and tab.texts(css("main")) == listing
+  tab.focus("Download the shortlist")
+  tab.press("enter")
+  expect tab.is_visible("Another trip") and tab.downloads()[1].text() == tab.downloads()[0].text()
+
+  tab.pointer_down()
+  tab.pointer_up()
+  expect row(tab, "Sabano") == "16 Apr 2030 130 7.04"
+  expect_marked(tab, ["Sabano"])
+}
+
+// Fenis is examined first, so there's no need to wait for the rest. Its cheapest trip is in 2035.
+test "over ten years, a card's chart moves to the picked trip and rings it" {
+  set_time_limit(2m)
+  tab = open_tab(
+    "/?from=2028-01&to=2037-12&days=720&show=Fenis&launch=2029-07-20&arrival=2030-03-27"
+  )
+  expect becomes_true(1s, () => finalists(tab).has("Fenis"))
+  own = ".finalists li:has([aria-label='Star Fenis'])"
+  expect tab.texts(css("{own} .months")) == ["Jan 2029 Jan 2030"]
+
+  // That's the middle one of 37 launch days, and the 41st of 106 arrivals.
+  (frame, ring) = (tab.bounding_box(css("{own} .shades")), tab.bounding_box(css("{own} .planned")))
+  expect ((ring.x + ring.width / 2.0 - frame.x) / frame.width * 37.0).is_near(18.5, 0.2)
+  expect ((ring.y + ring.height / 2.0 - frame.y) / frame.height * 106.0).is_near(106.0 - 40.5, 0.5)
+
+  tab.click("Back to the cheapest")
+  expect tab.texts(css("{own} .months")) == ["Dec 2034 Dec 2035"]
+}
+
+fn expect_inside(tab: BrowserTab, inner: Str, outer: Str) {
+  (box, frame) = (tab.bounding_box(css(inner)), tab.bounding_box(css(outer)))
+  expect box.width > 0.0 and frame.x <= box.x and box.x + box.width <= frame.x + frame.width
+  expect frame.y <= box.y + 0.5 and box.y + box.height <= frame.y + frame.height
+}
+
+test "the marks fit a phone and any other window, and picking dates doesn't move the chart" {
+  set_time_limit(3m)
+
+  // These picks are cheap enough to stay on the table's first page.
+  (goal, key) = each(("stop", "down"), ("flyby", "up"))
+  tab = open_mission("from=2029-11&to=2029-12&days=300&budget=9&goal={goal}")
+  for width in [320, 360, 390, 416, 448, 488, 600, 870, 980, 1220, 1280, 1920] {
+    tab.resize(width, 800)
+    cards = tab.bounding_box(css(".finalists")).height
+    tab.press_in(plot, key)
+    expect tab.bounding_box(css(".finalists")).height == cards
+    expect_inside(tab, ".results .mark", "td:has(.mark)")
+    expect_inside(tab, ".finalists .mark", ".finalists ul")
+    room = tab.bounding_box(css(".results > header")).width
+    expect (width, tab.bounding_box(css(".results table")).width <= room + 1.0) == (width, true)
+    expect not tab.overflows_horizontally(css("html"))
+    tab.click("Back to the cheapest")
+  }
 }

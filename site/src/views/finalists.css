@@ -8,8 +8,8 @@ ul {
   display: flex;
   gap: 8px;
   overflow-x: auto;
-  margin: 0;
-  padding: 0;
+  margin: -0.45rem 0 0;
+  padding: 0.45rem 0 0;
   list-style: none;
 }
 
@@ -30,6 +30,10 @@ li header { display: flex; align-items: center; justify-content: space-between; 
 li p { display: flex; gap: 0.3rem; align-items: center; margin: 0; font-size: 0.78rem; line-height: 1.4; color: var(--muted-foreground); white-space: nowrap }
 li p :global(svg) { width: 0.75rem; height: 0.75rem }
 li strong { font-size: 0.95rem; color: var(--in-reach) }
+
+/* The mark sits on the card's top edge, so that picking dates doesn't move a phone's chart. */
+.picked :global(.mark) { position: absolute; top: -0.45rem; left: 0.4rem }
+.picked :global(.planned) { border: 2px solid var(--craft) }
 
 /* The whole card chooses its asteroid. */
 .name { position: static; font-weight: 600 }

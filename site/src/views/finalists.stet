@@ -6,6 +6,7 @@ import ../search/entry { Entry }
 import ../search/shortlist { leader_count }
 import ../wording { day_text, short_day_text }
 import ./chart { CardChart }
+import ./mark { Mark }
 import ./settings
 import ./star { Star }
 
@@ -73,7 +74,7 @@ view Card(finalist: Entry) {
   live id = finalist.asteroid.id
   live dates = finalist.transfer.dates
 
-  <li id="card-{@id}">
+  <li id="card-{@id}" class.picked={finalist.is_picked}>
     <header>
       <button
         id="card-name-{@id}"
@@ -85,6 +86,7 @@ view Card(finalist: Entry) {
       </button>
       <Star id={@id}/>
     </header>
+    if finalist.is_picked { <Mark/> }
     <CardChart id={@id} window={finalist.window}/>
     <p><strong>"{finalist.cost} km/s"</strong></p>
     <p><Icon name={icons.rocket}/>{day_text(@dates.launch)}</p>

@@ -38,6 +38,12 @@ strong { color: var(--in-reach) }
   .crowded :global(:is(th, td)) { padding-inline: 0.15rem; font-size: 0.8rem }
 }
 
+/* On the narrowest phones, even the plain table has to close up. */
+@container (width < 20.5rem) {
+  .results :global(:is(th, td)) { padding-inline: 0.15rem }
+  .results :global(:is(th, td):last-child) { width: 1.8rem !important; min-width: 0 !important; padding: 0 }
+}
+
 /* A window's two days may go on two lines. It's a wide column, so the optional two go sooner. */
 .window { display: inline-block; font-size: 0.9em; line-height: 1.25; color: var(--muted-foreground); white-space: normal }
 .window span { white-space: nowrap }

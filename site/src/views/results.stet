@@ -10,6 +10,7 @@ import ../search/grid { step_days }
 import ../search/shortlist
 import ../search/speed { Speed }
 import ../wording { day_text, short_day_text, size_text }
+import ./mark { Mark }
 import ./settings
 import ./sharing { Download }
 import ./star { Star }
@@ -25,6 +26,7 @@ data Row {
   flight: Int,
   pass: Speed,
   cost: Speed,
+  is_picked: Bool,
 }
 
 Row is fields.Fields
@@ -42,6 +44,7 @@ fn row_for(listed: Entry) -> Row {
     flight: dates.flight_days(),
     pass: listed.transfer.passing_speed,
     cost: listed.cost,
+    is_picked: listed.is_picked,
   }
 }
 
@@ -94,13 +97,16 @@ pub view Results() {
 
 view Cell(row: Row, field: Str) {
   match field {
-    "name" => <button
-      class="plain row-link"
-      aria-current={planner.shown?.asteroid.id == row.id}
-      on.click={planner.choose(row.id)}
-    >
-      {row.name}
-    </button>
+    "name" => {
+      <button
+        class="plain row-link"
+        aria-current={planner.shown?.asteroid.id == row.id}
+        on.click={planner.choose(row.id)}
+      >
+        {row.name}
+      </button>
+      if row.is_picked { <Mark/> }
+    }
     "makeup" => "{row.makeup.label}"
     "size" => "{size_text(row.size)}"
     "opens" => <span class="window">
