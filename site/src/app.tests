@@ -75,6 +75,7 @@ test "the help opens and closes" {
   expect tab.has_text(role(:dialog), "with any number of full laps of the sun")
   expect tab.has_text(role(:dialog), "A window of 20 days is three of them.")
   expect tab.has_text(role(:dialog), "only if its passing speed, as shown, is within your limit")
+  expect tab.has_text(role(:dialog), "takes the cheapest trip's place in the table, on the card")
   if each(true, false) { tab.press("escape") } else { tab.click("Close") }
   expect not tab.is_visible(role(:dialog))
 }

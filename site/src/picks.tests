@@ -1,6 +1,8 @@
 // What the shortlist makes of picked dates. The figures of the 2029 missions are the owner's.
 import test_tabs { BrowserTab, becomes_true, css, open_tab, role, wait }
-import ./pages { choose, counts, finish_search, names, open_mission, set_window }
+import ./pages {
+  choose, counts, finish_search, names, open_mission, set_budget, set_pass, set_window,
+}
 import ./wording { day_text }
 
 with test_tabs
@@ -176,6 +178,47 @@ test "a picked flyby gives its own passing speed" {
   tab.type("Find by name", "Fenis")
   expect row(tab, "Fenis") == "31 Jan 2029 80 2.80 3.96"
   expect_marked(tab, ["Fenis"])
+}
+
+fn note(tab: BrowserTab) -> Text { tab.texts(css(".pick-note")).join("") }
+
+test "a pick that's over the budget isn't listed until the budget allows it, and the page says so" {
+  set_time_limit(2m)
+  tab = open_mission(fenis_picked)
+  set_budget(tab, "4.55")
+  expect_fenis_is_cheapest(tab)
+  expect_marked(tab, [])
+  expect note(tab) == "Your pick is over budget, so it isn't listed."
+
+  set_budget(tab, "4.56")
+  expect row(tab, "Fenis") == "20 Jul 2029 250 4.56" and note(tab) == ""
+  expect_marked(tab, ["Fenis"])
+}
+
+test "a pick that's too fast isn't listed until the limit allows it, and the page says so" {
+  set_time_limit(2m)
+  tab = open_mission(
+    "goal=flyby&pass=2.7&stars=Fenis&show=Fenis&launch=2029-01-31&arrival=2029-04-21"
+  )
+  expect note(tab) == "Your pick is too fast to be listed."
+  expect not card(tab, "Fenis").contains("80 days, Pass 2.80")
+  expect_marked(tab, [])
+
+  set_pass(tab, "2.8")
+  finish_search(tab)
+  expect card(tab, "Fenis") == "3.96 km/s, 31 Jan 2029, 80 days, Pass 2.80 km/s" and note(tab) == ""
+}
+
+test "saying that a pick isn't listed doesn't move the chart" {
+  tab = pages.open_spring_mission()
+  set_budget(tab, "6.69")
+  for width in [320, 390, 1280] {
+    tab.resize(width, 800)
+    height = tab.bounding_box(css(".pick-note")).height
+    tab.press_in(plot, "right")
+    expect note(tab) != "" and tab.bounding_box(css(".pick-note")).height == height
+    tab.click("Back to the cheapest")
+  }
 }
 
 test "pointing at the chart changes no row, card or line, and a click does" {

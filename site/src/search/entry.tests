@@ -2,7 +2,6 @@ import time { Date }
 import ../wording { day_text }
 import ./catalog
 import ./finding
-import ./grid { Grid }
 import ./survey { Survey }
 import ./surveys { long_2029, year_2029 }
 

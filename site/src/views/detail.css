@@ -23,6 +23,9 @@ hgroup p { margin: 0; font-size: 0.85rem; color: var(--muted-foreground) }
 .trip small, .trip .link { font-size: 0.78rem }
 .trip small { color: var(--muted-foreground) }
 
+/* It keeps its line while it's empty, so that a pick doesn't move the chart. */
+.trip .pick-note { min-height: 1.125rem; margin-block: -0.3rem -0.4rem; line-height: 1.125rem; color: #fb8f8f }
+
 /* On a phone the small lines may wrap, so the three columns share their rows. */
 dl { display: grid; grid-template-columns: 1fr 1.4fr 1fr; gap: 0 0.5rem; margin: 0 }
 dl div { display: grid; grid-row: span 3; grid-template: subgrid / auto; gap: 0 }

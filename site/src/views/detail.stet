@@ -58,6 +58,7 @@ pub view Detail(candidate: Candidate) {
     } else {
       <p>"No transfer was found on these dates."</p>
     }
+    if not settings.has_window { <PickNote asteroid={@asteroid} picked={@picked}/> }
   </section>
   <Chart
     id={@asteroid.id}
@@ -133,6 +134,21 @@ view Figures(trip: Transfer) {
   </dl>
   <small class="check">
     "Flown forward, it misses by {miss_text(trip.miss_km)}. The tolerance is {tolerance_km} km."
+  </small>
+}
+
+// Says why the shortlist doesn't give the picked dates, if it doesn't.
+view PickNote(asteroid: Asteroid, picked: Dates) {
+  live trip = transfer.on_dates(asteroid.orbit, picked, settings.goal, settings.fastest_pass)
+
+  <small class="pick-note" role="status">
+    if @trip is some(trip) {
+      if trip.is_too_fast(settings.goal, settings.fastest_pass) {
+        "Your pick is too fast to be listed."
+      } else if trip.cost(settings.goal) > settings.budget {
+        "Your pick is over budget, so it isn't listed."
+      }
+    }
   </small>
 }
 

@@ -65,11 +65,24 @@ view Explanation() {
   </p>
   <h3>"The chart"</h3>
   <p>
-    "Each cell is one pair of dates, colored by its own trip. The white ring is the trip that the "
-    "asteroid is listed for, and a bracket takes in its window's days. A large bright patch "
+    "Each cell is one pair of dates, colored by its own trip. The white ring is the trip that puts "
+    "the asteroid in reach, and a bracket takes in its window's days. A large bright patch "
     "forgives a late launch. A dark seam is where a trip goes half way around the sun, and would "
     "have to tilt steeply to reach an asteroid above or below Earth's path. A finalist's card shows "
     "up to a year of launches around its ring, and the large chart shows your whole launch period."
+  </p>
+  <h3>"Your own dates"</h3>
+  <p>
+    "Click the large chart, or use the arrow keys on it, to pick a trip that suits you better. It "
+    "takes the cheapest trip's place in the table, on the card and in the download, and is marked "
+    "“Your dates”, with an orange ring. You can pick a trip for each asteroid, and a reload or a "
+    "link keeps them all. Another goal, launch period or longest flight starts without them. “Back "
+    "to the cheapest” undoes a pick. The finalists, the download's order, the counts and the bars "
+    "still go by each asteroid's cheapest trip."
+  </p>
+  <p>
+    "A pick isn't listed while it's over your budget or too fast, or while you ask for a launch "
+    "window, whose worst trip stands. It's remembered until it fits."
   </p>
   <h3>"“Nothing found” isn't “impossible”"</h3>
   <p>
