@@ -2,6 +2,7 @@
 // reference.tests, which has its own ephemeris and its own Lambert solver.
 import test_tabs { BrowserTab, becomes_true, css, open_tab }
 import ./pictures/paths { cells_in }
+import ./wording { day_text }
 
 // How many are within reach, how many had nothing found, and how many are waiting.
 pub fn counts(tab: BrowserTab) -> List<Int> {
@@ -58,4 +59,24 @@ pub fn bright_cells(tab: BrowserTab, chart: Str) -> List<(Int, Int)> {
   }
 
   cells.sorted()
+}
+
+// The grid's day, from 2028 to 2039, that's written like this.
+pub fn day_of(text: Str) -> Int {
+  List.filled_by(440, step => 21_180 + step * 10).first_where(it => day_text(it) == text)
+    else panic("it's on the grid")
+}
+
+// The launch and the arrival that are marked on the large chart.
+pub fn ringed(tab: BrowserTab) -> (Int, Int) {
+  words = tab.attribute("Dates on the cost chart", "aria-valuetext") else ""
+  (launch, arrival) = words.replace("Launch ", "").cut_text(", arrive ")
+  (day_of(launch), day_of(arrival else ""))
+}
+
+// The lines of a new download.
+pub fn download(tab: BrowserTab) -> List<Text> {
+  tab.click("Download the shortlist")
+  files = tab.downloads()
+  files[files.size - 1].text().lines().map(it => copy it)
 }

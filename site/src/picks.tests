@@ -1,9 +1,9 @@
 // What the shortlist makes of picked dates. The figures of the 2029 missions are the owner's.
 import test_tabs { BrowserTab, becomes_true, css, open_tab, role, wait }
 import ./pages {
-  choose, counts, finish_search, names, open_mission, set_budget, set_pass, set_window,
+  choose, counts, day_of, download, ringed, finish_search, names, open_mission, set_budget,
+  set_pass, set_window,
 }
-import ./wording { day_text }
 
 with test_tabs
 
@@ -11,18 +11,6 @@ const plot = "Dates on the cost chart"
 
 // A link from before the address could have several picks.
 const fenis_picked = "goal=stop&from=2029-01&to=2029-12&days=720&budget=5.50&stars=&show=Fenis&launch=2029-07-20&arrival=2030-03-27"
-
-// The grid's day, from 2029 to 2031, that's written like this.
-fn day_of(text: Str) -> Int {
-  List.filled_by(110, step => 21_550 + step * 10).first_where(it => day_text(it) == text)
-    else panic("it's on the grid")
-}
-
-fn ringed(tab: BrowserTab) -> (Int, Int) {
-  words = tab.attribute(plot, "aria-valuetext") else ""
-  (launch, arrival) = words.replace("Launch ", "").cut_text(", arrive ")
-  (day_of(launch), day_of(arrival else ""))
-}
 
 // Walks the chart's ring to these dates with the arrow keys.
 fn pick(tab: BrowserTab, name: Str, launch: Str, arrival: Str) {
@@ -50,12 +38,6 @@ fn card(tab: BrowserTab, name: Str) -> Text {
 }
 
 fn finalists(tab: BrowserTab) -> List<Text> { tab.texts(css(".finalists .name")) }
-
-fn download(tab: BrowserTab) -> List<Text> {
-  tab.click("Download the shortlist")
-  files = tab.downloads()
-  files[files.size - 1].text().lines().map(it => copy it)
-}
 
 // An asteroid's line in the download, from its goal on.
 fn line(tab: BrowserTab, name: Str) -> Text {

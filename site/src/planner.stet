@@ -112,12 +112,7 @@ pub fn toggle_star(id: Int) {
   if @starred.has(id) { @starred.retain(it => it != id) } else { @starred.push(id) }
 }
 
-live work = Work {
-  mission: settings.chosen,
-  starred: @starred,
-  chosen: @chosen_id,
-  picks: @picks,
-}
+live work = Work { mission: settings.chosen, starred: @starred, chosen: @chosen_id, picks: @picks }
 
 live is_saved = router.url.ends_with("{@work.address()}")
 

@@ -2,6 +2,7 @@
 // shows, and draws what they return, by comparing it with the reference.
 import random { Rng }
 import test_tabs { BrowserTab, becomes_true, css, open_tab, wait }
+import time { Date }
 import ./mission { Mission, Pass, Tenths }
 import ./pages {
   bright_cells, counts, finish_search, names, open_spring_mission, set_budget, set_pass, set_window,
@@ -45,6 +46,16 @@ fn expect_lists(tab: BrowserTab, rows: [Row], stars: [Int]) {
 }
 
 fn limit_of(asked: Mission) -> Speed? { Speed.read("{try asked.fastest_pass}") }
+
+fn reference_rows(asked: Mission) -> List<Row> {
+  reference.listed(
+    asked.grid(),
+    asked.goal,
+    asked.budget,
+    pass: limit_of(asked),
+    window: asked.window_days,
+  )
+}
 
 // The chart has a column for each launch, and its top row is the last launch's longest flight.
 fn expect_chart(tab: BrowserTab, id: Int, asked: Mission) {
@@ -147,13 +158,7 @@ test "whatever was set and whenever, the page ends with the reference's answers"
     }
 
     finish_search(tab)
-    rows = reference.listed(
-      asked.grid(),
-      asked.goal,
-      asked.budget,
-      pass: limit_of(asked),
-      window: asked.window_days,
-    )
+    rows = reference_rows(asked)
     expect_lists(tab, rows, stars)
     if rows.first() is some(cheapest) {
       expect_chart(tab, cheapest.id, asked)
@@ -162,10 +167,94 @@ test "whatever was set and whenever, the page ends with the reference's answers"
   }
 }
 
-// All that the page says of the student's mission, stars and trip.
+// What an asteroid's row, its card and its line should all give.
+data Given { id: Int, trip: reference.Trip, is_picked: Bool }
+
+fn given(row: Row, picked: (Int, Int)?, asked: Mission) -> Given {
+  if asked.window_days == 0
+      and picked is some((launch, days))
+      and reference.picked_trip(row, launch, days, asked.goal, asked.budget, limit_of(asked))
+        is some(trip) {
+    return Given { id: row.id, trip, is_picked: true }
+  }
+
+  Given { id: row.id, trip: row.trip, is_picked: false }
+}
+
+fn expect_rows(tab: BrowserTab, all: [Given], goal: Goal) {
+  sorted = all.sorted_by(it => (it.trip.cost(goal).units, it.trip.days, it.id))
+  top = sorted[..min(25, sorted.size)]
+  expect names(tab) == top.map(it => name_of(it.id))
+  for place, text in tab.texts(css(".results tbody tr")) {
+    trip = top[place].trip
+    pass = if goal == :flyby { " {trip.shown_passing()}" } else { "" }
+    expect text.ends_with(" {day_text(trip.launch)} {trip.days}{pass} {trip.cost(goal)}")
+    expect text.contains("Your dates") == top[place].is_picked
+  }
+}
+
+fn expect_cards(tab: BrowserTab, all: [Given], goal: Goal, stars: [Int]) {
+  leaders = min(3, all.size)
+  cards = all[..leaders] + all[leaders..].filter(it => stars.has(it.id))
+  expect tab.texts(css(".finalists .name")) == cards.map(it => name_of(it.id))
+  for place, text in tab.texts(css(".finalists li")) {
+    trip = cards[place].trip
+    expect text.contains(" {trip.cost(goal)} km/s {day_text(trip.launch)} {trip.days} days")
+    expect text.contains("Your dates") == cards[place].is_picked
+  }
+}
+
+fn expect_lines(tab: BrowserTab, all: [Given], goal: Goal) {
+  lines = pages.download(tab)[1..]
+  expect lines.size == all.size
+  for place, Given { id, trip, is_picked } in all {
+    cells = lines[place].split(',').list()
+    (launch, picked) = (Date.from_day_number(trip.launch), if is_picked { "yes" } else { "no" })
+    expect [0, 5, 7, 9, 10, 11, 14].map(it => cells[it]).join(" ")
+      == "{name_of(id)} {launch} {trip.days} {trip.shown_passing()} {trip.cost(goal)} {trip.laps} {picked}"
+  }
+}
+
+test "whatever is picked and set, the rows, the cards and the lines give the reference's trips" {
+  set_time_limit(2m)
+  var rng = random.new(each(0..8))
+  var asked = Mission { first_month: 26, last_month: 27, longest_flight: 200, budget: 8.0 }
+  var stars = List<Int>()
+  var noted = Map<(Grid, Goal, Int), (Int, Int)>()
+  tab = open_spring_mission()
+  tab.set_frame_rate(4)
+  for _ in 0..4 {
+    take_step(tab, edit rng, edit asked, edit stars)
+    finish_search(tab)
+    rows = reference_rows(asked)
+    if rows.is_empty() { continue }
+
+    for _ in 0..4 {
+      row = rows[rng.below(min(5, rows.size))]
+      tab.type("Find by name", name_of(row.id))
+      tab.click(css("tr:has([aria-label='Star {name_of(row.id)}']) .row-link"))
+      tab.press_in("Dates on the cost chart", ["left", "right", "up", "down"][rng.below(4)])
+      (launch, arrival) = pages.ringed(tab)
+      chart = (asked.grid(), asked.goal, row.id)
+      noted[chart] = (launch, arrival - launch)
+      if asked.window_days == 0 and noted[chart] == (row.trip.launch, row.trip.days) {
+        noted.swap_remove(chart)
+      }
+    }
+
+    tab.type("Find by name", "")
+    all = rows.map(row => given(row, noted.get((asked.grid(), asked.goal, row.id)), asked))
+    expect counts(tab) == [rows.size, 480 - rows.size, 0]
+    expect_rows(tab, all, asked.goal)
+    expect_cards(tab, all, asked.goal, stars)
+    expect_lines(tab, all, asked.goal)
+  }
+}
+
+// All that the page says of the student's mission, stars and trips.
 fn work_shown(tab: BrowserTab) -> List<Text> {
   tab.texts(css(".settings :is(output, [aria-pressed=true]), .finalists :is(li, .dropped span)"))
-    + tab.texts(css("#detail h2, .trip, .days"))
+    + tab.texts(css(".results tbody tr, #detail h2, .trip, .days"))
 }
 
 // Chooses an asteroid, or picks dates on the chart, if there's any.

@@ -189,6 +189,19 @@ pub fn listed(
   rows.filter(it => it.cost <= budget).sorted_by(it => (it.cost.units, it.trip.days, it.id))
 }
 
+// The trip of `days` from `launch`, if it would stand in for the row's own when there's no window.
+pub fn picked_trip(
+  row: Row,
+  launch: Int,
+  days: Int,
+  goal: Goal,
+  budget: Speed,
+  pass: Speed?,
+) -> Trip? {
+  found = try trip(catalog.asteroids[row.id].orbit, launch, days, goal, pass: pass)
+  if found != row.trip and found.cost(goal) <= budget { found } else { none }
+}
+
 pub fn describe(row: Row) -> Text {
   "{catalog.asteroids[row.id].name} {row.cost} on day {row.trip.launch}, for {row.trip.days} days"
 }
