@@ -106,7 +106,7 @@ pub fn is_in_reach(finding: Finding, goal: Goal, budget: Speed) -> Bool {
 
 // The candidate's transfer is its window's worst, is one that the student allowed, and costs what
 // it says.
-spec fn is_flyable(listed: Candidate, terms: Terms, goal: Goal) -> Bool {
+pub spec fn is_flyable(listed: Candidate, terms: Terms, goal: Goal) -> Bool {
   identical(listed.transfer, listed.window.worst)
     and is_permitted(listed.transfer, listed.asteroid, terms, goal)
     and listed.cost == listed.transfer.cost(goal)
@@ -114,7 +114,7 @@ spec fn is_flyable(listed: Candidate, terms: Terms, goal: Goal) -> Bool {
 
 // The trip goes to the asteroid, on dates and at a speed that the student allowed. That it arrives
 // is a claim of every Transfer.
-spec fn is_permitted(trip: Transfer, asteroid: Asteroid, terms: Terms, goal: Goal) -> Bool {
+pub spec fn is_permitted(trip: Transfer, asteroid: Asteroid, terms: Terms, goal: Goal) -> Bool {
   is_slow_enough = if goal == :flyby and terms.fastest_pass is some(limit) {
     trip.passing_speed <= limit
   }
