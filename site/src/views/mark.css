@@ -1,13 +1,14 @@
-/* It has the color of the ring around picked dates. */
+/* It has the color of the ring around picked dates, and is no wider than the table's first heading. */
 .mark {
   display: block;
   width: fit-content;
-  padding-inline: 0.2rem;
+  height: auto;
+  padding: 0 0.2rem;
   font-size: 0.65rem;
   font-weight: 600;
   line-height: 0.9rem;
   color: var(--space);
-  white-space: nowrap;
   background: var(--craft);
+  border: 0;
   border-radius: 0.25rem;
 }
