@@ -42,7 +42,7 @@ a pass that's too fast doesn't count.
   asteroid that starts far away comes into view on the way. Point at its chart, or use the arrow
   keys, to try other dates. An arrow with Alt, Ctrl or Meta held is left to the browser. Picking
   dates chooses that asteroid. They belong to that chart, so another asteroid, goal, launch period
-  or longest flight starts at its own trip. They outlast a new budget, window or fastest pass.
+  or longest flight starts without them. They outlast a new budget, window or fastest pass.
 - **A picked trip stands in for the cheapest** in its asteroid's row, on its card and in the
   download, and several asteroids can have one. The row and the card are marked "Your dates", the
   card's chart rings that trip, and the table sorts by the figures that it shows. Pointing changes
@@ -93,6 +93,7 @@ the window, and the rest are this page's choices.
 
 The claims are about the functions that the page gets its lists, counts and charts from, and about
 calls that return. That the page passes them its settings, and draws their answers, is only tested.
+Except in the three rules about picks, an asteroid's trip and cost are the search's, before any pick.
 
 - **On every launch day of a listed asteroid's window, a transfer meets it within the tolerance, the
   budget and, when flying past, the fastest pass.** The window is as long as was asked for. Each
@@ -128,6 +129,15 @@ calls that return. That the page passes them its settings, and draws their answe
   reach are the shortlist's. "Starred, but not within reach" has just the starred ones for which
   nothing was found. A finding that was made for other dates, another window or another fastest
   pass, or made twice, is never counted.
+- **An asteroid's row, its card and its line in the download give the same trip.** It's the trip on
+  the picked dates, marked, and with its launch day for a window, just if there's no launch window,
+  the dates are on the grid and aren't the cheapest trip's, and the trip is within the budget and
+  isn't too fast. Otherwise it's the search's, unmarked. The table gets every one of those, in order
+  of the cost that it shows and then of the shorter flight. Sorting by a heading is only tested.
+- **Picking dates adds, drops and moves no asteroid,** among the finalists or in the download.
+- **Whatever is picked, the trip in a row, a card or a line meets its asteroid within the tolerance,
+  the budget, the launch period, the longest flight and the fastest pass,** and costs what it says.
+  So a new budget can change a row's figures, by letting its pick in or keeping it out.
 - **A chart's cell is drawn in the band of the trip on that cell's dates,** and in no other. Every
   trip on the grid has its cell, no cell is drawn for other dates, and the band is one of the bright
   eight if and only if the trip is within the budget and isn't too fast. Dates that are too fast
@@ -155,18 +165,19 @@ calls that return. That the page passes them its settings, and draws their answe
 - Turning months into the grid's days, for every launch period, and the slider's tenths of a km/s
   into the search's limit.
 - All that the page draws and does. Page tests read back the counts, the dots, the table, the
-  charts, the map and the download, and one compares the page with the reference after random steps.
-  After each event in those tests, a `tested claim` checks that the search is for the present dates,
-  window and fastest pass.
+  charts, the map and the download, and two compare the page with the reference after random steps,
+  one of them with picks. After each event in those tests, a `tested claim` checks that the search
+  is for the present dates, window and fastest pass.
+- That a pick is kept for its own chart and no other, and that pointing picks nothing.
 - That the address keeps the work, through a reload and in another browser, after random steps. A
   change is saved at once, or within a quarter of a second if it closely follows another.
 - The built page's search in Chromium, with its worker, and by itself when the worker won't load.
   Each search waits once for the worker, for as long as the browser takes to give up on it.
 - That a course is drawn with all of its laps and no visible corner, for generated trips.
 - In Chromium: the largest mission's counts, that no control takes the browser's arrow shortcuts,
-  and that the map keeps clear of its controls, the search box has room, the table and a window's
-  days fit, the large chart's rings go around a small patch and the count of cards that don't fit is
-  right, on screens of several sizes.
+  and that the map keeps clear of its controls, the search box has room, the table, its marks and a
+  window's days fit, the large chart's rings go around a small patch and the count of cards that
+  don't fit is right, on screens of several sizes.
 - That each of a chart's bands is darker than the last, with a clear step at the budget. That reads
   the style sheet and not the screen, and nothing checks the page's other colors.
 
@@ -175,7 +186,7 @@ calls that return. That the page passes them its settings, and draws their answe
 | In site/src | |
 |-|-|
 | space/ | Orbits, the Lambert solver, and the forward flight that checks it |
-| search/ | Transfers, the grid, launch windows, the survey, the shortlist and the standings, with the main claims |
+| search/ | Transfers, the grid, launch windows, the survey, the shortlist, its entries after picks and the standings, with the main claims |
 | pictures/ | The geometry of the chart and the map |
 | mission.stet, link.stet, report.stet | What's asked for, and its address and CSV |
 | planner.stet | The page's state, and the search task |
