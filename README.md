@@ -91,9 +91,10 @@ the window, and the rest are this page's choices.
 
 ### Proved
 
-The claims are about the functions that the page gets its lists, counts and charts from, and about
-calls that return. That the page passes them its settings, and draws their answers, is only tested.
-Except in the three rules about picks, an asteroid's trip and cost are the search's, before any pick.
+These rules are proved of the calculations behind the page's lists, counts and charts, whenever
+those finish. The rest is only tested: that the page gives them the right settings and picks, and
+that it shows and downloads their answers correctly. Unless a rule speaks of picks, an asteroid's
+trip and cost are the ones that the search found.
 
 - **On every launch day of a listed asteroid's window, a transfer meets it within the tolerance, the
   budget and, when flying past, the fastest pass.** The window is as long as was asked for. Each
@@ -119,32 +120,32 @@ Except in the three rules about picks, an asteroid's trip and cost are the searc
 - **The finalists are just the shortlist's first three and its starred asteroids,** each once, with
   the trips that the shortlist gives them.
 - **Raising the budget never removes an asteroid,** from the shortlist or from the finalists. It
-  only adds to the shortlist's end, and changes no cost.
+  only adds to the shortlist's end, and changes no cost that the search found. A row's figures and
+  its place in the table can still change, when the new budget lets a picked trip in.
 - **A faster pass, a shorter window, a longer launch period or a longer flight removes nothing from
   the shortlist.** An asteroid that was listed is back as soon as it has been examined again, and
   costs no more. That the search gets to every asteroid is only tested.
 - **Asteroids that are waiting are counted apart from those where nothing was found.** Each asteroid
-  in the search has exactly one of the three standings, and is waiting just if it hasn't been
-  examined. Each count is the length of the list that its dots are drawn from, and those within
-  reach are the shortlist's. "Starred, but not within reach" has just the starred ones for which
-  nothing was found. A finding that was made for other dates, another window or another fastest
-  pass, or made twice, is never counted.
-- **An asteroid's row, its card and its line in the download give the same trip.** It's the trip on
-  the picked dates, marked, and with its launch day for a window, just if there's no launch window,
-  the dates are on the grid and aren't the cheapest trip's, and the trip is within the budget and
-  isn't too fast. Otherwise it's the search's, unmarked. The table gets every one of those, in order
-  of the cost that it shows and then of the shorter flight. Sorting by a heading is only tested.
+  in the search is counted once: as within reach if it's on the shortlist, as waiting if it hasn't
+  been examined, and otherwise as nothing found. The dots match the counts. "Starred, but not within
+  reach" has just the starred ones for which nothing was found. A result for other dates, another
+  window or another fastest pass is never counted, and no result is counted twice.
+- **An asteroid's row, its card and its line in the download give the same trip.** That's the picked
+  trip, marked, if the launch window is 0 and the pick is on the grid, within the budget, not too
+  fast and not the cheapest trip itself. Its window is then its launch day. Otherwise it's the
+  search's trip, unmarked. The table is given every listed asteroid, in order of the cost that it
+  shows and then of the shorter flight. The table's own sorting and searching are only tested.
 - **Picking dates adds, drops and moves no asteroid,** among the finalists or in the download.
 - **Whatever is picked, the trip in a row, a card or a line meets its asteroid within the tolerance,
   the budget, the launch period, the longest flight and the fastest pass,** and costs what it says.
-  So a new budget can change a row's figures, by letting its pick in or keeping it out.
-- **A chart's cell is drawn in the band of the trip on that cell's dates,** and in no other. Every
-  trip on the grid has its cell, no cell is drawn for other dates, and the band is one of the bright
-  eight if and only if the trip is within the budget and isn't too fast. Dates that are too fast
-  have a band of their own, and among the rest, a dearer trip is never in a brighter band. This
-  stops at the text of the SVG paths, so where those land on the screen, the axes' labels, the
-  window's bracket and the cost at which the colors start are only tested. Neither picking a cell
-  nor editing the address leads to dates that the mission doesn't allow.
+- **Each cell of a chart has the shade of the trip on its own dates.** Every trip on the grid has a
+  cell, and no other cell is drawn. A cell has one of the eight bright shades just if its trip is
+  within the budget and isn't too fast. Dates that are too fast have a shade of their own, and among
+  the rest, a dearer trip is never brighter. Where the cells land on the screen, the axes' labels,
+  the window's bracket and the cost at which the shades start are only tested.
+- **Dates that are picked on a chart, or typed into the address, are ones that the mission allows.**
+  It isn't proved that a click picks the trip that the pointer was showing. On a high-resolution
+  screen or in a narrow window it sometimes doesn't, as REVIEWS.md describes.
 - **A card has 37 of the period's launch days, or all if there are fewer,** with every length of
   flight. They include each one that's within 18 steps of its trip's. The months that it names are
   only tested.
