@@ -1,5 +1,69 @@
 # Reviews
 
+## 9 January 2027, second review, at 1f07a8d
+
+Three more bugs were found, all smaller than the two in the review below, which still stand. No
+wrong cost, count or list was found, but costs weren't solved independently again.
+
+**What was tried,** on the released page in Chromium, where the review below didn't look:
+
+- Back and Forward, leaving or freezing the page during a search, going offline, a site in a
+  subfolder, other time zones and languages, and "Copy link" just after a change. The work was kept.
+- 150 restarts of a search, which left the same download, and no growth in memory.
+- About 1,700 random steps on a desktop, a tablet and a phone. The stars, the dots, "2 more" and the
+  flight's timeline always agreed with the rest of the page.
+- Pointing at all 7,560 cells of six charts, where the craft always ended on its asteroid, and at
+  the axes' labels for periods from a month to ten years. Counting the charts' bright pixels.
+- Dragging the launch period's thumbs, the keyboard alone, the mouse's wheel, the "Made of" filter,
+  printing and high-contrast colors.
+
+### Bugs
+
+Positions are in CSS pixels from the window's top left corner, at a display scale of 100%.
+
+**1. After the wheel scrolls the chart, a click picks a different trip from the one shown.**
+
+- Input: `?goal=stop&days=720&show=Fenis`, in a window of 1366 by 650, which cuts off the large
+  chart's foot. Point at (1160, 561), where the figures give 30 Jul 2029 to 20 Jul 2031, for
+  4.89 km/s. Scroll down 60 pixels with the wheel, and click without moving the mouse.
+- Right: the figures and the click give the same trip, since a student chooses by those figures.
+- Seen: three seconds after the scroll, the figures still give 720 days at 4.89, and the orange ring
+  has moved up with the chart. The click lists 270 days at 4.77, and the line in the download ends
+  `2029-07-30,2030-04-26,270,3.42,1.35,4.77,0,2029-07-30,2029-07-30,yes`.
+- Unlike the two bugs below, this needs neither a high-resolution screen nor a narrow window.
+
+**2. Over a long launch period, a listed asteroid's chart can have nothing bright on it.**
+
+- Input: `?from=2028-01&to=2037-12&days=720&budget=3.50`, in a window of 1440 by 900. When the
+  search ends, press "Raise the budget to 3.90 km/s", which lists Fenis.
+- Right: its trip, 29 Jun 2035 to 18 Jun 2037, shows bright. README.md says that every trip has a
+  cell, and that a chart is bright where a trip fits the budget.
+- Seen: the large chart has no bright pixel, even inside the ring, so by its legend every trip is
+  over budget. The trip does show on the card, with "Days in flight", and at a scale of 200%.
+- It happened to 8 of the 21 cheapest asteroids with the budget at their own cost, and to 13 in a
+  window of 1366 by 650, where Vespyra's card, at 4.86, had nothing bright either.
+- It's rare with budget to spare, but Brenus has 0.76, and no bright pixel, in that smaller window
+  at `?goal=flyby&from=2028-01&to=2037-12&days=450&pass=0.7&show=Brenus`.
+
+**3. The "Made of" filter's checkboxes are stretched into long bars.**
+
+- Input: open any mission that lists something, and press "Made of" above the table.
+- Right: three square checkboxes, since they're ticked and not typed in.
+- Seen: each is 160 by 16 pixels in a window of 1440 by 900, and 206 by 18 on a phone 390 wide.
+  Unticked, they look like empty text fields. They still filter correctly.
+
+### For the owner to decide
+
+1. **A click on the chart's blank part replaces a pick.** In a window of 1440 by 900, open the
+   ticket's link of case 8 and click (1211, 810), where no cell is drawn. That picks the nearest
+   dates, 30 days at 25.01 km/s. The 250 days are gone, with no undo, and the download goes back to
+   550. Over ten years most of the chart is blank. Should a click there do nothing?
+2. **A stalled request for the worker holds up the whole search,** as README.md allows. With a server
+   that held that one request for 130 seconds, the page said "Still looking", with 480 waiting, for
+   two minutes, and then finished by itself. Should it stop waiting after a few seconds?
+3. **In print and in high-contrast colors, the counts lose their colored keys,** so nothing says
+   which dots are which. In high contrast the chart's scale is blank too. Do those uses matter?
+
 ## 9 January 2027, at 2a8b013
 
 Two bugs were found, both in picking a trip with the mouse. No wrong cost, count or list was found.
