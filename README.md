@@ -10,10 +10,6 @@ written in Stet, whose pages are experimental, and has been tried only in Chromi
     stet test --scripts    # runs the tests, some of them in Chromium
     stet release           # writes the site to site/dist
 
-**A question for the owner:** should a picked trip that's over the budget, or too fast, go into the
-shortlist? For now it doesn't, since the brief promises that what's listed is within the budget, and
-a pass that's too fast doesn't count.
-
 - **The shortlist** fills in as the search goes. A new budget or goal applies at once. New dates,
   a new window or a new fastest pass start a new search, and nothing from the old one is shown
   meanwhile. Here the first mission took under two seconds, and the largest took about 30.
@@ -24,8 +20,8 @@ a pass that's too fast doesn't count.
 - **Launch window** runs from 0 days, which is usual, to 60. Above 0, an asteroid's trip and cost
   are those of its window's worst trip, all over the page. The table and the cards give the window's
   first and last day, and the charts bracket its days, but keep their colors. The chosen asteroid
-  lists each day, and choosing one picks its dates. If the launch period has too few of the grid's
-  days for the window, nothing is listed, and the page says so.
+  lists each day, and choosing one picks its dates, which replaces an earlier pick. If the launch
+  period has too few of the grid's days for the window, nothing is listed, and the page says so.
 - **The finalists** are the three cheapest, and any that you star. Each has a chart of cost by
   departure and arrival, which is bright where a trip fits the budget. A starred asteroid that has
   been examined and isn't within reach is named below them, even if there are no finalists. There's
@@ -43,6 +39,7 @@ a pass that's too fast doesn't count.
   keys, to try other dates. An arrow with Alt, Ctrl or Meta held is left to the browser. Picking
   dates chooses that asteroid. They belong to that chart, so another asteroid, goal, launch period
   or longest flight starts without them. They outlast a new budget, window or fastest pass.
+- **A click on the chart's blank part** picks the nearest dates on that launch day.
 - **A picked trip stands in for the cheapest** in its asteroid's row, on its card and in the
   download, and several asteroids can have one. The row and the card are marked "Your dates", the
   card's chart rings that trip, and the table sorts by the figures that it shows. Pointing changes
@@ -60,6 +57,7 @@ a pass that's too fast doesn't count.
 - **The download** is the shortlist as CSV. Its last columns are a trip's full laps, the days on
   which its window opens and closes, and "Picked", which says yes or no. A picked trip's window is
   its launch day.
+- **Print and high-contrast colors** aren't catered for.
 
 ## What it calculates
 
