@@ -80,3 +80,14 @@ pub fn download(tab: BrowserTab) -> List<Text> {
   files = tab.downloads()
   files[files.size - 1].text().lines().map(it => copy it)
 }
+
+// An asteroid's line in the download, from its goal on.
+pub fn line(tab: BrowserTab, name: Str) -> Text {
+  whole = download(tab).first_where(it => it.starts_with("{name},")) else panic("it's listed")
+  whole.split(',').list()[4..].join(",")
+}
+
+// A row's figures, from its launch on.
+pub fn row(tab: BrowserTab, name: Str) -> Text {
+  tab.texts(css("tr:has([aria-label='Star {name}']) td:nth-child(n + 4)")).join(" ").trim()
+}

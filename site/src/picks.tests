@@ -1,7 +1,7 @@
 // What the shortlist makes of picked dates. The figures of the 2029 missions are the owner's.
 import test_tabs { BrowserTab, becomes_true, css, open_tab, role, wait }
 import ./pages {
-  choose, counts, day_of, download, ringed, finish_search, names, open_mission, set_budget,
+  choose, counts, day_of, download, ringed, finish_search, line, names, open_mission, row, set_budget,
   set_pass, set_window,
 }
 
@@ -28,22 +28,11 @@ fn pick(tab: BrowserTab, name: Str, launch: Str, arrival: Str) {
   expect ringed(tab) == (day_of(launch), day_of(arrival))
 }
 
-// A row's figures, from its launch on.
-fn row(tab: BrowserTab, name: Str) -> Text {
-  tab.texts(css("tr:has([aria-label='Star {name}']) td:nth-child(n + 4)")).join(" ").trim()
-}
-
 fn card(tab: BrowserTab, name: Str) -> Text {
   tab.texts(css(".finalists li:has([aria-label='Star {name}']) p")).join(", ")
 }
 
 fn finalists(tab: BrowserTab) -> List<Text> { tab.texts(css(".finalists .name")) }
-
-// An asteroid's line in the download, from its goal on.
-fn line(tab: BrowserTab, name: Str) -> Text {
-  whole = download(tab).first_where(it => it.starts_with("{name},")) else panic("it's listed")
-  whole.split(',').list()[4..].join(",")
-}
 
 // The row and the card of each of these is marked, and its line says yes. No other's is.
 fn expect_marked(tab: BrowserTab, marked: List<Text>) {

@@ -1,0 +1,87 @@
+// The mouse and a finger on the large chart, in a real browser. The figures for Fenis are the
+// owner's.
+import test_tabs { BrowserTab, becomes_true, css, open_tab, wait }
+import ./pages { day_of, figures, line, ringed, row, shown_name }
+
+with test_tabs
+
+const plot = "Dates on the cost chart"
+
+// Fenis is examined first, so there's no need to wait for the rest.
+fn open_fenis(width: Int, height: Int, scale: F64 = 1.0) -> BrowserTab {
+  tab = open_tab("/?goal=stop&days=720&show=Fenis")
+  tab.set_frame_rate(4)
+  tab.resize(width, height, pixel_ratio: scale)
+  expect becomes_true(1s, () => shown_name(tab) == "Fenis")
+  tab
+}
+
+// The middle of a cell of Fenis's chart, in pixels from the plot's top left corner. It has 37
+// launch days from 1 Jan 2029, and 106 arrivals up to 17 Dec 2031.
+fn place_of(tab: BrowserTab, launch: Str, arrival: Str) -> (F64, F64) {
+  box = tab.bounding_box(plot)
+  column = F64(day_of(launch) - day_of("1 Jan 2029")) / 10.0
+  down = F64(day_of("17 Dec 2031") - day_of(arrival)) / 10.0
+  ((column + 0.5) * box.width / 37.0, (down + 0.5) * box.height / 106.0)
+}
+
+fn click_in_place(tab: BrowserTab) {
+  tab.pointer_down()
+  tab.pointer_up()
+}
+
+// Goes down through a cell by the screen's own pixels, and wherever the figures give its dates,
+// clicks and then checks.
+fn click_all_over(tab: BrowserTab, scale: F64, launch: Str, arrival: Str, check: fn()) {
+  (x, y) = place_of(tab, launch, arrival)
+  top = tab.bounding_box(plot).y
+  var clicks = 0
+  for step in -3..=3 {
+    tab.point_at(plot, x, (((top + y) * scale).round() + F64(step)) / scale - top)
+    if ringed(tab) != (day_of(launch), day_of(arrival)) { continue }
+    click_in_place(tab)
+    check()
+    clicks += 1
+  }
+
+  expect clicks >= 2
+}
+
+test "on a high-resolution screen, a click lists the trip of 250 days that the figures give" {
+  set_time_limit(2m)
+  scale = each(2.0, 1.25)
+  tab = open_fenis(1440, 900, scale: scale)
+  click_all_over(tab, scale, "20 Jul 2029", "27 Mar 2030", () => {
+    expect tab.texts(css("td:has(.mark)")) == ["Fenis Your dates"]
+    expect line(tab, "Fenis")
+      == "stop,2029-07-20,2030-03-27,250,3.39,1.17,4.56,0,2029-07-20,2029-07-20,yes"
+  })
+}
+
+test "on a high-resolution screen, a click on a trip with 0.34 to spare isn't over budget" {
+  set_time_limit(2m)
+  tab = open_fenis(1440, 900, scale: 2.0)
+  click_all_over(tab, 2.0, "20 Jul 2029", "26 Apr 2030", () => {
+    expect figures(tab)[2] == "Total 5.16 km/s 0.34 to spare"
+    expect row(tab, "Fenis") == "20 Jul 2029 280 5.16" and not tab.has_text(css(".trip"), "over")
+  })
+}
+
+test "after the wheel scrolls the chart, the figures and a click give the trip under the mouse" {
+  set_time_limit(2m)
+  tab = open_fenis(1366, 650)
+  (x, y) = place_of(tab, "30 Jul 2029", "20 Jul 2031")
+  tab.point_at(plot, x, y)
+  expect figures(tab)[2] == "Total 4.89 km/s 0.61 to spare"
+  top = tab.bounding_box(plot).y
+
+  tab.scroll_by(plot, 0.0, 60.0)
+  wait(1s)
+  expect tab.bounding_box(plot).y == top - 60.0
+
+  // That's 44 cells further down.
+  expect ringed(tab) == (day_of("30 Jul 2029"), day_of("6 May 2030"))
+  expect figures(tab)[2] == "Total 5.17 km/s 0.33 to spare"
+  click_in_place(tab)
+  expect row(tab, "Fenis") == "30 Jul 2029 280 5.17"
+}
