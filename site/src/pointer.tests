@@ -1,5 +1,6 @@
 // The mouse and a finger on the large chart, in a real browser. The figures for Fenis are the
 // owner's.
+import random { Rng }
 import test_tabs { BrowserTab, becomes_true, css, open_tab, wait }
 import ./pages { day_of, figures, line, ringed, row, shown_name }
 
@@ -84,4 +85,78 @@ test "after the wheel scrolls the chart, the figures and a click give the trip u
   expect figures(tab)[2] == "Total 5.17 km/s 0.33 to spare"
   click_in_place(tab)
   expect row(tab, "Fenis") == "30 Jul 2029 280 5.17"
+}
+
+// The dates at a point of Fenis's plot, or on its blank part, the nearest on that launch day.
+fn dates_at(tab: BrowserTab, x: F64, y: F64) -> (Int, Int) {
+  box = tab.bounding_box(plot)
+  launch = day_of("1 Jan 2029") + 10 * (x / box.width * 37.0).floor().to_int_clamped()
+  arrival = day_of("17 Dec 2031") - 10 * (y / box.height * 106.0).floor().to_int_clamped()
+  (launch, arrival.clamp(launch + 30, launch + 720))
+}
+
+// Gives the window any size and scale, and brings the plot into sight.
+fn resize_at_random(tab: BrowserTab, edit rng: Rng) {
+  scale = [1.0, 1.1, 1.25, 1.5, 2.0, 3.0][rng.below(6)]
+  tab.resize(320 + rng.below(1300), 500 + rng.below(600), pixel_ratio: scale)
+  tab.hover(css(".chart .axis"))
+}
+
+// A point that's far enough from the plot's top and bottom to stay on it through a short scroll.
+fn any_point(tab: BrowserTab, edit rng: Rng) -> (F64, F64) {
+  box = tab.bounding_box(plot)
+  (1.0 + rng.float() * (box.width - 2.0), 31.0 + rng.float() * (box.height - 62.0))
+}
+
+test "in any window, and whatever came before it, a click picks the trip that the figures gave" {
+  set_time_limit(3m)
+  tab = open_fenis(1440, 900)
+  var rng = random.new(26)
+  for round in 0..60 {
+    if round % 3 == 0 { resize_at_random(tab, edit rng) }
+    (x, y) = any_point(tab, edit rng)
+    tab.point_at(plot, x, y)
+    expect ringed(tab) == dates_at(tab, x, y)
+
+    match rng.below(5) {
+      0 | 1 => {
+        top = tab.bounding_box(plot).y
+        tab.scroll_by(plot, 0.0, F64(rng.below(61) - 30))
+        wait(300ms)
+        expect ringed(tab) == dates_at(tab, x, y + top - tab.bounding_box(plot).y)
+      }
+      2 => {
+        click_in_place(tab)
+        tab.press(["left", "right", "up", "down"][rng.below(4)])
+      }
+      else => {}
+    }
+
+    shown = figures(tab)
+    click_in_place(tab)
+    expect figures(tab) == shown
+    tab.hover(css(".chart .axis"))
+    expect figures(tab) == shown
+  }
+}
+
+test "in any window, a tap picks the cell that it lands on, wherever the mouse is" {
+  set_time_limit(3m)
+  tab = open_fenis(390, 800)
+  var rng = random.new(26)
+  for round in 0..30 {
+    if round % 3 == 0 { resize_at_random(tab, edit rng) }
+    if rng.below(2) == 0 {
+      (mouse_x, mouse_y) = any_point(tab, edit rng)
+      tab.point_at(plot, mouse_x, mouse_y)
+    }
+
+    (x, y) = any_point(tab, edit rng)
+    tab.finger_down(plot, x, y)
+    if rng.below(2) == 0 { tab.finger_move(plot, x, y + 3.0) }
+    tab.finger_up()
+    expect ringed(tab) == dates_at(tab, x, y)
+    tab.hover(css(".chart .axis"))
+    expect ringed(tab) == dates_at(tab, x, y)
+  }
 }
