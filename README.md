@@ -39,7 +39,9 @@ written in Stet, whose pages are experimental, and has been tried only in Chromi
   keys, to try other dates. An arrow with Alt, Ctrl or Meta held is left to the browser. Picking
   dates chooses that asteroid. They belong to that chart, so another asteroid, goal, launch period
   or longest flight starts without them. They outlast a new budget, window or fastest pass.
-- **A click on the chart's blank part** picks the nearest dates on that launch day.
+- **A click picks the trip that the figures are giving,** at any window size, display scale or
+  scroll position. They follow the mouse, also when the chart scrolls under it. A tap picks the cell
+  that it lands on. On the chart's blank part, both pick the nearest dates on that launch day.
 - **A picked trip stands in for the cheapest** in its asteroid's row, on its card and in the
   download, and several asteroids can have one. The row and the card are marked "Your dates", the
   card's chart rings that trip, and the table sorts by the figures that it shows. Pointing changes
@@ -142,8 +144,7 @@ trip and cost are the ones that the search found.
   the rest, a dearer trip is never brighter. Where the cells land on the screen, the axes' labels,
   the window's bracket and the cost at which the shades start are only tested.
 - **Dates that are picked on a chart, or typed into the address, are ones that the mission allows.**
-  It isn't proved that a click picks the trip that the pointer was showing. On a high-resolution
-  screen or in a narrow window it sometimes doesn't, as REVIEWS.md describes.
+  That a click picks the trip that's shown is only tested.
 - **A card has 37 of the period's launch days, or all if there are fewer,** with every length of
   flight. They include each one that's within 18 steps of its trip's. The months that it names are
   only tested.
@@ -168,6 +169,8 @@ trip and cost are the ones that the search found.
   one of them with picks. After each event in those tests, a `tested claim` checks that the search
   is for the present dates, window and fastest pass.
 - That a pick is kept for its own chart and no other, and that pointing picks nothing.
+- In Chromium, at random window sizes, display scales and scroll positions: that the figures give
+  the cell under the mouse, that a click picks what they gave, and that a tap picks its own cell.
 - That the address keeps the work, through a reload and in another browser, after random steps. A
   change is saved at once, or within a quarter of a second if it closely follows another.
 - The built page's search in Chromium, with its worker, and by itself when the worker won't load.

@@ -11,7 +11,6 @@ const plot = "Dates on the cost chart"
 // Fenis is examined first, so there's no need to wait for the rest.
 fn open_fenis(width: Int, height: Int, scale: F64 = 1.0) -> BrowserTab {
   tab = open_tab("/?goal=stop&days=720&show=Fenis")
-  tab.set_frame_rate(4)
   tab.resize(width, height, pixel_ratio: scale)
   expect becomes_true(1s, () => shown_name(tab) == "Fenis")
   tab
@@ -122,8 +121,8 @@ test "in any window, and whatever came before it, a click picks the trip that th
       0 | 1 => {
         top = tab.bounding_box(plot).y
         tab.scroll_by(plot, 0.0, F64(rng.below(61) - 30))
-        wait(300ms)
-        expect ringed(tab) == dates_at(tab, x, y + top - tab.bounding_box(plot).y)
+        under = dates_at(tab, x, y + top - tab.bounding_box(plot).y)
+        expect becomes_true(100ms, () => ringed(tab) == under)
       }
       2 => {
         click_in_place(tab)

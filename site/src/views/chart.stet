@@ -1,4 +1,5 @@
 // The chart of what a trip to one asteroid costs, by its departure and its arrival.
+import page
 import time { Date }
 import ../pictures/axes { Axes, Cell, Upward, card_grid }
 import ../pictures/shading { Scale, band_count, bright_bands, too_fast_band }
@@ -82,9 +83,52 @@ view Marker(on_axes: Axes, dates: Dates, ...span) {
   <span style.left="{@place.0 * 100.0}%" style.bottom="{@place.1 * 100.0}%" ...></span>
 }
 
-// `on.point` tells of the dates under the pointer, or none when it leaves. `on.pick` tells of those
-// that were clicked, or reached with the arrow keys.
+// `marked` is the trip whose figures are showing. `on.point` tells of the dates under the pointer,
+// or none when it leaves. `on.pick` tells of those that were clicked, tapped, or reached with the
+// arrow keys.
 pub view Chart(id: Int, window: LaunchWindow, marked: Dates, on.point: Dates?, on.pick: Dates) {
+  // Where a mouse or a pen is in the window, while it's over the plot.
+  var pointer: (F64, F64)? = none
+
+  // Where the latest press landed, unless it was a mouse's.
+  var tapped: Dates? = none
+
+  fn point() {
+    if @pointer is some((x, y)) { _ = on.point(dates_under(x, y)) }
+  }
+
+  fn follow(event: PointerEvent) {
+    if event.touch { return }
+    @pointer = (event.client_x, event.client_y)
+    point()
+  }
+
+  // Scrolling brings other dates under a pointer that hasn't moved. This looks once a frame, since
+  // page.watch_rect would hang the page if pointing ever moved the plot.
+  task follow_plot {
+    run while @pointer is not none
+
+    loop {
+      before = page.rect(".plot")
+      _ = await Window.next_frame()
+      if page.rect(".plot") != before { point() }
+    }
+  }
+
+  fn leave() {
+    @pointer = none
+    on.point(none)
+  }
+
+  fn press(event: PointerEvent) {
+    @tapped = if event.touch or event.pen { dates_under(event.client_x, event.client_y) } else { none }
+  }
+
+  // A click's own position is no use, since it's in whole pixels and a cell can be smaller.
+  fn click() {
+    on.pick(if @pointer is none { @tapped.take() else marked } else { marked })
+  }
+
   fn step(event: KeyEvent) {
     // These make the browser's own shortcuts, such as Alt+Left for going back.
     if event.alt or event.ctrl or event.meta { return }
@@ -94,7 +138,8 @@ pub view Chart(id: Int, window: LaunchWindow, marked: Dates, on.point: Dates?, o
     on.pick(@axes.dates_near(Cell { column: cell.column + across, row: cell.row + up }))
   }
 
-  <figure class="chart">
+  // If the plot itself heard presses, it would hold the pointer, and letting go outside would pick.
+  <figure class="chart" on.pointerdown={press(event)}>
     <UpwardChoice/>
     <div class="ticks up" aria-hidden="true">
       for tick in @axes.ticks_up() {
@@ -109,9 +154,10 @@ pub view Chart(id: Int, window: LaunchWindow, marked: Dates, on.point: Dates?, o
       aria-valuemax={@axes.columns() - 1}
       aria-valuenow={@axes.cell_of(marked).column}
       aria-valuetext="Launch {day_text(marked.launch)}, arrive {day_text(marked.arrival)}"
-      on.pointermove={if not event.touch { on.point(dates_under(event)) }}
-      on.pointerleave={on.point(none)}
-      on.click={on.pick(dates_under(event))}
+      on.pointerenter={follow(event)}
+      on.pointermove={follow(event)}
+      on.pointerleave={leave()}
+      on.click={click()}
       on.keydown={step(event)}
     >
       <Shades id={id} grid={settings.grid} window={window}/>
@@ -127,8 +173,10 @@ pub view Chart(id: Int, window: LaunchWindow, marked: Dates, on.point: Dates?, o
   </figure>
 }
 
-fn dates_under(event: PointerEvent) -> Dates {
-  @axes.dates_at(event.x / event.width, 1.0 - event.y / event.height)
+// `x` and `y` are from the window's top left corner.
+fn dates_under(x: F64, y: F64) -> Dates? {
+  box = try page.rect(".plot")
+  @axes.dates_at((x - box.x) / box.width, 1.0 - (y - box.y) / box.height)
 }
 
 table direction(key: Str) -> (Int, Int)? {
