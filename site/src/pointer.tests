@@ -159,3 +159,31 @@ test "in any window, a tap picks the cell that it lands on, wherever the mouse i
     expect ringed(tab) == dates_at(tab, x, y)
   }
 }
+
+test "in a narrow window, the chart holds still while the mouse goes down it, and clicks" {
+  set_time_limit(2m)
+  tab = open_fenis(each(320, 400, 870), 900)
+  tab.hover(css(".chart .axis"))
+  box = tab.bounding_box(plot)
+  (x, top) = place_of(tab, "9 Aug 2029", "2 Nov 2030")
+  bottom = place_of(tab, "9 Aug 2029", "4 Aug 2030").1
+  var arrival = day_of("2 Nov 2030")
+  for step in 0..(bottom - top).to_int_clamped() {
+    tab.point_at(plot, x, top + F64(step))
+    expect tab.bounding_box(plot) == box and ringed(tab).1 <= arrival
+    arrival = ringed(tab).1
+  }
+
+  for (y, flight, total) in [
+    (top, "450 days later 2 Nov 2030", "Total 33.36 km/s"),
+    (bottom, "360 days later, 1 full lap 4 Aug 2030", "Total 4.84 km/s"),
+  ] {
+    tab.point_at(plot, x, y)
+    shown = figures(tab)
+    expect shown[1].starts_with(flight) and shown[2].starts_with(total)
+    click_in_place(tab)
+    expect figures(tab) == shown and tab.bounding_box(plot) == box
+  }
+
+  expect row(tab, "Fenis") == "9 Aug 2029 360 4.84"
+}
