@@ -1,8 +1,8 @@
 // The mouse and a finger on the large chart, in a real browser. The figures for Fenis are the
 // owner's.
 import random { Rng }
-import test_tabs { BrowserTab, becomes_true, css, open_tab, wait }
-import ./pages { day_of, figures, line, ringed, row, shown_name }
+import test_tabs { BoundingBox, BrowserTab, becomes_true, css, open_tab, wait }
+import ./pages { day_of, figures, line, open_mission, ringed, row, shown_name }
 
 with test_tabs
 
@@ -186,4 +186,32 @@ test "in a narrow window, the chart holds still while the mouse goes down it, an
   }
 
   expect row(tab, "Fenis") == "9 Aug 2029 360 4.84"
+}
+
+// A page that changes its length or its scroll moves the chart in some window, if not in this one.
+fn layout(tab: BrowserTab) -> List<BoundingBox> {
+  tab.bounding_boxes(css(".finder, .finalists, .results, .trip, .plot"))
+}
+
+test "at any width and scroll position, pointing and clicking move no part of the page" {
+  set_time_limit(4m)
+  goal = each("stop", "flyby&pass=3.0")
+  tab = open_mission("from=2029-07&to=2029-08&days=720&budget=7&show=Fenis&goal={goal}")
+  var rng = random.new(26)
+  for width in [320, 345, 370, 390, 410, 430, 460, 600, 864, 900, 1216, 1440] {
+    tab.resize(width, 600 + rng.below(400))
+    tab.scroll_by(css(".results tbody tr:first-child"), 0.0, F64(rng.below(600)))
+    tab.hover(css(".chart .axis"))
+    tab.hover(plot)
+    (before, box) = (layout(tab), tab.bounding_box(plot))
+
+    // The shortest flight costs the most, and the longest makes the most laps.
+    for down in [0.99, 0.01, rng.float(), rng.float()] {
+      tab.point_at(plot, 1.0 + rng.float() * (box.width - 2.0), 1.0 + down * (box.height - 2.0))
+      expect (width, layout(tab)) == (width, before)
+      expect not tab.overflows_horizontally(css(".trip, .trip dl > div"))
+      click_in_place(tab)
+      expect (width, layout(tab)) == (width, before)
+    }
+  }
 }
