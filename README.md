@@ -42,6 +42,8 @@ written in Stet, whose pages are experimental, and has been tried only in Chromi
 - **A click picks the trip that the figures are giving,** at any window size, display scale or
   scroll position. They follow the mouse, also when the chart scrolls under it. A tap picks the cell
   that it lands on. On the chart's blank part, both pick the nearest dates on that launch day.
+- **Pointing at the chart or clicking it never moves it,** at any width from 320 pixels up. So in a
+  narrow window, the figures keep room for their longest words.
 - **A picked trip stands in for the cheapest** in its asteroid's row, on its card and in the
   download, and several asteroids can have one. The row and the card are marked "Your dates", the
   card's chart rings that trip, and the table sorts by the figures that it shows. Pointing changes
@@ -171,6 +173,7 @@ trip and cost are the ones that the search found.
 - That a pick is kept for its own chart and no other, and that pointing picks nothing.
 - In Chromium, at random window sizes, display scales and scroll positions: that the figures give
   the cell under the mouse, that a click picks what they gave, and that a tap picks its own cell.
+  At a dozen widths, that pointing and clicking move no part of the page.
 - That the address keeps the work, through a reload and in another browser, after random steps. A
   change is saved at once, or within a quarter of a second if it closely follows another.
 - The built page's search in Chromium, with its worker, and by itself when the worker won't load.

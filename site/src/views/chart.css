@@ -32,6 +32,11 @@ figcaption .bracket { width: 0.8rem; height: 0.45rem; border-block-width: 2px }
 .picture { height: clamp(5.5rem, 7.5vw, 9rem); background: #0b1020 }
 .picture:has(.bracket) { margin-block: 3px }
 .months { display: flex; flex-wrap: wrap; gap: 0 0.1rem; justify-content: space-between }
+
+/* Picked dates can change a card's months, but mustn't change whether they wrap. */
+.months span { width: 8ch }
+.months span + span { text-align: right }
+
 .onward { text-align: center }
 .card-chart .planned { width: 15px; height: 15px }
 

@@ -17,20 +17,19 @@ hgroup { z-index: 1; display: grid; gap: 0; text-shadow: 0 0 6px #050812, 0 0 3p
 hgroup h2 { font-size: 1.5rem }
 hgroup p { margin: 0; font-size: 0.85rem; color: var(--muted-foreground) }
 
-.trip { display: grid; gap: 0.35rem }
+/* The chart is below this, so only its width may decide how many lines it takes, and never its words. */
+.trip { display: grid; gap: 0.35rem; container-type: inline-size }
 .trip header { display: flex; align-items: center; justify-content: space-between; height: 1.4rem }
 .trip h3 { font-size: 0.95rem; color: var(--craft) }
 .trip small, .trip .link { font-size: 0.78rem }
 .trip small { color: var(--muted-foreground) }
 
-/* It keeps its line while it's empty, so that a pick doesn't move the chart. */
-.trip .pick-note { min-height: 1.125rem; margin-block: -0.3rem -0.4rem; line-height: 1.125rem; color: #fb8f8f }
+.check { height: 1lh }
+.trip .pick-note { height: 1.125rem; margin-block: -0.3rem -0.4rem; line-height: 1.125rem; color: #fb8f8f }
 
-/* On a phone the small lines may wrap, so the three columns share their rows. */
 dl { display: grid; grid-template-columns: 1fr 1.4fr 1fr; gap: 0 0.5rem; margin: 0 }
 dl div { display: grid; grid-row: span 3; grid-template: subgrid / auto; gap: 0 }
-dt + dd, .laps { white-space: nowrap }
-dt, dd { margin: 0; font-size: 0.8rem; color: var(--muted-foreground) }
+dt, dd { margin: 0; font-size: 0.8rem; color: var(--muted-foreground); white-space: nowrap }
 dt + dd { font-size: 1.05rem; font-weight: 600; line-height: 1.3; color: var(--foreground) }
 .total dt + dd { color: var(--in-reach) }
 .too-fast .total dt + dd { color: var(--foreground) }
@@ -50,8 +49,18 @@ dt + dd { font-size: 1.05rem; font-weight: 600; line-height: 1.3; color: var(--f
   .stage.short { flex-basis: 19.5rem }
 }
 
-@media (width < 30rem) {
+@container (width < 26rem) {
+  .check { height: 2lh }
+}
+
+@container (width < 23.5rem) {
   dl { grid-template-columns: repeat(3, 1fr) }
+  dt { height: 2lh; align-content: end }
+  .laps { display: block }
+}
+
+@container (width < 21.5rem) {
+  dd:last-child { height: 2lh; white-space: normal }
 }
 
 /* The longest headings and dates need this on the narrowest phones. */
