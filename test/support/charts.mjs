@@ -4,7 +4,7 @@ import { visit } from "./chromium.mjs"
 
 // Runs in the page. It holds up the search once the chosen asteroid has been examined, which is
 // first, and then looks at its card and its large chart in each of the scenes.
-async function look({ next_frame, texts, screenshot }, scenes) {
+async function look({ next_frame, texts, slide, screenshot }, scenes) {
   let is_held = false
   window.Worker = class extends Worker {
     postMessage(...message) {
@@ -55,8 +55,9 @@ async function look({ next_frame, texts, screenshot }, scenes) {
     Math.max(Math.abs(y - cell.y) - cell.height / 2, 0),
   )
 
-  async function compare(chart) {
+  async function compare(chart, covered) {
     chart.scrollIntoView({ block: "center", inline: "center", behavior: "instant" })
+    if (covered !== undefined) put_ring_over(chart, covered)
     await next_frame()
     const [cells, pixels] = [bright_cells(chart), await bright_pixels(chart)]
     const ring = chart.querySelector(".planned").getBoundingClientRect()
@@ -70,7 +71,16 @@ async function look({ next_frame, texts, screenshot }, scenes) {
     }
   }
 
+  // Points so that the line of the orange ring goes over a cell, from the side that has more room.
+  function put_ring_over(chart, share) {
+    const [cells, box] = [bright_cells(chart), chart.getBoundingClientRect()]
+    const { x, y } = cells[Math.floor(share * cells.length)]
+    const clientX = x < box.x + box.width / 2 ? x + 14 : x - 14
+    chart.dispatchEvent(new PointerEvent("pointermove", { clientX, clientY: y, bubbles: true }))
+  }
+
   while (!is_held) await next_frame()
+  const trip = texts(".trip dt + dd")
   const seen = []
   for (const scene of scenes) {
     Object.assign(frameElement, { width: scene.width, height: scene.height })
@@ -78,11 +88,19 @@ async function look({ next_frame, texts, screenshot }, scenes) {
       if (button.textContent == scene.side) button.click()
     }
 
+    if ("spare" in scene) {
+      slide(document.querySelector("#budget"), (parseFloat(trip[2]) + scene.spare).toFixed(2))
+    }
+
     await next_frame()
     const card = document.querySelector("li:has(.name[aria-current=true]) .shades")
     const plot = document.querySelector(".plot .shades")
-    const trip = texts(".trip dt + dd").join(", ")
-    seen.push({ scene, trip, card: await compare(card), plot: await compare(plot) })
+    seen.push({
+      scene,
+      trip: trip.join(", "),
+      card: await compare(card),
+      plot: await compare(plot, scene.covered),
+    })
   }
 
   return { seen }
@@ -90,8 +108,10 @@ async function look({ next_frame, texts, screenshot }, scenes) {
 
 export const sides = ["Arrival date", "Days in flight"]
 
-// A scene has the window's `width` and `height`, and the choice of `side`. For each, this gives the
-// trip's figures and, for the `card` and the `plot`, counts of
+// A scene has the window's `width` and `height`, and the choice of `side`. It may set the budget to
+// leave some to `spare`, and have a trip `covered` by the orange ring, from 0 for the first to just
+// under 1 for the last. For each scene, this gives the asteroid's `trip` and, for its `card` and its
+// `plot`, counts of
 // - `cells` that fit, and of those `hidden`, with no bright pixel within two of their middle
 // - `pixels` that are bright, those that are `stray` by more than two from any cell that fits, and
 //   those `outside_ring`.
