@@ -28,6 +28,11 @@ written in Stet, whose pages are experimental, and has been tried only in Chromi
   no limit on stars, though on the largest mission 140 of them hold up a change of goal for about
   two seconds. Cards that don't fit are counted above their row, as in "2 more", which brings in the
   next.
+- **Every trip that fits shows bright,** on the large chart and on a card that has its dates, within
+  two pixels of its place. Where cells are smaller than two pixels, a bright one covers its
+  neighbors, hatched ones too, but nothing is bright more than two pixels from a trip that fits. So
+  at the edge of a patch, the figures may give a trip that doesn't. Where a ring or the bracket
+  crosses bright cells, they show through it as fine dots.
 - **A finalist's card** shows at most 37 launch days: that of the trip that it gives and 18 on each
   side, slid along to stay within the launch period. It labels both axes, and names the first and
   last launch month that it shows. The large chart shows the whole period, and its choice of "Days
@@ -143,8 +148,9 @@ trip and cost are the ones that the search found.
 - **Each cell of a chart has the shade of the trip on its own dates.** Every trip on the grid has a
   cell, and no other cell is drawn. A cell has one of the eight bright shades just if its trip is
   within the budget and isn't too fast. Dates that are too fast have a shade of their own, and among
-  the rest, a dearer trip is never brighter. Where the cells land on the screen, the axes' labels,
-  the window's bracket and the cost at which the shades start are only tested.
+  the rest, a dearer trip is never brighter. Where the cells land on the screen and which cover
+  their neighbors, the axes' labels, the window's bracket and the cost at which the shades start
+  are only tested.
 - **Dates that are picked on a chart, or typed into the address, are ones that the mission allows.**
   That a click picks the trip that's shown is only tested.
 - **A card has 37 of the period's launch days, or all if there are fewer,** with every length of
@@ -183,6 +189,8 @@ trip and cost are the ones that the search found.
   and that the map keeps clear of its controls, the search box has room, the table, its marks and a
   window's days fit, the large chart's rings go around a small patch and the count of cards that
   don't fit is right, on screens of several sizes.
+- In Chromium's screenshots, for random windows and budgets, both choices of side and five display
+  scales: that each trip that fits is bright within two pixels, even under a ring, and nothing else.
 - That each of a chart's bands is darker than the last, with a clear step at the budget. That reads
   the style sheet and not the screen, and nothing checks the page's other colors.
 

@@ -14,9 +14,28 @@
 /* The hatching is a mask on a layer of its own, since a pattern would stretch with the cells. */
 .too-fast { --shade: #5a3048; mask-image: repeating-linear-gradient(-45deg, black 0 1.5px, #0006 1.5px 5px) }
 
+.plot, .picture { container-type: size; isolation: isolate }
 .shades { position: relative; height: 100% }
 .shades svg { position: absolute; width: 100%; height: 100%; shape-rendering: crispEdges }
-.shades path { fill: var(--shade) }
+path { fill: var(--shade) }
+
+/* A small cell could fall between the screen's pixels, so a bright one grows to at least two pixels
+   each way. The stroke is either nothing or over a pixel wide, since a thinner one is drawn faint. */
+.bright path {
+  --shortfall: calc(2px - min(100cqw / var(--columns), 100cqh / var(--rows)));
+  stroke: var(--shade);
+  stroke-width: clamp(0px, 1000 * var(--shortfall), max(var(--shortfall), 1.1px));
+  vector-effect: non-scaling-stroke;
+}
+
+/* Bright cells show through the rings and the bracket, on one pixel of every two each way. */
+.showing-through {
+  --every-other: black 0 1.2px, transparent 1.2px 2px;
+  z-index: 1;
+  pointer-events: none;
+  mask-image: repeating-linear-gradient(to right, var(--every-other)), repeating-linear-gradient(var(--every-other));
+  mask-composite: intersect;
+}
 
 /* The bracket's lines lie outside the window's cells, which keep their own colors. */
 .bracket { box-sizing: content-box; border: solid var(--in-reach); border-width: 3px 1px; border-inline-color: #5eead480 }

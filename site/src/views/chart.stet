@@ -39,20 +39,27 @@ pub view CardChart(id: Int, window: LaunchWindow) {
 
 // The colored cells, with a bracket on the window's days and a ring around its worst trip.
 view Shades(id: Int, grid: Grid, window: LaunchWindow) {
+  var own_id = page.uuid()
+
   live own_axes = Axes { grid, upward: @upward }
   live prices =
     shading.prices(catalog.asteroids[id].orbit, grid, settings.goal, settings.fastest_pass)
   live paths = shading.band_paths(@prices, @own_axes, @scale)
 
-  <div class="shades">
-    <Layer on_axes={@own_axes}>
-      for band, path in @paths[..band_count] key band { <path class="band-{band}" d={path}/> }
-    </Layer>
+  // Bright cells may spread over their neighbors, so they're drawn after the rest, cheapest last.
+  <div class="shades" style.--columns={@own_axes.columns()} style.--rows={@own_axes.rows()}>
     if not @paths[too_fast_band].is_empty() {
       <Layer class="too-fast" on_axes={@own_axes}><path d={@paths[too_fast_band]}/></Layer>
     }
+    <Layer on_axes={@own_axes}>
+      for band in bright_bands..band_count { <path class="band-{band}" d={@paths[band]}/> }
+      <g id="bright-{@own_id}" class="bright">
+        for band in reverse 0..bright_bands { <path class="band-{band}" d={@paths[band]}/> }
+      </g>
+    </Layer>
     if settings.has_window { <Bracket on_axes={@own_axes} window={window}/> }
     <Marker class="planned" on_axes={@own_axes} dates={window.worst.dates}/>
+    <Layer class="showing-through" on_axes={@own_axes}><use href="#bright-{@own_id}"/></Layer>
   </div>
 }
 
@@ -121,7 +128,11 @@ pub view Chart(id: Int, window: LaunchWindow, marked: Dates, on.point: Dates?, o
   }
 
   fn press(event: PointerEvent) {
-    @tapped = if event.touch or event.pen { dates_under(event.client_x, event.client_y) } else { none }
+    @tapped = if event.touch or event.pen {
+      dates_under(event.client_x, event.client_y)
+    } else {
+      none
+    }
   }
 
   // A click's own position is no use, since it's in whole pixels and a cell can be smaller.

@@ -71,7 +71,8 @@ test "a card's side is labeled with what's drawn up it" {
   tab.click("Days in flight")
   expect tab.texts(css(".finalists li:nth-child(1) figure"))
     == ["↑ Days in flight Mar 2030 Apr 2030 Launch date →"]
-  expect tab.attribute(css(".finalists li:nth-child(1) .shades svg"), "viewBox") == "0 0 6 18"
+  expect tab.attribute(css(".finalists li:nth-child(1) .shades svg:has(.bright)"), "viewBox")
+    == "0 0 6 18"
 }
 
 // These two are examined first, so there's no need to wait for the rest. test/workers.mjs does.
@@ -79,7 +80,7 @@ test "over ten years, a card shows a year around its cheapest trip, and the larg
   set_time_limit(2m)
   tab = open_tab("/?from=2028-01&to=2037-12&days=720&budget=4.5&stars=Novide&show=Fenis")
   expect becomes_true(1s, () => finalists(tab) == ["Fenis", "Novide"])
-  expect tab.attribute(css(".plot svg"), "viewBox") == "0 0 365 434"
+  expect tab.attribute(css(".plot svg:has(.bright)"), "viewBox") == "0 0 365 434"
 
   // Fenis's launches run from 31 Dec 2034 to 26 Dec 2035. Novide's have slid to the period's end,
   // and run from 30 Dec 2036 to 25 Dec 2037.
@@ -90,7 +91,7 @@ test "over ten years, a card shows a year around its cheapest trip, and the larg
     card = ".finalists li:has([aria-label='Star {name}'])"
     expect tab.texts(css(card))[0]
       .starts_with("{name} ↑ Arrival date {months} Launch date → {trip}")
-    expect tab.attribute(css("{card} .shades svg"), "viewBox") == "0 0 37 106"
+    expect tab.attribute(css("{card} .shades svg:has(.bright)"), "viewBox") == "0 0 37 106"
 
     target = catalog.asteroids.first_where(it => it.name == name) else panic("it's in the catalog")
     grid = Grid { first_day, last_day: first_day + 360, longest_flight: 720 }
