@@ -132,3 +132,18 @@ test "with its added columns, the table fits every window, and so do the cards' 
     expect not tab.overflows_horizontally(css("html, .finalists li p"))
   }
 }
+
+test "the checkboxes for what an asteroid is made of are square, and Metal leaves the metal ones" {
+  set_time_limit(3m)
+  tab = open_mission("goal=stop&days=720&show=Fenis")
+  tab.click("Filter by Made of")
+  for width in [1440, 390] {
+    tab.resize(width, 900)
+    boxes = tab.bounding_boxes(css(".results input[type=checkbox]"))
+    expect boxes.size == 3
+    for box in boxes { expect box.width > 0.0 and box.width == box.height }
+  }
+
+  tab.click(css("label", showing: "Metal"))
+  expect names(tab) == ["Talora", "Talella", "Novyra"]
+}
