@@ -113,3 +113,15 @@ test "whatever someone does, the three counts add up to the catalog" {
     expect counts(tab).sum(it => it) == 480
   }
 }
+
+test "at any width, every checkbox or radio button that can be brought up is square" {
+  set_time_limit(2m)
+  tab = open_spring_mission()
+  tab.click("Filter by Made of")
+  for width in 320..=1520 by 50 {
+    tab.resize(width, 800)
+    boxes = tab.bounding_boxes(css("input:is([type=checkbox], [type=radio])"))
+    expect not boxes.is_empty()
+    for box in boxes { expect (width, box.width) == (width, box.height) }
+  }
+}
