@@ -2,12 +2,12 @@
 
 header { display: flex; flex-wrap: wrap; gap: 0.5rem; align-items: center }
 header h2 { margin-right: auto }
-header :global(input) { width: min(100cqw - 16.5rem, 10rem) }
+header :global(input[type="search"]) { width: min(100cqw - 16.5rem, 10rem) }
 
 /* Where the search box would be too narrow to read, the heading leaves it the row. */
 @container (width < 25.25rem) {
   header h2 { width: 100% }
-  header :global(input) { width: max(100cqw - 9.5rem, 8.75rem) }
+  header :global(input[type="search"]) { width: max(100cqw - 9.5rem, 8.75rem) }
 }
 
 .row-link { font-weight: 600 }

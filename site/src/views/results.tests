@@ -1,4 +1,4 @@
-import test_tabs { becomes_true, css, open_tab, role }
+import test_tabs { becomes_true, css, open_blank_tab, open_tab, role }
 import ../pages {
   choose, counts, finish_search, names, open_mission, open_spring_mission, set_budget,
 }
@@ -135,15 +135,18 @@ test "with its added columns, the table fits every window, and so do the cards' 
 
 test "the checkboxes for what an asteroid is made of are square, and Metal leaves the metal ones" {
   set_time_limit(3m)
-  tab = open_mission("goal=stop&days=720&show=Fenis")
-  tab.click("Filter by Made of")
-  for width in [1440, 390] {
-    tab.resize(width, 900)
-    boxes = tab.bounding_boxes(css(".results input[type=checkbox]"))
-    expect boxes.size == 3
-    for box in boxes { expect box.width > 0.0 and box.width == box.height }
-  }
+  (width, is_phone) = each((1440, false), (390, true))
+  tab = open_blank_tab()
+  tab.resize(width, 900)
+  if is_phone { tab.add_touch_screen() }
+  tab.visit("/?goal=stop&days=720&show=Fenis")
+  tab.set_frame_rate(4)
+  finish_search(tab)
 
+  tab.click("Filter by Made of")
+  boxes = tab.bounding_boxes(css(".results input[type=checkbox]"))
+  expect boxes.size == 3
+  for box in boxes { expect box.width > 0.0 and box.width == box.height }
   tab.click(css("label", showing: "Metal"))
   expect names(tab) == ["Talora", "Talella", "Novyra"]
 }
