@@ -30,9 +30,9 @@ written in Stet, whose pages are experimental, and has been tried only in Chromi
   next.
 - **Every trip that fits shows bright,** on the large chart and on a card that has its dates, within
   two pixels of its place. Where cells are smaller than two pixels, a bright one covers its
-  neighbors, hatched ones too, but nothing is bright more than two pixels from a trip that fits. So
-  at the edge of a patch, the figures may give a trip that doesn't. Where a ring or the bracket
-  crosses bright cells, they show through it as fine dots.
+  neighbors, hatched ones too, but nothing is bright more than two pixels from the cell of a trip
+  that fits. So at the edge of a patch, the figures may give a trip that doesn't. Where a ring or
+  the bracket crosses bright cells, they show through it as fine dots.
 - **A finalist's card** shows at most 37 launch days: that of the trip that it gives and 18 on each
   side, slid along to stay within the launch period. It labels both axes, and names the first and
   last launch month that it shows. The large chart shows the whole period, and its choice of "Days
@@ -186,9 +186,9 @@ trip and cost are the ones that the search found.
   Each search waits once for the worker, for as long as the browser takes to give up on it.
 - That a course is drawn with all of its laps and no visible corner, for generated trips.
 - In Chromium: the largest mission's counts, that no control takes the browser's arrow shortcuts,
-  and that the map keeps clear of its controls, the search box has room, the table, its marks and a
-  window's days fit, the large chart's rings go around a small patch and the count of cards that
-  don't fit is right, on screens of several sizes.
+  and that the map keeps clear of its controls, the search box has room, checkboxes are square, the
+  table, its marks and a window's days fit, the large chart's rings go around a small patch and the
+  count of cards that don't fit is right, on screens of several sizes.
 - In Chromium's screenshots, for random windows and budgets, both choices of side and five display
   scales: that each trip that fits is bright within two pixels, even under a ring, and nothing else.
 - That each of a chart's bands is darker than the last, with a clear step at the budget. That reads

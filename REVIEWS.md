@@ -1,5 +1,8 @@
 # Reviews
 
+The five bugs below have since been fixed. The owner has settled the seven questions: the page stays
+as it is.
+
 ## 9 January 2027, second review, at 1f07a8d
 
 Three more bugs were found, all smaller than the two in the review below, which still stand. No
