@@ -1,8 +1,8 @@
 // What the shortlist makes of picked dates. The figures of the 2029 missions are the owner's.
 import test_tabs { BrowserTab, becomes_true, css, open_tab, role, wait }
 import ./pages {
-  choose, counts, day_of, download, ringed, finish_search, line, names, open_mission, row, set_budget,
-  set_pass, set_window,
+  choose, counts, day_of, download, ringed, finish_search, line, names, open_mission, row,
+  set_budget, set_pass, set_window,
 }
 
 with test_tabs
