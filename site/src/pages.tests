@@ -1,7 +1,7 @@
 // Steps and questions that the page tests share. Their expected figures come from
 // reference.tests, which has its own ephemeris and its own Lambert solver.
 import test_tabs { BrowserTab, becomes_true, css, open_tab }
-import ./pictures/paths { cells_in }
+import ./testing/paths { cells_in }
 import ./wording { day_text }
 
 // How many are within reach, how many had nothing found, and how many are waiting.

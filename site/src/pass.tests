@@ -4,7 +4,7 @@ import ./pages {
   bright_cells, counts, figures, finish_search, names, open_mission, open_spring_mission, set_pass,
   shown_name,
 }
-import ./pictures/paths { cells_in }
+import ./testing/paths { cells_in }
 
 with test_tabs
 

@@ -9,6 +9,7 @@ import ./pages {
 }
 import ./reference { Row }
 import ./search/speed { Speed }
+import ./testing/samples { asteroid_named, spring_mission }
 import ./wording { day_text }
 
 with test_tabs
@@ -77,11 +78,10 @@ fn expect_days(tab: BrowserTab, row: Row, asked: Mission) {
 }
 
 test "each of the three date sliders starts a new search by itself" {
-  spring = Mission { first_month: 26, last_month: 27, longest_flight: 200, budget: 8.0 }
   (slider, value, asked) = each(
-    ("First launch month", "27", Mission { ..spring, first_month: 27 }),
-    ("Last launch month", "26", Mission { ..spring, last_month: 26 }),
-    ("Longest flight", "120", Mission { ..spring, longest_flight: 120 }),
+    ("First launch month", "27", Mission { ..spring_mission, first_month: 27 }),
+    ("Last launch month", "26", Mission { ..spring_mission, last_month: 26 }),
+    ("Longest flight", "120", Mission { ..spring_mission, longest_flight: 120 }),
   )
 
   tab = open_spring_mission()
@@ -134,7 +134,7 @@ fn take_step(tab: BrowserTab, edit rng: Rng, edit asked: Mission, edit stars: Li
       set_pass(tab, "{place}")
     }
     :star => if names(tab).get(rng.below(8)) is some(name) {
-      id = catalog.asteroids.find_where(it => it.name == name) else panic("it's in the catalog")
+      id = asteroid_named(name).id
       if stars.has(id) { stars.retain(it => it != id) } else { stars.push(id) }
       tab.click(css(".results [aria-label='Star {name}']"))
     }
@@ -146,7 +146,7 @@ fn take_step(tab: BrowserTab, edit rng: Rng, edit asked: Mission, edit stars: Li
 test "whatever was set and whenever, the page ends with the reference's answers" {
   set_time_limit(2m)
   var rng = random.new(each(0..24))
-  var asked = Mission { first_month: 26, last_month: 27, longest_flight: 200, budget: 8.0 }
+  var asked = spring_mission
   var stars: List<Int> = [148]
   tab = open_tab("/?from=2030-03&to=2030-04&days=200&budget=8&stars=Pella")
   tab.set_frame_rate(4)
@@ -218,7 +218,7 @@ fn expect_lines(tab: BrowserTab, all: [Given], goal: Goal) {
 test "whatever is picked and set, the rows, the cards and the lines give the reference's trips" {
   set_time_limit(2m)
   var rng = random.new(each(0..8))
-  var asked = Mission { first_month: 26, last_month: 27, longest_flight: 200, budget: 8.0 }
+  var asked = spring_mission
   var stars = List<Int>()
   var noted = Map<(Grid, Goal, Int), (Int, Int)>()
   tab = open_spring_mission()
@@ -270,7 +270,7 @@ fn look_around(tab: BrowserTab, edit rng: Rng) {
 test "whatever was done, it outlasts a dip in the budget and a reload, and its link shows it" {
   set_time_limit(2m)
   var rng = random.new(each(0..12))
-  var asked = Mission { first_month: 26, last_month: 27, longest_flight: 200, budget: 8.0 }
+  var asked = spring_mission
   var stars = List<Int>()
   tab = open_spring_mission()
   tab.set_frame_rate(4)

@@ -2,7 +2,7 @@
 // come. It takes only the catalog's orbits and the grid's three numbers from the program. Keep its
 // constants and its methods its own, so that no one slip can change both. To print its answers:
 //
-//     stet eval site/src/reference.tests 'listed(surveys.spring, :stop, 8.0).map(describe)'
+//     stet eval site/src/reference.tests 'listed(samples.spring, :stop, 8.0).map(describe)'
 import math { pi }
 import vectors { Vec3, vec3 }
 import ./search/catalog

@@ -1,7 +1,5 @@
 import ../mission { Mission }
-
-// This has six launch days from March 7, 2030, and eighteen lengths of flight.
-const spring = Grid { first_day: 21_974, last_day: 22_034, longest_flight: 200 }
+import ../testing/samples { spring }
 
 fn described(ticks: [Tick]) -> List<Text> { ticks.map(it => "{it.label} {it.along.to_fixed(3)}") }
 

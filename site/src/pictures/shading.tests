@@ -1,7 +1,7 @@
 import ../mission { Budget, Mission }
 import ../search/catalog
 import ./axes { Upward }
-import ./paths { cells_in }
+import ../testing/paths { cells_in }
 
 const scale = Scale { cheapest: 4.0, budget: 5.6 }
 

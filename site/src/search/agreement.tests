@@ -7,7 +7,7 @@ import ./finding
 import ./grid { Grid }
 import ./shortlist { shortlist }
 import ./speed { Speed }
-import ./surveys { spring, surveyed, year_2029 }
+import ../testing/samples { spring, surveyed, year_2029 }
 import ./terms { Terms }
 import ./transfer { Dates, Goal, Transfer }
 

@@ -1,24 +1,17 @@
-import time { Date }
 import ../wording { day_text }
 import ./catalog
 import ./finding
 import ./survey { Survey }
-import ./surveys { long_2029, year_2029 }
-
-fn id_of(name: Str) -> Int {
-  catalog.asteroids.find_where(it => it.name == name) else panic("it's in the catalog")
-}
-
-fn day(code: Str) -> Int { (Date.parse(code) else panic("it's a date")).day_number() }
+import ../testing/samples { asteroid_named, dates_of, long_2029, year_2029 }
 
 fn pick(name: Str, launch: Str, arrival: Str) -> (Int, Dates) {
-  (id_of(name), Dates { launch: day(launch), arrival: day(arrival) })
+  (asteroid_named(name).id, dates_of(launch, arrival))
 }
 
 // The entries of a search that has only Fenis, Novide and Aldo.
 fn entries_for(picks: List<(Int, Dates)>, terms: Terms, goal: Goal, budget: Speed) -> List<Entry> {
-  var survey =
-    Survey(terms, catalog.asteroids).started_over(terms, ["Fenis", "Novide", "Aldo"].map(id_of))
+  ids = ["Fenis", "Novide", "Aldo"].map(it => asteroid_named(it).id)
+  var survey = Survey(terms, catalog.asteroids).started_over(terms, ids)
   for _ in 0..3 { survey.record(finding.examine(survey.waiting()[0], terms)) }
   entries(shortlist.shortlist(survey, goal, budget), Map.of_pairs(picks), terms, goal, budget)
 }

@@ -1,6 +1,6 @@
 import ../space/newton
 import ./grid { Grid }
-import ./surveys { long_2029, year_2029 }
+import ../testing/samples { long_2029, year_2029 }
 
 fn summary(id: Int, goal: Goal) -> Text {
   best =

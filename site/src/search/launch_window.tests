@@ -1,15 +1,13 @@
-// The expected figures are the ticket's.
+// The expected figures were given by the page's owner, and weren't read off the search.
 import ../wording { day_text }
-import ./catalog
 import ./grid { Grid }
-import ./surveys { year_2029 }
+import ../testing/samples { asteroid_named, year_2029 }
 
 // Its launch days are the 10th, the 20th and the 30th.
 const july = Grid { ..year_2029, first_day: 21_731, last_day: 21_761 }
 
 fn window_for(name: Str, terms: Terms, goal: Goal) -> LaunchWindow? {
-  asteroid = catalog.asteroids.first_where(it => it.name == name) else panic("no such asteroid")
-  DailyTrips(terms.grid.routes_to(asteroid.orbit), terms, goal).best_window()
+  DailyTrips(terms.grid.routes_to(asteroid_named(name).orbit), terms, goal).best_window()
 }
 
 fn twenty_days(name: Str, goal: Goal, grid: Grid = year_2029) -> LaunchWindow {

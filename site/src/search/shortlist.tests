@@ -1,7 +1,7 @@
 // The expected figures come from ../reference.tests.
 import ../wording { day_text }
 import ./grid { Grid }
-import ./surveys { long_2029, spring, surveyed, year_2029 }
+import ../testing/samples { long_2029, spring, surveyed, year_2029 }
 
 fn names(candidates: [Candidate]) -> List<Text> { candidates.map(it => it.asteroid.name) }
 

@@ -1,5 +1,5 @@
 import ./grid { Grid }
-import ./surveys { spring, surveyed }
+import ../testing/samples { spring, surveyed }
 
 test "asteroids that are waiting aren't counted as out of reach" {
   expect tally(surveyed(0), :stop, 7.0) == Tally { in_reach: 0, nothing_found: 0, waiting: 480 }

@@ -1,6 +1,6 @@
 import ./catalog
 import ./grid { Grid }
-import ./surveys { spring }
+import ../testing/samples { spring }
 
 const asked = Terms { grid: spring }
 

@@ -1,9 +1,8 @@
-import time { Date }
 import vectors { vec3 }
 import ../reference
 import ../space/newton
 import ../space/orbit { mars }
-import ./catalog
+import ../testing/samples { asteroid_named, dates_of }
 
 // These are Perseverance's dates, July 30, 2020 and February 18, 2021.
 const to_mars = Dates { launch: 18_473, arrival: 18_676 }
@@ -38,19 +37,10 @@ test "a proposal is refused if it misses by more than the tolerance" {
 expect on_dates(mars, Dates { launch: 18_473, arrival: 18_473 }, :stop, none) is none
 expect on_dates(mars, Dates { launch: 18_676, arrival: 18_473 }, :stop, none) is none
 
-fn orbit_of(name: Str) -> Orbit {
-  (catalog.asteroids.first_where(it => it.name == name) else panic("no such asteroid")).orbit
-}
-
-fn dates_of(launch: Str, arrival: Str) -> Dates {
-  day = [launch, arrival].map(it => (Date.parse(it) else panic("not a date")).day_number())
-  Dates { launch: day[0], arrival: day[1] }
-}
-
 fn described(trip: Transfer) -> Text { "{trip.launch_burn} {trip.passing_speed} {trip.laps}" }
 
 test "the two goals may take different paths on the same dates" {
-  (talella, dates) = (orbit_of("Talella"), dates_of("2029-04-21", "2031-03-02"))
+  (talella, dates) = (asteroid_named("Talella").orbit, dates_of("2029-04-21", "2031-03-02"))
   expect on_dates(talella, dates, :flyby, none).map(described) == "3.83 5.54 1"
   expect on_dates(talella, dates, :stop, none).map(described) == "4.41 0.72 2"
 }
@@ -61,12 +51,12 @@ test "of two paths that cost the same, the slower arrival wins, even with more l
     ("Lumina", dates_of("2029-05-21", "2031-04-21"), "5.01 1.69 1", "5.01 10.45 1"),
   )
 
-  expect paths_on(orbit_of(name), dates).map(described).has(faster)
-  expect on_dates(orbit_of(name), dates, :flyby, none).map(described) == slower
+  expect paths_on(asteroid_named(name).orbit, dates).map(described).has(faster)
+  expect on_dates(asteroid_named(name).orbit, dates, :flyby, none).map(described) == slower
 }
 
 test "a flyby takes the best path that's slow enough, or if none is, the cheapest" {
-  (talella, dates) = (orbit_of("Talella"), dates_of("2029-04-21", "2031-03-02"))
+  (talella, dates) = (asteroid_named("Talella").orbit, dates_of("2029-04-21", "2031-03-02"))
   limits: List<Speed> = [5.54, 5.53, 0.72, 0.71]
   trips = limits.filter_map(limit => {
     trip = try on_dates(talella, dates, :flyby, limit)

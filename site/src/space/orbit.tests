@@ -1,25 +1,22 @@
-import time
+import ../testing/samples { day_number }
 import ./newton
-
-fn day(date: Str) -> F64 {
-  F64((time.Date.parse(date) else panic("not a date")).day_number())
-}
 
 expect earth.days_a_lap().is_near(365.256, 0.01)
 expect mars.days_a_lap().is_near(686.98, 0.02)
 
 test "Earth is nearest to the sun in January, and farthest in July" {
-  expect (earth.state_on(day("2030-01-03")).position.length() / au).is_near(0.9833, 0.0002)
-  expect (earth.state_on(day("2030-07-04")).position.length() / au).is_near(1.0167, 0.0002)
+  for (date, distance) in [("2030-01-03", 0.9833), ("2030-07-04", 1.0167)] {
+    expect (earth.state_on(F64(day_number(date))).position.length() / au).is_near(distance, 0.0002)
+  }
 }
 
 test "Earth is on the negative x axis at the March equinox of 2000" {
-  position = earth.state_on(day("2000-03-20") + 7.6 / 24.0).position / au
+  position = earth.state_on(F64(day_number("2000-03-20")) + 7.6 / 24.0).position / au
   expect position.x < -0.99 and position.y.abs() < 0.0005 and position.z == 0.0
 }
 
 test "Mars is 0.3727 au from Earth at its close approach of 2003" {
-  closest = day("2003-08-27") + 0.4
+  closest = F64(day_number("2003-08-27")) + 0.4
   gap = mars.state_on(closest).position - earth.state_on(closest).position
   expect (gap.length() / au).is_near(0.3727, 0.001)
 }

@@ -1,8 +1,8 @@
 import test_tabs { BrowserTab, becomes_true, css, in_row, open_tab, wait }
 import ../pages { bright_cells, open_spring_mission, set_budget, shown_name }
 import ../reference
-import ../search/catalog
 import ../search/grid { Grid }
+import ../testing/samples { asteroid_named }
 
 with test_tabs
 
@@ -93,9 +93,8 @@ test "over ten years, a card shows a year around its cheapest trip, and the larg
       .starts_with("{name} ↑ Arrival date {months} Launch date → {trip}")
     expect tab.attribute(css("{card} .shades svg:has(.bright)"), "viewBox") == "0 0 37 106"
 
-    target = catalog.asteroids.first_where(it => it.name == name) else panic("it's in the catalog")
     grid = Grid { first_day, last_day: first_day + 360, longest_flight: 720 }
-    bright = reference.trips(target.orbit, grid, :stop)
+    bright = reference.trips(asteroid_named(name).orbit, grid, :stop)
       .filter(it => it.cost(:stop) <= 4.5)
       .map(it => {
         ((it.launch - first_day) / 10, (first_day + 1080 - it.launch - it.days) / 10)

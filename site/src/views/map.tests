@@ -1,6 +1,6 @@
 import test_tabs { BrowserTab, css, role, wait }
 import ../pages { figures, open_mission, open_spring_mission, set_budget }
-import ../pictures/paths { corners_in }
+import ../testing/paths { corners_in }
 
 with test_tabs
 
