@@ -1,5 +1,5 @@
 import test_tabs { becomes_true, css, open_tab, role, wait }
-import ./pages {
+import ./testing/browsing {
   choose, counts, finish_search, open_spring_mission, set_budget, set_spring_mission, shown_name,
 }
 

@@ -1,6 +1,7 @@
 // What the page shows of trips that go around the sun more than once.
 import test_tabs { css }
-import ./pages { choose, counts, figures, names, open_mission }
+import ./testing/browsing { choose, counts, download, figures, finalists, names, open_mission }
+import ./testing/charts { plot }
 
 with test_tabs
 
@@ -24,8 +25,7 @@ test "the first mission reaches Aldeth in more than a lap, and its figures and d
   sabide = tab.texts(css(".results tbody tr"))[4]
   expect sabide.starts_with("Sabide") and sabide.ends_with("30 Jul 2029 440 5.26")
 
-  tab.click("Download the shortlist")
-  lines = tab.downloads()[0].text().lines()
+  lines = download(tab)
   expect lines[1].starts_with("Novide,") and lines[1].ends_with(",4.28,0,2029-07-10,2029-07-10,no")
   expect lines[9].ends_with(
     ",stop,2029-03-22,2030-05-06,410,4.21,1.19,5.40,1,2029-03-22,2029-03-22,no"
@@ -36,7 +36,7 @@ test "with 720 days, Fenis leads by a trip of one full lap, and others take two"
   set_time_limit(2m)
   tab = open_mission("days=720")
   expect counts(tab) == [15, 465, 0]
-  expect tab.texts(css(".finalists .name")) == ["Fenis", "Novide", "Aldo"]
+  expect finalists(tab) == ["Fenis", "Novide", "Aldo"]
   expect tab.texts(css(".finalists strong")) == ["4.23 km/s", "4.28 km/s", "4.36 km/s"]
   expect figures(tab)[0].starts_with("Launch 20 Jul 2029")
   expect figures(tab)[1].starts_with("550 days later, 1 full lap ")
@@ -70,6 +70,6 @@ test "the figures of a long trip fit a phone, and on a laptop they don't move th
   }
 
   before = tab.bounding_box(css(".trip")).height
-  for _ in 0..50 { tab.press_in("Dates on the cost chart", "down") }
+  for _ in 0..50 { tab.press_in(plot, "down") }
   expect not figures(tab)[1].contains("lap") and tab.bounding_box(css(".trip")).height == before
 }

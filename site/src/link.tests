@@ -1,5 +1,9 @@
 import test_tabs { css, open_tab, wait }
-import ./pages { choose, counts, finish_search, open_spring_mission, set_budget, shown_name }
+import ./testing/browsing {
+  choose, counts, figures, finalists, finish_search, open_spring_mission, set_budget, set_window,
+  shown_name,
+}
+import ./testing/charts { plot }
 
 fn work_in(query: Str) -> Work {
   parts =
@@ -94,7 +98,7 @@ test "the settings, the stars and the chosen asteroid outlast a reload" with tes
   tab.reload()
   finish_search(tab)
   expect counts(tab) == [8, 472, 0] and shown_name(tab) == "Talora"
-  expect tab.texts(css(".finalists .name")) == ["Sabano", "Sabide", "Isketh", "Pella"]
+  expect finalists(tab) == ["Sabano", "Sabide", "Isketh", "Pella"]
 }
 
 test "the address has the dates picked on each of this mission's charts, and no other's"
@@ -105,7 +109,7 @@ test "the address has the dates picked on each of this mission's charts, and no 
   ] {
     tab.click(goal)
     choose(tab, name)
-    tab.press_in("Dates on the cost chart", "down")
+    tab.press_in(plot, "down")
   }
 
   wait(1s)
@@ -116,7 +120,7 @@ test "the address has the dates picked on each of this mission's charts, and no 
   tab.reload()
   finish_search(tab)
   choose(tab, "Sabano")
-  expect pages.figures(tab)[1].starts_with("120 days later 25 Jul 2030")
+  expect figures(tab)[1].starts_with("120 days later 25 Jul 2030")
 }
 
 test "a link opens its own mission" with test_tabs {
@@ -133,7 +137,7 @@ test "a star outlasts a reload that comes straight after it" with test_tabs {
   tab.click("Star Pella")
   tab.reload()
   finish_search(tab)
-  expect tab.texts(css(".finalists .name")) == ["Sabano", "Sabide", "Isketh", "Pella"]
+  expect finalists(tab) == ["Sabano", "Sabide", "Isketh", "Pella"]
 }
 
 test "after a pause, each kind of change is in the address at once" with test_tabs {
@@ -144,11 +148,11 @@ test "after a pause, each kind of change is in the address at once" with test_ta
     "goal" => tab.click("Fly past")
     "month" => tab.type("Last launch month", "26")
     "flight" => tab.type("Longest flight", "100")
-    "window" => pages.set_window(tab, 10)
+    "window" => set_window(tab, 10)
     "budget" => set_budget(tab, "9")
     "star" => tab.click("Star Pella")
     "asteroid" => choose(tab, "Pella")
-    else => tab.press_in("Dates on the cost chart", "up")
+    else => tab.press_in(plot, "up")
   }
 
   at_once = tab.address()

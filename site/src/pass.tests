@@ -1,9 +1,10 @@
 // What the page does with a fastest pass.
 import test_tabs { BrowserTab, becomes_true, css, open_tab, role, wait }
-import ./pages {
-  bright_cells, counts, figures, finish_search, names, open_mission, open_spring_mission, set_pass,
+import ./testing/browsing {
+  counts, figures, finalists, finish_search, names, open_mission, open_spring_mission, set_pass,
   shown_name,
 }
+import ./testing/charts { bright_cells }
 import ./testing/paths { cells_in }
 
 with test_tabs
@@ -85,7 +86,7 @@ test "picked dates take the best path that counts, and outlast a new fastest pas
     set_pass(tab, speed)
     expect becomes_true(1s, () => shown_name(tab) == "Talella")
     expect figures(tab)[..2] == ["Launch 21 Apr 2029 {launch}", "680 days later, {arrival}"]
-    expect heading(tab) == "Another trip" and tab.texts(css(".finalists .name")).has("Keso")
+    expect heading(tab) == "Another trip" and finalists(tab).has("Keso")
   }
 
   wait(300ms)

@@ -1,38 +1,12 @@
 // What the shortlist makes of picked dates. The figures of the 2029 missions are the owner's.
 import test_tabs { BrowserTab, becomes_true, css, open_tab, role, wait }
-import ./pages {
-  choose, counts, day_of, download, ringed, finish_search, line, names, open_mission, row,
-  set_budget, set_pass, set_window,
+import ./testing/browsing {
+  card, choose, counts, download, fenis_picked, finalists, finish_search, line, names, note,
+  open_mission, open_spring_mission, row, send_to_a_friend, set_budget, set_pass, set_window,
 }
+import ./testing/charts { click_in_place, long_chart, pick, plot, spring_chart }
 
 with test_tabs
-
-const plot = "Dates on the cost chart"
-
-// A link from before the address could have several picks.
-const fenis_picked = "goal=stop&from=2029-01&to=2029-12&days=720&budget=5.50&stars=&show=Fenis&launch=2029-07-20&arrival=2030-03-27"
-
-// Walks the chart's ring to these dates with the arrow keys.
-fn pick(tab: BrowserTab, name: Str, launch: Str, arrival: Str) {
-  choose(tab, name)
-  across = (day_of(launch) - ringed(tab).0) / 10
-  for _ in 0..across.abs() {
-    tab.press_in(plot, if across < 0 { "left" } else { "right" })
-  }
-
-  up = (day_of(arrival) - ringed(tab).1) / 10
-  for _ in 0..up.abs() {
-    tab.press_in(plot, if up < 0 { "down" } else { "up" })
-  }
-
-  expect ringed(tab) == (day_of(launch), day_of(arrival))
-}
-
-fn card(tab: BrowserTab, name: Str) -> Text {
-  tab.texts(css(".finalists li:has([aria-label='Star {name}']) p")).join(", ")
-}
-
-fn finalists(tab: BrowserTab) -> List<Text> { tab.texts(css(".finalists .name")) }
 
 // The row and the card of each of these is marked, and its line says yes. No other's is.
 fn expect_marked(tab: BrowserTab, marked: List<Text>) {
@@ -95,10 +69,7 @@ test "several asteroids keep their picked trips, through a reload and a link, un
   tab.reload()
   finish_search(tab)
   expect download(tab) == before
-  tab.click("Copy link")
-  friend = open_tab("/?{(tab.copied() else "").cut('?').1 else ""}", browser: "friend")
-  friend.set_frame_rate(4)
-  finish_search(friend)
+  friend = send_to_a_friend(tab)
   expect download(friend) == before
 
   choose(tab, "Fenis")
@@ -117,7 +88,7 @@ test "several asteroids keep their picked trips, through a reload and a link, un
   expect not tab.address().contains("launch=") and not tab.address().contains("Novide_")
 }
 
-test "an older link's trip stands in, but not for the other goal, nor with a window" {
+test "a link's picked trip stands in, but not for the other goal, nor with a window" {
   set_time_limit(3m)
   tab = open_mission(fenis_picked)
   expect_only_fenis_is_picked(tab)
@@ -151,8 +122,6 @@ test "a picked flyby gives its own passing speed" {
   expect_marked(tab, ["Fenis"])
 }
 
-fn note(tab: BrowserTab) -> Text { tab.texts(css(".pick-note")).join("") }
-
 test "a pick that's over the budget isn't listed until the budget allows it, and the page says so" {
   set_time_limit(2m)
   tab = open_mission(fenis_picked)
@@ -181,7 +150,7 @@ test "a pick that's too fast isn't listed until the limit allows it, and the pag
 }
 
 test "saying that a pick isn't listed doesn't move the chart" {
-  tab = pages.open_spring_mission()
+  tab = open_spring_mission()
   set_budget(tab, "6.69")
   for width in [320, 390, 1280] {
     tab.resize(width, 800)
@@ -193,20 +162,17 @@ test "saying that a pick isn't listed doesn't move the chart" {
 }
 
 test "pointing at the chart changes no row, card or line, and a click does" {
-  tab = pages.open_spring_mission()
+  tab = open_spring_mission()
   listing = tab.texts(css("main"))
   tab.click("Download the shortlist")
 
-  // The chart has 6 columns and 23 rows.
-  box = tab.bounding_box(plot)
-  tab.point_at(plot, box.width * 4.5 / 6.0, box.height * 8.5 / 23.0)
+  spring_chart.point_at(tab, 4, 8)
   expect tab.is_visible("Another trip") and tab.texts(css("main")) == listing
   tab.focus("Download the shortlist")
   tab.press("enter")
   expect tab.is_visible("Another trip") and tab.downloads()[1].text() == tab.downloads()[0].text()
 
-  tab.pointer_down()
-  tab.pointer_up()
+  click_in_place(tab)
   expect row(tab, "Sabano") == "16 Apr 2030 130 7.04"
   expect_marked(tab, ["Sabano"])
 }
@@ -222,9 +188,8 @@ test "over ten years, a card's chart moves to the picked trip and rings it" {
   expect tab.texts(css("{own} .months")) == ["Jan 2029 Jan 2030"]
 
   // That's the middle one of 37 launch days, and the 41st of 106 arrivals.
-  (frame, ring) = (tab.bounding_box(css("{own} .shades")), tab.bounding_box(css("{own} .planned")))
-  expect ((ring.x + ring.width / 2.0 - frame.x) / frame.width * 37.0).is_near(18.5, 0.2)
-  expect ((ring.y + ring.height / 2.0 - frame.y) / frame.height * 106.0).is_near(106.0 - 40.5, 0.5)
+  (across, down) = long_chart.place_of(tab, css("{own} .planned"), chart: css("{own} .shades"))
+  expect across.is_near(18.5, 0.2) and down.is_near(106.0 - 40.5, 0.5)
 
   tab.click("Back to the cheapest")
   expect tab.texts(css("{own} .months")) == ["Dec 2034 Dec 2035"]

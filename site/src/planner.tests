@@ -4,11 +4,13 @@ import random { Rng }
 import test_tabs { BrowserTab, becomes_true, css, open_tab, wait }
 import time { Date }
 import ./mission { Mission, Pass, Tenths }
-import ./pages {
-  bright_cells, counts, finish_search, names, open_spring_mission, set_budget, set_pass, set_window,
-}
 import ./reference { Row }
 import ./search/speed { Speed }
+import ./testing/browsing {
+  counts, download, finalists, finish_search, names, open_spring_mission, send_to_a_friend,
+  set_budget, set_pass, set_window,
+}
+import ./testing/charts { bright_cells, plot, ringed }
 import ./testing/samples { asteroid_named, spring_mission }
 import ./wording { day_text }
 
@@ -41,7 +43,7 @@ fn expect_lists(tab: BrowserTab, rows: [Row], stars: [Int]) {
     if place < 3 or stars.has(id) { cards.push(name_of(id)) }
   }
 
-  expect tab.texts(css(".finalists .name")) == cards
+  expect finalists(tab) == cards
   dropped = stars.filter(id => not ids.has(id)).map(name_of)
   expect tab.texts(css(".dropped span")).sorted() == dropped.sorted()
 }
@@ -196,7 +198,7 @@ fn expect_rows(tab: BrowserTab, all: [Given], goal: Goal) {
 fn expect_cards(tab: BrowserTab, all: [Given], goal: Goal, stars: [Int]) {
   leaders = min(3, all.size)
   cards = all[..leaders] + all[leaders..].filter(it => stars.has(it.id))
-  expect tab.texts(css(".finalists .name")) == cards.map(it => name_of(it.id))
+  expect finalists(tab) == cards.map(it => name_of(it.id))
   for place, text in tab.texts(css(".finalists li")) {
     trip = cards[place].trip
     expect text.contains(" {trip.cost(goal)} km/s {day_text(trip.launch)} {trip.days} days")
@@ -205,7 +207,7 @@ fn expect_cards(tab: BrowserTab, all: [Given], goal: Goal, stars: [Int]) {
 }
 
 fn expect_lines(tab: BrowserTab, all: [Given], goal: Goal) {
-  lines = pages.download(tab)[1..]
+  lines = download(tab)[1..]
   expect lines.size == all.size
   for place, Given { id, trip, is_picked } in all {
     cells = lines[place].split(',').list()
@@ -233,8 +235,8 @@ test "whatever is picked and set, the rows, the cards and the lines give the ref
       row = rows[rng.below(min(5, rows.size))]
       tab.type("Find by name", name_of(row.id))
       tab.click(css("tr:has([aria-label='Star {name_of(row.id)}']) .row-link"))
-      tab.press_in("Dates on the cost chart", ["left", "right", "up", "down"][rng.below(4)])
-      (launch, arrival) = pages.ringed(tab)
+      tab.press_in(plot, ["left", "right", "up", "down"][rng.below(4)])
+      (launch, arrival) = ringed(tab)
       chart = (asked.grid(), asked.goal, row.id)
       noted[chart] = (launch, arrival - launch)
       if asked.window_days == 0 and noted[chart] == (row.trip.launch, row.trip.days) {
@@ -262,8 +264,8 @@ fn look_around(tab: BrowserTab, edit rng: Rng) {
   rows = names(tab)
   if rows.is_empty() { return }
   match ["left", "right", "up", "down"].get(rng.below(6)) {
-    some(key) => tab.press_in("Dates on the cost chart", key)
-    none => pages.choose(tab, rows[rng.below(rows.size)])
+    some(key) => tab.press_in(plot, key)
+    none => browsing.choose(tab, rows[rng.below(rows.size)])
   }
 }
 
@@ -292,9 +294,6 @@ test "whatever was done, it outlasts a dip in the budget and a reload, and its l
   finish_search(tab)
   expect work_shown(tab) == before
 
-  tab.click("Copy link")
-  friend = open_tab("/?{(tab.copied() else "").cut('?').1 else ""}", browser: "friend")
-  friend.set_frame_rate(4)
-  finish_search(friend)
+  friend = send_to_a_friend(tab)
   expect work_shown(friend) == before
 }

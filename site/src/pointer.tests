@@ -2,11 +2,10 @@
 // owner's.
 import random { Rng }
 import test_tabs { BoundingBox, BrowserTab, becomes_true, css, open_tab, wait }
-import ./pages { day_of, figures, line, open_mission, ringed, row, shown_name }
+import ./testing/browsing { figures, line, open_mission, row, shown_name }
+import ./testing/charts { click_in_place, dates_at, day_of, pixels_of, plot, ringed }
 
 with test_tabs
-
-const plot = "Dates on the cost chart"
 
 // Fenis is examined first, so there's no need to wait for the rest.
 fn open_fenis(width: Int, height: Int, scale: F64 = 1.0) -> BrowserTab {
@@ -16,24 +15,10 @@ fn open_fenis(width: Int, height: Int, scale: F64 = 1.0) -> BrowserTab {
   tab
 }
 
-// The middle of a cell of Fenis's chart, in pixels from the plot's top left corner. It has 37
-// launch days from 1 Jan 2029, and 106 arrivals up to 17 Dec 2031.
-fn place_of(tab: BrowserTab, launch: Str, arrival: Str) -> (F64, F64) {
-  box = tab.bounding_box(plot)
-  column = F64(day_of(launch) - day_of("1 Jan 2029")) / 10.0
-  down = F64(day_of("17 Dec 2031") - day_of(arrival)) / 10.0
-  ((column + 0.5) * box.width / 37.0, (down + 0.5) * box.height / 106.0)
-}
-
-fn click_in_place(tab: BrowserTab) {
-  tab.pointer_down()
-  tab.pointer_up()
-}
-
 // Goes down through a cell by the screen's own pixels, and wherever the figures give its dates,
 // clicks and then checks.
 fn click_all_over(tab: BrowserTab, scale: F64, launch: Str, arrival: Str, check: fn()) {
-  (x, y) = place_of(tab, launch, arrival)
+  (x, y) = pixels_of(tab, launch, arrival)
   top = tab.bounding_box(plot).y
   var clicks = 0
   for step in -3..=3 {
@@ -70,7 +55,7 @@ test "on a high-resolution screen, a click on a trip with 0.34 to spare isn't ov
 test "after the wheel scrolls the chart, the figures and a click give the trip under the mouse" {
   set_time_limit(2m)
   tab = open_fenis(1366, 650)
-  (x, y) = place_of(tab, "30 Jul 2029", "20 Jul 2031")
+  (x, y) = pixels_of(tab, "30 Jul 2029", "20 Jul 2031")
   tab.point_at(plot, x, y)
   expect figures(tab)[2] == "Total 4.89 km/s 0.61 to spare"
   top = tab.bounding_box(plot).y
@@ -84,14 +69,6 @@ test "after the wheel scrolls the chart, the figures and a click give the trip u
   expect figures(tab)[2] == "Total 5.17 km/s 0.33 to spare"
   click_in_place(tab)
   expect row(tab, "Fenis") == "30 Jul 2029 280 5.17"
-}
-
-// The dates at a point of Fenis's plot, or on its blank part, the nearest on that launch day.
-fn dates_at(tab: BrowserTab, x: F64, y: F64) -> (Int, Int) {
-  box = tab.bounding_box(plot)
-  launch = day_of("1 Jan 2029") + 10 * (x / box.width * 37.0).floor().to_int_clamped()
-  arrival = day_of("17 Dec 2031") - 10 * (y / box.height * 106.0).floor().to_int_clamped()
-  (launch, arrival.clamp(launch + 30, launch + 720))
 }
 
 // Gives the window any size and scale, and brings the plot into sight.
@@ -165,8 +142,8 @@ test "in a narrow window, the chart holds still while the mouse goes down it, an
   tab = open_fenis(each(320, 400, 870), 900)
   tab.hover(css(".chart .axis"))
   box = tab.bounding_box(plot)
-  (x, top) = place_of(tab, "9 Aug 2029", "2 Nov 2030")
-  bottom = place_of(tab, "9 Aug 2029", "4 Aug 2030").1
+  (x, top) = pixels_of(tab, "9 Aug 2029", "2 Nov 2030")
+  bottom = pixels_of(tab, "9 Aug 2029", "4 Aug 2030").1
   var arrival = day_of("2 Nov 2030")
   for step in 0..(bottom - top).to_int_clamped() {
     tab.point_at(plot, x, top + F64(step))

@@ -1,9 +1,10 @@
 // What the page does with a launch window.
 import test_tabs { BrowserTab, becomes_true, css, open_tab, wait }
-import ./pages {
-  choose, counts, figures, finish_search, names, open_mission, open_spring_mission, set_budget,
-  set_window, shown_name,
+import ./testing/browsing {
+  choose, counts, download, figures, finish_search, names, open_mission, open_spring_mission,
+  set_budget, set_window, shown_name,
 }
+import ./testing/charts { plot, year_chart }
 
 with test_tabs
 
@@ -33,10 +34,7 @@ test "a window of 20 days drops two of the first mission's asteroids, and Novide
   expect tab.texts(css(".finalists li:first-child p"))
     == ["4.46 km/s", "30 Jun 2029", "170 days", "Opens 30 Jun", "Closes 20 Jul"]
 
-  tab.click("Download the shortlist")
-  expect tab.downloads()[0]
-    .text()
-    .lines()[1]
+  expect download(tab)[1]
     .ends_with(",stop,2029-06-30,2029-12-17,170,3.47,0.99,4.46,0,2029-06-30,2029-07-20,no")
 }
 
@@ -103,7 +101,7 @@ test "with a window, nothing is called the cheapest trip" {
   expect tab.is_visible("Bars count asteroids by their window's cost.")
   expect not tab.screen().lower_ascii().contains("cheapest trip")
 
-  tab.press_in("Dates on the cost chart", "up")
+  tab.press_in(plot, "up")
   expect not tab.has_text(css("#detail"), "cheapest")
   tab.click("Back to the worst trip")
   expect figures(tab)[2] == "Total 4.47 km/s 1.03 to spare"
@@ -120,7 +118,7 @@ test "stars, the chosen asteroid and its picked dates outlast a new window, even
   tab = open_spring_mission()
   tab.click("Star Pella")
   choose(tab, "Sabide")
-  tab.press_in("Dates on the cost chart", "down")
+  tab.press_in(plot, "down")
   picked = figures(tab)
   for days in [60, 10] {
     set_window(tab, days)
@@ -131,13 +129,13 @@ test "stars, the chosen asteroid and its picked dates outlast a new window, even
   expect tab.texts(css(".finalists :is(.name, .dropped span)")).has("Pella")
 }
 
-// The first column that a chart's bracket takes in, and how many, of the first mission's 37.
+// The first column that a chart's bracket takes in, and how many.
 fn bracketed(tab: BrowserTab, chart: Str) -> List<Int> {
   (frame, box) =
     (tab.bounding_box(css("{chart} .shades")), tab.bounding_box(css("{chart} .bracket")))
-  [box.x + 1.0 - frame.x, box.width - 2.0].map(
-    it => (it / frame.width * 37.0).round().to_int_clamped()
-  )
+  [box.x + 1.0 - frame.x, box.width - 2.0].map(pixels => {
+    year_chart.in_cells(frame, pixels, 0.0).0.round().to_int_clamped()
+  })
 }
 
 fn band_paths(tab: BrowserTab) -> List<Text?> {
@@ -196,6 +194,6 @@ test "a window's days, and a pass that's too fast, fit a phone" {
         <= tab.bounding_box(css(".trip header")).height
     }
 
-    for _ in 0..10 { tab.press_in("Dates on the cost chart", "right") }
+    for _ in 0..10 { tab.press_in(plot, "right") }
   }
 }

@@ -1,18 +1,11 @@
-import test_tabs { BrowserTab, becomes_true, css, open_tab, wait }
-import ../pages {
-  bright_cells, choose, figures, finish_search, open_mission, open_spring_mission, set_budget,
+import test_tabs { becomes_true, css, open_tab, wait }
+import ../testing/browsing {
+  choose, figures, finalists, finish_search, open_mission, open_spring_mission, set_budget,
   shown_name,
 }
+import ../testing/charts { bright_cells, click_in_place, long_chart, plot, spring_chart }
 
 with test_tabs
-
-const plot = "Dates on the cost chart"
-
-// The spring mission's chart has 6 columns and 23 rows, and a row here counts from the top.
-fn point_at_cell(tab: BrowserTab, column: Int, row: Int) {
-  box = tab.bounding_box(plot)
-  tab.point_at(plot, (F64(column) + 0.5) * box.width / 6.0, (F64(row) + 0.5) * box.height / 23.0)
-}
 
 test "the cheapest asteroid is shown, with its cheapest trip" {
   tab = open_spring_mission()
@@ -63,21 +56,15 @@ test "the chart is bright on just the dates that are within the budget" {
   expect tab.texts(css(".ticks.up span")) == ["50 days", "100 days", "150 days", "200 days"]
 }
 
-// How far across the plot, and how far down it, the middle of an element is.
-fn place_in_plot(tab: BrowserTab, target: Str) -> (F64, F64) {
-  (frame, box) = (tab.bounding_box(plot), tab.bounding_box(target))
-  across = (box.x + box.width / 2.0 - frame.x) / frame.width
-  (across, (box.y + box.height / 2.0 - frame.y) / frame.height)
-}
-
 test "the ring is on the cheapest cell, in line with the labels of its dates" {
   tab = open_spring_mission()
-  (across, down) = place_in_plot(tab, css(".plot .planned"))
-  expect across.is_near(2.5 / 6.0, 0.01) and down.is_near(10.5 / 23.0, 0.01)
-  expect place_in_plot(tab, css(".across span", text: "27 Mar 2030")).0.is_near(across, 0.01)
+  (across, down) = spring_chart.place_of(tab, css(".plot .planned"))
+  expect across.is_near(2.5, 0.05) and down.is_near(10.5, 0.2)
+  expect spring_chart.place_of(tab, css(".across span", text: "27 Mar 2030")).0
+    .is_near(across, 0.05)
 
-  // The arrival is on August 4, which is 28 days short of September on an axis of 230.
-  expect place_in_plot(tab, css(".up span", text: "Sep 2030")).1.is_near(down - 28.0 / 230.0, 0.01)
+  // The arrival is on August 4, which is 28 days short of September.
+  expect spring_chart.place_of(tab, css(".up span", text: "Sep 2030")).1.is_near(down - 2.8, 0.2)
 }
 
 test "the arrow keys pick other dates, stop at the chart's edge, and say when a trip costs too much" {
@@ -136,15 +123,14 @@ test "an arrow picks dates just if none of Alt, Ctrl and Meta is held" {
 
 test "pointing previews a trip, and a click keeps it" {
   tab = open_spring_mission()
-  point_at_cell(tab, 0, 5)
+  spring_chart.point_at(tab, 0, 5)
   expect figures(tab)[2] == "Total 7.91 km/s 0.09 to spare" and tab.is_visible("Another trip")
   expect tab.bounding_box(css(".marked")).x < tab.bounding_box(css(".plot .planned")).x - 50.0
   tab.hover(css("h1"))
   expect figures(tab)[2] == "Total 6.69 km/s 1.31 to spare"
 
-  point_at_cell(tab, 4, 8)
-  tab.pointer_down()
-  tab.pointer_up()
+  spring_chart.point_at(tab, 4, 8)
+  click_in_place(tab)
   tab.hover(css("h1"))
   expect figures(tab)[2] == "Total 7.04 km/s 0.96 to spare"
 }
@@ -197,7 +183,7 @@ test "a trip that's picked in mid-search stays when a cheaper asteroid turns up"
   tab.press_in(plot, "up")
   (name, picked) = (shown_name(tab), figures(tab))
   finish_search(tab)
-  expect tab.texts(css(".finalists .name"))[0] != name
+  expect finalists(tab)[0] != name
   expect (shown_name(tab), figures(tab)) == (name, picked) and tab.is_focused(plot)
 }
 
@@ -222,12 +208,11 @@ test "the large chart's rings go around a small bright patch, with room to spare
   expect bright_cells(tab, ".plot") == [(7, 29)]
   for width in [320, 390, 850, 1440, 1920] {
     tab.resize(width, 900)
-    frame = tab.bounding_box(plot)
-    patch = (frame.width / 37.0).hypot(frame.height / 106.0)
+    cell = long_chart.cell_in(tab.bounding_box(plot))
     for ring in [css(".plot .planned"), css(".plot .marked")] {
-      (across, down) = place_in_plot(tab, ring)
-      expect (across * 37.0).is_near(7.5, 0.1) and (down * 106.0).is_near(29.5, 0.5)
-      expect tab.bounding_box(ring).width >= patch + 4.0
+      (across, down) = long_chart.place_of(tab, ring)
+      expect across.is_near(7.5, 0.1) and down.is_near(29.5, 0.5)
+      expect tab.bounding_box(ring).width >= cell.0.hypot(cell.1) + 4.0
     }
   }
 }

@@ -1,12 +1,11 @@
-import test_tabs { BrowserTab, becomes_true, css, in_row, open_tab, wait }
-import ../pages { bright_cells, open_spring_mission, set_budget, shown_name }
+import test_tabs { BrowserTab, becomes_true, css, open_tab, wait }
 import ../reference
 import ../search/grid { Grid }
+import ../testing/browsing { finalists, open_spring_mission, set_budget, shown_name }
+import ../testing/charts { bright_cells }
 import ../testing/samples { asteroid_named }
 
 with test_tabs
-
-fn finalists(tab: BrowserTab) -> List<Text> { tab.texts(css(".finalists .name")) }
 
 test "the three cheapest are finalists, and the goal changes who they are" {
   tab = open_spring_mission()

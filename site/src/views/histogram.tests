@@ -1,5 +1,5 @@
 import test_tabs { css, open_tab }
-import ../pages { open_spring_mission, set_budget }
+import ../testing/browsing { open_spring_mission, set_budget }
 
 expect counts([3.01, 3.25, 3.26, 12.0, 12.01]) == [2, 1] + List.filled(33, 0) + [1]
 expect bars([0, 4, 1]) == "M1.1 100h0.8V0h-0.8zM2.1 100h0.8V75h-0.8z" and bars([0, 0]) == ""

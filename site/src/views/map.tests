@@ -1,5 +1,6 @@
-import test_tabs { BrowserTab, css, role, wait }
-import ../pages { figures, open_mission, open_spring_mission, set_budget }
+import test_tabs { BrowserTab, css, wait }
+import ../testing/browsing { figures, open_mission, open_spring_mission, set_budget }
+import ../testing/charts { plot }
 import ../testing/paths { corners_in }
 
 with test_tabs
@@ -54,7 +55,7 @@ test "taking hold of the slider stops the flight, even before it has been moved"
 test "the map follows the dates that are picked on the chart" {
   tab = open_spring_mission()
   tab.type("Day of the flight", "130")
-  tab.press_in("Dates on the cost chart", "up")
+  tab.press_in(plot, "up")
   expect date(tab) == "14 Aug 2030" and tab.value("Day of the flight") == "140"
   expect craft_is_at(tab, "target")
 }

@@ -1,5 +1,5 @@
 import test_tabs { becomes_true, css, open_blank_tab, open_tab, role }
-import ../pages {
+import ../testing/browsing {
   choose, counts, finish_search, names, open_mission, open_spring_mission, set_budget,
 }
 

@@ -1,5 +1,5 @@
 import test_tabs { becomes_true, open_tab }
-import ../pages { names, open_spring_mission, set_budget }
+import ../testing/browsing { download, names, open_spring_mission, set_budget }
 
 with test_tabs
 
@@ -16,8 +16,7 @@ test "the copied link has a change that was made only a moment before" {
 test "the download has each listed asteroid's trip" {
   tab = open_spring_mission()
   set_budget(tab, "7")
-  tab.click("Download the shortlist")
-  expect tab.downloads()[0].text().lines() == [
+  expect download(tab) == [
     "Asteroid,Family,Made of,Size (m),Goal,Launch,Arrival,Days,Launch burn (km/s),Arrival speed (km/s),Total (km/s),Full laps,Window opens,Window closes,Picked",
     "Sabano,Apollo,Stony,160,stop,2030-03-27,2030-08-04,130,4.69,2.00,6.69,0,2030-03-27,2030-03-27,no",
     "Sabide,Aten,Carbon,980,stop,2030-04-26,2030-10-13,170,3.48,3.22,6.70,0,2030-04-26,2030-04-26,no",
@@ -33,8 +32,7 @@ test "half a shortlist can't be downloaded" {
 test "a flyby's total in the download leaves out the speed at arrival" {
   tab = open_spring_mission()
   tab.click("Fly past")
-  tab.click("Download the shortlist")
-  lines = tab.downloads()[0].text().lines()
+  lines = download(tab)
   expect lines.size == 1 + 151
   expect lines[1]
     == "Rosette,Aten,Stony,50,flyby,2030-03-07,2030-07-05,120,3.21,9.02,3.21,0,2030-03-07,2030-03-07,no"

@@ -1,8 +1,12 @@
-// Steps and questions that the page tests share. Their expected figures come from
-// reference.tests, which has its own ephemeris and its own Lambert solver.
+// Steps and questions that the page tests share. Those about the charts are in charts.tests.
+//
+// The page tests' expected figures aren't read off the page. They were given by its owner, or come
+// from ../reference.tests, which has its own ephemeris and its own Lambert solver.
 import test_tabs { BrowserTab, becomes_true, css, open_tab }
-import ./testing/paths { cells_in }
-import ./wording { day_text }
+import ./samples { spring_mission }
+
+// Fenis with 720 days, and its trip of 250 days picked, as the page writes that in the address.
+pub const fenis_picked = "goal=stop&from=2029-01&to=2029-12&days=720&budget=5.50&stars=&show=Fenis&launch=2029-07-20&arrival=2030-03-27"
 
 // How many are within reach, how many had nothing found, and how many are waiting.
 pub fn counts(tab: BrowserTab) -> List<Int> {
@@ -18,12 +22,11 @@ pub fn set_window(tab: BrowserTab, days: Int) { tab.type("Launch window", "{days
 // The slider's last place, 15.1, is "Any".
 pub fn set_pass(tab: BrowserTab, speed: Str) { tab.type("Fastest pass", speed) }
 
-// A mission that's quick to search, with launches in March and April 2030.
 pub fn set_spring_mission(tab: BrowserTab) {
-  tab.type("Last launch month", "27")
-  tab.type("First launch month", "26")
-  tab.type("Longest flight", "200")
-  set_budget(tab, "8")
+  tab.type("Last launch month", "{spring_mission.last_month}")
+  tab.type("First launch month", "{spring_mission.first_month}")
+  tab.type("Longest flight", "{spring_mission.longest_flight}")
+  set_budget(tab, "{spring_mission.budget}")
 }
 
 pub fn open_spring_mission() -> BrowserTab {
@@ -33,11 +36,17 @@ pub fn open_spring_mission() -> BrowserTab {
   tab
 }
 
-pub fn open_mission(query: Str) -> BrowserTab {
-  tab = open_tab("/?{query}")
+pub fn open_mission(query: Str, browser: Str = "tab") -> BrowserTab {
+  tab = open_tab("/?{query}", browser: browser)
   tab.set_frame_rate(4)
   finish_search(tab)
   tab
+}
+
+// Copies the tab's link, and opens it in another browser.
+pub fn send_to_a_friend(tab: BrowserTab) -> BrowserTab {
+  tab.click("Copy link")
+  open_mission((tab.copied() else "").cut('?').1 else "", browser: "friend")
 }
 
 // The asteroids in the shortlist's table, from the top.
@@ -50,28 +59,14 @@ pub fn shown_name(tab: BrowserTab) -> Text { tab.texts(css("#detail h2")).join("
 // The trip's launch, its arrival and its total.
 pub fn figures(tab: BrowserTab) -> List<Text> { tab.texts(css(".trip dl > div")) }
 
-// The cells of a chart that are in the bright bands, each as its column and its row from the top.
-pub fn bright_cells(tab: BrowserTab, chart: Str) -> List<(Int, Int)> {
-  var cells = List<(Int, Int)>()
-  for band in 0..8 {
-    path = tab.attribute(css("{chart} path.band-{band}"), "d") else panic("a band has a path")
-    cells.append(cells_in(path))
-  }
+// Why the shown asteroid's pick isn't listed, if the page says.
+pub fn note(tab: BrowserTab) -> Text { tab.texts(css(".pick-note")).join("") }
 
-  cells.sorted()
-}
+pub fn finalists(tab: BrowserTab) -> List<Text> { tab.texts(css(".finalists .name")) }
 
-// The grid's day, from 2028 to 2039, that's written like this.
-pub fn day_of(text: Str) -> Int {
-  List.filled_by(440, step => 21_180 + step * 10).first_where(it => day_text(it) == text)
-    else panic("it's on the grid")
-}
-
-// The launch and the arrival that are marked on the large chart.
-pub fn ringed(tab: BrowserTab) -> (Int, Int) {
-  words = tab.attribute("Dates on the cost chart", "aria-valuetext") else ""
-  (launch, arrival) = words.replace("Launch ", "").cut_text(", arrive ")
-  (day_of(launch), day_of(arrival else ""))
+// A card's figures.
+pub fn card(tab: BrowserTab, name: Str) -> Text {
+  tab.texts(css(".finalists li:has([aria-label='Star {name}']) p")).join(", ")
 }
 
 // The lines of a new download.
