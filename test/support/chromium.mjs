@@ -22,6 +22,8 @@ const helpers = `{
     pen.drawImage(picture, 0, 0)
     return pen.getImageData(0, 0, picture.width, picture.height)
   },
+  // Works the browser's own mouse or pen, as Input.dispatchMouseEvent does.
+  send_pointer: step => fetch("/pointer", { method: "POST", body: JSON.stringify(step) }),
 }`
 
 // Asks Chromium something over its debugging pipe, one question at a time.
@@ -36,12 +38,11 @@ async function ask(browser, method, params, sessionId) {
   }
 }
 
-async function take_screenshot(browser) {
+async function ask_tab(browser, method, params) {
   const { targetInfos } = await ask(browser, "Target.getTargets")
   const { targetId } = targetInfos.find(it => it.url.endsWith("/frame"))
   const { sessionId } = await ask(browser, "Target.attachToTarget", { targetId, flatten: true })
-  const { data } = await ask(browser, "Page.captureScreenshot", { optimizeForSpeed: true }, sessionId)
-  return Buffer.from(data, "base64")
+  return ask(browser, method, params, sessionId)
 }
 
 // Runs `watch(helpers, given)` in the page, ahead of its own script. This returns the fields of its
@@ -61,7 +62,11 @@ export async function visit(query, watch, { given = null, has_worker = true, sca
       else reported.resolve({ ...answer, requests })
       send(200, "text/plain", "")
     } else if (path == "/screenshot") {
-      send(200, "image/png", await take_screenshot(browser))
+      const { data } = await ask_tab(browser, "Page.captureScreenshot", { optimizeForSpeed: true })
+      send(200, "image/png", Buffer.from(data, "base64"))
+    } else if (path == "/pointer") {
+      await ask_tab(browser, "Input.dispatchMouseEvent", await json(request))
+      send(200, "text/plain", "")
     } else if (path == "/frame") {
       const place = "position: absolute; top: 0; left: 0; border: 0"
       send(200, "text/html", `<iframe src="/?${query}" width="1440" height="900" style="${place}"></iframe>`)

@@ -1,9 +1,9 @@
 import test_tabs { becomes_true, css, open_tab, wait }
 import ../testing/browsing {
-  choose, figures, finalists, finish_search, open_mission, open_spring_mission, set_budget,
-  shown_name,
+  choose, fenis_picked, figures, finalists, finish_search, line, note, open_mission,
+  open_spring_mission, row, set_budget, set_pass, set_window, shown_name,
 }
-import ../testing/charts { bright_cells, click_in_place, long_chart, plot, spring_chart }
+import ../testing/charts { bright_cells, click_in_place, long_chart, pixels_of, plot, spring_chart }
 
 with test_tabs
 
@@ -215,4 +215,68 @@ test "the large chart's rings go around a small bright patch, with room to spare
       expect tab.bounding_box(ring).width >= cell.0.hypot(cell.1) + 4.0
     }
   }
+}
+
+test "a click on the chart's blank part picks the nearest dates, and pointing leaves the note" {
+  set_time_limit(2m)
+  tab = open_mission(fenis_picked)
+  tab.resize(1440, 900)
+  (x, below) = pixels_of(tab, "20 Jul 2029", "1 Apr 2029")
+  tab.point_at(plot, x, below)
+  click_in_place(tab)
+  expect figures(tab)[1].starts_with("30 days later 19 Aug 2029")
+  expect figures(tab)[2].starts_with("Total 25.01 km/s")
+  unlisted = ("20 Jul 2029 550 4.23", 0, "Your pick is over budget, so it isn't listed.")
+  expect (row(tab, "Fenis"), tab.count(css(".mark")), note(tab)) == unlisted
+
+  tab.point_at(plot, x, pixels_of(tab, "20 Jul 2029", "27 Mar 2030").1)
+  expect figures(tab)[2] == "Total 4.56 km/s 0.94 to spare"
+  expect (row(tab, "Fenis"), tab.count(css(".mark")), note(tab)) == unlisted
+}
+
+test "of a pick that's both too fast and over budget, the note says only that it's too fast" {
+  set_time_limit(2m)
+  tab = open_mission(
+    "goal=flyby&pass=2.7&budget=3.95&show=Fenis&launch=2029-01-31&arrival=2029-04-21"
+  )
+  expect figures(tab)[2] == "Total 3.96 km/s 0.01 over budget"
+  expect note(tab) == "Your pick is too fast to be listed."
+  expect row(tab, "Fenis").starts_with("1 Jan 2029 220 ") and row(tab, "Fenis").ends_with(" 3.27")
+
+  set_pass(tab, "2.8")
+  finish_search(tab)
+  expect note(tab) == "Your pick is over budget, so it isn't listed."
+    and tab.count(css(".mark")) == 0
+
+  set_budget(tab, "3.96")
+  tab.type("Find by name", "Fenis")
+  expect note(tab) == "" and row(tab, "Fenis") == "31 Jan 2029 80 2.80 3.96"
+  expect tab.texts(css("td:has(.mark)")) == ["Fenis Your dates"]
+}
+
+// The window's first day has its worst trip, so both buttons lead to the same dates.
+test "with a window, choosing a day replaces a pick, and going back to the worst trip forgets it" {
+  set_time_limit(2m)
+  (button, ending, has_dates) = each(
+    (
+      css(".days button", showing: "10 Jul 2029"),
+      "2029-07-10,2031-01-11,550,3.36,0.95,4.31,1,2029-07-10,2029-07-10,yes",
+      true,
+    ),
+    (
+      "Back to the worst trip",
+      "2029-07-20,2031-01-21,550,3.35,0.88,4.23,1,2029-07-20,2029-07-20,no",
+      false,
+    ),
+  )
+
+  tab = open_mission(fenis_picked)
+  set_window(tab, 20)
+  expect becomes_true(1s, () => shown_name(tab) == "Fenis")
+  tab.click(button)
+  set_window(tab, 0)
+  finish_search(tab)
+  expect line(tab, "Fenis") == "stop,{ending}"
+  wait(1s)
+  expect tab.address().contains("launch=") == has_dates and not tab.address().contains("picks=")
 }

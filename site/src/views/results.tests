@@ -1,6 +1,7 @@
 import test_tabs { becomes_true, css, open_blank_tab, open_tab, role }
 import ../testing/browsing {
-  choose, counts, finish_search, names, open_mission, open_spring_mission, set_budget,
+  choose, counts, download, finalists, finish_search, names, open_mission, open_spring_mission,
+  set_budget,
 }
 
 with test_tabs
@@ -149,4 +150,51 @@ test "the checkboxes for what an asteroid is made of are square, and Metal leave
   for box in boxes { expect box.width > 0.0 and box.width == box.height }
   tab.click(css("label", showing: "Metal"))
   expect names(tab) == ["Talora", "Talella", "Novyra"]
+}
+
+test "an empty shortlist offers no budget that's beyond the slider" {
+  tab = open_mission("from=2029-12&to=2030-02&days=60&window=60&budget=12")
+  expect names(tab).is_empty() and tab.count(css(".empty button")) == 0
+  expect tab.is_visible(
+    "The best window on these dates is to Brenis, and its worst trip takes 19.89 km/s."
+  )
+  expect tab.is_visible("Shortening the window may help.")
+}
+
+test "with no window that's slow enough, an empty shortlist suggests easing each of the two" {
+  tab = open_mission("goal=flyby&from=2030-03&to=2030-04&days=200&window=20&pass=0.5")
+  expect counts(tab) == [0, 480, 0]
+  expect tab.texts(css(".empty p")) == [
+    "At any budget, no asteroid has a pass that's slow enough on every day of a window.",
+    "Shortening the window may help.",
+    "Allowing a faster pass may help.",
+  ]
+}
+
+test "sorting and filtering the table change neither the finalists nor the download" {
+  set_time_limit(2m)
+  tab = open_mission("days=720")
+  before = download(tab)
+  tab.click(role(:button, "Days"))
+  tab.click("Filter by Made of")
+  tab.click(css("label", showing: "Metal"))
+  tab.press("escape")
+  expect names(tab) == ["Novyra", "Talora", "Talella"]
+  expect finalists(tab) == ["Fenis", "Novide", "Aldo"]
+  expect download(tab) == before and before.size == 1 + 15 and before[1].starts_with("Fenis,")
+}
+
+test "a narrow table drops what an asteroid is made of, then its size, and no other column" {
+  set_time_limit(2m)
+  (goal, window) = (each("stop", "flyby"), each(0, 20))
+  tab = open_mission("goal={goal}&window={window}")
+  opens = if window > 0 { "Window " } else { "" }
+  pass = if goal == "flyby" { "Pass " } else { "" }
+  widths = if window > 0 { [1440, 520, 460, 320] } else { [520, 460, 390, 320] }
+  for place, optional in ["Made of Size ", "Size ", "", ""] {
+    tab.resize(widths[place], 900)
+    headings = tab.texts(css(".results th"))
+    expect headings.join(" ") == "Asteroid {optional}{opens}Launch Days {pass}km/s Star"
+    expect tab.texts(css(".results tbody tr:first-child td")).size == headings.size
+  }
 }
