@@ -11,7 +11,7 @@ import ./search/transfer { Dates, Goal }
 pub data Work {
   mission: Mission = Mission {},
   starred: List<Int> = [],
-  chosen: Int? = none,
+  chosen_id: Int? = none,
   // The dates that were picked on this mission's charts, by the asteroid's id.
   picks: Map<Int, Dates> = Map(),
 }
@@ -21,14 +21,14 @@ pub fn Work.address(self) -> Href {
     @mission
   (from, to) = (month_code(first_month), month_code(last_month))
   stars = @starred.map(name_of).join("-")
-  show = @chosen.map(name_of) else ""
+  show = @chosen_id.map(name_of) else ""
   var address: Href = "?goal={goal.name}&from={from}&to={to}&days={longest_flight}&budget={budget}&stars={stars}&show={show}"
   if window_days > 0 { address = "{address}&window={window_days}" }
   if fastest_pass is some(limit) { address = "{address}&pass={limit}" }
-  others = @picks.filter((id, _) => id != @chosen).map(pick_code).join(".")
+  others = @picks.filter((id, _) => id != @chosen_id).map(pick_code).join(".")
   if not others.is_empty() { address = "{address}&picks={others}" }
-  chosen = @chosen else return address
-  dates = @picks.get(chosen) else return address
+  id = @chosen_id else return address
+  dates = @picks.get(id) else return address
   "{address}&launch={day_code(dates.launch)}&arrival={day_code(dates.arrival)}"
 }
 
@@ -59,10 +59,10 @@ pub fn read_work(query: fn(Str) -> Text?) -> Work {
     if read_pick(code, grid) is some((id, dates)) { picks[id] = dates }
   }
 
-  chosen = id_of(query("show") else "")
+  chosen_id = id_of(query("show") else "")
   picked = read_dates(query("launch") else "", query("arrival") else "", grid)
-  if (chosen, picked) is (some(id), some(dates)) { picks[id] = dates }
-  Work { mission, starred, chosen, picks }
+  if (chosen_id, picked) is (some(id), some(dates)) { picks[id] = dates }
+  Work { mission, starred, chosen_id, picks }
 }
 
 // As in 2029-01.

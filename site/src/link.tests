@@ -27,7 +27,7 @@ test "every mission is read back from its address" (
   }
 
   picks = Map.of(all_cells, ((id, cell)) => (Int(id), all_dates[Int(cell) % all_dates.size]))
-  work = Work { mission, starred: [479, Int(star)], chosen: chosen.map(it => Int(it)), picks }
+  work = Work { mission, starred: [479, Int(star)], chosen_id: chosen.map(it => Int(it)), picks }
   expect work_in("{work.address()}"[1..]) == work
 }
 

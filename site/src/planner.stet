@@ -64,7 +64,7 @@ fn examine_all(batch: [Asteroid], terms: Terms) -> List<Finding> {
   batch.map(it => finding.examine(it, terms))
 }
 
-var chosen_id = settings.opened.chosen
+var chosen_id = settings.opened.chosen_id
 
 // The asteroid that's shown in full. While the chosen one isn't listed, that's the cheapest.
 pub live shown: Candidate? =
@@ -112,7 +112,7 @@ pub fn toggle_star(id: Int) {
   if @starred.has(id) { @starred.retain(it => it != id) } else { @starred.push(id) }
 }
 
-live work = Work { mission: settings.chosen, starred: @starred, chosen: @chosen_id, picks: @picks }
+live work = Work { mission: settings.mission, starred: @starred, chosen_id: @chosen_id, picks: @picks }
 
 live is_saved = router.url.ends_with("{@work.address()}")
 

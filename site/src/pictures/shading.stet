@@ -5,13 +5,14 @@ import ../search/transfer { Dates, Goal, Transfer }
 import ../space/orbit { Orbit }
 import ./axes { Axes, Cell }
 
-// The first bands are bright, and divide up the costs within the budget. The rest are dim, and each
-// is for two more km/s over it.
+// Of the bands for costs, the first are bright, and divide up the costs within the budget. The rest
+// are dim, and each is for two more km/s over it.
 pub const bright_bands = 8
-pub const band_count = 12
+pub const cost_bands = 12
 
 // After those comes one for the dates on which every path is too fast, whatever they cost.
-pub const too_fast_band = band_count
+pub const too_fast_band = cost_bands
+const band_count = cost_bands + 1
 
 pub data Price { dates: Dates, cost: Speed, is_too_fast: Bool }
 
@@ -51,11 +52,11 @@ spec fn is_fair(price: Price, target: Orbit, goal: Goal, fastest_pass: Speed?) -
 pub data Scale { cheapest: Speed, budget: Speed }
 
 pub fn Scale.band(self, cost: Speed) -> Int {
-  claim 0 <= result < band_count
+  claim 0 <= result < cost_bands
   claim (result < bright_bands) == (cost <= @budget)
 
   if cost > @budget {
-    return min(bright_bands + ((cost - @budget).units - 1) / 200, band_count - 1)
+    return min(bright_bands + ((cost - @budget).units - 1) / 200, cost_bands - 1)
   }
 
   if cost <= @cheapest { return 0 }
@@ -89,12 +90,12 @@ spec fn outlines(found: [Run], band: Int, rows: Int) -> [u8] {
 
 // A path for each band, in which a cell is one unit square, and y points down.
 pub fn band_paths(all: [Price], axes: Axes, scale: Scale) -> List<Text> {
-  claim result.size == band_count + 1
+  claim result.size == band_count
   claim if axes.rows() returns rows {
     every band, path in result { path.bytes == outlines(runs(all, axes, scale), band, rows) }
   }
 
-  var paths: List<Text> = List.filled(band_count + 1, "")
+  var paths: List<Text> = List.filled(band_count, "")
   found = runs(all, axes, scale)
   for run in found {
     top = axes.rows() - run.bottom.row - run.height

@@ -92,7 +92,7 @@ pub fn DailyTrips.best_window(self) -> LaunchWindow? {
     }
 
     invariant every opens: Int {
-      if @terms.has_window(opens) and opens < first_launch + first * step_days {
+      if @terms.can_open_on(opens) and opens < first_launch + first * step_days {
         is_no_better(opens, best, @target, @terms, @goal)
       }
     }
@@ -107,7 +107,7 @@ pub fn DailyTrips.best_window(self) -> LaunchWindow? {
 
 // It's none unless each of the window's days has a trip.
 fn DailyTrips.window_from(self, opens: Int) -> LaunchWindow? {
-  proved require @terms.has_window(opens)
+  proved require @terms.can_open_on(opens)
   claim if result is some(it) { is_window(it, @target, @terms, @goal) and it.opens == opens }
   claim is_no_better(opens, result, @target, @terms, @goal)
 
@@ -119,7 +119,7 @@ fn DailyTrips.window_from(self, opens: Int) -> LaunchWindow? {
 
     day = opens + step * step_days
     trip = @on(day) else {
-      prove @terms.window_has(opens, day) and all_lose(day, opens, none, @target, @terms, @goal)
+      prove @terms.is_window_day(opens, day) and all_lose(day, opens, none, @target, @terms, @goal)
       return none
     }
 
@@ -127,7 +127,7 @@ fn DailyTrips.window_from(self, opens: Int) -> LaunchWindow? {
   }
 
   worst = trips.max_by(it => rank(it, @goal)) else panic("a window has a day")
-  prove @terms.window_has(opens, worst.dates.launch)
+  prove @terms.is_window_day(opens, worst.dates.launch)
   prove is_best_of_day(worst, worst.dates.launch, @target, @terms, @goal)
   window = LaunchWindow { opens, closes: opens + @terms.window_days, trips, worst }
   prove all_lose(worst.dates.launch, opens, window, @target, @terms, @goal)
@@ -170,7 +170,7 @@ pub spec fn is_window(window: LaunchWindow, target: Orbit, terms: Terms, goal: G
   }
 
   has_each_day
-    and terms.has_window(window.opens)
+    and terms.can_open_on(window.opens)
     and window.closes == window.opens + terms.window_days
     and (window.trips.size - 1) * step_days == terms.window_days
     and any trip in window.trips { identical(trip, window.worst) }
@@ -180,7 +180,7 @@ pub spec fn is_window(window: LaunchWindow, target: Orbit, terms: Terms, goal: G
 pub spec fn is_best_window(best: LaunchWindow?, target: Orbit, terms: Terms, goal: Goal) -> Bool {
   is_real = if best is some(it) { is_window(it, target, terms, goal) }
   is_real and every opens: Int {
-    if terms.has_window(opens) { is_no_better(opens, best, target, terms, goal) }
+    if terms.can_open_on(opens) { is_no_better(opens, best, target, terms, goal) }
   }
 }
 
@@ -193,7 +193,7 @@ pub spec fn is_no_better(
   goal: Goal,
 ) -> Bool {
   any day: Int {
-    terms.window_has(opens, day) and all_lose(day, opens, best, target, terms, goal)
+    terms.is_window_day(opens, day) and all_lose(day, opens, best, target, terms, goal)
   }
 }
 
@@ -230,7 +230,7 @@ pub proof fn a_day_has_its_trip(
   terms: Terms,
   goal: Goal,
 ) {
-  require is_window(window, target, terms, goal) and terms.window_has(window.opens, day)
+  require is_window(window, target, terms, goal) and terms.is_window_day(window.opens, day)
   claim any trip in window.trips {
     trip.dates.launch == day
       and terms.allows(trip, target, goal)
@@ -254,9 +254,9 @@ pub proof fn easier_terms_cost_no_more(
   require wide.takes_in(narrow)
   claim best is some(it) and it.worst.cost(goal) <= window.worst.cost(goal)
 
-  prove wide.has_window(window.opens)
+  prove wide.can_open_on(window.opens)
   prove every day: Int {
-    if wide.window_has(window.opens, day)
+    if wide.is_window_day(window.opens, day)
         and all_lose(day, window.opens, best, target, wide, goal) {
       best is some(it) and it.worst.cost(goal) <= window.worst.cost(goal)
     }

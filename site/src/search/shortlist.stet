@@ -255,7 +255,7 @@ pub proof fn every_day_of_a_window_has_a_trip(survey: Survey, goal: Goal, budget
 
   proof a_listed_window_is_the_best(survey, goal, budget)
   prove every listed in shortlist(survey, goal, budget) {
-    if terms.window_has(listed.window.opens, day) {
+    if terms.is_window_day(listed.window.opens, day) {
       any trip in listed.window.trips {
         trip.dates.launch == day
           and terms.allows(trip, listed.asteroid.orbit, goal)
@@ -270,9 +270,9 @@ pub proof fn every_day_of_a_window_has_a_trip(survey: Survey, goal: Goal, budget
 // A student is never told that nothing was found while the grid has a window that they could
 // afford. Each one has a day on which every path, with any number of laps, is too dear or too fast.
 pub proof fn nothing_found_is_true(finding: Finding, goal: Goal, budget: Speed, opens: Int) {
-  require not is_in_reach(finding, goal, budget) and finding.terms.has_window(opens)
+  require not is_in_reach(finding, goal, budget) and finding.terms.can_open_on(opens)
   claim any day: Int {
-    finding.terms.window_has(opens, day) and every dates: Dates {
+    finding.terms.is_window_day(opens, day) and every dates: Dates {
       if dates.launch == day and finding.terms.grid.has(dates) {
         every path in transfer.paths_on(finding.asteroid.orbit, dates) {
           path.cost(goal) > budget or path.is_too_fast(goal, finding.terms.fastest_pass)

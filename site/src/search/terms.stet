@@ -13,12 +13,12 @@ pub data Terms { grid: Grid, fastest_pass: Speed? = none, window_days: Int = 0 }
 pub fn Terms.window_launches(self) -> Int { @window_days / step_days + 1 }
 
 // A window can open on this day, and close within the launch period.
-pub spec fn Terms.has_window(self, opens: Int) -> Bool {
+pub spec fn Terms.can_open_on(self, opens: Int) -> Bool {
   opens % step_days == 0 and @grid.first_day <= opens and opens + @window_days <= @grid.last_day
 }
 
-// The day is one of the launch days of a window.
-pub spec fn Terms.window_has(self, opens: Int, day: Int) -> Bool {
+// The day is one of the launch days of the window that opens on `opens`.
+pub spec fn Terms.is_window_day(self, opens: Int, day: Int) -> Bool {
   day % step_days == 0 and opens <= day <= opens + @window_days
 }
 

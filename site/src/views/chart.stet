@@ -2,7 +2,7 @@
 import page
 import time { Date }
 import ../pictures/axes { Axes, Cell, Upward, card_grid }
-import ../pictures/shading { Scale, band_count, bright_bands, too_fast_band }
+import ../pictures/shading { Scale, cost_bands, bright_bands, too_fast_band }
 import ../planner
 import ../search/catalog
 import ../search/grid { Grid }
@@ -52,12 +52,12 @@ view Shades(id: Int, grid: Grid, window: LaunchWindow) {
       <Layer class="too-fast" on_axes={@own_axes}><path d={@paths[too_fast_band]}/></Layer>
     }
     <Layer on_axes={@own_axes}>
-      for band in bright_bands..band_count { <path class="band-{band}" d={@paths[band]}/> }
+      for band in bright_bands..cost_bands { <path class="band-{band}" d={@paths[band]}/> }
       <g id="bright-{@own_id}" class="bright">
         for band in reverse 0..bright_bands { <path class="band-{band}" d={@paths[band]}/> }
       </g>
     </Layer>
-    if settings.has_window { <Bracket on_axes={@own_axes} window={window}/> }
+    if settings.wants_window { <Bracket on_axes={@own_axes} window={window}/> }
     <Marker class="planned" on_axes={@own_axes} dates={window.worst.dates}/>
     <Layer class="showing-through" on_axes={@own_axes}><use href="#bright-{@own_id}"/></Layer>
   </div>
@@ -212,13 +212,13 @@ view Legend() {
   <figcaption>
     <div class="costs">
       <span>"{@scale.cheapest}"</span>
-      for band in 0..band_count {
+      for band in 0..cost_bands {
         if band == bright_bands { <strong>"{@scale.budget} km/s"</strong> }
         <i class="band-{band}"></i>
       }
       <span>"over budget"</span>
     </div>
-    if settings.has_window { <div><i class="bracket"></i>"launch window"</div> }
+    if settings.wants_window { <div><i class="bracket"></i>"launch window"</div> }
     if settings.limits_pass {
       <div><i class="too-fast"></i>"too fast"</div>
     }

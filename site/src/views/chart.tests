@@ -12,6 +12,6 @@ fn luminance(band: Int) -> F64 {
 }
 
 test "each band is darker than the last, and the contrast at the budget is at least two to one" {
-  for band in 1..band_count { expect luminance(band) < luminance(band - 1) }
+  for band in 1..cost_bands { expect luminance(band) < luminance(band - 1) }
   expect luminance(bright_bands - 1) + 0.05 >= 2.0 * (luminance(bright_bands) + 0.05)
 }

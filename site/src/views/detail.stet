@@ -23,12 +23,12 @@ pub view Detail(candidate: Candidate) {
   live is_too_fast = @trip is some(trip) and trip.is_too_fast(settings.goal, settings.fastest_pass)
 
   fn pick(dates: Dates?) {
-    is_cheapest = dates == @planned and not settings.has_window
+    is_cheapest = dates == @planned and not settings.wants_window
     planner.pick(@asteroid.id, if is_cheapest { none } else { dates })
     @pointed = none
   }
 
-  <div class="stage" class.short={settings.has_window}>
+  <div class="stage" class.short={settings.wants_window}>
     <Heading asteroid={@asteroid}/>
     if @trip is some(trip) { <TripMap candidate={candidate} trip={trip}/> }
   </div>
@@ -39,7 +39,7 @@ pub view Detail(candidate: Candidate) {
           "This pass is too fast"
         } else if @dates != @planned {
           "Another trip"
-        } else if settings.has_window {
+        } else if settings.wants_window {
           "Window's worst trip"
         } else {
           "Cheapest trip"
@@ -47,7 +47,7 @@ pub view Detail(candidate: Candidate) {
       </h3>
       if @picked != @planned {
         <button class="link" on.click={pick(none)}>
-          if settings.has_window { "Back to the worst trip" } else { "Back to the cheapest" }
+          if settings.wants_window { "Back to the worst trip" } else { "Back to the cheapest" }
         </button>
       } else {
         <small>"Pick other dates on the chart"</small>
@@ -58,7 +58,7 @@ pub view Detail(candidate: Candidate) {
     } else {
       <p>"No transfer was found on these dates."</p>
     }
-    if not settings.has_window { <PickNote asteroid={@asteroid} picked={@picked}/> }
+    if not settings.wants_window { <PickNote asteroid={@asteroid} picked={@picked}/> }
   </section>
   <Chart
     id={@asteroid.id}
@@ -67,7 +67,7 @@ pub view Detail(candidate: Candidate) {
     on.point={@pointed = value}
     on.pick={pick(value)}
   />
-  if settings.has_window {
+  if settings.wants_window {
     <WindowDays window={candidate.window} picked={@picked} on.pick={pick(value)}/>
   }
 }

@@ -92,7 +92,7 @@ view Card(finalist: Entry) {
     <p><Icon name={icons.rocket}/>{day_text(@dates.launch)}</p>
     <p><Icon name={icons.hourglass}/>"{@dates.flight_days()} days"</p>
     if settings.goal == :flyby { <p>"Pass {finalist.transfer.passing_speed} km/s"</p> }
-    if settings.has_window {
+    if settings.wants_window {
       <p>"Opens {short_day_text(finalist.window.opens)}"</p>
       <p>"Closes {short_day_text(finalist.window.closes)}"</p>
     }

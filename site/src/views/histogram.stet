@@ -14,7 +14,7 @@ pub view Histogram() {
   live lit = F64((settings.budget - least_budget).units) / F64(bar_width.units)
 
   <small class="bars-label">
-    if settings.has_window {
+    if settings.wants_window {
       "Bars count asteroids by their window's cost."
     } else {
       "Bars count asteroids by their cheapest trip."

@@ -50,7 +50,7 @@ fn row_for(listed: Entry) -> Row {
 
 fn is_shown(field: Str) -> Bool {
   match field {
-    "opens" => settings.has_window
+    "opens" => settings.wants_window
     "pass" => settings.goal == :flyby
     else => true
   }
@@ -147,7 +147,7 @@ view Advice() {
 
   if @cheapest is some(nearest) {
     (name, cost) = (nearest.asteroid.name, nearest.cost)
-    if settings.has_window {
+    if settings.wants_window {
       <p>"The best window on these dates is to {name}, and its worst trip takes {cost} km/s."</p>
     } else if settings.limits_pass {
       <p>"The cheapest trip that's slow enough is to {name}, for {cost} km/s."</p>
@@ -163,9 +163,9 @@ view Advice() {
   } else if settings.limits_pass {
     <p>
       "At any budget, no asteroid has a pass that's slow enough"
-      if settings.has_window { " on every day of a window." } else { " on these dates." }
+      if settings.wants_window { " on every day of a window." } else { " on these dates." }
     </p>
   }
-  if settings.has_window { <p>"Shortening the window may help."</p> }
+  if settings.wants_window { <p>"Shortening the window may help."</p> }
   if settings.limits_pass { <p>"Allowing a faster pass may help."</p> }
 }

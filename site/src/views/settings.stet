@@ -3,7 +3,7 @@ import router
 import widgets/range_slider { Range }
 import ../link
 import ../mission {
-  Budget, FlightDays, Mission, Pass, Tenths, WindowDays, fuel_percent, month_start,
+  Budget, FlightDays, Mission, Pass, Tenths, WindowDays, fuel_percent, least_budget, least_flight, least_pass, month_count, month_start, most_budget, most_flight, most_pass, most_window,
 }
 import ../search/grid { step_days }
 import ../search/speed { parking_height_km }
@@ -20,10 +20,10 @@ pub var window_days: WindowDays = @opened.mission.window_days
 var longest_flight: FlightDays = @opened.mission.longest_flight
 
 // The slider's last place, just past the greatest limit, stands for "Any".
-const any_pass: Tenths = mission.most_pass + 0.1
+const any_pass: Tenths = most_pass + 0.1
 var pass_slider: Tenths = @opened.mission.fastest_pass else any_pass
 
-pub live chosen = Mission {
+pub live mission = Mission {
   goal: @goal,
   first_month: @months.low,
   last_month: @months.high,
@@ -33,10 +33,10 @@ pub live chosen = Mission {
   fastest_pass: Pass.of(@pass_slider),
 }
 
-pub live grid = @chosen.grid()
-pub live terms = @chosen.terms()
+pub live grid = @mission.grid()
+pub live terms = @mission.terms()
 pub live fastest_pass = @terms.fastest_pass
-pub live has_window = @window_days > 0
+pub live wants_window = @window_days > 0
 pub live limits_pass = @goal == :flyby and @fastest_pass is not none
 
 pub fn set_budget(speed: Budget) { @budget = speed }
@@ -91,7 +91,7 @@ view PeriodSetting() {
       aria-label="Launch period"
       low_label="First launch month"
       high_label="Last launch month"
-      max={mission.month_count - 1}
+      max={month_count - 1}
       value={edit @months}
     />
   </div>
@@ -107,7 +107,7 @@ view WindowSetting() {
       id="window"
       type="range"
       min="0"
-      max={mission.most_window}
+      max={most_window}
       step={step_days}
       value={edit @window_days}
     />
@@ -123,8 +123,8 @@ view FlightSetting() {
     <input
       id="flight"
       type="range"
-      min={mission.least_flight}
-      max={mission.most_flight}
+      min={least_flight}
+      max={most_flight}
       step={step_days}
       value={edit @longest_flight}
     />
@@ -141,8 +141,8 @@ view BudgetSetting(children: view()) {
     <input
       id="budget"
       type="range"
-      min="{mission.least_budget}"
-      max="{mission.most_budget}"
+      min="{least_budget}"
+      max="{most_budget}"
       step="0.01"
       value={edit @budget}
     />
@@ -154,7 +154,7 @@ view BudgetSetting(children: view()) {
 }
 
 view PassSetting() {
-  live words = if @chosen.fastest_pass is some(limit) { "{limit} km/s" } else { "Any" }
+  live words = if @mission.fastest_pass is some(limit) { "{limit} km/s" } else { "Any" }
 
   <div class="setting">
     <header>
@@ -164,7 +164,7 @@ view PassSetting() {
     <input
       id="pass"
       type="range"
-      min="{mission.least_pass}"
+      min="{least_pass}"
       max="{any_pass}"
       step="0.1"
       aria-valuetext={@words}
