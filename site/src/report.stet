@@ -30,7 +30,7 @@ pub fn as_csv(listed: [Entry], goal: Goal) -> Text {
 }
 
 fn cells(entry: Entry, goal: Goal) -> List<Text> {
-  (asteroid, trip) = (entry.asteroid, entry.transfer)
+  (asteroid, trip) = (entry.asteroid, entry.trip())
   [
     asteroid.name,
     asteroid.family.label,

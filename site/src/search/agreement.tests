@@ -66,7 +66,7 @@ test "the missions that the tests use have the reference's shortlists, whatever 
   set_time_limit(3m)
   (grid, goal) = (each(spring, year_2029), each(Goal.all))
   found = shortlist(surveyed(480, grid: grid), goal, most_budget).map(it => {
-    dates = it.transfer.dates
+    dates = it.trip().dates
     "{it.asteroid.name} {it.cost} on day {dates.launch}, for {dates.flight_days()} days"
   })
 

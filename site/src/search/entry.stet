@@ -11,9 +11,14 @@ import ./transfer { Dates, Goal, Transfer }
 pub type Entry {
   pub readonly asteroid: Asteroid,
   pub readonly window: LaunchWindow,
-  pub readonly transfer: Transfer,
   pub readonly cost: Speed,
   pub readonly is_picked: Bool,
+}
+
+pub fn Entry.trip(self) -> read Transfer {
+  claim identical(result, @window.worst)
+
+  @window.worst
 }
 
 // `picks` has the picked dates by the asteroid's id.
@@ -38,17 +43,11 @@ fn entry(listed: Candidate, picked: Dates?, terms: Terms, goal: Goal, budget: Sp
   claim identical(result.asteroid, listed.asteroid)
   claim gives(result, listed, picked, terms, goal, budget)
 
-  Candidate { asteroid, window, transfer, cost } = listed
+  Candidate { asteroid, window, cost } = listed
   trip = stand_in(listed, picked, terms, goal, budget)
-    else return Entry { asteroid, window, transfer, cost, is_picked: false }
+    else return Entry { asteroid, window, cost, is_picked: false }
 
-  Entry {
-    asteroid,
-    window: LaunchWindow.of_one(trip),
-    transfer: trip,
-    cost: trip.cost(goal),
-    is_picked: true,
-  }
+  Entry { asteroid, window: LaunchWindow.of_one(trip), cost: trip.cost(goal), is_picked: true }
 }
 
 // Any dates on a chart can be picked, but nothing that's listed may be too dear or too fast.
@@ -60,7 +59,7 @@ fn stand_in(
   budget: Speed,
 ) -> Transfer? {
   dates = try picked
-  if terms.window_days > 0 or dates == listed.transfer.dates or not terms.grid.has(dates) {
+  if terms.window_days > 0 or dates == listed.trip().dates or not terms.grid.has(dates) {
     return none
   }
 
@@ -75,11 +74,11 @@ pub fn by_shown_cost(all: [Entry]) -> List<Entry> {
     (first, second) = (result[place - 1], result[place])
     first.cost <= second.cost
       and if first.cost == second.cost {
-        first.transfer.dates.flight_days() <= second.transfer.dates.flight_days()
+        first.trip().dates.flight_days() <= second.trip().dates.flight_days()
       }
   }
 
-  all.sorted_by(it => (it.cost.units, it.transfer.dates.flight_days(), it.asteroid.id))
+  all.sorted_by(it => (it.cost.units, it.trip().dates.flight_days(), it.asteroid.id))
 }
 
 // The entry is marked, and has the trip on the picked dates, just if that trip may stand in.
@@ -94,23 +93,19 @@ spec fn gives(
 ) -> Bool {
   if terms.window_days == 0
       and picked is some(dates)
-      and dates != listed.transfer.dates
+      and dates != listed.trip().dates
       and terms.grid.has(dates)
       and transfer.on_dates(listed.asteroid.orbit, dates, goal, terms.fastest_pass) is some(trip)
       and trip.cost(goal) <= budget
       and not trip.is_too_fast(goal, terms.fastest_pass) {
     return given.is_picked
-      and identical(given.transfer, trip)
-      and identical(given.window.worst, trip)
+      and identical(given.trip(), trip)
       and given.cost == trip.cost(goal)
       and given.window.opens == dates.launch
       and given.window.closes == dates.launch
   }
 
-  not given.is_picked
-    and identical(given.transfer, listed.transfer)
-    and identical(given.window, listed.window)
-    and given.cost == listed.cost
+  not given.is_picked and identical(given.window, listed.window) and given.cost == listed.cost
 }
 
 // Whatever a student picks, they never hand in a trip that their mission can't fly or pay for.
@@ -121,9 +116,8 @@ pub proof fn every_entry_can_be_flown(
   budget: Speed,
 ) {
   claim every it in entries(shortlist(survey, goal, budget), picks, survey.terms, goal, budget) {
-    is_permitted(it.transfer, it.asteroid, survey.terms, goal)
-      and identical(it.window.worst, it.transfer)
-      and it.cost == it.transfer.cost(goal)
+    is_permitted(it.trip(), it.asteroid, survey.terms, goal)
+      and it.cost == it.trip().cost(goal)
       and it.cost <= budget
   }
 }

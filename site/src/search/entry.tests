@@ -19,7 +19,7 @@ fn entries_for(picks: List<(Int, Dates)>, terms: Terms, goal: Goal, budget: Spee
 fn described(all: [Entry]) -> List<Text> {
   all.map(it => {
     mark = if it.is_picked { " picked" } else { "" }
-    "{it.asteroid.name} {it.transfer.dates.flight_days()} {it.cost}{mark}"
+    "{it.asteroid.name} {it.trip().dates.flight_days()} {it.cost}{mark}"
   })
 }
 

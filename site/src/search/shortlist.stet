@@ -10,20 +10,21 @@ import ./survey { Survey }
 import ./terms { Terms }
 import ./transfer { Dates, Goal, Transfer }
 
-// An asteroid with its best window for the goal. Its transfer and its cost are those of the
-// window's worst trip, which for a window of one launch day is the cheapest of all.
-pub data Candidate { asteroid: Asteroid, window: LaunchWindow, transfer: Transfer, cost: Speed }
+// An asteroid with its best window for the goal, and what its trip costs.
+pub data Candidate { asteroid: Asteroid, window: LaunchWindow, cost: Speed }
+
+// That's the window's worst, which for a window of one launch day is the cheapest of all.
+pub fn Candidate.trip(self) -> read Transfer {
+  claim identical(result, @window.worst)
+
+  @window.worst
+}
 
 fn candidate(finding: Finding, goal: Goal) -> Candidate? {
   claim if result is some(found) { is_flyable(found, finding.terms, goal) }
 
   window = try finding.best(goal)
-  Candidate {
-    asteroid: finding.asteroid,
-    window,
-    transfer: window.worst,
-    cost: window.worst.cost(goal),
-  }
+  Candidate { asteroid: finding.asteroid, window, cost: window.worst.cost(goal) }
 }
 
 // The examined asteroids that have any window, whatever it costs, from the cheapest up.
@@ -34,7 +35,7 @@ pub fn ranked(survey: Survey, goal: Goal) -> List<Candidate> {
 
   proof ids_stay_distinct(survey.findings, goal)
   var all = survey.findings.filter_map(it => candidate(it, goal))
-  all.sort_by(it => (it.cost.units, it.transfer.dates.flight_days(), it.asteroid.id))
+  all.sort_by(it => (it.cost.units, it.trip().dates.flight_days(), it.asteroid.id))
   all
 }
 
@@ -104,12 +105,10 @@ pub fn is_in_reach(finding: Finding, goal: Goal, budget: Speed) -> Bool {
   finding.best(goal) is some(best) and best.worst.cost(goal) <= budget
 }
 
-// The candidate's transfer is its window's worst, is one that the student allowed, and costs what
-// it says.
+// The candidate's trip is one that the student allowed, and costs what it says.
 pub spec fn is_flyable(listed: Candidate, terms: Terms, goal: Goal) -> Bool {
-  identical(listed.transfer, listed.window.worst)
-    and is_permitted(listed.transfer, listed.asteroid, terms, goal)
-    and listed.cost == listed.transfer.cost(goal)
+  is_permitted(listed.trip(), listed.asteroid, terms, goal)
+    and listed.cost == listed.trip().cost(goal)
 }
 
 // The trip goes to the asteroid, on dates and at a speed that the student allowed. That it arrives
@@ -131,8 +130,8 @@ spec fn is_in_order(candidates: [Candidate], goal: Goal) -> Bool {
   every later in 0..candidates.size {
     every earlier in 0..later {
       (first, second) = (candidates[earlier], candidates[later])
-      not beats(second.transfer, first.transfer, goal)
-        and (beats(first.transfer, second.transfer, goal) or first.asteroid.id < second.asteroid.id)
+      not beats(second.trip(), first.trip(), goal)
+        and (beats(first.trip(), second.trip(), goal) or first.asteroid.id < second.asteroid.id)
     }
   }
 }

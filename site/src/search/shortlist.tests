@@ -13,7 +13,7 @@ test "flying past and stopping have their own shortlists, from the cheapest up" 
 
 test "of asteroids that cost the same, the shorter flight is listed first" {
   ties = shortlist(surveyed(480, grid: year_2029), :flyby, 3.21)
-  expect ties.map(it => "{it.asteroid.name} {it.cost} {it.transfer.dates.flight_days()}") == [
+  expect ties.map(it => "{it.asteroid.name} {it.cost} {it.trip().dates.flight_days()}") == [
     "Lumis 3.21 210", "Rosette 3.21 220", "Hesette 3.21 230", "Kesella 3.21 240",
     "Pellella 3.21 410", "Mira 3.21 410", "Talella 3.21 450",
   ]
@@ -41,7 +41,7 @@ test "a longer launch period, or a longer flight, removes nothing" {
 }
 
 fn described(listed: Candidate) -> Text {
-  trip = listed.transfer
+  trip = listed.trip()
   when = "{day_text(trip.dates.launch)}, {trip.dates.flight_days()} days"
   "{listed.asteroid.name} {trip.launch_burn} + {trip.passing_speed}, {when}, {trip.laps} laps"
 }
@@ -61,7 +61,7 @@ test "a flyby is listed by its best trip that's slow enough, up to the limit's l
   slower = shortlist(surveyed(480, grid: year_2029, fastest_pass: 2.9), :flyby, 5.5)
   expect (at_three.size, slower.size) == (95, 90)
   keso = (at_three + slower).filter(it => it.asteroid.name == "Keso")
-  expect keso.map(it => "{it.cost} {it.transfer.passing_speed}") == ["4.62 3.00", "4.69 2.89"]
+  expect keso.map(it => "{it.cost} {it.trip().passing_speed}") == ["4.62 3.00", "4.69 2.89"]
 }
 
 test "the fastest pass makes no difference to stopping" {

@@ -16,7 +16,7 @@ pub view Detail(candidate: Candidate) {
   var pointed: Dates? = none
 
   live asteroid = candidate.asteroid
-  live planned = candidate.transfer.dates
+  live planned = candidate.trip().dates
   live picked = planner.picks.get(@asteroid.id) else @planned
   live dates = @pointed else @picked
   live trip = transfer.on_dates(@asteroid.orbit, @dates, settings.goal, settings.fastest_pass)

@@ -72,7 +72,7 @@ fn cut_off(row: Rect, last: Rect) -> Int {
 
 view Card(finalist: Entry) {
   live id = finalist.asteroid.id
-  live dates = finalist.transfer.dates
+  live dates = finalist.trip().dates
 
   <li id="card-{@id}" class.picked={finalist.is_picked}>
     <header>
@@ -91,7 +91,7 @@ view Card(finalist: Entry) {
     <p><strong>"{finalist.cost} km/s"</strong></p>
     <p><Icon name={icons.rocket}/>{day_text(@dates.launch)}</p>
     <p><Icon name={icons.hourglass}/>"{@dates.flight_days()} days"</p>
-    if settings.goal == :flyby { <p>"Pass {finalist.transfer.passing_speed} km/s"</p> }
+    if settings.goal == :flyby { <p>"Pass {finalist.trip().passing_speed} km/s"</p> }
     if settings.wants_window {
       <p>"Opens {short_day_text(finalist.window.opens)}"</p>
       <p>"Closes {short_day_text(finalist.window.closes)}"</p>

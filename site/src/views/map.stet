@@ -63,7 +63,7 @@ view Flight(candidate: Candidate, trip: Transfer, part: F64) {
   live course = sky.course(trip)
 
   // The view always takes in the listed trip, so it holds still while others near that are tried.
-  live frame = Sky.around(sky.course(candidate.transfer) + @course)
+  live frame = Sky.around(sky.course(candidate.trip()) + @course)
   live day = F64(trip.dates.launch) + part * F64(trip.dates.flight_days())
   live flown = sky.course(trip, part: part)
   live home = @frame.point(earth.state_on(@day).position)

@@ -32,7 +32,7 @@ data Row {
 Row is fields.Fields
 
 fn row_for(listed: Entry) -> Row {
-  (asteroid, dates) = (listed.asteroid, listed.transfer.dates)
+  (asteroid, dates) = (listed.asteroid, listed.trip().dates)
   Row {
     id: asteroid.id,
     name: asteroid.name,
@@ -42,7 +42,7 @@ fn row_for(listed: Entry) -> Row {
     closes: listed.window.closes,
     launch: dates.launch,
     flight: dates.flight_days(),
-    pass: listed.transfer.passing_speed,
+    pass: listed.trip().passing_speed,
     cost: listed.cost,
     is_picked: listed.is_picked,
   }
