@@ -86,8 +86,15 @@ var all_picks = Map.of([settings.opened.picks], picks => (@charts, picks))
 // The present mission's picked dates, by the asteroid's id.
 pub live picks: Map<Int, Dates> = @all_picks.get(@charts) else Map()
 
+pub fn pick(candidate: Candidate, dates: Dates) {
+  is_forgotten = entry.forgets_pick(candidate, dates, settings.terms)
+  set_pick(candidate.asteroid.id, if is_forgotten { none } else { dates })
+}
+
+pub fn forget_pick(id: Int) { set_pick(id, none) }
+
 // This chooses the asteroid too, so that a cheaper one can't take its place.
-pub fn pick(id: Int, dates: Dates?) {
+fn set_pick(id: Int, dates: Dates?) {
   @chosen_id = id
   edit own = @all_picks.get_or_insert(@charts, Map())
   if dates is some(picked) { own[id] = picked } else { own.swap_remove(id) }

@@ -46,6 +46,6 @@ fn cells(entry: Entry, goal: Goal) -> List<Text> {
     "{trip.laps}",
     "{Date.from_day_number(entry.window.opens)}",
     "{Date.from_day_number(entry.window.closes)}",
-    if entry.is_picked { "yes" } else { "no" },
+    if entry.is_picked() { "yes" } else { "no" },
   ]
 }

@@ -1,5 +1,6 @@
 // The trip that the page gives for a listed asteroid, in its row, on its card and in the download.
-// That's the shortlist's own, unless one that the student picked stands in for it.
+// That's the shortlist's own, unless one that the student picked stands in for it. The rules for
+// what becomes of a pick are all here.
 import ./catalog { Asteroid }
 import ./launch_window { LaunchWindow }
 import ./shortlist { Candidate, finalists, is_flyable, is_permitted, shortlist }
@@ -8,17 +9,29 @@ import ./survey { Survey }
 import ./terms { Terms }
 import ./transfer { Dates, Goal, Transfer }
 
+// What comes of an asteroid's pick. It's `unused` if there's none, if a launch window is asked for,
+// or if the grid has no trip on its dates other than the shortlist's own.
+pub type Verdict = stands_in | too_fast | over_budget | unused
+
 pub type Entry {
   pub readonly asteroid: Asteroid,
   pub readonly window: LaunchWindow,
   pub readonly cost: Speed,
-  pub readonly is_picked: Bool,
+  pub readonly verdict: Verdict,
 }
 
 pub fn Entry.trip(self) -> read Transfer {
   claim identical(result, @window.worst)
 
   @window.worst
+}
+
+pub fn Entry.is_picked(self) -> Bool { @verdict == :stands_in }
+
+// Picking the cheapest trip's own dates is a way back to it, so they aren't remembered. With a
+// window, the listed trip isn't the cheapest, and its dates are a pick like any others.
+pub fn forgets_pick(listed: Candidate, dates: Dates, terms: Terms) -> Bool {
+  terms.window_days == 0 and dates == listed.trip().dates
 }
 
 // `picks` has the picked dates by the asteroid's id.
@@ -36,35 +49,42 @@ pub fn entries(
     gives(it, candidates[place], picks.get(it.asteroid.id), terms, goal, budget)
   }
 
+  claim every place, it in result {
+    explains(it.verdict, candidates[place], picks.get(it.asteroid.id), terms, goal, budget)
+  }
+
   candidates.map(it => entry(it, picks.get(it.asteroid.id), terms, goal, budget))
 }
 
 fn entry(listed: Candidate, picked: Dates?, terms: Terms, goal: Goal, budget: Speed) -> Entry {
   claim identical(result.asteroid, listed.asteroid)
   claim gives(result, listed, picked, terms, goal, budget)
+  claim explains(result.verdict, listed, picked, terms, goal, budget)
 
   Candidate { asteroid, window, cost } = listed
-  trip = stand_in(listed, picked, terms, goal, budget)
-    else return Entry { asteroid, window, cost, is_picked: false }
+  trip = picked_trip(listed, picked, terms, goal)
+    else return Entry { asteroid, window, cost, verdict: :unused }
 
-  Entry { asteroid, window: LaunchWindow.of_one(trip), cost: trip.cost(goal), is_picked: true }
+  verdict = judge(trip, terms, goal, budget)
+  if verdict != :stands_in { return Entry { asteroid, window, cost, verdict } }
+  Entry { asteroid, window: LaunchWindow.of_one(trip), cost: trip.cost(goal), verdict }
 }
 
-// Any dates on a chart can be picked, but nothing that's listed may be too dear or too fast.
-fn stand_in(
-  listed: Candidate,
-  picked: Dates?,
-  terms: Terms,
-  goal: Goal,
-  budget: Speed,
-) -> Transfer? {
+// It's none if the pick is unused.
+fn picked_trip(listed: Candidate, picked: Dates?, terms: Terms, goal: Goal) -> Transfer? {
   dates = try picked
   if terms.window_days > 0 or dates == listed.trip().dates or not terms.grid.has(dates) {
     return none
   }
 
-  trip = try transfer.on_dates(listed.asteroid.orbit, dates, goal, terms.fastest_pass)
-  if trip.cost(goal) > budget or trip.is_too_fast(goal, terms.fastest_pass) { none } else { trip }
+  transfer.on_dates(listed.asteroid.orbit, dates, goal, terms.fastest_pass)
+}
+
+// Any dates on a chart can be picked, but nothing that's listed may be too fast or too dear. A trip
+// that's both is called too fast, since no budget would let it in.
+fn judge(trip: Transfer, terms: Terms, goal: Goal, budget: Speed) -> Verdict {
+  if trip.is_too_fast(goal, terms.fastest_pass) { return :too_fast }
+  if trip.cost(goal) > budget { :over_budget } else { :stands_in }
 }
 
 // The shortlist's order, but by the figures that are shown. The table's ties keep this order.
@@ -98,14 +118,36 @@ spec fn gives(
       and transfer.on_dates(listed.asteroid.orbit, dates, goal, terms.fastest_pass) is some(trip)
       and trip.cost(goal) <= budget
       and not trip.is_too_fast(goal, terms.fastest_pass) {
-    return given.is_picked
+    return given.is_picked()
       and identical(given.trip(), trip)
       and given.cost == trip.cost(goal)
       and given.window.opens == dates.launch
       and given.window.closes == dates.launch
   }
 
-  not given.is_picked and identical(given.window, listed.window) and given.cost == listed.cost
+  not given.is_picked() and identical(given.window, listed.window) and given.cost == listed.cost
+}
+
+// A pick is called too fast just if it is, and over budget just if that's all that keeps it out.
+spec fn explains(
+  verdict: Verdict,
+  listed: Candidate,
+  picked: Dates?,
+  terms: Terms,
+  goal: Goal,
+  budget: Speed,
+) -> Bool {
+  if terms.window_days == 0
+      and picked is some(dates)
+      and dates != listed.trip().dates
+      and terms.grid.has(dates)
+      and transfer.on_dates(listed.asteroid.orbit, dates, goal, terms.fastest_pass) is some(trip) {
+    is_too_fast = trip.is_too_fast(goal, terms.fastest_pass)
+    return (verdict == :too_fast) == is_too_fast
+      and (verdict == :over_budget) == (trip.cost(goal) > budget and not is_too_fast)
+  }
+
+  verdict == :unused
 }
 
 // Whatever a student picks, they never hand in a trip that their mission can't fly or pay for.

@@ -18,7 +18,7 @@ fn entries_for(picks: List<(Int, Dates)>, terms: Terms, goal: Goal, budget: Spee
 
 fn described(all: [Entry]) -> List<Text> {
   all.map(it => {
-    mark = if it.is_picked { " picked" } else { "" }
+    mark = if it.is_picked() { " picked" } else { "" }
     "{it.asteroid.name} {it.trip().dates.flight_days()} {it.cost}{mark}"
   })
 }
@@ -55,11 +55,25 @@ test "a picked flyby may be as fast as the limit, but no faster" {
   (limit, is_picked) = each((Speed.units(280), true), (Speed.units(279), false))
   all = entries_for(picks, Terms { grid: year_2029, fastest_pass: limit }, :flyby, 5.5)
   expect described(all).has("Fenis 80 3.96 picked") == is_picked
-  expect all.size == 3 and all.any(it => it.is_picked) == is_picked
+  expect all.size == 3 and all.any(it => it.is_picked()) == is_picked
 }
 
 test "with a window, the worst trip stands" {
   picks = [pick("Fenis", "2029-07-20", "2030-03-27")]
   all = entries_for(picks, Terms { ..long, window_days: 20 }, :stop, 5.5)
   expect described(all)[0] == "Fenis 550 4.31" and all[0].window.trips.size == 3
+}
+
+test "a pick that's kept out has its reason, and being too fast comes before being over budget" {
+  picks = [pick("Fenis", "2029-01-31", "2029-04-21")]
+  cases: List<(Speed, Speed, Verdict)> = [
+    (2.79, 3.95, :too_fast), (2.79, 3.96, :too_fast), (2.8, 3.95, :over_budget),
+    (2.8, 3.96, :stands_in),
+  ]
+
+  for (limit, budget, verdict) in cases {
+    all = entries_for(picks, Terms { grid: year_2029, fastest_pass: limit }, :flyby, budget)
+    expect all.filter(it => it.verdict != :unused).map(it => (it.asteroid.name, it.verdict))
+      == [("Fenis", verdict)]
+  }
 }

@@ -1,5 +1,5 @@
-// One asteroid in full: the trip that it's listed for, or any other that the student points at on
-// its chart.
+// One asteroid in full: the trip that the search found, or any other that the student picks or
+// points at on its chart.
 import ../planner
 import ../search/catalog { Asteroid }
 import ../search/launch_window { LaunchWindow }
@@ -16,15 +16,22 @@ pub view Detail(candidate: Candidate) {
   var pointed: Dates? = none
 
   live asteroid = candidate.asteroid
-  live planned = candidate.trip().dates
-  live picked = planner.picks.get(@asteroid.id) else @planned
-  live dates = @pointed else @picked
+  live found = candidate.trip().dates
+  live picked: Dates? = planner.picks.get(@asteroid.id)
+
+  // The figures go back to these dates when the pointer leaves the chart.
+  live resting = @picked else @found
+  live dates = @pointed else @resting
   live trip = transfer.on_dates(@asteroid.orbit, @dates, settings.goal, settings.fastest_pass)
   live is_too_fast = @trip is some(trip) and trip.is_too_fast(settings.goal, settings.fastest_pass)
 
-  fn pick(dates: Dates?) {
-    is_cheapest = dates == @planned and not settings.wants_window
-    planner.pick(@asteroid.id, if is_cheapest { none } else { dates })
+  fn pick(dates: Dates) {
+    planner.pick(candidate, dates)
+    @pointed = none
+  }
+
+  fn go_back() {
+    planner.forget_pick(@asteroid.id)
     @pointed = none
   }
 
@@ -37,7 +44,7 @@ pub view Detail(candidate: Candidate) {
       <h3 aria-live="polite">
         if @is_too_fast {
           "This pass is too fast"
-        } else if @dates != @planned {
+        } else if @dates != @found {
           "Another trip"
         } else if settings.wants_window {
           "Window's worst trip"
@@ -45,8 +52,8 @@ pub view Detail(candidate: Candidate) {
           "Cheapest trip"
         }
       </h3>
-      if @picked != @planned {
-        <button class="link" on.click={pick(none)}>
+      if @resting != @found {
+        <button class="link" on.click={go_back()}>
           if settings.wants_window { "Back to the worst trip" } else { "Back to the cheapest" }
         </button>
       } else {
@@ -58,7 +65,7 @@ pub view Detail(candidate: Candidate) {
     } else {
       <p>"No transfer was found on these dates."</p>
     }
-    if not settings.wants_window { <PickNote asteroid={@asteroid} picked={@picked}/> }
+    if not settings.wants_window { <PickNote id={@asteroid.id}/> }
   </section>
   <Chart
     id={@asteroid.id}
@@ -68,7 +75,7 @@ pub view Detail(candidate: Candidate) {
     on.pick={pick(value)}
   />
   if settings.wants_window {
-    <WindowDays window={candidate.window} picked={@picked} on.pick={pick(value)}/>
+    <WindowDays window={candidate.window} current={@resting} on.pick={pick(value)}/>
   }
 }
 
@@ -138,27 +145,25 @@ view Figures(trip: Transfer) {
 }
 
 // Says why the shortlist doesn't give the picked dates, if it doesn't.
-view PickNote(asteroid: Asteroid, picked: Dates) {
-  live trip = transfer.on_dates(asteroid.orbit, picked, settings.goal, settings.fastest_pass)
+view PickNote(id: Int) {
+  live verdict = planner.entries.first_where(it => it.asteroid.id == id)?.verdict
 
   <small class="pick-note" role="status">
-    if @trip is some(trip) {
-      if trip.is_too_fast(settings.goal, settings.fastest_pass) {
-        "Your pick is too fast to be listed."
-      } else if trip.cost(settings.goal) > settings.budget {
-        "Your pick is over budget, so it isn't listed."
-      }
+    if @verdict == :too_fast {
+      "Your pick is too fast to be listed."
+    } else if @verdict == :over_budget {
+      "Your pick is over budget, so it isn't listed."
     }
   </small>
 }
 
-view WindowDays(window: LaunchWindow, picked: Dates, on.pick: Dates) {
+view WindowDays(window: LaunchWindow, current: Dates, on.pick: Dates) {
   <section class="days" aria-label="Days of the window">
     <h3>"Days of the window"</h3>
     <ol>
       for trip in window.trips key trip.dates.launch {
         <li>
-          <button class="plain" aria-current={trip.dates == picked} on.click={on.pick(trip.dates)}>
+          <button class="plain" aria-current={trip.dates == current} on.click={on.pick(trip.dates)}>
             <b>{day_text(trip.dates.launch)}</b>
             <span>"arrives {day_text(trip.dates.arrival)}"</span>
             <strong>"{trip.cost(settings.goal)} km/s"</strong>

@@ -74,7 +74,7 @@ view Card(finalist: Entry) {
   live id = finalist.asteroid.id
   live dates = finalist.trip().dates
 
-  <li id="card-{@id}" class.picked={finalist.is_picked}>
+  <li id="card-{@id}" class.picked={finalist.is_picked()}>
     <header>
       <button
         id="card-name-{@id}"
@@ -86,7 +86,7 @@ view Card(finalist: Entry) {
       </button>
       <Star id={@id}/>
     </header>
-    if finalist.is_picked { <Mark/> }
+    if finalist.is_picked() { <Mark/> }
     <CardChart id={@id} window={finalist.window}/>
     <p><strong>"{finalist.cost} km/s"</strong></p>
     <p><Icon name={icons.rocket}/>{day_text(@dates.launch)}</p>

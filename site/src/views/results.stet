@@ -44,7 +44,7 @@ fn row_for(listed: Entry) -> Row {
     flight: dates.flight_days(),
     pass: listed.trip().passing_speed,
     cost: listed.cost,
-    is_picked: listed.is_picked,
+    is_picked: listed.is_picked(),
   }
 }
 
