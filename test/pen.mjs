@@ -24,7 +24,7 @@ async function drag_and_touch({ next_frame, texts, send_pointer }) {
     await send_pointer({ type: "mouseMoved", ...end, ...held })
     await send_pointer({ type: "mouseReleased", ...end, ...held, buttons: 0 })
     await next_frame()
-    const row = texts("tr:has(.mark) :is(.row-link, td:nth-child(n + 4))")
+    const row = texts("tr:has(.your-dates) :is(.row-link, td:nth-child(n + 4))")
     return [...pressed, row.join(" ").trim()]
   }
 

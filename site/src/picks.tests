@@ -10,9 +10,9 @@ with test_tabs
 
 // The row and the card of each of these is marked, and its line says yes. No other's is.
 fn expect_marked(tab: BrowserTab, marked: List<Text>) {
-  expect tab.texts(css("tr:has(.mark) .row-link")).sorted() == marked.sorted()
-  expect tab.texts(css("li:has(.mark) .name")) == finalists(tab).filter(it => marked.has(it))
-  expect tab.texts(css(".mark")).all(it => it == "Your dates")
+  expect tab.texts(css("tr:has(.your-dates) .row-link")).sorted() == marked.sorted()
+  expect tab.texts(css("li:has(.your-dates) .name")) == finalists(tab).filter(it => marked.has(it))
+  expect tab.texts(css(".your-dates")).all(it => it == "Your dates")
   lines = download(tab)[1..].filter(it => not it.ends_with(",no"))
   expect lines.all(it => it.ends_with(",yes"))
   expect lines.map(it => copy it.cut(',').0).sorted() == marked.sorted()
@@ -188,7 +188,7 @@ test "over ten years, a card's chart moves to the picked trip and rings it" {
   expect tab.texts(css("{own} .months")) == ["Jan 2029 Jan 2030"]
 
   // That's the middle one of 37 launch days, and the 41st of 106 arrivals.
-  (across, down) = long_chart.place_of(tab, css("{own} .planned"), chart: css("{own} .shades"))
+  (across, down) = long_chart.place_of(tab, css("{own} .ring.picked"), chart: css("{own} .shades"))
   expect across.is_near(18.5, 0.2) and down.is_near(106.0 - 40.5, 0.5)
 
   tab.click("Back to the cheapest")
@@ -212,8 +212,8 @@ test "the marks fit a phone and any other window, and picking dates doesn't move
     cards = tab.bounding_box(css(".finalists")).height
     tab.press_in(plot, key)
     expect tab.bounding_box(css(".finalists")).height == cards
-    expect_inside(tab, ".results .mark", "td:has(.mark)")
-    expect_inside(tab, ".finalists .mark", ".finalists ul")
+    expect_inside(tab, ".results .your-dates", "td:has(.your-dates)")
+    expect_inside(tab, ".finalists .your-dates", ".finalists ul")
     room = tab.bounding_box(css(".results > header")).width
     expect (width, tab.bounding_box(css(".results table")).width <= room + 1.0) == (width, true)
     expect not tab.overflows_horizontally(css("html"))

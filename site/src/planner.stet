@@ -119,7 +119,12 @@ pub fn toggle_star(id: Int) {
   if @starred.has(id) { @starred.retain(it => it != id) } else { @starred.push(id) }
 }
 
-live work = Work { mission: settings.mission, starred: @starred, chosen_id: @chosen_id, picks: @picks }
+live work = Work {
+  mission: settings.mission,
+  starred: @starred,
+  chosen_id: @chosen_id,
+  picks: @picks,
+}
 
 live is_saved = router.url.ends_with("{@work.address()}")
 

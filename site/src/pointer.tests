@@ -37,7 +37,7 @@ test "on a high-resolution screen, a click lists the trip of 250 days that the f
   scale = each(2.0, 1.25)
   tab = open_fenis(1440, 900, scale: scale)
   click_all_over(tab, scale, "20 Jul 2029", "27 Mar 2030", () => {
-    expect tab.texts(css("td:has(.mark)")) == ["Fenis Your dates"]
+    expect tab.texts(css("td:has(.your-dates)")) == ["Fenis Your dates"]
     expect line(tab, "Fenis")
       == "stop,2029-07-20,2030-03-27,250,3.39,1.17,4.56,0,2029-07-20,2029-07-20,yes"
   })

@@ -60,7 +60,7 @@ async function look({ next_frame, texts, slide, screenshot }, scenes) {
     if (covered !== undefined) put_ring_over(chart, covered)
     await next_frame()
     const [cells, pixels] = [bright_cells(chart), await bright_pixels(chart)]
-    const ring = chart.querySelector(".planned").getBoundingClientRect()
+    const ring = chart.querySelector(".ring.found").getBoundingClientRect()
     const middle = { x: ring.x + ring.width / 2, y: ring.y + ring.height / 2 }
     return {
       cells: cells.length,

@@ -1,99 +1,22 @@
-// The chart of what a trip to one asteroid costs, by its departure and its arrival.
+// The large chart of what a trip to one asteroid costs, by its departure and its arrival.
 import page
-import time { Date }
-import ../pictures/axes { Axes, Cell, Upward, card_grid }
-import ../pictures/shading { Scale, cost_bands, bright_bands, too_fast_band }
-import ../planner
-import ../search/catalog
-import ../search/grid { Grid }
+import ../pictures/axes { Axes, Cell, Upward }
 import ../search/launch_window { LaunchWindow }
 import ../search/transfer { Dates }
-import ../wording { day_text, month_text }
+import ../wording { day_text }
+import ./ring { Ring }
 import ./settings
+import ./shades { Legend, Shades }
 
-var upward = Upward.arrival
+// The cards' charts follow this too.
+pub var upward = Upward.arrival
 
 live axes = Axes { grid: settings.grid, upward: @upward }
 
-// It starts at the cheapest cell of any chart, so a window changes no cell's color.
-live scale = Scale {
-  cheapest: planner.survey.findings.filter_map(it => it.least_cost(settings.goal)).min()
-    else settings.budget,
-  budget: settings.budget,
-}
-
-// A finalist's chart, which has only the launches around that of its trip.
-pub view CardChart(id: Int, window: LaunchWindow) {
-  live grid = card_grid(settings.grid, window.worst.dates.launch)
-
-  <figure class="card-chart">
-    <div>"↑ {@upward.label}"</div>
-    <div class="picture"><Shades id={id} grid={@grid} window={window}/></div>
-    <div class="months">
-      <span>{month_text(Date.from_day_number(@grid.first_launch()))}</span>
-      <span>{month_text(Date.from_day_number(@grid.last_launch()))}</span>
-    </div>
-    <div class="onward">"Launch date →"</div>
-  </figure>
-}
-
-// The colored cells, with a bracket on the window's days and a ring around its worst trip.
-view Shades(id: Int, grid: Grid, window: LaunchWindow) {
-  var own_id = page.uuid()
-
-  live own_axes = Axes { grid, upward: @upward }
-  live prices =
-    shading.prices(catalog.asteroids[id].orbit, grid, settings.goal, settings.fastest_pass)
-  live paths = shading.band_paths(@prices, @own_axes, @scale)
-
-  // Bright cells may spread over their neighbors, so they're drawn after the rest, cheapest last.
-  <div class="shades" style.--columns={@own_axes.columns()} style.--rows={@own_axes.rows()}>
-    if not @paths[too_fast_band].is_empty() {
-      <Layer class="too-fast" on_axes={@own_axes}><path d={@paths[too_fast_band]}/></Layer>
-    }
-    <Layer on_axes={@own_axes}>
-      for band in bright_bands..cost_bands { <path class="band-{band}" d={@paths[band]}/> }
-      <g id="bright-{@own_id}" class="bright">
-        for band in reverse 0..bright_bands { <path class="band-{band}" d={@paths[band]}/> }
-      </g>
-    </Layer>
-    if settings.wants_window { <Bracket on_axes={@own_axes} window={window}/> }
-    <Marker class="planned" on_axes={@own_axes} dates={window.worst.dates}/>
-    <Layer class="showing-through" on_axes={@own_axes}><use href="#bright-{@own_id}"/></Layer>
-  </div>
-}
-
-view Layer(on_axes: Axes, children: view(), ...svg) {
-  <svg
-    viewBox="0 0 {on_axes.columns()} {on_axes.rows()}"
-    preserveAspectRatio="none"
-    aria-hidden="true"
-    ...
-  >
-    children()
-  </svg>
-}
-
-view Bracket(on_axes: Axes, window: LaunchWindow) {
-  live column_width = 100.0 / F64(on_axes.columns())
-
-  <span
-    class="bracket"
-    style.left="{F64(on_axes.cell_of(window.trips[0].dates).column) * @column_width}%"
-    style.width="{F64(window.trips.size) * @column_width}%"
-  ></span>
-}
-
-view Marker(on_axes: Axes, dates: Dates, ...span) {
-  live place = on_axes.place_of(dates)
-
-  <span style.left="{@place.0 * 100.0}%" style.bottom="{@place.1 * 100.0}%" ...></span>
-}
-
-// `marked` is the trip whose figures are showing. `on.point` tells of the dates under the pointer,
+// `shown` is the trip whose figures are showing. `on.point` tells of the dates under the pointer,
 // or none when it leaves. `on.pick` tells of those that were clicked, tapped, or reached with the
 // arrow keys.
-pub view Chart(id: Int, window: LaunchWindow, marked: Dates, on.point: Dates?, on.pick: Dates) {
+pub view Chart(id: Int, window: LaunchWindow, shown: Dates, on.point: Dates?, on.pick: Dates) {
   // Where a mouse or a pen is in the window, while it's over the plot.
   var pointer: (F64, F64)? = none
 
@@ -137,7 +60,7 @@ pub view Chart(id: Int, window: LaunchWindow, marked: Dates, on.point: Dates?, o
 
   // A click's own position is no use, since it's in whole pixels and a cell can be smaller.
   fn click() {
-    on.pick(if @pointer is none { @tapped.take() else marked } else { marked })
+    on.pick(if @pointer is none { @tapped.take() else shown } else { shown })
   }
 
   fn step(event: KeyEvent) {
@@ -145,7 +68,7 @@ pub view Chart(id: Int, window: LaunchWindow, marked: Dates, on.point: Dates?, o
     if event.alt or event.ctrl or event.meta { return }
     (across, up) = direction(event.key) else return
     event.prevent_default()
-    cell = @axes.cell_of(marked)
+    cell = @axes.cell_of(shown)
     on.pick(@axes.dates_near(Cell { column: cell.column + across, row: cell.row + up }))
   }
 
@@ -163,16 +86,18 @@ pub view Chart(id: Int, window: LaunchWindow, marked: Dates, on.point: Dates?, o
       tabindex="0"
       aria-label="Dates on the cost chart"
       aria-valuemax={@axes.columns() - 1}
-      aria-valuenow={@axes.cell_of(marked).column}
-      aria-valuetext="Launch {day_text(marked.launch)}, arrive {day_text(marked.arrival)}"
+      aria-valuenow={@axes.cell_of(shown).column}
+      aria-valuetext="Launch {day_text(shown.launch)}, arrive {day_text(shown.arrival)}"
       on.pointerenter={follow(event)}
       on.pointermove={follow(event)}
       on.pointerleave={leave()}
       on.click={click()}
       on.keydown={step(event)}
     >
-      <Shades id={id} grid={settings.grid} window={window}/>
-      <Marker class="marked" on_axes={@axes} dates={marked}/>
+      <Shades id={id} axes={@axes} window={window}>
+        <Ring kind={:found} axes={@axes} dates={window.worst.dates}/>
+        <Ring kind={:shown} axes={@axes} dates={shown}/>
+      </Shades>
     </div>
     <div class="ticks across" aria-hidden="true">
       for tick in @axes.ticks_across() {
@@ -206,21 +131,4 @@ view UpwardChoice() {
       </button>
     }
   </div>
-}
-
-view Legend() {
-  <figcaption>
-    <div class="costs">
-      <span>"{@scale.cheapest}"</span>
-      for band in 0..cost_bands {
-        if band == bright_bands { <strong>"{@scale.budget} km/s"</strong> }
-        <i class="band-{band}"></i>
-      }
-      <span>"over budget"</span>
-    </div>
-    if settings.wants_window { <div><i class="bracket"></i>"launch window"</div> }
-    if settings.limits_pass {
-      <div><i class="too-fast"></i>"too fast"</div>
-    }
-  </figcaption>
 }

@@ -70,7 +70,7 @@ pub view Detail(candidate: Candidate) {
   <Chart
     id={@asteroid.id}
     window={candidate.window}
-    marked={@dates}
+    shown={@dates}
     on.point={@pointed = value}
     on.pick={pick(value)}
   />

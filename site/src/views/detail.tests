@@ -58,7 +58,7 @@ test "the chart is bright on just the dates that are within the budget" {
 
 test "the ring is on the cheapest cell, in line with the labels of its dates" {
   tab = open_spring_mission()
-  (across, down) = spring_chart.place_of(tab, css(".plot .planned"))
+  (across, down) = spring_chart.place_of(tab, css(".plot .ring.found"))
   expect across.is_near(2.5, 0.05) and down.is_near(10.5, 0.2)
   expect spring_chart.place_of(tab, css(".across span", text: "27 Mar 2030")).0
     .is_near(across, 0.05)
@@ -125,7 +125,8 @@ test "pointing previews a trip, and a click keeps it" {
   tab = open_spring_mission()
   spring_chart.point_at(tab, 0, 5)
   expect figures(tab)[2] == "Total 7.91 km/s 0.09 to spare" and tab.is_visible("Another trip")
-  expect tab.bounding_box(css(".marked")).x < tab.bounding_box(css(".plot .planned")).x - 50.0
+  expect tab.bounding_box(css(".ring.shown")).x
+    < tab.bounding_box(css(".plot .ring.found")).x - 50.0
   tab.hover(css("h1"))
   expect figures(tab)[2] == "Total 6.69 km/s 1.31 to spare"
 
@@ -209,7 +210,7 @@ test "the large chart's rings go around a small bright patch, with room to spare
   for width in [320, 390, 850, 1440, 1920] {
     tab.resize(width, 900)
     cell = long_chart.cell_in(tab.bounding_box(plot))
-    for ring in [css(".plot .planned"), css(".plot .marked")] {
+    for ring in [css(".plot .ring.found"), css(".plot .ring.shown")] {
       (across, down) = long_chart.place_of(tab, ring)
       expect across.is_near(7.5, 0.1) and down.is_near(29.5, 0.5)
       expect tab.bounding_box(ring).width >= cell.0.hypot(cell.1) + 4.0
@@ -227,11 +228,11 @@ test "a click on the chart's blank part picks the nearest dates, and pointing le
   expect figures(tab)[1].starts_with("30 days later 19 Aug 2029")
   expect figures(tab)[2].starts_with("Total 25.01 km/s")
   unlisted = ("20 Jul 2029 550 4.23", 0, "Your pick is over budget, so it isn't listed.")
-  expect (row(tab, "Fenis"), tab.count(css(".mark")), note(tab)) == unlisted
+  expect (row(tab, "Fenis"), tab.count(css(".your-dates")), note(tab)) == unlisted
 
   tab.point_at(plot, x, pixels_of(tab, "20 Jul 2029", "27 Mar 2030").1)
   expect figures(tab)[2] == "Total 4.56 km/s 0.94 to spare"
-  expect (row(tab, "Fenis"), tab.count(css(".mark")), note(tab)) == unlisted
+  expect (row(tab, "Fenis"), tab.count(css(".your-dates")), note(tab)) == unlisted
 }
 
 test "of a pick that's both too fast and over budget, the note says only that it's too fast" {
@@ -246,12 +247,12 @@ test "of a pick that's both too fast and over budget, the note says only that it
   set_pass(tab, "2.8")
   finish_search(tab)
   expect note(tab) == "Your pick is over budget, so it isn't listed."
-    and tab.count(css(".mark")) == 0
+    and tab.count(css(".your-dates")) == 0
 
   set_budget(tab, "3.96")
   tab.type("Find by name", "Fenis")
   expect note(tab) == "" and row(tab, "Fenis") == "31 Jan 2029 80 2.80 3.96"
-  expect tab.texts(css("td:has(.mark)")) == ["Fenis Your dates"]
+  expect tab.texts(css("td:has(.your-dates)")) == ["Fenis Your dates"]
 }
 
 // The window's first day has its worst trip, so both buttons lead to the same dates.

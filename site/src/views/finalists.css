@@ -31,9 +31,8 @@ li p { display: flex; gap: 0.3rem; align-items: center; margin: 0; font-size: 0.
 li p :global(svg) { width: 0.75rem; height: 0.75rem }
 li strong { font-size: 0.95rem; color: var(--in-reach) }
 
-/* The mark sits on the card's top edge, so that picking dates doesn't move a phone's chart. */
-.picked :global(.mark) { position: absolute; top: -0.45rem; left: 0.4rem }
-.picked :global(.planned) { border: 2px solid var(--craft) }
+/* The badge sits on the card's top edge, so that picking dates doesn't move a phone's chart. */
+li :global(.your-dates) { position: absolute; top: -0.45rem; left: 0.4rem }
 
 /* The whole card chooses its asteroid. */
 .name { position: static; font-weight: 600 }

@@ -5,10 +5,10 @@ import ../planner
 import ../search/entry { Entry }
 import ../search/shortlist { leader_count }
 import ../wording { day_text, short_day_text }
-import ./chart { CardChart }
-import ./mark { Mark }
+import ./card_chart { CardChart }
 import ./settings
 import ./star { Star }
+import ./your_dates { YourDates }
 
 pub view Finalists() {
   <section class="finalists" aria-label="Finalists">
@@ -74,7 +74,7 @@ view Card(finalist: Entry) {
   live id = finalist.asteroid.id
   live dates = finalist.trip().dates
 
-  <li id="card-{@id}" class.picked={finalist.is_picked()}>
+  <li id="card-{@id}">
     <header>
       <button
         id="card-name-{@id}"
@@ -86,8 +86,8 @@ view Card(finalist: Entry) {
       </button>
       <Star id={@id}/>
     </header>
-    if finalist.is_picked() { <Mark/> }
-    <CardChart id={@id} window={finalist.window}/>
+    if finalist.is_picked() { <YourDates/> }
+    <CardChart finalist={finalist}/>
     <p><strong>"{finalist.cost} km/s"</strong></p>
     <p><Icon name={icons.rocket}/>{day_text(@dates.launch)}</p>
     <p><Icon name={icons.hourglass}/>"{@dates.flight_days()} days"</p>

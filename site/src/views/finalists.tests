@@ -61,7 +61,7 @@ test "a star that's out of reach still shows when nothing is within reach, and c
 // Sabide's cheapest trip is in the last of six columns.
 test "a card's ring is on its own asteroid's cheapest trip" {
   tab = open_spring_mission()
-  ring = tab.attribute(css(".finalists li:nth-child(2) .planned"), "style") else ""
+  ring = tab.attribute(css(".finalists li:nth-child(2) .ring.found"), "style") else ""
   expect ring.replace(" ", "").contains("left:91.66")
 }
 
@@ -110,7 +110,7 @@ test "over several years, a card's ring is in the middle, and its labels fit the
   tab.resize(320, 800)
   card = ".finalists li:has([aria-label='Star Novide'])"
   expect tab.texts(css("{card} .months")) == ["Jan 2029 Jan 2030"]
-  ring = tab.bounding_box(css("{card} .planned"))
+  ring = tab.bounding_box(css("{card} .ring.found"))
   picture = tab.bounding_box(css("{card} .picture"))
   expect (ring.x + ring.width / 2.0).is_near(picture.x + picture.width / 2.0, 0.5)
   expect not tab.overflows_horizontally(css(".finalists figure"))

@@ -19,7 +19,7 @@ strong { color: var(--in-reach) }
 .results :global(:is(th, td)) { padding-inline: 0.35rem }
 
 /* A marked row is no taller than the rest, since a change in the page's length can move the chart. */
-.results :global(td:has(.mark)) { padding-block: 0 }
+.results :global(td:has(.your-dates)) { padding-block: 0 }
 
 /* A narrow table does without what an asteroid is made of, and then without its size. */
 @container (width < 28.5rem) {

@@ -10,10 +10,10 @@ import ../search/grid { step_days }
 import ../search/shortlist
 import ../search/speed { Speed }
 import ../wording { day_text, short_day_text, size_text }
-import ./mark { Mark }
 import ./settings
 import ./sharing { Download }
 import ./star { Star }
+import ./your_dates { YourDates }
 
 data Row {
   id: Int,
@@ -105,7 +105,7 @@ view Cell(row: Row, field: Str) {
       >
         {row.name}
       </button>
-      if row.is_picked { <Mark/> }
+      if row.is_picked { <YourDates/> }
     }
     "makeup" => "{row.makeup.label}"
     "size" => "{size_text(row.size)}"

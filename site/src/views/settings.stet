@@ -3,7 +3,8 @@ import router
 import widgets/range_slider { Range }
 import ../link
 import ../mission {
-  Budget, FlightDays, Mission, Pass, Tenths, WindowDays, fuel_percent, least_budget, least_flight, least_pass, month_count, month_start, most_budget, most_flight, most_pass, most_window,
+  Budget, FlightDays, Mission, Pass, Tenths, WindowDays, fuel_percent, least_budget, least_flight,
+  least_pass, month_count, month_start, most_budget, most_flight, most_pass, most_window,
 }
 import ../search/grid { step_days }
 import ../search/speed { parking_height_km }

@@ -1,4 +1,4 @@
-const sheet: Str = embed "chart.css"
+const sheet: Str = embed "shades.css"
 
 // A band's relative luminance, as the web's accessibility guidelines define it.
 fn luminance(band: Int) -> F64 {

@@ -1,5 +1,5 @@
 /* It has the color of the ring around picked dates, and is no wider than the table's first heading. */
-.mark {
+.your-dates {
   display: block;
   width: fit-content;
   height: auto;
