@@ -62,9 +62,6 @@
 .finder > main { display: grid; gap: 1.5rem; align-content: start; min-width: 0; padding: 1.25rem }
 .finder > main h2 { margin-block: 0; font-size: 1.1rem }
 
-/* A pick sorts the table again, and the browser would scroll the page to follow a row. */
-.finder:has(.plot:hover) .results { overflow-anchor: none }
-
 /* On a tablet, the settings go across the top. */
 @media (width < 76rem) {
   .finder { grid-template-columns: repeat(2, minmax(0, 1fr)) }

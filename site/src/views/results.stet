@@ -58,6 +58,8 @@ fn is_shown(field: Str) -> Bool {
 
 pub view Results() {
   live makeups = Makeup.all.map(it => FilterOption { value: it.name, label: it.label })
+
+  // results.css knows "Made of", "Size" and "Star" by these labels.
   live columns = [
     column("name", "Asteroid"),
     column("makeup", "Made of", options: @makeups, searchable: false),
@@ -67,7 +69,7 @@ pub view Results() {
     column("flight", "Days", searchable: false),
     column("pass", "Pass", searchable: false),
     column("cost", "km/s", searchable: false),
-    data_table.actions_column("Star", width: 48),
+    data_table.actions_column("Star"),
   ].filter(it => is_shown(it.field))
   live rows = by_shown_cost(planner.entries).map(row_for)
   live table = data_table.table(@rows, row => "{row.id}", @columns, default_sort: "cost")
