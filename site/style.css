@@ -2,11 +2,14 @@
 
 @palette { color: #4fd8c0; gray: cool }
 
-/* Each view has its own sheet beside it. This one has the colors, and the page's columns. */
+/* Each view has its own sheet beside it. This one has the page's columns, and every color but those
+   of the chart's bands, in shades.css, and of the sun and the planets on the map. */
 :root:has(.dark), .finder {
   --space: #080c18;
   --panel: #0f1526;
   --line: #222b45;
+  --sky: #050812;
+  --chart-blank: #0b1020;
   --background: var(--space);
   --card: var(--panel);
   --popover: #141b30;
@@ -19,9 +22,11 @@
   --font-size: 14px;
 
   --in-reach: #5eead4;
+  --in-reach-faint: #5eead480;
   --nothing-found: #566184;
   --waiting: #a78bfa;
   --craft: #ffb454;
+  --past-limit: #fb8f8f;
 
   font-variant-numeric: tabular-nums;
 }

@@ -1,3 +1,10 @@
+/* Pointing at the large chart, or picking dates on it, must never move it. So nothing that those
+   change may take more or less room, or scroll the page. Each rule that sees to this is headed
+   "Holds the chart still". They're in
+   - detail.css, for the heading, the figures and the note above the chart
+   - finalists.css and card_chart.css, for a card's badge and its months
+   - results.css, for a row's badge, and the table's new order. */
+
 .chart {
   display: grid;
   grid-template:
@@ -21,7 +28,7 @@
   container-type: size;
   isolation: isolate;
   cursor: crosshair;
-  background: #0b1020;
+  background: var(--chart-blank);
   box-shadow: 0 0 0 1px var(--line);
 }
 

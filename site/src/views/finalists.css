@@ -31,7 +31,7 @@ li p { display: flex; gap: 0.3rem; align-items: center; margin: 0; font-size: 0.
 li p :global(svg) { width: 0.75rem; height: 0.75rem }
 li strong { font-size: 0.95rem; color: var(--in-reach) }
 
-/* The badge sits on the card's top edge, so that picking dates doesn't move a phone's chart. */
+/* Holds the chart still (see chart.css): the badge sits on the card's top edge, and takes no room. */
 li :global(.your-dates) { position: absolute; top: -0.45rem; left: 0.4rem }
 
 /* The whole card chooses its asteroid. */

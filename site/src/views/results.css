@@ -14,10 +14,11 @@ strong { color: var(--in-reach) }
 .empty { padding-block: 4rem }
 .empty button { margin-bottom: 0.8rem }
 
-/* A row with a badge is no taller than the rest, since a change in the page's length can move the chart. */
+/* Holds the chart still (see chart.css): a row with a badge is no taller than the rest. */
 .results :global(td:has(.your-dates)) { padding-block: 0 }
 
-/* A pick sorts the table again, and the browser would scroll the page to follow a row. */
+/* Holds the chart still (see chart.css): a pick sorts the table again, and the browser would scroll
+   the page to follow a row. */
 :global(.finder:has(.plot:hover)) .results { overflow-anchor: none }
 
 /* The queries below fit the table to its room by changing these variables. A column is known by its

@@ -29,7 +29,9 @@ path { fill: var(--shade) }
   vector-effect: non-scaling-stroke;
 }
 
-/* Bright cells show through the rings and the bracket, on one pixel of every two each way. */
+/* Bright cells show through the rings and the bracket, on one pixel of every two each way. The
+   stripes are a little over a pixel wide, since at a display scale such as 125% those of just 1px can
+   be blurred so that none of the screen's pixels is fully bright. */
 .showing-through {
   --every-other: black 0 1.2px, transparent 1.2px 2px;
   z-index: 1;
@@ -39,7 +41,7 @@ path { fill: var(--shade) }
 }
 
 /* The bracket's lines lie outside the window's cells, which keep their own colors. */
-.bracket { box-sizing: content-box; border: solid var(--in-reach); border-width: 3px 1px; border-inline-color: #5eead480 }
+.bracket { box-sizing: content-box; border: solid var(--in-reach); border-width: 3px 1px; border-inline-color: var(--in-reach-faint) }
 .shades .bracket { position: absolute; inset-block: -3px; margin-left: -1px; pointer-events: none }
 figcaption .bracket { width: 0.8rem; height: 0.45rem; border-block-width: 2px }
 
