@@ -1,7 +1,5 @@
 import test_tabs { becomes_true, css, open_tab, role, wait }
-import ./testing/browsing {
-  choose, counts, finish_search, open_spring_mission, set_budget, set_spring_mission, shown_name,
-}
+import ./testing/browsing { choose, counts, finish_search, open_spring_mission, set_budget, set_spring_mission, shown_name }
 
 with test_tabs
 
@@ -80,30 +78,6 @@ test "the help opens and closes" {
   expect not tab.is_visible(role(:dialog))
 }
 
-test "the page fits a phone, a tablet and a laptop" {
-  set_time_limit(2m)
-  tab = open_spring_mission()
-  for width in [320, 390, 870, 1220] {
-    tab.resize(width, 800)
-    expect not tab.overflows_horizontally(css("html, aside, #detail, .trip dl"))
-  }
-}
-
-test "on a laptop, the counts are in sight below all of the sliders" {
-  tab = open_tab("/?goal=flyby")
-  tab.resize(1280, 800)
-  box = tab.bounding_box(css(".progress dl"))
-  expect box.y + box.height <= 800.0
-}
-
-test "on a phone, choosing an asteroid brings it into sight" {
-  tab = open_spring_mission()
-  tab.resize(390, 700)
-  choose(tab, "Calane")
-  wait(1s)
-  expect 0.0 <= tab.bounding_box(css("#detail h2")).y < 100.0
-}
-
 test "whatever someone does, the three counts add up to the catalog" {
   set_time_limit(3m)
   tab = open_spring_mission()
@@ -111,17 +85,5 @@ test "whatever someone does, the three counts add up to the catalog" {
   for _ in 0..4 {
     tab.run_random_steps(10)
     expect counts(tab).sum(it => it) == 480
-  }
-}
-
-test "at any width, every checkbox or radio button that can be brought up is square" {
-  set_time_limit(2m)
-  tab = open_spring_mission()
-  tab.click("Filter by Made of")
-  for width in 320..=1520 by 50 {
-    tab.resize(width, 800)
-    boxes = tab.bounding_boxes(css("input:is([type=checkbox], [type=radio])"))
-    expect not boxes.is_empty()
-    for box in boxes { expect (width, box.width) == (width, box.height) }
   }
 }

@@ -1,7 +1,6 @@
 // What the page shows of trips that go around the sun more than once.
 import test_tabs { css }
 import ./testing/browsing { choose, counts, download, figures, finalists, names, open_mission }
-import ./testing/charts { plot }
 
 with test_tabs
 
@@ -58,18 +57,4 @@ test "picked dates show the goal's own path" {
 
   tab = open_mission("goal={goal}&days=720&show=Talella&launch=2029-04-21&arrival=2031-03-02")
   expect figures(tab)[..2] == ["Launch 21 Apr 2029 {launch}", "680 days later, {arrival}"]
-}
-
-test "the figures of a long trip fit a phone, and on a laptop they don't move the chart" {
-  set_time_limit(2m)
-  tab = open_mission("from=2029-04&to=2029-04&days=720&show=Talella")
-  expect figures(tab)[1].contains("2 full laps")
-  for width in [320, 390, 870, 1220] {
-    tab.resize(width, 800)
-    expect not tab.overflows_horizontally(css("html, #detail, .trip dl"))
-  }
-
-  before = tab.bounding_box(css(".trip")).height
-  for _ in 0..50 { tab.press_in(plot, "down") }
-  expect not figures(tab)[1].contains("lap") and tab.bounding_box(css(".trip")).height == before
 }

@@ -1,8 +1,5 @@
 import test_tabs { css, open_tab, wait }
-import ./testing/browsing {
-  choose, counts, figures, finalists, finish_search, open_spring_mission, set_budget, set_window,
-  shown_name,
-}
+import ./testing/browsing { choose, counts, figures, finalists, finish_search, open_spring_mission, set_budget, set_window, shown_name }
 import ./testing/charts { plot }
 
 fn work_in(query: Str) -> Work {

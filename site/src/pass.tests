@@ -1,9 +1,6 @@
 // What the page does with a fastest pass.
 import test_tabs { BrowserTab, becomes_true, css, open_tab, role, wait }
-import ./testing/browsing {
-  counts, figures, finalists, finish_search, names, open_mission, open_spring_mission, set_pass,
-  shown_name,
-}
+import ./testing/browsing { counts, figures, finalists, finish_search, names, open_mission, open_spring_mission, set_pass, shown_name }
 import ./testing/charts { bright_cells }
 import ./testing/paths { cells_in }
 

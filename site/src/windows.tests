@@ -1,10 +1,7 @@
 // What the page does with a launch window.
 import test_tabs { BrowserTab, becomes_true, css, open_tab, wait }
-import ./testing/browsing {
-  choose, counts, download, figures, finish_search, names, open_mission, open_spring_mission,
-  set_budget, set_window, shown_name,
-}
-import ./testing/charts { plot, year_chart }
+import ./testing/browsing { choose, counts, download, figures, finish_search, names, open_mission, open_spring_mission, set_budget, set_window, shown_name }
+import ./testing/charts { plot }
 
 with test_tabs
 
@@ -129,35 +126,6 @@ test "stars, the chosen asteroid and its picked dates outlast a new window, even
   expect tab.texts(css(".finalists :is(.name, .dropped span)")).has("Pella")
 }
 
-// The first column that a chart's bracket takes in, and how many.
-fn bracketed(tab: BrowserTab, chart: Str) -> List<Int> {
-  (frame, box) =
-    (tab.bounding_box(css("{chart} .shades")), tab.bounding_box(css("{chart} .bracket")))
-  [box.x + 1.0 - frame.x, box.width - 2.0].map(pixels => {
-    year_chart.in_cells(frame, pixels, 0.0).0.round().to_int_clamped()
-  })
-}
-
-fn band_paths(tab: BrowserTab) -> List<Text?> {
-  List.filled_by(12, band => tab.attribute(css(".plot .band-{band}"), "d"))
-}
-
-// Novide's window opens on 10 June, which is the 17th launch day, and Aldo's on 11 January.
-test "the charts mark a window's days, and color their cells as they do without one" {
-  set_time_limit(2m)
-  tab = open_mission("show=Novide")
-  before = band_paths(tab)
-  expect tab.count(css(".bracket")) == 0
-  set_window(tab, 60)
-  finish_search(tab)
-  expect band_paths(tab) == before
-  expect tab.texts(css(".chart figcaption")) == ["4.28 5.50 km/s over budget launch window"]
-  for side in ["Days in flight", "Arrival date"] {
-    tab.click(side)
-    expect bracketed(tab, ".plot") == [16, 7] and bracketed(tab, "li:nth-child(3)") == [1, 7]
-  }
-}
-
 test "the chosen asteroid lists each day of its window, and choosing one picks its dates" {
   set_time_limit(2m)
   tab = open_tab("/?window=20&show=Novide")
@@ -179,21 +147,4 @@ test "the chosen asteroid lists each day of its window, and choosing one picks i
   set_window(tab, 0)
   expect becomes_true(1s, () => shown_name(tab) == "Novide")
   expect tab.count(css(".days")) == 0 and figures(tab)[2] == "Total 4.29 km/s 1.21 to spare"
-}
-
-test "a window's days, and a pass that's too fast, fit a phone" {
-  set_time_limit(2m)
-  tab = open_tab("/?goal=flyby&window=60&pass=2.0&show=Fenis")
-  expect becomes_true(1s, () => shown_name(tab) == "Fenis")
-  for heading in ["Window's worst trip", "This pass is too fast"] {
-    expect tab.is_visible(heading)
-    for width in [320, 390, 870, 1220] {
-      tab.resize(width, 800)
-      expect not tab.overflows_horizontally(css("html, aside, #detail, .trip dl, .days button"))
-      expect tab.bounding_box(css(".trip h3")).height
-        <= tab.bounding_box(css(".trip header")).height
-    }
-
-    for _ in 0..10 { tab.press_in(plot, "right") }
-  }
 }

@@ -86,3 +86,11 @@ pub fn line(tab: BrowserTab, name: Str) -> Text {
 pub fn row(tab: BrowserTab, name: Str) -> Text {
   tab.texts(css("tr:has([aria-label='Star {name}']) td:nth-child(n + 4)")).join(" ").trim()
 }
+
+// Fenis is examined first, so there's no need to wait for the rest.
+pub fn open_fenis(width: Int, height: Int, scale: F64 = 1.0) -> BrowserTab {
+  tab = open_tab("/?goal=stop&days=720&show=Fenis")
+  tab.resize(width, height, pixel_ratio: scale)
+  expect becomes_true(1s, () => shown_name(tab) == "Fenis")
+  tab
+}

@@ -1,6 +1,6 @@
 /* Pointing at the large chart, or picking dates on it, must never move it. So nothing that those
    change may take more or less room, or scroll the page. Each rule that sees to this is headed
-   "Holds the chart still". They're in
+   "Holds the chart still", and ../layout.tests checks them all. They're in
    - detail.css, for the heading, the figures and the note above the chart
    - finalists.css and card_chart.css, for a card's badge and its months
    - results.css, for a row's badge, and the table's new order. */

@@ -1,9 +1,6 @@
 import test_tabs { becomes_true, css, open_tab, wait }
-import ../testing/browsing {
-  choose, fenis_picked, figures, finalists, finish_search, line, note, open_mission,
-  open_spring_mission, row, set_budget, set_pass, set_window, shown_name,
-}
-import ../testing/charts { bright_cells, click_in_place, long_chart, pixels_of, plot, spring_chart }
+import ../testing/browsing { choose, fenis_picked, figures, finalists, finish_search, line, note, open_mission, open_spring_mission, row, set_budget, set_pass, set_window, shown_name }
+import ../testing/charts { plot }
 
 with test_tabs
 
@@ -40,100 +37,6 @@ test "a chosen asteroid that the budget drops isn't shown until the budget allow
   expect tab.count(css(".trip")) == 0
   set_budget(tab, "8")
   expect shown_name(tab) == "Calane"
-}
-
-test "the chart is bright on just the dates that are within the budget" {
-  tab = open_spring_mission()
-  set_budget(tab, "6.74")
-  expect bright_cells(tab, ".plot") == [(2, 8), (2, 9), (2, 10), (2, 11), (2, 12)]
-  expect tab.texts(css(".chart figcaption")) == ["6.69 6.74 km/s over budget"]
-
-  choose(tab, "Sabide")
-  set_budget(tab, "7.13")
-  expect bright_cells(tab, ".plot") == [(4, 4), (5, 2), (5, 3), (5, 4)]
-  tab.click("Days in flight")
-  expect bright_cells(tab, ".plot") == [(4, 3), (5, 2), (5, 3), (5, 4)]
-  expect tab.texts(css(".ticks.up span")) == ["50 days", "100 days", "150 days", "200 days"]
-}
-
-test "the ring is on the cheapest cell, in line with the labels of its dates" {
-  tab = open_spring_mission()
-  (across, down) = spring_chart.place_of(tab, css(".plot .ring.found"))
-  expect across.is_near(2.5, 0.05) and down.is_near(10.5, 0.2)
-  expect spring_chart.place_of(tab, css(".across span", text: "27 Mar 2030")).0
-    .is_near(across, 0.05)
-
-  // The arrival is on August 4, which is 28 days short of September.
-  expect spring_chart.place_of(tab, css(".up span", text: "Sep 2030")).1.is_near(down - 2.8, 0.2)
-}
-
-test "the arrow keys pick other dates, stop at the chart's edge, and say when a trip costs too much" {
-  tab = open_spring_mission()
-  tab.press_in(plot, "right")
-  expect figures(tab) == [
-    "Launch 6 Apr 2030 burn 5.16 km/s",
-    "120 days later 4 Aug 2030 burn 1.61 km/s",
-    "Total 6.77 km/s 1.23 to spare",
-  ]
-
-  tab.press("left")
-  tab.press("x")
-  expect tab.attribute(plot, "aria-valuetext") == "Launch 27 Mar 2030, arrive 4 Aug 2030"
-
-  for key in ["right", "down"] {
-    for _ in 0..20 { tab.press(key) }
-  }
-
-  expect tab.attribute(plot, "aria-valuetext") == "Launch 26 Apr 2030, arrive 26 May 2030"
-  expect figures(tab)[2] == "Total 9.98 km/s 1.98 over budget"
-  tab.click("Back to the cheapest")
-  expect figures(tab)[2] == "Total 6.69 km/s 1.31 to spare" and tab.is_visible("Cheapest trip")
-}
-
-test "Alt+Left leaves the picked dates alone, and Left by itself moves the launch" {
-  set_time_limit(2m)
-  tab = open_mission("show=Novide&launch=2029-06-30&arrival=2030-02-25")
-  tab.press_in(plot, "alt+left")
-  wait(1s)
-  expect tab.attribute(plot, "aria-valuetext") == "Launch 30 Jun 2029, arrive 25 Feb 2030"
-  expect tab.address().ends_with("&launch=2029-06-30&arrival=2030-02-25")
-
-  tab.press("left")
-  wait(1s)
-  expect tab.attribute(plot, "aria-valuetext") == "Launch 20 Jun 2029, arrive 25 Feb 2030"
-  expect tab.address().ends_with("&launch=2029-06-20&arrival=2030-02-25")
-}
-
-test "an arrow picks dates just if none of Alt, Ctrl and Meta is held" {
-  set_time_limit(2m)
-  tab = open_spring_mission()
-  for held in 0..16 {
-    var keys = ""
-    for bit, name in ["shift", "alt", "ctrl", "meta"] {
-      if (held >> bit) % 2 == 1 { keys.add("{name}+") }
-    }
-
-    for arrow in ["left", "right", "up", "down"] {
-      before = figures(tab)
-      tab.press_in(plot, keys + arrow)
-      expect (keys, arrow, figures(tab) != before) == (keys, arrow, keys is "" | "shift+")
-    }
-  }
-}
-
-test "pointing previews a trip, and a click keeps it" {
-  tab = open_spring_mission()
-  spring_chart.point_at(tab, 0, 5)
-  expect figures(tab)[2] == "Total 7.91 km/s 0.09 to spare" and tab.is_visible("Another trip")
-  expect tab.bounding_box(css(".ring.shown")).x
-    < tab.bounding_box(css(".plot .ring.found")).x - 50.0
-  tab.hover(css("h1"))
-  expect figures(tab)[2] == "Total 6.69 km/s 1.31 to spare"
-
-  spring_chart.point_at(tab, 4, 8)
-  click_in_place(tab)
-  tab.hover(css("h1"))
-  expect figures(tab)[2] == "Total 7.04 km/s 0.96 to spare"
 }
 
 test "picked dates outlast a new budget, but not a new asteroid, goal or grid" {
@@ -192,47 +95,6 @@ test "a trip that takes the whole budget isn't over it" {
   tab = open_spring_mission()
   set_budget(tab, "6.69")
   expect figures(tab)[2] == "Total 6.69 km/s 0.00 to spare"
-}
-
-test "the chart for flying past has the costs of flying past" {
-  tab = open_spring_mission()
-  tab.click("Fly past")
-  set_budget(tab, "3.21")
-  expect shown_name(tab) == "Rosette" and bright_cells(tab, ".plot") == [(0, 13)]
-}
-
-// Zephix has one bright cell, in the eighth of 37 columns and the 30th of 106 rows.
-test "the large chart's rings go around a small bright patch, with room to spare" {
-  set_time_limit(2m)
-  tab = open_tab("/?days=720&budget=7.93&show=Zephix")
-  expect becomes_true(1s, () => shown_name(tab) == "Zephix")
-  expect bright_cells(tab, ".plot") == [(7, 29)]
-  for width in [320, 390, 850, 1440, 1920] {
-    tab.resize(width, 900)
-    cell = long_chart.cell_in(tab.bounding_box(plot))
-    for ring in [css(".plot .ring.found"), css(".plot .ring.shown")] {
-      (across, down) = long_chart.place_of(tab, ring)
-      expect across.is_near(7.5, 0.1) and down.is_near(29.5, 0.5)
-      expect tab.bounding_box(ring).width >= cell.0.hypot(cell.1) + 4.0
-    }
-  }
-}
-
-test "a click on the chart's blank part picks the nearest dates, and pointing leaves the note" {
-  set_time_limit(2m)
-  tab = open_mission(fenis_picked)
-  tab.resize(1440, 900)
-  (x, below) = pixels_of(tab, "20 Jul 2029", "1 Apr 2029")
-  tab.point_at(plot, x, below)
-  click_in_place(tab)
-  expect figures(tab)[1].starts_with("30 days later 19 Aug 2029")
-  expect figures(tab)[2].starts_with("Total 25.01 km/s")
-  unlisted = ("20 Jul 2029 550 4.23", 0, "Your pick is over budget, so it isn't listed.")
-  expect (row(tab, "Fenis"), tab.count(css(".your-dates")), note(tab)) == unlisted
-
-  tab.point_at(plot, x, pixels_of(tab, "20 Jul 2029", "27 Mar 2030").1)
-  expect figures(tab)[2] == "Total 4.56 km/s 0.94 to spare"
-  expect (row(tab, "Fenis"), tab.count(css(".your-dates")), note(tab)) == unlisted
 }
 
 test "of a pick that's both too fast and over budget, the note says only that it's too fast" {

@@ -1,8 +1,5 @@
 import test_tabs { becomes_true, css, open_blank_tab, open_tab, role }
-import ../testing/browsing {
-  choose, counts, download, finalists, finish_search, names, open_mission, open_spring_mission,
-  set_budget,
-}
+import ../testing/browsing { choose, counts, download, finalists, finish_search, names, open_mission, open_spring_mission, set_budget }
 
 with test_tabs
 

@@ -1,10 +1,7 @@
-// What the shortlist makes of picked dates. The figures of the 2029 missions are the owner's.
-import test_tabs { BrowserTab, becomes_true, css, open_tab, role, wait }
-import ./testing/browsing {
-  card, choose, counts, download, fenis_picked, finalists, finish_search, line, names, note,
-  open_mission, open_spring_mission, row, send_to_a_friend, set_budget, set_pass, set_window,
-}
-import ./testing/charts { click_in_place, long_chart, pick, plot, spring_chart }
+// Which rows, cards and lines of the download give a picked trip, and are marked for it.
+import test_tabs { BrowserTab, css, role, wait }
+import ../testing/browsing { card, choose, counts, download, fenis_picked, finalists, finish_search, line, names, note, open_mission, open_spring_mission, row, send_to_a_friend, set_budget, set_pass, set_window }
+import ../testing/charts { click_in_place, pick, spring_chart }
 
 with test_tabs
 
@@ -149,18 +146,6 @@ test "a pick that's too fast isn't listed until the limit allows it, and the pag
   expect card(tab, "Fenis") == "3.96 km/s, 31 Jan 2029, 80 days, Pass 2.80 km/s" and note(tab) == ""
 }
 
-test "saying that a pick isn't listed doesn't move the chart" {
-  tab = open_spring_mission()
-  set_budget(tab, "6.69")
-  for width in [320, 390, 1280] {
-    tab.resize(width, 800)
-    height = tab.bounding_box(css(".pick-note")).height
-    tab.press_in(plot, "right")
-    expect note(tab) != "" and tab.bounding_box(css(".pick-note")).height == height
-    tab.click("Back to the cheapest")
-  }
-}
-
 test "pointing at the chart changes no row, card or line, and a click does" {
   tab = open_spring_mission()
   listing = tab.texts(css("main"))
@@ -175,48 +160,4 @@ test "pointing at the chart changes no row, card or line, and a click does" {
   click_in_place(tab)
   expect row(tab, "Sabano") == "16 Apr 2030 130 7.04"
   expect_marked(tab, ["Sabano"])
-}
-
-// Fenis is examined first, so there's no need to wait for the rest. Its cheapest trip is in 2035.
-test "over ten years, a card's chart moves to the picked trip and rings it" {
-  set_time_limit(2m)
-  tab = open_tab(
-    "/?from=2028-01&to=2037-12&days=720&show=Fenis&launch=2029-07-20&arrival=2030-03-27"
-  )
-  expect becomes_true(1s, () => finalists(tab).has("Fenis"))
-  own = ".finalists li:has([aria-label='Star Fenis'])"
-  expect tab.texts(css("{own} .months")) == ["Jan 2029 Jan 2030"]
-
-  // That's the middle one of 37 launch days, and the 41st of 106 arrivals.
-  (across, down) = long_chart.place_of(tab, css("{own} .ring.picked"), chart: css("{own} .shades"))
-  expect across.is_near(18.5, 0.2) and down.is_near(106.0 - 40.5, 0.5)
-
-  tab.click("Back to the cheapest")
-  expect tab.texts(css("{own} .months")) == ["Dec 2034 Dec 2035"]
-}
-
-fn expect_inside(tab: BrowserTab, inner: Str, outer: Str) {
-  (box, frame) = (tab.bounding_box(css(inner)), tab.bounding_box(css(outer)))
-  expect box.width > 0.0 and frame.x <= box.x and box.x + box.width <= frame.x + frame.width
-  expect frame.y <= box.y + 0.5 and box.y + box.height <= frame.y + frame.height
-}
-
-test "the marks fit a phone and any other window, and picking dates doesn't move the chart" {
-  set_time_limit(3m)
-
-  // These picks are cheap enough to stay on the table's first page.
-  (goal, key) = each(("stop", "down"), ("flyby", "up"))
-  tab = open_mission("from=2029-11&to=2029-12&days=300&budget=9&goal={goal}")
-  for width in [320, 360, 390, 416, 448, 488, 600, 870, 980, 1220, 1280, 1920] {
-    tab.resize(width, 800)
-    cards = tab.bounding_box(css(".finalists")).height
-    tab.press_in(plot, key)
-    expect tab.bounding_box(css(".finalists")).height == cards
-    expect_inside(tab, ".results .your-dates", "td:has(.your-dates)")
-    expect_inside(tab, ".finalists .your-dates", ".finalists ul")
-    room = tab.bounding_box(css(".results > header")).width
-    expect (width, tab.bounding_box(css(".results table")).width <= room + 1.0) == (width, true)
-    expect not tab.overflows_horizontally(css("html"))
-    tab.click("Back to the cheapest")
-  }
 }

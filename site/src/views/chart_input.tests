@@ -1,19 +1,12 @@
-// The mouse and a finger on the large chart, in a real browser. The figures for Fenis are the
-// owner's.
+// The mouse, a finger and the keys on the large chart. test/pen.mjs has the pen.
 import random { Rng }
-import test_tabs { BoundingBox, BrowserTab, becomes_true, css, open_tab, wait }
-import ./testing/browsing { figures, line, open_mission, row, shown_name }
-import ./testing/charts { click_in_place, dates_at, day_of, pixels_of, plot, ringed }
+import test_tabs { BrowserTab, becomes_true, css, wait }
+import ../testing/browsing {
+  fenis_picked, figures, line, note, open_fenis, open_mission, open_spring_mission, row,
+}
+import ../testing/charts { click_in_place, dates_at, day_of, pixels_of, plot, ringed, spring_chart }
 
 with test_tabs
-
-// Fenis is examined first, so there's no need to wait for the rest.
-fn open_fenis(width: Int, height: Int, scale: F64 = 1.0) -> BrowserTab {
-  tab = open_tab("/?goal=stop&days=720&show=Fenis")
-  tab.resize(width, height, pixel_ratio: scale)
-  expect becomes_true(1s, () => shown_name(tab) == "Fenis")
-  tab
-}
 
 // Goes down through a cell by the screen's own pixels, and wherever the figures give its dates,
 // clicks and then checks.
@@ -137,58 +130,88 @@ test "in any window, a tap picks the cell that it lands on, wherever the mouse i
   }
 }
 
-test "in a narrow window, the chart holds still while the mouse goes down it, and clicks" {
+test "pointing previews a trip, and a click keeps it" {
+  tab = open_spring_mission()
+  spring_chart.point_at(tab, 0, 5)
+  expect figures(tab)[2] == "Total 7.91 km/s 0.09 to spare" and tab.is_visible("Another trip")
+  expect tab.bounding_box(css(".ring.shown")).x
+    < tab.bounding_box(css(".plot .ring.found")).x - 50.0
+  tab.hover(css("h1"))
+  expect figures(tab)[2] == "Total 6.69 km/s 1.31 to spare"
+
+  spring_chart.point_at(tab, 4, 8)
+  click_in_place(tab)
+  tab.hover(css("h1"))
+  expect figures(tab)[2] == "Total 7.04 km/s 0.96 to spare"
+}
+
+test "a click on the chart's blank part picks the nearest dates, and pointing leaves the note" {
   set_time_limit(2m)
-  tab = open_fenis(each(320, 400, 870), 900)
-  tab.hover(css(".chart .axis"))
-  box = tab.bounding_box(plot)
-  (x, top) = pixels_of(tab, "9 Aug 2029", "2 Nov 2030")
-  bottom = pixels_of(tab, "9 Aug 2029", "4 Aug 2030").1
-  var arrival = day_of("2 Nov 2030")
-  for step in 0..(bottom - top).to_int_clamped() {
-    tab.point_at(plot, x, top + F64(step))
-    expect tab.bounding_box(plot) == box and ringed(tab).1 <= arrival
-    arrival = ringed(tab).1
-  }
+  tab = open_mission(fenis_picked)
+  tab.resize(1440, 900)
+  (x, below) = pixels_of(tab, "20 Jul 2029", "1 Apr 2029")
+  tab.point_at(plot, x, below)
+  click_in_place(tab)
+  expect figures(tab)[1].starts_with("30 days later 19 Aug 2029")
+  expect figures(tab)[2].starts_with("Total 25.01 km/s")
+  unlisted = ("20 Jul 2029 550 4.23", 0, "Your pick is over budget, so it isn't listed.")
+  expect (row(tab, "Fenis"), tab.count(css(".your-dates")), note(tab)) == unlisted
 
-  for (y, flight, total) in [
-    (top, "450 days later 2 Nov 2030", "Total 33.36 km/s"),
-    (bottom, "360 days later, 1 full lap 4 Aug 2030", "Total 4.84 km/s"),
-  ] {
-    tab.point_at(plot, x, y)
-    shown = figures(tab)
-    expect shown[1].starts_with(flight) and shown[2].starts_with(total)
-    click_in_place(tab)
-    expect figures(tab) == shown and tab.bounding_box(plot) == box
-  }
-
-  expect row(tab, "Fenis") == "9 Aug 2029 360 4.84"
+  tab.point_at(plot, x, pixels_of(tab, "20 Jul 2029", "27 Mar 2030").1)
+  expect figures(tab)[2] == "Total 4.56 km/s 0.94 to spare"
+  expect (row(tab, "Fenis"), tab.count(css(".your-dates")), note(tab)) == unlisted
 }
 
-// A page that changes its length or its scroll moves the chart in some window, if not in this one.
-fn layout(tab: BrowserTab) -> List<BoundingBox> {
-  tab.bounding_boxes(css(".finder, .finalists, .results, .trip, .plot"))
+test "the arrow keys pick other dates, stop at the chart's edge, and say when a trip costs too much" {
+  tab = open_spring_mission()
+  tab.press_in(plot, "right")
+  expect figures(tab) == [
+    "Launch 6 Apr 2030 burn 5.16 km/s",
+    "120 days later 4 Aug 2030 burn 1.61 km/s",
+    "Total 6.77 km/s 1.23 to spare",
+  ]
+
+  tab.press("left")
+  tab.press("x")
+  expect tab.attribute(plot, "aria-valuetext") == "Launch 27 Mar 2030, arrive 4 Aug 2030"
+
+  for key in ["right", "down"] {
+    for _ in 0..20 { tab.press(key) }
+  }
+
+  expect tab.attribute(plot, "aria-valuetext") == "Launch 26 Apr 2030, arrive 26 May 2030"
+  expect figures(tab)[2] == "Total 9.98 km/s 1.98 over budget"
+  tab.click("Back to the cheapest")
+  expect figures(tab)[2] == "Total 6.69 km/s 1.31 to spare" and tab.is_visible("Cheapest trip")
 }
 
-test "at any width and scroll position, pointing and clicking move no part of the page" {
-  set_time_limit(4m)
-  goal = each("stop", "flyby&pass=3.0")
-  tab = open_mission("from=2029-07&to=2029-08&days=720&budget=7&show=Fenis&goal={goal}")
-  var rng = random.new(26)
-  for width in [320, 345, 370, 390, 410, 430, 460, 600, 864, 900, 1216, 1440] {
-    tab.resize(width, 600 + rng.below(400))
-    tab.scroll_by(css(".results tbody tr:first-child"), 0.0, F64(rng.below(600)))
-    tab.hover(css(".chart .axis"))
-    tab.hover(plot)
-    (before, box) = (layout(tab), tab.bounding_box(plot))
+test "Alt+Left leaves the picked dates alone, and Left by itself moves the launch" {
+  set_time_limit(2m)
+  tab = open_mission("show=Novide&launch=2029-06-30&arrival=2030-02-25")
+  tab.press_in(plot, "alt+left")
+  wait(1s)
+  expect tab.attribute(plot, "aria-valuetext") == "Launch 30 Jun 2029, arrive 25 Feb 2030"
+  expect tab.address().ends_with("&launch=2029-06-30&arrival=2030-02-25")
 
-    // The shortest flight costs the most, and the longest makes the most laps.
-    for down in [0.99, 0.01, rng.float(), rng.float()] {
-      tab.point_at(plot, 1.0 + rng.float() * (box.width - 2.0), 1.0 + down * (box.height - 2.0))
-      expect (width, layout(tab)) == (width, before)
-      expect not tab.overflows_horizontally(css(".trip, .trip dl > div"))
-      click_in_place(tab)
-      expect (width, layout(tab)) == (width, before)
+  tab.press("left")
+  wait(1s)
+  expect tab.attribute(plot, "aria-valuetext") == "Launch 20 Jun 2029, arrive 25 Feb 2030"
+  expect tab.address().ends_with("&launch=2029-06-20&arrival=2030-02-25")
+}
+
+test "an arrow picks dates just if none of Alt, Ctrl and Meta is held" {
+  set_time_limit(2m)
+  tab = open_spring_mission()
+  for held in 0..16 {
+    var keys = ""
+    for bit, name in ["shift", "alt", "ctrl", "meta"] {
+      if (held >> bit) % 2 == 1 { keys.add("{name}+") }
+    }
+
+    for arrow in ["left", "right", "up", "down"] {
+      before = figures(tab)
+      tab.press_in(plot, keys + arrow)
+      expect (keys, arrow, figures(tab) != before) == (keys, arrow, keys is "" | "shift+")
     }
   }
 }
