@@ -1,5 +1,8 @@
 import test_tabs { css, open_tab, wait }
-import ./testing/browsing { choose, counts, figures, finalists, finish_search, open_spring_mission, set_budget, set_window, shown_name }
+import ./testing/browsing {
+  choose, counts, figures, finalists, finish_search, open_spring_mission, set_budget, set_window,
+  shown_name,
+}
 import ./testing/charts { plot }
 
 fn work_in(query: Str) -> Work {
@@ -168,4 +171,11 @@ test "while changes keep coming, the address is never 300 ms behind" with test_t
 
   wait(200ms)
   expect tab.address().contains("budget=9.39&")
+}
+
+test "an address with values that the controls don't offer opens with the usual ones"
+    with test_tabs {
+  tab = open_tab(each("/?goal=flyby&window=25&pass=0.2", "/?goal=flyby"))
+  expect tab.texts(css("#window-days, #pass-speed")) == ["0 days", "Any"]
+  expect tab.address().ends_with("&stars=&show=")
 }

@@ -6,7 +6,10 @@ import time { Date }
 import ./mission { Mission, Pass, Tenths }
 import ./reference { Row }
 import ./search/speed { Speed }
-import ./testing/browsing { counts, download, finalists, finish_search, names, open_spring_mission, send_to_a_friend, set_budget, set_pass, set_window }
+import ./testing/browsing {
+  counts, download, finalists, finish_search, names, open_spring_mission, send_to_a_friend,
+  set_budget, set_pass, set_window,
+}
 import ./testing/charts { bright_cells, plot, ringed }
 import ./testing/samples { asteroid_named, spring_mission }
 import ./wording { day_text }

@@ -94,3 +94,11 @@ pub fn open_fenis(width: Int, height: Int, scale: F64 = 1.0) -> BrowserTab {
   expect becomes_true(1s, () => shown_name(tab) == "Fenis")
   tab
 }
+
+// The shortlist's names, each with its cost.
+pub fn costs(tab: BrowserTab) -> List<Text> {
+  tab.texts(css(".results tbody :is(.row-link, strong)")).chunks(2).map(it => it.join(" "))
+}
+
+// What the figures are headed with.
+pub fn heading(tab: BrowserTab) -> Text { tab.texts(css(".trip h3")).join("") }

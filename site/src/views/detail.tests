@@ -1,6 +1,10 @@
 import test_tabs { becomes_true, css, open_tab, wait }
-import ../testing/browsing { choose, fenis_picked, figures, finalists, finish_search, line, note, open_mission, open_spring_mission, row, set_budget, set_pass, set_window, shown_name }
-import ../testing/charts { plot }
+import ../testing/browsing {
+  choose, fenis_picked, figures, finalists, finish_search, heading, line, note, open_mission,
+  open_spring_mission, row, set_budget, set_pass, set_window, shown_name,
+}
+import ../testing/charts { bright_cells, plot }
+import ../testing/paths { cells_in }
 
 with test_tabs
 
@@ -142,4 +146,74 @@ test "with a window, choosing a day replaces a pick, and going back to the worst
   expect line(tab, "Fenis") == "stop,{ending}"
   wait(1s)
   expect tab.address().contains("launch=") == has_dates and not tab.address().contains("picks=")
+}
+
+test "picked dates show the goal's own path" {
+  set_time_limit(2m)
+  (goal, launch, arrival) = each(
+    ("flyby", "burn 3.83 km/s", "1 full lap 2 Mar 2031 pass at 5.54 km/s"),
+    ("stop", "burn 4.41 km/s", "2 full laps 2 Mar 2031 burn 0.72 km/s"),
+  )
+
+  tab = open_mission("goal={goal}&days=720&show=Talella&launch=2029-04-21&arrival=2031-03-02")
+  expect figures(tab)[..2] == ["Launch 21 Apr 2029 {launch}", "680 days later, {arrival}"]
+}
+
+test "dates with no path that's slow enough show their cheapest, and say that it's too fast" {
+  set_time_limit(2m)
+  tab = open_mission("goal=flyby&pass=3.0&show=Lumis&launch=2029-08-29&arrival=2030-03-27")
+  expect heading(tab) == "This pass is too fast"
+  expect figures(tab)[..2]
+    == ["Launch 29 Aug 2029 burn 3.21 km/s", "210 days later 27 Mar 2030 pass at 16.47 km/s"]
+
+  // That's the 25th launch day and the 43rd of 79 arrivals. Its cost is within the budget.
+  expect not bright_cells(tab, ".plot").has((24, 36))
+  expect cells_in(tab.attribute(css(".plot .too-fast path"), "d") else "").has((24, 36))
+  expect tab.is_visible("too fast") and tab.count(css(".finalists .too-fast")) == 3
+
+  tab.click("Back to the cheapest")
+  expect heading(tab) == "Cheapest trip" and figures(tab)[0] == "Launch 7 Dec 2029 burn 4.97 km/s"
+}
+
+test "picked dates take the best path that counts, and outlast a new fastest pass, as stars do" {
+  set_time_limit(2m)
+  tab = open_tab(
+    "/?goal=flyby&days=720&stars=Keso&show=Talella&pass=3.0&launch=2029-04-21&arrival=2031-03-02"
+  )
+
+  for (speed, launch, arrival) in [
+    ("3", "burn 4.41 km/s", "2 full laps 2 Mar 2031 pass at 0.72 km/s"),
+    ("15.1", "burn 3.83 km/s", "1 full lap 2 Mar 2031 pass at 5.54 km/s"),
+  ] {
+    set_pass(tab, speed)
+    expect becomes_true(1s, () => shown_name(tab) == "Talella")
+    expect figures(tab)[..2] == ["Launch 21 Apr 2029 {launch}", "680 days later, {arrival}"]
+    expect heading(tab) == "Another trip" and finalists(tab).has("Keso")
+  }
+
+  wait(300ms)
+  expect not tab.address().contains("pass=")
+}
+
+test "the chosen asteroid lists each day of its window, and choosing one picks its dates" {
+  set_time_limit(2m)
+  tab = open_tab("/?window=20&show=Novide")
+  expect becomes_true(1s, () => shown_name(tab) == "Novide")
+  days: List<Text> = [
+    "30 Jun 2029 arrives 17 Dec 2029 4.46 km/s",
+    "10 Jul 2029 arrives 6 Jan 2030 4.28 km/s",
+    "20 Jul 2029 arrives 6 Jan 2030 4.29 km/s",
+  ]
+
+  expect tab.texts(css(".days button")) == days
+  expect tab.texts(css(".days [aria-current=true]")) == [days[0]]
+  tab.click(css(".days li:nth-child(3) button"))
+  expect tab.texts(css(".days [aria-current=true]")) == [days[2]]
+  expect figures(tab)[2] == "Total 4.29 km/s 1.21 to spare"
+  wait(300ms)
+  expect tab.address().ends_with("&show=Novide&window=20&launch=2029-07-20&arrival=2030-01-06")
+
+  set_window(tab, 0)
+  expect becomes_true(1s, () => shown_name(tab) == "Novide")
+  expect tab.count(css(".days")) == 0 and figures(tab)[2] == "Total 4.29 km/s 1.21 to spare"
 }

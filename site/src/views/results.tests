@@ -1,5 +1,8 @@
-import test_tabs { becomes_true, css, open_blank_tab, open_tab, role }
-import ../testing/browsing { choose, counts, download, finalists, finish_search, names, open_mission, open_spring_mission, set_budget }
+import test_tabs { BrowserTab, becomes_true, css, open_blank_tab, open_tab, role, wait }
+import ../testing/browsing {
+  choose, costs, counts, download, figures, finalists, finish_search, names, open_mission,
+  open_spring_mission, set_budget, set_pass, set_window,
+}
 
 with test_tabs
 
@@ -194,4 +197,66 @@ test "a narrow table drops what an asteroid is made of, then its size, and no ot
     expect headings.join(" ") == "Asteroid {optional}{opens}Launch Days {pass}km/s Star"
     expect tab.texts(css(".results tbody tr:first-child td")).size == headings.size
   }
+}
+
+fn windows(tab: BrowserTab) -> List<Text> { tab.texts(css(".results tbody td:nth-child(4)")) }
+
+test "of flybys that cost the same on every day of their windows, Lumis leads" {
+  set_time_limit(2m)
+  tab = open_mission("goal=flyby&window=20")
+  expect costs(tab)[0] == "Lumis 3.21" and windows(tab)[0] == "9 Aug to 29 Aug"
+  expect figures(tab)[0].starts_with("Launch 9 Aug 2029")
+    and figures(tab)[1].starts_with("230 days")
+  tab.type("Find by name", "Elmella")
+  expect costs(tab) == ["Elmella 5.03"] and windows(tab) == ["21 May to 10 Jun"]
+}
+
+test "with a window and a fastest pass, a new goal or budget applies at once, and a reload keeps all" {
+  set_time_limit(2m)
+  tab = open_mission("goal=flyby&window=60&pass=2.0")
+  flybys = costs(tab)
+  expect counts(tab) == [11, 469, 0] and flybys[..3] == ["Fenis 3.43", "Novide 3.46", "Aldo 3.50"]
+  expect windows(tab)[0] == "20 Jun to 19 Aug"
+
+  tab.click("Stop there")
+  expect counts(tab) == [4, 476, 0]
+  expect costs(tab) == ["Novide 4.98", "Fenis 5.03", "Aldo 5.07", "Quillette 5.48"]
+  expect windows(tab)
+    == ["10 Jun to 9 Aug", "30 Jun to 29 Aug", "11 Jan to 12 Mar", "22 Mar to 21 May"]
+  set_budget(tab, "5.47")
+  expect names(tab) == ["Novide", "Fenis", "Aldo"]
+  set_budget(tab, "5.5")
+  tab.click("Fly past")
+  expect costs(tab) == flybys
+
+  wait(1s)
+  expect tab.address().ends_with("&window=60&pass=2.0")
+  tab.reload()
+  finish_search(tab)
+  expect costs(tab) == flybys
+    and tab.texts(css("#window-days, #pass-speed")) == ["60 days", "2.0 km/s"]
+}
+
+test "a launch period that can't hold the window lists nothing, and the page says why" {
+  too_short = "The launch period is too short for the window"
+  tab = open_mission("from=2029-07&to=2029-07&window=20")
+  expect counts(tab) == [5, 475, 0] and costs(tab)[0] == "Novide 4.47"
+  set_budget(tab, "3")
+  expect not tab.is_visible(too_short)
+
+  set_budget(tab, "12")
+  set_window(tab, 30)
+  expect tab.is_visible(too_short)
+  finish_search(tab)
+  expect counts(tab) == [0, 480, 0] and tab.is_visible(too_short)
+  expect tab.has_text(css(".empty"), "takes 4 launch days, 10 days apart, and this period has 3.")
+}
+
+test "an empty shortlist says whether more budget would bring a pass that's slow enough" {
+  tab = open_mission("goal=flyby&from=2030-03&to=2030-04&days=200&budget=3&pass=2.0")
+  expect tab.is_visible("The cheapest trip that's slow enough is to Sabano, for 4.69 km/s.")
+  set_pass(tab, "0.5")
+  finish_search(tab)
+  expect tab.is_visible("At any budget, no asteroid has a pass that's slow enough on these dates.")
+  expect tab.is_visible("Allowing a faster pass may help.") and tab.count(css(".empty button")) == 0
 }

@@ -1,6 +1,9 @@
 // Which rows, cards and lines of the download give a picked trip, and are marked for it.
 import test_tabs { BrowserTab, css, role, wait }
-import ../testing/browsing { card, choose, counts, download, fenis_picked, finalists, finish_search, line, names, note, open_mission, open_spring_mission, row, send_to_a_friend, set_budget, set_pass, set_window }
+import ../testing/browsing {
+  card, choose, counts, download, fenis_picked, finalists, finish_search, line, names, note,
+  open_mission, open_spring_mission, row, send_to_a_friend, set_budget, set_pass, set_window,
+}
 import ../testing/charts { click_in_place, pick, spring_chart }
 
 with test_tabs
