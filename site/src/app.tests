@@ -1,12 +1,28 @@
 // What a mission shows across several views. A test of one view is beside that view.
 import test_tabs { becomes_true, css, open_tab, role, wait }
 import ./testing/browsing {
-  choose, costs, counts, download, figures, finalists, finish_search, heading, names, open_mission,
-  open_spring_mission, set_budget, set_pass, set_window, shown_name,
+  card, choose, costs, counts, download, figures, finalists, finish_search, heading, names,
+  open_mission, open_spring_mission, set_budget, set_pass, set_window, shown_name,
 }
 import ./testing/charts { plot }
 
 with test_tabs
+
+test "the example in README.md runs as shown" {
+  set_time_limit(2m)
+  tab = open_mission("goal=stop&days=720")
+  expect counts(tab) == [15, 465, 0]
+  expect finalists(tab).map(name => "{name}, {card(tab, name)}") == [
+    "Fenis, 4.23 km/s, 20 Jul 2029, 550 days",
+    "Novide, 4.28 km/s, 10 Jul 2029, 180 days",
+    "Aldo, 4.36 km/s, 10 Feb 2029, 150 days",
+  ]
+
+  lines = download(tab)
+  expect lines.size == 1 + 15
+  expect lines[1]
+    == "Fenis,Aten,Stony,120,stop,2029-07-20,2031-01-21,550,3.35,0.88,4.23,1,2029-07-20,2029-07-20,no"
+}
 
 test "a new search begins with the chosen asteroid and the last one's leaders" {
   tab = open_spring_mission()

@@ -1,4 +1,4 @@
-/* Pointing at the large chart, or picking dates on it, must never move it. So nothing that those
+/* Pointing at the large chart, or clicking it, must never move it. So nothing that those two can
    change may take more or less room, or scroll the page. Each rule that sees to this is headed
    "Holds the chart still", and ../layout.tests checks them all. They're in
    - detail.css, for the heading, the figures and the note above the chart
